@@ -1,0 +1,4 @@
+// Why a request was refused. A client sees the case's name after `err`.
+pub type Refusal =
+  | duplicate  // The cell already knows a carton with that barcode.
+  | too_many   // The cell knows as many cartons as it may.
