@@ -1,0 +1,125 @@
+// One layer of cartons. It only accepts a carton that keeps the stacking rules.
+import ./cartons { Dimensions, Name }
+import ./geometry { Axis, Coordinate, Placement, Rectangle, Side }
+import ./rules { Rules, is_offset, is_supported, is_within, overlap }
+
+pub type Layer {
+  pub readonly space: Dimensions,  // The pallet's deck, and how high its load may be.
+  pub readonly rules: Rules,
+  pub readonly floor: Coordinate = 0,
+  pub readonly below: List<Placement> = [],
+  pub readonly placements: List<Placement> = [],
+}
+  // No carton overhangs, and no two overlap.
+  claim every placement in @placements { placement.z == @floor and is_within(placement, @space) }
+  claim every i in 0..@placements.size {
+    every j in 0..i { not overlap(@placements[i], @placements[j]) }
+  }
+
+  // Above the deck, every carton has its share of support.
+  claim every placement in @placements {
+    @floor == 0 or is_supported(placement, @below, @rules.support_percent)
+  }
+
+  // Every seam is offset from the seams below.
+  claim every a in @placements {
+    every b in @placements { is_offset(a, b, @below, @rules.seam_offset) }
+  }
+
+pub fn Layer.first(space: Dimensions, rules: Rules) -> Layer { Layer { space, rules } }
+
+// The height of the top of the tallest carton.
+pub fn Layer.ceiling(self) -> Coordinate {
+  claim @floor <= result
+  claim every placement in @placements { rules.top(placement) <= result }
+
+  var ceiling = @floor
+  for placement in @placements { ceiling = max(ceiling, placement.top()) }
+  ceiling
+}
+
+// An empty layer that lies on this one.
+pub fn Layer.above(self) -> Layer {
+  Layer { space: @space, rules: @rules, floor: @ceiling(), below: @placements }
+}
+
+// Adds a carton, unless that would break a rule.
+pub fn Layer.add(edit self, placement: Placement) -> Bool {
+  // A carton is refused only for one of these reasons.
+  claim result
+    == (placement.z == @floor
+      and is_within(placement, @space)
+      and (@floor == 0 or is_supported(placement, @below, @rules.support_percent))
+      and every other in old @placements {
+        not overlap(placement, other)
+          and is_offset(placement, other, @below, @rules.seam_offset)
+          and is_offset(other, placement, @below, @rules.seam_offset)
+      })
+
+  claim @placements == if result { old @placements + [placement] } else { old @placements }
+
+  footprint = placement.footprint()
+  fits = placement.z == @floor
+    and placement.top() <= @space.height
+    and footprint.x.to <= @space.length
+    and footprint.y.to <= @space.width
+    and @obstacle(footprint) is none
+    and @supports(footprint)
+    and @placements.all(other => @interlocks(placement, other))
+
+  if fits { @placements.push(placement) }
+  fits
+}
+
+// Taking a carton out only takes seams away, so the others still keep the rules.
+pub fn Layer.remove(edit self, id: Name) {
+  @placements.retain(placement => placement.carton.id != id)
+}
+
+// The footprint of a carton that's in the way of this one.
+pub fn Layer.obstacle(self, footprint: Rectangle) -> Rectangle? {
+  (try @placements.first_where(other => other.footprint().overlaps(footprint))).footprint()
+}
+
+pub fn Layer.supports(self, footprint: Rectangle) -> Bool {
+  if @floor == 0 { return true }
+  support = @below.sum(lower => if lower.top() == @floor {
+    footprint.shared_area(lower.footprint())
+  } else {
+    0
+  })
+
+  100 * support >= @rules.support_percent * footprint.area()
+}
+
+// Whether a seam at this side would be too near one below.
+pub fn Layer.has_seam_below(self, side: Side) -> Bool {
+  offset = @rules.seam_offset
+
+  // The first test only saves time, since few cartons have a side near this one.
+  @below.any(
+    lower => lower.footprint().has_side_near(side, offset)
+      and @below.any(
+        other => lower.footprint().side_facing(other.footprint(), side.across) is some(seam)
+          and seam.runs_near(side, offset)
+      )
+  )
+}
+
+// Whether two cartons of this layer can face each other.
+fn Layer.interlocks(self, a: Placement, b: Placement) -> Bool {
+  claim result
+    == (is_offset(a, b, @below, @rules.seam_offset) and is_offset(b, a, @below, @rules.seam_offset))
+
+  @can_face(a, b, :x) and @can_face(a, b, :y) and @can_face(b, a, :x) and @can_face(b, a, :y)
+}
+
+fn Layer.can_face(self, a: Placement, b: Placement, across: Axis) -> Bool {
+  claim result == every c in @below {
+    every d in @below {
+      not rules.seams_clash(a, b, c, d, across, @rules.seam_offset)
+    }
+  }
+
+  not (a.footprint().side_facing(b.footprint(), across) is some(seam) and @has_seam_below(seam))
+}
