@@ -1,0 +1,73 @@
+// The layers on one pallet, each lying on the one before. Only the top layer ever changes.
+import ./cartons { Dimensions, Name }
+import ./geometry { Placement }
+import ./layer { Layer }
+import ./rules { Rules, overlap }
+
+pub type Stack {
+  pub readonly lower: List<Layer> = [],  // The layers under the top one, from the deck up.
+  pub readonly top: Layer,
+}
+  // Each layer was checked against the cartons that really are below it, by the same rules.
+  claim if @lower.is_empty() {
+    @top.floor == 0
+  } else {
+    @lower[0].floor == 0 and lies_on(@top, @lower[@lower.size - 1])
+  }
+  claim every i in 1..@lower.size { lies_on(@lower[i], @lower[i - 1]) }
+
+  // No carton reaches into any higher layer.
+  claim every layer in @lower { stays_under(layer, @top.floor) }
+  claim every i in 0..@lower.size {
+    every j in 0..i { stays_under(@lower[j], @lower[i].floor) }
+  }
+
+spec fn lies_on(upper: Layer, lower: Layer) -> Bool {
+  upper.below == lower.placements
+    and upper.floor > lower.floor
+    and upper.space == lower.space
+    and upper.rules == lower.rules
+}
+
+spec fn stays_under(layer: Layer, height: Int) -> Bool {
+  every placement in layer.placements { rules.top(placement) <= height }
+}
+
+pub spec fn Stack.is_buried(self, placement: Placement) -> Bool {
+  any layer in @lower { layer.placements.has(placement) }
+}
+
+pub spec fn Stack.has(self, placement: Placement) -> Bool {
+  @top.placements.has(placement) or @is_buried(placement)
+}
+
+// No two cartons overlap, whichever layers they're in.
+pub proof fn cartons_never_overlap(stack: Stack, a: Placement, b: Placement) {
+  require stack.has(a), stack.has(b), a != b
+  claim not overlap(a, b)
+}
+
+pub fn Stack.new(space: Dimensions, rules: Rules) -> Stack {
+  claim result.lower.is_empty() and result.top.placements.is_empty()
+  claim result.top.space == space and result.top.rules == rules
+
+  Stack { top: Layer.first(space, rules) }
+}
+
+// Adds a carton to the top layer, unless that would break a rule.
+pub fn Stack.add(edit self, placement: Placement) -> Bool { @top.add(placement) }
+
+// Takes a carton out of the top layer, if it's there.
+pub fn Stack.remove(edit self, id: Name) { @top.remove(id) }
+
+pub fn Stack.begin_layer(edit self) {
+  require not @top.placements.is_empty()
+
+  above = @top.above()
+  @lower.push(replace(edit @top, above))
+}
+
+// If the top layer is empty, the one under it becomes the top again.
+pub fn Stack.drop_empty_layer(edit self) {
+  if @top.placements.is_empty() and @lower.pop() is some(layer) { @top = layer }
+}
