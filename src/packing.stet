@@ -1,0 +1,197 @@
+// Packs cartons into a draft of a layer, one size at a time. Every carton goes through `Layer.add`,
+// so a slip here can waste space, but can't break a stacking rule.
+import ./cartons { Carton, Dimensions }
+import ./geometry { Axis, Coordinate, Placement, Rectangle, Side, Span, Turn }
+import ./layer { Layer }
+
+// Cartons of one size, oldest first.
+pub data Batch { size: Dimensions, cartons: List<Carton> }
+
+// The corner that a sweep starts from, and the axis that its rows run along.
+pub data Route { rows_along: Axis = :x, from_far_x: Bool = false, from_far_y: Bool = false }
+
+// One pass over the layer, which puts down a batch's cartons wherever they fit.
+pub data Sweep {
+  batch: Size,
+  turn: Turn,
+  route: Route = Route {},
+  max_cartons: Size? = none,
+
+  // A side that lies over a seam is allowed while it faces nothing, but then no carton can go
+  // beside it. A cautious sweep avoids such places.
+  is_cautious: Bool = true,
+}
+
+// How much searching is left, in comparisons of two cartons. It's counted and not timed, so that
+// the same cartons always get the same plan.
+pub data Budget { left: Int }
+
+pub fn Budget.is_spent(self) -> Bool { @left <= 0 }
+
+pub type Draft {
+  pub readonly layer: Layer,
+  used: List<Size>,  // For each batch, how many of its cartons are in this layer or one below.
+}
+
+// Groups cartons by size, with the largest footprint first.
+pub fn batches_of(cartons: [Carton]) -> List<Batch> {
+  groups = cartons.group_by(carton => carton.size)
+  batches = groups.map((size, alike) => Batch { size, cartons: alike })
+  batches.sorted_by(batch => -(batch.size.length * batch.size.width))
+}
+
+pub fn Draft.new(layer: Layer, batches: [Batch]) -> Draft {
+  Draft { layer, used: List.filled(batches.size, 0) }
+}
+
+// An empty draft of the next layer, for the cartons that this one leaves.
+pub fn Draft.above(self) -> Draft { Draft { layer: @layer.above(), used: @used } }
+
+pub fn Draft.cartons_left(self, batches: [Batch], batch: Size) -> Int {
+  batches[batch].cartons.size - @used[batch]
+}
+
+// Copies as much of a pattern as fits, with any cartons of the same sizes.
+pub fn Draft.follow(edit self, batches: [Batch], pattern: [Placement], edit budget: Budget) {
+  for model in pattern {
+    budget.left -= batches.size
+    batch = batches.find_where(each => each.size == model.carton.size) else continue
+    if @cartons_left(batches, batch) > 0 and not budget.is_spent() {
+      _ = @place(batches, batch, model.footprint(), model.turn, edit budget)
+    }
+  }
+}
+
+pub fn Draft.sweep(edit self, batches: [Batch], sweep: Sweep, edit budget: Budget) {
+  size = batches[sweep.batch].size
+  var wanted = @cartons_left(batches, sweep.batch)
+  if sweep.max_cartons is some(limit) { wanted = min(wanted, limit) }
+  if wanted == 0 or budget.is_spent() or @layer.floor + size.height > @layer.space.height { return }
+
+  shape = geometry.footprint_at(size, sweep.turn, 0, 0)
+  var rows = Track.new(@layer, shape, sweep.route.rows_along.other(), sweep.route)
+  var columns = Track.new(@layer, shape, sweep.route.rows_along, sweep.route)
+  budget.left -= 20 * (rows.stops.size + columns.stops.size) + 100 * @neighbours()
+
+  var row_from = 0
+  while rows.first_stop(row_from) is some(row) {
+    var column_from = 0
+    while columns.first_stop(column_from) is some(column) {
+      if wanted == 0 or budget.is_spent() { return }
+      budget.left -= @neighbours()
+
+      footprint = if columns.axis is :x {
+        Rectangle { x: columns.span_at(column), y: rows.span_at(row) }
+      } else {
+        Rectangle { x: rows.span_at(row), y: columns.span_at(column) }
+      }
+
+      column_from = column + 1
+      if @layer.obstacle(footprint) is some(obstacle) {
+        column_from = columns.far_edge(obstacle)
+      } else if @layer.supports(footprint)
+          and (not sweep.is_cautious or @is_clear_of_seams(footprint, edit budget))
+          and @place(batches, sweep.batch, footprint, sweep.turn, edit budget) {
+        wanted -= 1
+        rows.add_stop(rows.far_edge(footprint))
+        columns.add_stop(columns.far_edge(footprint))
+      }
+    }
+
+    row_from = row + 1
+  }
+}
+
+// How many cartons a new one is compared with.
+fn Draft.neighbours(self) -> Int { 1 + @layer.placements.size + @layer.below.size }
+
+fn Draft.is_clear_of_seams(self, footprint: Rectangle, edit budget: Budget) -> Bool {
+  budget.left -= 4 * @layer.below.size
+  Axis.all.all(across => {
+    span = footprint.span(across)
+    along = footprint.span(across.other())
+    [span.from, span.to].all(at => not @layer.has_seam_below(Side { across, at, along }))
+  })
+}
+
+fn Draft.place(
+  edit self,
+  batches: [Batch],
+  batch: Size,
+  footprint: Rectangle,
+  turn: Turn,
+  edit budget: Budget,
+) -> Bool {
+  // In a square layer, a carton faces about this many others, and each seam is looked for below.
+  budget.left -= 4 * @layer.placements.size.isqrt() * @neighbours()
+
+  carton = batches[batch].cartons[@used[batch]]
+  placement = Placement { carton, x: footprint.x.from, y: footprint.y.from, z: @layer.floor, turn }
+  if not @layer.add(placement) { return false }
+  @used[batch] += 1
+  true
+}
+
+// ## Positions worth trying
+
+// The positions along one axis that a sweep stops at, as distances from the edge that it starts at.
+type Track {
+  axis: Axis,
+  is_reversed: Bool,
+  deck: Int,    // The pallet's size on this axis.
+  extent: Int,  // The carton's.
+  stops: List<Int> = [],
+}
+
+// A carton is worth trying where it just touches something, or just satisfies a rule.
+fn Track.new(layer: Layer, shape: Rectangle, axis: Axis, route: Route) -> Track {
+  extent = shape.span(axis).to
+  var track = match axis {
+    :x => Track { axis, is_reversed: route.from_far_x, deck: layer.space.length, extent }
+    :y => Track { axis, is_reversed: route.from_far_y, deck: layer.space.width, extent }
+  }
+
+  var stops: List<Int> = [0, track.deck - extent]
+  for placement in layer.placements { stops.push(track.far_edge(placement.footprint())) }
+
+  clearance = layer.rules.seam_offset + 1
+  overhang = extent * (100 - layer.rules.support_percent) / 100
+  for lower in layer.below {
+    near = track.near_edge(lower.footprint())
+    far = track.far_edge(lower.footprint())
+    stops.extend([near - overhang, near, far - extent])
+    for edge in [near, far] { stops.extend([edge + clearance, edge + clearance - extent]) }
+  }
+
+  track.stops = stops.filter(stop => track.is_on_deck(stop)).sorted()
+  track.stops.dedup()
+  track
+}
+
+fn Track.is_on_deck(self, stop: Int) -> Bool { 0 <= stop <= @deck - @extent }
+
+fn Track.add_stop(edit self, stop: Int) {
+  if @is_on_deck(stop) and @first_stop(stop) != stop {
+    @stops.insert(@stops.partition_point(other => other < stop), stop)
+  }
+}
+
+// The first stop at `from` or beyond it.
+fn Track.first_stop(self, from: Int) -> Int? {
+  @stops.get(@stops.partition_point(stop => stop < from))
+}
+
+fn Track.span_at(self, stop: Int) -> Span {
+  from: Coordinate = if @is_reversed { @deck - stop - @extent } else { stop }
+  Span { from, to: from + @extent }
+}
+
+fn Track.near_edge(self, footprint: Rectangle) -> Int {
+  span = footprint.span(@axis)
+  if @is_reversed { @deck - span.to } else { span.from }
+}
+
+fn Track.far_edge(self, footprint: Rectangle) -> Int {
+  span = footprint.span(@axis)
+  if @is_reversed { @deck - span.from } else { span.to }
+}
