@@ -27,6 +27,8 @@ pub data Side { across: Axis, at: Edge, along: Span }
 
 pub fn Axis.other(self) -> Axis { if self is :x { :y } else { :x } }
 
+pub fn Turn.other(self) -> Turn { if self is :lengthwise { :crosswise } else { :lengthwise } }
+
 // The length that two spans have in common.
 pub fn Span.shared_length(self, other: Span) -> Edge {
   max(min(@to, other.to) - max(@from, other.from), 0)

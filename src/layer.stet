@@ -38,6 +38,15 @@ pub fn Layer.ceiling(self) -> Coordinate {
   ceiling
 }
 
+pub fn Layer.height(self) -> Int { @ceiling() - @floor }
+
+// Whether a carton of this size would fit in this layer if no other cartons mattered.
+pub fn Layer.has_space_for(self, size: Dimensions) -> Bool {
+  @floor + size.height <= @space.height
+    and max(size.length, size.width) <= max(@space.length, @space.width)
+    and min(size.length, size.width) <= min(@space.length, @space.width)
+}
+
 // An empty layer that lies on this one.
 pub fn Layer.above(self) -> Layer {
   Layer { space: @space, rules: @rules, floor: @ceiling(), below: @placements }

@@ -4,6 +4,9 @@ import ./cartons { Carton, Dimensions }
 import ./geometry { Axis, Coordinate, Placement, Rectangle, Side, Span, Turn }
 import ./layer { Layer }
 
+// With many more sizes than this, the budget would be spent before one draft was finished.
+const max_sizes = 100
+
 // Cartons of one size, oldest first.
 pub data Batch { size: Dimensions, cartons: List<Carton> }
 
@@ -15,7 +18,7 @@ pub data Sweep {
   batch: Size,
   turn: Turn,
   route: Route = Route {},
-  max_cartons: Size? = none,
+  max_rows: Size? = none,
 
   // A side that lies over a seam is allowed while it faces nothing, but then no carton can go
   // beside it. A cautious sweep avoids such places.
@@ -33,11 +36,11 @@ pub type Draft {
   used: List<Size>,  // For each batch, how many of its cartons are in this layer or one below.
 }
 
-// Groups cartons by size, with the largest footprint first.
+// Groups the cartons of the `max_sizes` oldest sizes, with the largest footprint first.
 pub fn batches_of(cartons: [Carton]) -> List<Batch> {
   groups = cartons.group_by(carton => carton.size)
   batches = groups.map((size, alike) => Batch { size, cartons: alike })
-  batches.sorted_by(batch => -(batch.size.length * batch.size.width))
+  batches.first_items(max_sizes).sorted_by(batch => -(batch.size.length * batch.size.width))
 }
 
 pub fn Draft.new(layer: Layer, batches: [Batch]) -> Draft {
@@ -65,16 +68,16 @@ pub fn Draft.follow(edit self, batches: [Batch], pattern: [Placement], edit budg
 pub fn Draft.sweep(edit self, batches: [Batch], sweep: Sweep, edit budget: Budget) {
   size = batches[sweep.batch].size
   var wanted = @cartons_left(batches, sweep.batch)
-  if sweep.max_cartons is some(limit) { wanted = min(wanted, limit) }
-  if wanted == 0 or budget.is_spent() or @layer.floor + size.height > @layer.space.height { return }
+  if wanted == 0 or budget.is_spent() or not @layer.has_space_for(size) { return }
 
   shape = geometry.footprint_at(size, sweep.turn, 0, 0)
   var rows = Track.new(@layer, shape, sweep.route.rows_along.other(), sweep.route)
   var columns = Track.new(@layer, shape, sweep.route.rows_along, sweep.route)
   budget.left -= 20 * (rows.stops.size + columns.stops.size) + 100 * @neighbours()
 
-  var row_from = 0
-  while rows.first_stop(row_from) is some(row) {
+  var row_from = 0, rows_made = 0
+  while sweep.max_rows != rows_made and rows.first_stop(row_from) is some(row) {
+    wanted_before = wanted
     var column_from = 0
     while columns.first_stop(column_from) is some(column) {
       if wanted == 0 or budget.is_spent() { return }
@@ -98,6 +101,7 @@ pub fn Draft.sweep(edit self, batches: [Batch], sweep: Sweep, edit budget: Budge
       }
     }
 
+    if wanted < wanted_before { rows_made += 1 }
     row_from = row + 1
   }
 }

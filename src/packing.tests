@@ -19,9 +19,9 @@ test "a sweep goes in rows from its corner, and stops at its limit" {
   batches = one_batch(20)
   var draft = empty_draft(batches), budget = Budget { left: 100_000 }
   route = Route { rows_along: :y, from_far_x: true }
-  draft.sweep(batches, Sweep { batch: 0, turn: :lengthwise, route, max_cartons: 3 }, edit budget)
-  expect corners(draft) == [(800, 0), (800, 300), (400, 0)]
-  expect draft.layer.placements.map(placement => placement.carton.id) == ["c0", "c1", "c2"]
+  draft.sweep(batches, Sweep { batch: 0, turn: :lengthwise, route, max_rows: 2 }, edit budget)
+  expect corners(draft) == [(800, 0), (800, 300), (400, 0), (400, 300)]
+  expect draft.layer.placements.map(placement => placement.carton.id) == ["c0", "c1", "c2", "c3"]
 }
 
 test "a cautious sweep shifts its cartons just clear of the seams below" {

@@ -1,0 +1,77 @@
+// A slow, plain check of a whole pallet, written from SPEC.md. It calls none of the program's code,
+// and works out the layers and their seams for itself.
+import ./cartons { Dimensions }
+import ./geometry { Placement }
+import ./rules { Rules }
+
+// Each array has an item for x, y and z.
+data Block { low: [Int; 3], high: [Int; 3] }
+data Seam { axis: Int, at: Int, from: Int, to: Int }
+
+fn block_of(placement: Placement) -> Block {
+  size = placement.carton.size
+  low: [Int; 3] = [placement.x, placement.y, placement.z]
+  var extent: [Int; 3] = [size.length, size.width, size.height]
+  if placement.turn is :crosswise { extent.swap(0, 1) }
+  Block { low, high: [low[0] + extent[0], low[1] + extent[1], low[2] + extent[2]] }
+}
+
+fn common(a: Block, b: Block, axis: Int) -> Int {
+  max(0, min(a.high[axis], b.high[axis]) - max(a.low[axis], b.low[axis]))
+}
+
+fn seams_of(layer: [Block]) -> List<Seam> {
+  var seams = List<Seam>()
+  for axis in 0..2 {
+    for a in layer {
+      for b in layer {
+        length = common(a, b, 1 - axis)
+        if a.high[axis] > b.low[axis] or length == 0 { continue }
+        from = max(a.low[1 - axis], b.low[1 - axis])
+        for at in [a.high[axis], b.low[axis]] { seams.push(Seam { axis, at, from, to: from + length }) }
+      }
+    }
+  }
+
+  seams
+}
+
+pub fn has_overlap(placements: [Placement]) -> Bool {
+  blocks = placements.map(block_of)
+  for index, a in blocks {
+    if blocks[..index].any(b => common(a, b, 0) * common(a, b, 1) * common(a, b, 2) > 0) { return true }
+  }
+
+  false
+}
+
+// Returns a rule that the pallet breaks, or "" if it keeps them all.
+pub fn fault(placements: [Placement], space: Dimensions, rules: Rules) -> Str {
+  if has_overlap(placements) { return "overlap" }
+  blocks = placements.map(block_of)
+  if blocks.any(it => it.high[0] > space.length or it.high[1] > space.width or it.high[2] > space.height) {
+    return "overhang"
+  }
+
+  var below = List<Block>()
+  for floor in Set.of(blocks.map(it => it.low[2])).keys().sorted() {
+    layer = blocks.filter(it => it.low[2] == floor)
+    for upper in layer {
+      support = blocks.filter(it => it.high[2] == floor).sum(it => common(it, upper, 0) * common(it, upper, 1))
+      footprint = common(upper, upper, 0) * common(upper, upper, 1)
+      if floor > 0 and support * 100 < footprint * rules.support_percent { return "support" }
+    }
+
+    seams_below = seams_of(below)
+    for upper in seams_of(layer) {
+      for lower in seams_below {
+        is_beside = upper.axis == lower.axis and upper.from < lower.to and lower.from < upper.to
+        if is_beside and (upper.at - lower.at).abs() <= rules.seam_offset { return "seam" }
+      }
+    }
+
+    below = layer
+  }
+
+  ""
+}

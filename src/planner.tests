@@ -1,0 +1,93 @@
+import ./audit
+import ./cartons { Dimensions }
+import ./rules { Rules }
+
+const euro_pallet: Dimensions = Dimensions { length: 1200, width: 800, height: 1600 }
+const usual_rules: Rules = Rules { support_percent: 75, seam_offset: 30 }
+
+fn cartons_of(count: Size, length: Length, width: Length, height: Length) -> List<Carton> {
+  size = Dimensions { length, width, height }
+  List.filled_by(count, index => Carton { id: "{length}x{width}x{height}-{index}", size })
+}
+
+// Plans layer after layer, and returns all of their cartons.
+fn build(cartons: [Carton], rules: Rules = usual_rules) -> List<Placement> {
+  var layer = Layer.first(euro_pallet, rules), due = copy cartons, stacked = List<Placement>()
+  var two_below = List<Placement>()
+  loop {
+    planned = plan(layer, due, [two_below])
+    if planned.is_empty() { return stacked }
+    for placement in planned { expect layer.add(placement) }
+    due.retain(carton => planned.all(placement => placement.carton.id != carton.id))
+    stacked.extend(planned)
+    two_below = layer.below
+    layer = layer.above()
+  }
+}
+
+fn percent_filled(placements: [Placement]) -> Int {
+  volume = placements.sum(placement => placement.footprint().area() * placement.carton.size.height)
+  100 * volume / (1200 * 800 * 1600)
+}
+
+test "common cartons fill three quarters of a pallet, to its full height" {
+  cartons = each(
+    cartons_of(100, 400, 300, 200),
+    cartons_of(100, 600, 400, 200),
+    cartons_of(10, 600, 400, 300) + cartons_of(30, 400, 300, 200) + cartons_of(60, 300, 200, 100),
+  )
+  stacked = build(cartons)
+  expect audit.fault(stacked, euro_pallet, usual_rules) == ""
+  expect percent_filled(stacked) >= 75 and stacked.any(placement => placement.top() == 1600)
+}
+
+test "a few cartons of different heights go side by side, and not in a tower" {
+  stacked = build(
+    cartons_of(1, 400, 300, 100) + cartons_of(1, 400, 300, 150) + cartons_of(1, 400, 300, 200)
+  )
+  expect stacked.map(placement => placement.z) == [0, 0, 0]
+}
+
+test "a tall carton joins a layer that has barely begun, but doesn't spoil one that's nearly full" {
+  short_count = each(1, 7)
+  var layer = Layer.first(euro_pallet, usual_rules)
+  for placement in plan(layer, cartons_of(8, 400, 300, 100), [])[..short_count] {
+    expect layer.add(placement)
+  }
+
+  expect plan(layer, cartons_of(20, 400, 300, 200), []).is_empty() == (short_count == 7)
+}
+
+test "a carton that's too large is left out, and one that only fits turned is turned" {
+  stacked = build(
+    cartons_of(1, 1201, 10, 10) + cartons_of(1, 10, 10, 1601) + cartons_of(1, 800, 1200, 1600)
+  )
+  expect stacked.map(placement => (placement.carton.size.length, placement.turn))
+    == [(800, :crosswise)]
+}
+
+test "the audit notices each kind of fault" {
+  [first, second] = build(cartons_of(2, 600, 800, 200)) else panic("both fit")
+  expect audit.fault([first, Placement { ..second, x: 599 }], euro_pallet, usual_rules) == "overlap"
+  expect audit.fault([Placement { ..second, x: 601 }], euro_pallet, usual_rules) == "overhang"
+  expect audit.fault([first, Placement { ..second, z: 200 }], euro_pallet, usual_rules) == "support"
+  columns = [first, second, Placement { ..first, z: 200 }, Placement { ..second, z: 200 }]
+  expect audit.fault(columns, euro_pallet, usual_rules) == "seam"
+}
+
+test "any cartons are stacked by any rules" (sizes: [(Int, Int, Bool); 3], rules: Rules) {
+  var cartons = List<Carton>()
+  for index, (length, width, is_tall) in sizes {
+    batch = cartons_of(
+      5,
+      200 + length.floor_mod(600),
+      200 + width.floor_mod(600),
+      if is_tall { 300 } else { 200 },
+    )
+    cartons.extend(batch.map(carton => Carton { ..carton, id: "{index}-{carton.id}" }))
+  }
+
+  stacked = build(cartons, rules)
+  expect audit.fault(stacked, euro_pallet, rules) == "" and not stacked.is_empty()
+  expect Set.of(stacked.map(placement => placement.carton.id)).size == stacked.size
+}
