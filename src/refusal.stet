@@ -2,3 +2,4 @@
 pub type Refusal =
   | duplicate  // The cell already knows a carton with that barcode.
   | too_many   // The cell knows as many cartons as it may.
+  | not_yours  // That carton wasn't handed to this robot.

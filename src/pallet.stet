@@ -1,0 +1,127 @@
+// One pallet: its stack of placed and planned cartons, and which robot was handed each one.
+import ./cartons { Carton, Dimensions, Name }
+import ./geometry { Placement }
+import ./layer { Layer }
+import ./planner
+import ./refusal { Refusal }
+import ./rules { Rules }
+import ./stack { Stack }
+
+pub type Progress = held | placed
+pub data Handout { placement: Placement, robot: Name, progress: Progress = :held }
+
+pub type Status = building | full
+
+// A carton of the stack that has no handout is only planned, and a replan may move it.
+pub type Pallet {
+  pub readonly stack: Stack,
+  pub readonly handouts: Map<Name, Handout> = Map(),  // By carton.
+  pub readonly status: Status = :building,
+}
+  // A carton that was handed out stays in the stack, just where its robot was told to put it.
+  claim every id, handout in @handouts {
+    handout.placement.carton.id == id and @stack.has(handout.placement)
+  }
+
+  // Whatever carries a layer has really been placed.
+  claim every layer in @stack.lower {
+    every placement in layer.placements { is_placed(@handouts, placement) }
+  }
+
+  // A handout is never forgotten, moved or passed to another robot, and a placed carton stays so.
+  claim every method {
+    every id, was in old @handouts {
+      @handouts.get(id) is some(now)
+        and now.placement == was.placement
+        and now.robot == was.robot
+        and (was.progress is :held or now.progress == was.progress)
+    }
+  }
+
+fn is_placed(handouts: Map<Name, Handout>, placement: Placement) -> Bool {
+  handouts.get(placement.carton.id) is some(handout) and handout.progress is :placed
+}
+
+pub fn Pallet.new(space: Dimensions, rules: Rules) -> Pallet {
+  Pallet { stack: Stack.new(space, rules) }
+}
+
+// The cartons that are in the plan, but that no robot has been handed.
+pub fn Pallet.planned(self) -> List<Placement> {
+  @stack.top.placements.filter(placement => not @handouts.has(placement.carton.id))
+}
+
+// Whether some carton of the top layer is still planned or held.
+pub fn Pallet.is_layer_under_way(self) -> Bool {
+  not @stack.top.placements.all(placement => is_placed(@handouts, placement))
+}
+
+pub fn Pallet.held_by(self, robot: Name) -> Placement? {
+  claim if result is some(placement) {
+    @handouts.get(placement.carton.id) == Handout { placement, robot, progress: :held }
+  }
+
+  for _, handout in @handouts {
+    if handout.progress is :held and handout.robot == robot { return handout.placement }
+  }
+
+  none
+}
+
+// Hands the robot a placement, if any is planned. They're planned in the conveyor's order.
+pub fn Pallet.hand_out(edit self, robot: Name) -> Placement? {
+  claim if result is some(placement) {
+    not (old @handouts).has(placement.carton.id)
+      and @handouts.get(placement.carton.id) == Handout { placement, robot, progress: :held }
+  }
+
+  placement = try @planned().first()
+  @handouts[placement.carton.id] = Handout { placement, robot }
+  placement
+}
+
+// Records that the robot has put its carton down. Saying so again does no harm.
+pub fn Pallet.confirm(edit self, id: Name, robot: Name) {
+  edit handout = @handouts.get(id) else fail Refusal.not_yours
+  if handout.robot != robot { fail Refusal.not_yours }
+  handout.progress = :placed
+}
+
+// Plans the rest of the top layer with the cartons that are due, around those that have been handed
+// out. If that layer is complete, it plans the next, and if nothing fits there the pallet is full.
+pub fn Pallet.replan(edit self, due: [Carton]) {
+  if @status is not :building { return }
+
+  earlier_plan = @planned()
+  for placement in earlier_plan { @stack.remove(placement.carton.id) }
+
+  // A layer that nobody has started on is given up, in case a new carton fills a gap under it.
+  @stack.drop_empty_layer()
+  @plan_top_layer(due, earlier_plan)
+  if @is_layer_under_way() or @stack.top.placements.is_empty() { return }
+
+  @stack.begin_layer()
+  @plan_top_layer(due, earlier_plan)
+  if not @stack.top.placements.is_empty() { return }
+
+  // A carton that's too large for the empty pallet says nothing about whether this one is full.
+  @stack.drop_empty_layer()
+  bare_deck = Layer.first(@stack.top.space, @stack.top.rules)
+  if due.any(carton => bare_deck.has_space_for(carton.size)) { @status = :full }
+}
+
+fn Pallet.plan_top_layer(edit self, due: [Carton], earlier_plan: [Placement]) {
+  var patterns: List<List<Placement>> = [
+    earlier_plan.filter(placement => placement.z == @stack.top.floor),
+  ]
+  if @stack.lower.last() is some(below) { patterns.push(below.below) }
+
+  chosen = planner.plan(@stack.top, due, patterns)
+  by_carton = Map.of(chosen, placement => (placement.carton.id, placement))
+  for carton in due {
+    placement = by_carton.get(carton.id) else continue
+    if not @stack.add(placement) {
+      panic("a layer that keeps the rules can be built in any order")
+    }
+  }
+}
