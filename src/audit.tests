@@ -28,7 +28,9 @@ fn seams_of(layer: [Block]) -> List<Seam> {
         length = common(a, b, 1 - axis)
         if a.high[axis] > b.low[axis] or length == 0 { continue }
         from = max(a.low[1 - axis], b.low[1 - axis])
-        for at in [a.high[axis], b.low[axis]] { seams.push(Seam { axis, at, from, to: from + length }) }
+        for at in [a.high[axis], b.low[axis]] {
+          seams.push(Seam { axis, at, from, to: from + length })
+        }
       }
     }
   }
@@ -39,7 +41,9 @@ fn seams_of(layer: [Block]) -> List<Seam> {
 pub fn has_overlap(placements: [Placement]) -> Bool {
   blocks = placements.map(block_of)
   for index, a in blocks {
-    if blocks[..index].any(b => common(a, b, 0) * common(a, b, 1) * common(a, b, 2) > 0) { return true }
+    if blocks[..index].any(b => common(a, b, 0) * common(a, b, 1) * common(a, b, 2) > 0) {
+      return true
+    }
   }
 
   false
@@ -49,7 +53,9 @@ pub fn has_overlap(placements: [Placement]) -> Bool {
 pub fn fault(placements: [Placement], space: Dimensions, rules: Rules) -> Str {
   if has_overlap(placements) { return "overlap" }
   blocks = placements.map(block_of)
-  if blocks.any(it => it.high[0] > space.length or it.high[1] > space.width or it.high[2] > space.height) {
+  if blocks.any(
+    it => it.high[0] > space.length or it.high[1] > space.width or it.high[2] > space.height
+  ) {
     return "overhang"
   }
 
@@ -57,7 +63,9 @@ pub fn fault(placements: [Placement], space: Dimensions, rules: Rules) -> Str {
   for floor in Set.of(blocks.map(it => it.low[2])).keys().sorted() {
     layer = blocks.filter(it => it.low[2] == floor)
     for upper in layer {
-      support = blocks.filter(it => it.high[2] == floor).sum(it => common(it, upper, 0) * common(it, upper, 1))
+      support = blocks
+        .filter(it => it.high[2] == floor)
+        .sum(it => common(it, upper, 0) * common(it, upper, 1))
       footprint = common(upper, upper, 0) * common(upper, upper, 1)
       if floor > 0 and support * 100 < footprint * rules.support_percent { return "support" }
     }

@@ -4,10 +4,12 @@ import conns { Conns }
 import net
 import tasks
 import server/mailbox
+import ./access { Caller, Roster }
 import ./owner { Requests }
 import ./protocol
 
 const max_line_size = 4096
+const sign_in_timeout = 5s
 const shutdown_timeout = 1s
 
 const limits: conns.Limits = conns.Limits {
@@ -19,7 +21,11 @@ const limits: conns.Limits = conns.Limits {
 
 type Key = Int
 
+type Identity = stranger(deadline: MonotonicTime) | known(Caller)
+
 type Client {
+  socket: net.ConnId,
+  identity: Identity,
   input: List<u8> = [],
   has_stopped_sending: Bool = false,
   held_back: Text? = none,  // Output that has to wait until the client has read what came before.
@@ -31,30 +37,45 @@ fn Client.is_ready(self) -> Bool {
 }
 
 // A connection that's closing is in `connections`, but no longer in `clients`.
-type Server { connections: Conns<Key>, clients: Map<Key, Client> = Map(), next_key: Key = 0 }
+type Server {
+  roster: Roster,
+  connections: Conns<Key>,
+  clients: Map<Key, Client> = Map(),
+  next_key: Key = 0,
+}
 
 // Serves the clients that connect to `listener`, until this task is canceled.
-pub fn serve(listener: net.ConnId) {
-  var server = Server { connections: Conns<Key>.new(limits) }
+pub fn serve(listener: net.ConnId, roster: Roster) {
+  var server = Server { roster, connections: Conns<Key>.new(limits) }
   while not tasks.is_canceled() {
     tasks.limit_waits(server.time_to_wait(), () => server.connections.wait_and_accept([listener]))
     while server.connections.next() is some(event) { server.handle(event) }
-    for key in server.clients.keys() { server.take_turn(key) }
+    round_began = Clock.monotonic()
+    for key in server.clients.keys() { server.take_turn(key, round_began) }
   }
 
   tasks.uncanceled(shutdown_timeout, () => server.close_all())
 }
 
 fn Server.time_to_wait(self) -> Duration {
-  if @clients.any((_, client) => client.is_ready()) { 0s } else { forever }
+  if @clients.any((_, client) => client.is_ready()) { return 0s }
+  (deadline, _) = @oldest_stranger() else return forever
+  max(deadline - Clock.monotonic(), 0s)
+}
+
+// The client that has gone longest without signing in, and when its time is up.
+fn Server.oldest_stranger(self) -> (MonotonicTime, Key)? {
+  @clients
+    .filter_map((key, client) => {
+      :stranger(deadline) = client.identity else return none
+      (deadline, key)
+    })
+    .min()
 }
 
 fn Server.handle(edit self, take event: conns.Event<Key>) {
   match take event {
-    :accepted(socket, _) => {
-      @next_key += 1
-      if @connections.add(@next_key, socket) { @clients[@next_key] = Client {} }
-    }
+    :accepted(socket, _) => @accept(socket)
     :data(key, bytes) => if edit @clients.get(key) is some(client) { client.input.extend(bytes) }
     :read_closed(key) => if edit @clients.get(key) is some(client) {
       client.has_stopped_sending = true
@@ -67,13 +88,28 @@ fn Server.handle(edit self, take event: conns.Event<Key>) {
   }
 }
 
-fn Server.take_turn(edit self, key: Key) {
+fn Server.accept(edit self, take socket: net.Conn) {
+  // Connections that never sign in mustn't keep a robot out.
+  if @clients.size >= limits.max_connections - 1 and @oldest_stranger() is some((_, key)) {
+    @clients.swap_remove(key)
+    @connections.abort(key)
+  }
+
+  client = Client { socket: socket.id(), identity: :stranger(Clock.monotonic() + sign_in_timeout) }
+  @next_key += 1
+  if @connections.add(@next_key, socket) { @clients[@next_key] = client }
+}
+
+fn Server.take_turn(edit self, key: Key, round_began: MonotonicTime) {
   if @clients.get(key)?.is_ready() == true { @answer_next_line(key) }
 
-  // Reading stops while a client has work waiting, which bounds the memory that it can take.
-  if @clients.get(key) is some(client) {
-    @connections.pause(key, client.is_ready() or client.held_back is not none)
+  client = @clients.get(key) else return
+  if client.identity is :stranger(deadline) and deadline <= round_began {
+    return @close(key, "err timed_out\n")
   }
+
+  // Reading stops while a client has work waiting, which bounds the memory that it can take.
+  @connections.pause(key, client.is_ready() or client.held_back is not none)
 }
 
 fn Server.answer_next_line(edit self, key: Key) {
@@ -86,9 +122,31 @@ fn Server.answer_next_line(edit self, key: Key) {
 
   line = client.input[..end].utf8_lossy()
   client.input.remove_range(0, end + 1)
+  match client.identity {
+    :stranger(_) => @sign_in(key, client.socket, line)
+    :known(caller) => @answer(key, caller, line)
+  }
+}
 
-  // A bad line closes the connection, since the client may be speaking some other protocol.
-  request = protocol.parse(line) else return @close(key, "err bad_request\n")
+fn Server.sign_in(edit self, key: Key, socket: net.ConnId, line: Str) {
+  token = protocol.parse_login(line) else return @close(key, "err bad_request\n")
+  caller = @roster.sign_in(socket, token) else return @close(key, "err bad_token\n")
+
+  // A robot has one connection, so nothing that it sent before it reconnected can arrive late.
+  if caller is :robot(_) {
+    for other in @clients.keys() {
+      if @clients.get(other)?.identity == :known(caller) { @close(other, "err replaced\n") }
+    }
+  }
+
+  edit client = @clients.get(key) else panic("a stranger is never replaced")
+  client.identity = :known(caller)
+  @send(key, "ok\n")
+}
+
+fn Server.answer(edit self, key: Key, caller: Caller, line: Str) {
+  // A bad line closes the connection, since the client and the server no longer agree.
+  request = protocol.parse(line, caller) else return @close(key, "err bad_request\n")
   reply = mailbox.call(Requests, request) catch _ { return @close(key, "err shutting_down\n") }
   @send(key, reply)
 }

@@ -25,9 +25,13 @@ pub data Rectangle { x: Span, y: Span }
 // other axis.
 pub data Side { across: Axis, at: Edge, along: Span }
 
-pub fn Axis.other(self) -> Axis { if self is :x { :y } else { :x } }
+pub fn Axis.other(self) -> Axis {
+  if self is :x { :y } else { :x }
+}
 
-pub fn Turn.other(self) -> Turn { if self is :lengthwise { :crosswise } else { :lengthwise } }
+pub fn Turn.other(self) -> Turn {
+  if self is :lengthwise { :crosswise } else { :lengthwise }
+}
 
 // The length that two spans have in common.
 pub fn Span.shared_length(self, other: Span) -> Edge {
@@ -36,7 +40,9 @@ pub fn Span.shared_length(self, other: Span) -> Edge {
 
 pub fn Span.overlaps(self, other: Span) -> Bool { max(@from, other.from) < min(@to, other.to) }
 
-pub fn Rectangle.span(self, axis: Axis) -> Span { if axis is :x { @x } else { @y } }
+pub fn Rectangle.span(self, axis: Axis) -> Span {
+  if axis is :x { @x } else { @y }
+}
 
 pub fn Rectangle.area(self) -> Int { (@x.to - @x.from) * (@y.to - @y.from) }
 
@@ -76,7 +82,12 @@ pub fn Side.runs_near(self, other: Side, distance: Coordinate) -> Bool {
 }
 
 pub fn footprint_at(size: Dimensions, turn: Turn, x: Coordinate, y: Coordinate) -> Rectangle {
-  (along_x, along_y) = if turn is :lengthwise { (size.length, size.width) } else { (size.width, size.length) }
+  (along_x, along_y) = if turn is :lengthwise {
+    (size.length, size.width)
+  } else {
+    (size.width, size.length)
+  }
+
   Rectangle { x: Span { from: x, to: x + along_x }, y: Span { from: y, to: y + along_y } }
 }
 

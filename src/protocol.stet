@@ -1,10 +1,18 @@
 // Reads the lines that clients send. README.md describes the protocol.
+import ./access { Caller }
 import ./cartons { Carton, Dimensions, Length, Name }
 
 pub type Command = due(List<Carton>)
 pub data Request { cell: Name, command: Command }
 
-pub fn parse(line: Str) -> Request? {
+// Returns the token in a connection's first line.
+pub fn parse_login(line: Str) -> Str? {
+  ["login", token] = line.words().list() else return none
+  token
+}
+
+pub fn parse(line: Str, caller: Caller) -> Request? {
+  if caller is not :operator { return none }
   words = line.words().list()
   [verb, cell, ..] = words else return none
   Request { cell: try Name.of(cell), command: try parse_command(verb, words[2..]) }

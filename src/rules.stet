@@ -25,7 +25,9 @@ pub spec fn top(placement: Placement) -> Int { placement.z + placement.carton.si
 
 // The carton doesn't overhang the pallet, or stand higher than the load may.
 pub spec fn is_within(placement: Placement, space: Dimensions) -> Bool {
-  end(placement, :x) <= space.length and end(placement, :y) <= space.width and top(placement) <= space.height
+  end(placement, :x) <= space.length
+    and end(placement, :y) <= space.width
+    and top(placement) <= space.height
 }
 
 spec fn are_apart(a: Placement, b: Placement, axis: Axis) -> Bool {
@@ -58,7 +60,14 @@ spec fn side_toward(a: Placement, b: Placement, axis: Axis) -> Int {
 
 // The seam where `a` faces `b` is within `offset` of the one where `c` faces `d`, over some stretch
 // that all four share.
-pub spec fn seams_clash(a: Placement, b: Placement, c: Placement, d: Placement, across: Axis, offset: Int) -> Bool {
+pub spec fn seams_clash(
+  a: Placement,
+  b: Placement,
+  c: Placement,
+  d: Placement,
+  across: Axis,
+  offset: Int,
+) -> Bool {
   along: Axis = if across is :x { :y } else { :x }
   are_apart(a, b, across)
     and are_apart(c, d, across)
