@@ -1,22 +1,79 @@
-// One palletising cell, and the cartons on its conveyor. Nothing here waits.
-import ./cartons { Carton }
+// One palletising cell: the cartons on its conveyor, and the pallet that they go to. Nothing here
+// waits, and a request that's refused changes nothing.
+import ./cartons { Carton, Dimensions, Name }
+import ./geometry { Placement }
+import ./pallet { Handout, Pallet }
 import ./refusal { Refusal }
+import ./rules { Rules }
 
-pub const max_cartons = 10_000
+// How many cartons a cell may know of, counting those handed out for its latest pallet.
+const max_cartons = 10_000
+
+// Why a robot has nothing to do for now.
+pub type Wait =
+  | no_pallet   // No pallet is being built.
+  | no_cartons  // No carton is due that the pallet could take.
+  | layer_busy  // The rest of the layer is in other robots' hands.
+
+pub type Instruction = place(Placement) | wait(Wait)
 
 pub type Cell {
-  pub readonly due: List<Carton> = [],  // The cartons that no robot has taken, oldest first.
+  rules: Rules,
+  pub readonly due: List<Carton> = [],  // The cartons that no robot has been handed, oldest first.
+  pub readonly pallet: Pallet? = none,  // The latest one, which stays until the next is opened.
 }
 
-pub fn Cell.new() -> Cell { Cell {} }
+pub fn Cell.new(rules: Rules) -> Cell { Cell { rules } }
 
-// Adds cartons to the conveyor. If one is refused, none is added.
+// ## What operators do
+
+// Adds cartons to the conveyor.
 pub fn Cell.announce(edit self, cartons: [Carton]) {
   var known = Set.of(@due.map(carton => carton.id))
+  if @pallet is some(pallet) { known.extend(pallet.handouts.keys()) }
   for carton in cartons {
     if not known.add(carton.id) { fail Refusal.duplicate }
   }
 
   if known.size > max_cartons { fail Refusal.too_many }
   @due.extend(cartons)
+  @replan()
+}
+
+pub fn Cell.open_pallet(edit self, space: Dimensions) {
+  if @pallet is some(pallet) and pallet.status is :building { fail Refusal.in_use }
+  @pallet = Pallet.new(space, @rules)
+  @replan()
+}
+
+// ## What robots do
+
+// A robot that asks again before it has reported gets the same placement, in case the first answer
+// was lost.
+pub fn Cell.next(edit self, robot: Name) -> Instruction {
+  // A robot is only ever sent to a placement that's recorded as its own.
+  claim if result is :place(placement) {
+    @pallet is some(pallet)
+      and pallet.handouts.get(placement.carton.id) == Handout { placement, robot, progress: :held }
+  }
+
+  edit pallet = @pallet else return :wait(:no_pallet)
+  if pallet.held_by(robot) is some(placement) { return :place(placement) }
+  if pallet.status is not :building { return :wait(:no_pallet) }
+
+  placement = pallet.hand_out(robot)
+    else return :wait(if pallet.is_layer_under_way() { :layer_busy } else { :no_cartons })
+  @due.retain(carton => carton.id != placement.carton.id)
+  :place(placement)
+}
+
+pub fn Cell.confirm(edit self, id: Name, robot: Name) {
+  edit pallet = @pallet else fail Refusal.not_yours
+  was_under_way = pallet.is_layer_under_way()
+  pallet.confirm(id, robot)
+  if was_under_way and not pallet.is_layer_under_way() { @replan() }
+}
+
+fn Cell.replan(edit self) {
+  if edit @pallet is some(pallet) { pallet.replan(@due) }
 }

@@ -1,4 +1,4 @@
-// placement-server --listen HOST:PORT
+// placement-server --listen HOST:PORT [--support PERCENT] [--offset MM]
 //
 // Hands stacking robots their next placement. ROBOT_TOKENS and OPERATOR_TOKENS say who may connect.
 // README.md describes them, and the protocol.
@@ -10,15 +10,20 @@ import tasks
 import server/mailbox
 import ./access { Roster }
 import ./clients
+import ./geometry { Coordinate }
 import ./owner { Requests }
+import ./rules { Percent, Rules }
 
 data Options is cli.Cli {
-  listen: net.Address,  // where robots and consoles connect
+  listen: net.Address,      // where robots and consoles connect
+  support: Percent = 75,    // the percentage of a carton's footprint that has to be supported
+  offset: Coordinate = 30,  // seams have to be more than this many millimetres from those below
 }
 
 // The exit code is 2 for a bad setting, and 1 for any other failure.
 fn main() {
   options = cli.read<Options>("placement-server")
+  rules = Rules { support_percent: options.support, seam_offset: options.offset }
   roster = Roster.from_env()
   _ = sockets.until_signal([:term, :int], 5s, () => {
     _serving = serving.begin()
@@ -28,7 +33,7 @@ fn main() {
     with Requests = mailbox.new() {
       tasks.cancel_when(
         () => clients.serve(listener.id(), roster),
-        () => owner.serve(roster.cells()),
+        () => owner.serve(roster.cells(), rules),
       )
     }
   })

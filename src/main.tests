@@ -1,18 +1,19 @@
 // These tests run the real main on a simulated network and clock.
+import tasks
 import server/scenarios { checkpoint, send_sigterm, wait, write_bytes }
 
 const robot_tokens = "east/r1:token-of-robot-r1,east/r2:token-of-robot-r2,west/r3:token-of-robot-r3"
 const operator_tokens = "ann:token-of-operator"
 
 // Starts the server, and signs in the consoles ann and bob and the robots r1, r2 and r3.
-fn with_server(scenario: fn()) {
+fn with_server(flags: [Text] = [], scenario: fn()) {
   settings = [
     "--listen",
     "127.0.0.1:8090",
     "ROBOT_TOKENS={robot_tokens}",
     "OPERATOR_TOKENS={operator_tokens}",
   ]
-  scenarios.run(main, settings: settings.map(it => it[..]), () => {
+  scenarios.run(main, settings: (flags + settings).map(it => it[..]), () => {
     for name in ["ann", "bob"] { expect send(name, "login token-of-operator\n") == "ok\n" }
     for name in ["r1", "r2", "r3"] { expect send(name, "login token-of-robot-{name}\n") == "ok\n" }
     scenario()
@@ -115,5 +116,78 @@ test "the server doesn't start with a robot that has no cell, or an operator's t
     since = checkpoint()
     _ = scenarios.start([])
     expect since.exit_codes() == [2]
+  })
+}
+
+test "two robots build a pallet, layer by layer" with scenarios {
+  with_server(() => {
+    expect send("r1", "next\n") == "wait no_pallet\n"
+    expect send("ann", "open east 1200 800 400\nopen east 1200 800 400\n") == "ok\nerr in_use\n"
+    expect send("r1", "next\n") == "wait no_cartons\n"
+    expect send("ann", "due east 600 800 200 a b c d\n") == "ok\n"
+
+    expect send("r1", "next\n") == "place a 0 0 0 0\n"
+    expect send("r2", "next\nplaced a\nplaced b\nnext\n")
+      == "place b 600 0 0 0\nerr not_yours\nok\nwait layer_busy\n"
+    expect send("r3", "next\nplaced a\n") == "wait no_pallet\nerr not_yours\n"
+    expect send("r1", "placed a\nnext\n") == "ok\nplace c 31 0 200 0\n"
+    expect send("bob", "plan east\n") == """
+      plan east
+      pallet 1200 800 400 building
+      layer 1
+      placed a 600 800 200 0 0 0 0 r1
+      placed b 600 800 200 600 0 0 0 r2
+      layer 2
+      held c 600 800 200 31 0 200 0 r1
+      due d 600 800 200
+      done
+
+      """
+
+    expect send("r1", "placed c\nnext\n") == "ok\nwait no_pallet\n"
+    expect send("bob", "plan east\n").contains("pallet 1200 800 400 full\n")
+    expect send("ann", "due east 1 1 1 a\nopen east 600 800 400\n") == "err duplicate\nok\n"
+    expect send("r2", "next\n") == "place d 0 0 0 0\n"
+  })
+}
+
+test "a robot that lost an answer can repeat its request" with scenarios {
+  with_server(() => {
+    expect send("ann", "due east 600 800 200 a b\nopen east 1200 800 400\n") == "ok\nok\n"
+    expect send("r1", "next\n") == "place a 0 0 0 0\n"
+    scenarios.close("r1")
+    expect send("r2", "next\n") == "place b 600 0 0 0\n"
+    expect send("r1", "login token-of-robot-r1\nnext\n") == "ok\nplace a 0 0 0 0\n"
+    expect send("r1", "placed a\nplaced a\n") == "ok\nok\n"
+  })
+}
+
+test "of two robots that ask at once for the only carton, one gets it" with scenarios {
+  with_server(() => {
+    expect send("ann", "due east 400 300 200 a\nopen east 1200 800 400\n") == "ok\nok\n"
+    replies = simulate(only: [], () => tasks.map(["r1", "r2"], robot => send(robot, "next\n")))
+    expect replies.sorted() == ["place a 0 0 0 0\n", "wait layer_busy\n"]
+  })
+}
+
+// The second layer's only carton is twice as long as what it rests on.
+test "--support sets how much of a carton has to be supported" with scenarios {
+  (percent, answer) = each(("50", "place b 0 0 200 0\n"), ("51", "wait no_pallet\n"))
+  with_server(["--support", percent], () => {
+    expect send("ann", "due east 600 600 200 a\nopen east 1200 600 400\n") == "ok\nok\n"
+    expect send("r1", "next\nplaced a\n") == "place a 0 0 0 0\nok\n"
+    expect send("ann", "due east 1200 600 200 b\n") == "ok\n"
+    expect send("r1", "next\n") == answer
+  })
+}
+
+// The first layer's seam is at 600, and the second's could only be at 500 or 700.
+test "--offset sets how far apart seams have to be" with scenarios {
+  (offset, count) = each(("99", 2), ("100", 1))
+  with_server(["--offset", offset], () => {
+    expect send("ann", "due east 600 100 200 a b\nopen east 1200 100 400\n") == "ok\nok\n"
+    _ = send("r1", "next\nplaced a\nnext\nplaced b\n")
+    expect send("ann", "due east 500 100 200 c\ndue east 700 100 200 d\n") == "ok\nok\n"
+    expect send("ann", "plan east\n").count("planned") == count
   })
 }

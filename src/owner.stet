@@ -3,13 +3,15 @@ import tasks
 import server/mailbox
 import ./cartons { Name }
 import ./cell { Cell }
-import ./protocol { Command, Request }
+import ./protocol { Request }
+import ./replies
+import ./rules { Rules }
 
 pub shared port Requests = mailbox.Mailbox<Request, Text>
 
 // Answers requests until this task is canceled.
-pub fn serve(cell_names: [Name]) {
-  var cells = Map.of(cell_names, name => (name, Cell.new()))
+pub fn serve(cell_names: [Name], rules: Rules) {
+  var cells = Map.of(cell_names, name => (name, Cell.new(rules)))
   mailbox.serve(Requests, request => {
     edit cell = cells.get(request.cell) else return "err unknown_cell\n"
     answer(edit cell, request)
@@ -20,7 +22,7 @@ pub fn serve(cell_names: [Name]) {
 fn answer(edit cell: Cell, request: Request) -> Text {
   (changed, reply) = tasks.isolated(() => {
     var draft = copy cell
-    text = run(edit draft, request.command) catch refusal { "err {refusal.name}\n" }
+    text = run(edit draft, request) catch refusal { "err {refusal.name}\n" }
     (draft, text)
   }) catch report {
     Log.line("a request to cell {request.cell} was stopped: {report}")
@@ -31,9 +33,13 @@ fn answer(edit cell: Cell, request: Request) -> Text {
   reply
 }
 
-fn run(edit cell: Cell, command: Command) -> Text {
-  match command {
+fn run(edit cell: Cell, request: Request) -> Text {
+  match request.command {
+    :next(robot) => return replies.instruction(cell.next(robot))
+    :placed(id, robot) => cell.confirm(id, robot)
     :due(cartons) => cell.announce(cartons)
+    :open(space) => cell.open_pallet(space)
+    :plan => return replies.plan(request.cell, cell)
   }
 
   "ok\n"

@@ -2,7 +2,13 @@
 import ./access { Caller }
 import ./cartons { Carton, Dimensions, Length, Name }
 
-pub type Command = due(List<Carton>)
+pub type Command =
+  | next(robot: Name)
+  | placed(carton: Name, robot: Name)
+  | due(List<Carton>)
+  | open(Dimensions)
+  | plan
+
 pub data Request { cell: Name, command: Command }
 
 // Returns the token in a connection's first line.
@@ -11,14 +17,31 @@ pub fn parse_login(line: Str) -> Str? {
   token
 }
 
+// An operator names the cell after the verb, and a robot's requests are about its own cell. Neither
+// can make the other's requests.
 pub fn parse(line: Str, caller: Caller) -> Request? {
-  if caller is not :operator { return none }
   words = line.words().list()
-  [verb, cell, ..] = words else return none
-  Request { cell: try Name.of(cell), command: try parse_command(verb, words[2..]) }
+  match caller {
+    :robot(robot) => Request {
+      cell: robot.cell,
+      command: try parse_robot_command(words, robot.name),
+    }
+    :operator => {
+      [verb, cell, ..] = words else return none
+      Request { cell: try Name.of(cell), command: try parse_operator_command(verb, words[2..]) }
+    }
+  }
 }
 
-fn parse_command(verb: Str, arguments: [Str]) -> Command? {
+fn parse_robot_command(words: [Str], robot: Name) -> Command? {
+  match words {
+    ["next"] => :next(robot)
+    ["placed", id] => :placed(try Name.of(id), robot)
+    else => none
+  }
+}
+
+fn parse_operator_command(verb: Str, arguments: [Str]) -> Command? {
   match (verb, arguments) {
     ("due", [length, width, height, _, ..]) => {
       size = try parse_dimensions(length, width, height)
@@ -26,6 +49,8 @@ fn parse_command(verb: Str, arguments: [Str]) -> Command? {
       for id in arguments[3..] { cartons.push(Carton { id: try Name.of(id), size }) }
       :due(cartons)
     }
+    ("open", [length, width, height]) => :open(try parse_dimensions(length, width, height))
+    ("plan", []) => :plan
     else => none
   }
 }

@@ -3,3 +3,4 @@ pub type Refusal =
   | duplicate  // The cell already knows a carton with that barcode.
   | too_many   // The cell knows as many cartons as it may.
   | not_yours  // That carton wasn't handed to this robot.
+  | in_use     // The cell's last pallet isn't finished.

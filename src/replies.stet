@@ -1,0 +1,46 @@
+// Writes the lines that the server sends. README.md describes the protocol.
+import ./cartons { Carton, Dimensions, Name }
+import ./cell { Cell, Instruction }
+import ./geometry { Placement }
+import ./pallet { Pallet }
+
+pub fn instruction(given: Instruction) -> Text {
+  match given {
+    :place(placement) => "place {placement.carton.id} {position(placement)}\n"
+    :wait(reason) => "wait {reason.name}\n"
+  }
+}
+
+// Lists the pallet's cartons from the deck up, and then those that have no place yet.
+pub fn plan(name: Name, cell: Cell) -> Text {
+  var text = "plan {name}\n", planned = Set<Name>()
+  if cell.pallet is some(pallet) {
+    text.add("pallet {dimensions(pallet.stack.top.space)} {pallet.status.name}\n")
+    for index, layer in pallet.stack.lower + [pallet.stack.top] {
+      text.add(if layer.placements.is_empty() { "" } else { "layer {index + 1}\n" })
+      for placement in layer.placements { text.add(stacked_carton(pallet, placement)) }
+    }
+
+    planned.extend(pallet.planned().map(placement => placement.carton.id))
+  }
+
+  for waiting in cell.due {
+    if not planned.has(waiting.id) { text.add("due {carton(waiting)}\n") }
+  }
+
+  text + "done\n"
+}
+
+fn stacked_carton(pallet: Pallet, placement: Placement) -> Text {
+  details = "{carton(placement.carton)} {position(placement)}"
+  handout = pallet.handouts.get(placement.carton.id) else return "planned {details}\n"
+  "{handout.progress.name} {details} {handout.robot}\n"
+}
+
+fn carton(it: Carton) -> Text { "{it.id} {dimensions(it.size)}" }
+
+fn dimensions(size: Dimensions) -> Text { "{size.length} {size.width} {size.height}" }
+
+fn position(placement: Placement) -> Text {
+  "{placement.x} {placement.y} {placement.z} {placement.turn.degrees}"
+}
