@@ -74,6 +74,24 @@ pub fn Cell.confirm(edit self, id: Name, robot: Name) {
   if was_under_way and not pallet.is_layer_under_way() { @replan() }
 }
 
+// A robot may report the carton that it holds, or any that's still on the conveyor.
+pub fn Cell.reject(edit self, id: Name, robot: Name) {
+  if edit @pallet is some(pallet) and pallet.handouts.has(id) {
+    pallet.reject(id, robot)
+  } else {
+    @remove_from_conveyor(id)
+  }
+
+  @replan()
+}
+
+// ## Helpers
+
+fn Cell.remove_from_conveyor(edit self, id: Name) {
+  index = @due.find_where(carton => carton.id == id) else fail Refusal.unknown_carton
+  _ = @due.remove(index)
+}
+
 fn Cell.replan(edit self) {
   if edit @pallet is some(pallet) { pallet.replan(@due) }
 }

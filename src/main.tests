@@ -191,3 +191,36 @@ test "--offset sets how far apart seams have to be" with scenarios {
     expect send("ann", "plan east\n").count("planned") == count
   })
 }
+
+test "a rejected carton's spot goes to another, and its barcode can't come back" with scenarios {
+  with_server(() => {
+    expect send("ann", "due east 600 800 200 a b c\nopen east 1200 800 400\n") == "ok\nok\n"
+    expect send("r1", "next\nplaced a\nnext\n") == "place a 0 0 0 0\nok\nplace b 600 0 0 0\n"
+    expect send("r2", "reject b\nreject z\n") == "err not_yours\nerr unknown_carton\n"
+    expect send("r1", "reject a\nreject b\nreject b\nplaced b\n")
+      == "err placed\nok\nok\nerr rejected\n"
+    expect send("ann", "due east 600 800 200 b\n") == "err duplicate\n"
+    expect send("r2", "next\n") == "place c 600 0 0 0\n"
+  })
+}
+
+test "a carton that's rejected on the conveyor is replaced by smaller ones" with scenarios {
+  with_server(() => {
+    expect send("ann", "due east 600 800 200 a b\nopen east 1200 800 200\n") == "ok\nok\n"
+    expect send("r1", "next\nplaced a\n") == "place a 0 0 0 0\nok\n"
+    expect send("ann", "due east 600 400 200 c d\n") == "ok\n"
+    expect send("ann", "plan east\n").contains("planned b")
+
+    expect send("r2", "reject b\n") == "ok\n"
+    expect send("ann", "plan east\n") == """
+      plan east
+      pallet 1200 800 200 building
+      layer 1
+      placed a 600 800 200 0 0 0 0 r1
+      planned c 600 400 200 600 0 0 0
+      planned d 600 400 200 600 400 0 0
+      done
+
+      """
+  })
+}

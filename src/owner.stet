@@ -37,6 +37,7 @@ fn run(edit cell: Cell, request: Request) -> Text {
   match request.command {
     :next(robot) => return replies.instruction(cell.next(robot))
     :placed(id, robot) => cell.confirm(id, robot)
+    :reject(id, robot) => cell.reject(id, robot)
     :due(cartons) => cell.announce(cartons)
     :open(space) => cell.open_pallet(space)
     :plan => return replies.plan(request.cell, cell)

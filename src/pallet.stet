@@ -7,7 +7,7 @@ import ./refusal { Refusal }
 import ./rules { Rules }
 import ./stack { Stack }
 
-pub type Progress = held | placed
+pub type Progress = held | placed | rejected
 pub data Handout { placement: Placement, robot: Name, progress: Progress = :held }
 
 pub type Status = building | full
@@ -18,9 +18,11 @@ pub type Pallet {
   pub readonly handouts: Map<Name, Handout> = Map(),  // By carton.
   pub readonly status: Status = :building,
 }
-  // A carton that was handed out stays in the stack, just where its robot was told to put it.
+  // Unless it's rejected, a carton that was handed out stays just where its robot was told to put
+  // it.
   claim every id, handout in @handouts {
-    handout.placement.carton.id == id and @stack.has(handout.placement)
+    handout.placement.carton.id == id
+      and (handout.progress is :rejected or @stack.has(handout.placement))
   }
 
   // Whatever carries a layer has really been placed.
@@ -28,7 +30,7 @@ pub type Pallet {
     every placement in layer.placements { is_placed(@handouts, placement) }
   }
 
-  // A handout is never forgotten, moved or passed to another robot, and a placed carton stays so.
+  // A handout is never forgotten, moved or passed to another robot, and its outcome is final.
   claim every method {
     every id, was in old @handouts {
       @handouts.get(id) is some(now)
@@ -84,7 +86,23 @@ pub fn Pallet.hand_out(edit self, robot: Name) -> Placement? {
 pub fn Pallet.confirm(edit self, id: Name, robot: Name) {
   edit handout = @handouts.get(id) else fail Refusal.not_yours
   if handout.robot != robot { fail Refusal.not_yours }
+  if handout.progress is :rejected { fail Refusal.rejected }
   handout.progress = :placed
+}
+
+// Records that the robot's carton will never be placed, which frees its spot for the next replan.
+// Saying so again does no harm.
+pub fn Pallet.reject(edit self, id: Name, robot: Name) {
+  // Nothing is ever planned on top of the rejected carton.
+  claim if succeeds {
+    every placement: Placement { placement.carton.id != id or not @stack.has(placement) }
+  }
+
+  edit handout = @handouts.get(id) else fail Refusal.not_yours
+  if handout.robot != robot { fail Refusal.not_yours }
+  if handout.progress is :placed { fail Refusal.placed }
+  handout.progress = :rejected
+  @stack.remove(id)
 }
 
 // Plans the rest of the top layer with the cartons that are due, around those that have been handed

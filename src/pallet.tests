@@ -69,3 +69,24 @@ test "the next layer waits for the last carton of this one" {
   bench.pallet.replan(bench.due)
   expect bench.hand_out("r1")?.z == 200 and bench.pallet.held_by("r2") is none
 }
+
+test "a rejection anywhere in the second layer keeps the interlock, and moves nothing" {
+  before_rejection = each(8..14)
+  var bench = Bench {}, placed = List<Placement>()
+  bench.supply(14)
+  for _ in 0..before_rejection {
+    placement = bench.hand_out("r1") else panic("two layers take 14 cartons")
+    bench.pallet.confirm(placement.carton.id, "r1")
+    bench.pallet.replan(bench.due)
+    placed.push(placement)
+  }
+
+  rejected = bench.hand_out("r1") else panic("two layers take 14 cartons")
+  bench.pallet.reject(rejected.carton.id, "r1")
+  bench.supply(6, length: 250)
+  rest = bench.build()
+  expect rest.count(it => it.z == 200) >= 14 - before_rejection
+  expect audit.fault(placed + rest, space, usual_rules) == ""
+  expect (bench.pallet.stack.lower + [bench.pallet.stack.top]).flat_map(it => it.placements)
+    == placed + rest
+}

@@ -5,6 +5,7 @@ import ./cartons { Carton, Dimensions, Length, Name }
 pub type Command =
   | next(robot: Name)
   | placed(carton: Name, robot: Name)
+  | reject(carton: Name, robot: Name)
   | due(List<Carton>)
   | open(Dimensions)
   | plan
@@ -37,6 +38,7 @@ fn parse_robot_command(words: [Str], robot: Name) -> Command? {
   match words {
     ["next"] => :next(robot)
     ["placed", id] => :placed(try Name.of(id), robot)
+    ["reject", id] => :reject(try Name.of(id), robot)
     else => none
   }
 }
