@@ -11,6 +11,7 @@ const max_cartons = 10_000
 
 // Why a robot has nothing to do for now.
 pub type Wait =
+  | paused      // An operator has paused the cell.
   | no_pallet   // No pallet is being built.
   | no_cartons  // No carton is due that the pallet could take.
   | layer_busy  // The rest of the layer is in other robots' hands.
@@ -19,6 +20,7 @@ pub type Instruction = place(Placement) | wait(Wait)
 
 pub type Cell {
   rules: Rules,
+  pub readonly is_paused: Bool = false,
   pub readonly due: List<Carton> = [],  // The cartons that no robot has been handed, oldest first.
   pub readonly pallet: Pallet? = none,  // The latest one, which stays until the next is opened.
 }
@@ -41,8 +43,37 @@ pub fn Cell.announce(edit self, cartons: [Carton]) {
 }
 
 pub fn Cell.open_pallet(edit self, space: Dimensions) {
-  if @pallet is some(pallet) and pallet.status is :building { fail Refusal.in_use }
+  // No robot can bring a placement for the last pallet to the new one.
+  claim if succeeds and old @pallet is some(last) {
+    every _, handout in last.handouts { handout.progress is not :held }
+  }
+
+  if @pallet is some(pallet) and (pallet.status is :building or pallet.has_held_cartons()) {
+    fail Refusal.in_use
+  }
+
   @pallet = Pallet.new(space, @rules)
+  @replan()
+}
+
+pub fn Cell.end_pallet(edit self) {
+  edit pallet = @pallet else fail Refusal.no_pallet
+  pallet.end()
+}
+
+pub fn Cell.set_paused(edit self, is_paused: Bool) { @is_paused = is_paused }
+
+// Takes out a carton that's due, or one that's held by a robot that has broken down. That robot's
+// spot may be given to another, so the cell has to be stopped while someone makes sure it's empty.
+pub fn Cell.withdraw(edit self, id: Name) {
+  if edit @pallet is some(pallet) and pallet.handouts.get(id) is some(handout) {
+    is_running = pallet.status is :building and not @is_paused
+    if handout.progress is :held and is_running { fail Refusal.held }
+    pallet.reject(id, handout.robot)
+  } else {
+    @remove_from_conveyor(id)
+  }
+
   @replan()
 }
 
@@ -57,6 +88,10 @@ pub fn Cell.next(edit self, robot: Name) -> Instruction {
       and pallet.handouts.get(placement.carton.id) == Handout { placement, robot, progress: :held }
   }
 
+  // It's sent nowhere while the cell is paused.
+  claim if old @is_paused { result == :wait(:paused) }
+
+  if @is_paused { return :wait(:paused) }
   edit pallet = @pallet else return :wait(:no_pallet)
   if pallet.held_by(robot) is some(placement) { return :place(placement) }
   if pallet.status is not :building { return :wait(:no_pallet) }

@@ -132,7 +132,7 @@ test "two robots build a pallet, layer by layer" with scenarios {
     expect send("r3", "next\nplaced a\n") == "wait no_pallet\nerr not_yours\n"
     expect send("r1", "placed a\nnext\n") == "ok\nplace c 31 0 200 0\n"
     expect send("bob", "plan east\n") == """
-      plan east
+      plan east running
       pallet 1200 800 400 building
       layer 1
       placed a 600 800 200 0 0 0 0 r1
@@ -213,7 +213,7 @@ test "a carton that's rejected on the conveyor is replaced by smaller ones" with
 
     expect send("r2", "reject b\n") == "ok\n"
     expect send("ann", "plan east\n") == """
-      plan east
+      plan east running
       pallet 1200 800 200 building
       layer 1
       placed a 600 800 200 0 0 0 0 r1
@@ -222,5 +222,58 @@ test "a carton that's rejected on the conveyor is replaced by smaller ones" with
       done
 
       """
+  })
+}
+
+test "a paused cell sends no robot anywhere, but still takes reports" with scenarios {
+  with_server(() => {
+    for cell in ["east", "west"] {
+      expect send("ann", "due {cell} 600 800 200 a b\nopen {cell} 1200 800 400\n") == "ok\nok\n"
+    }
+
+    expect send("r1", "next\n") == "place a 0 0 0 0\n"
+    expect send("ann", "pause east\nplan east\n").starts_with("ok\nplan east paused\n")
+    expect send("r1", "next\nplaced a\nnext\n") == "wait paused\nok\nwait paused\n"
+    expect send("r3", "next\n") == "place a 0 0 0 0\n"
+    expect send("bob", "resume east\n") == "ok\n"
+    expect send("r1", "next\n") == "place b 600 0 0 0\n"
+  })
+}
+
+test "a pallet that's ended early waits for held cartons, and the rest go to the next"
+    with scenarios {
+  with_server(() => {
+    expect send("ann", "end east\n") == "err no_pallet\n"
+    expect send("ann", "due east 600 800 200 a b\nopen east 1200 800 400\n") == "ok\nok\n"
+    expect send("r1", "next\n") == "place a 0 0 0 0\n"
+    expect send("ann", "end east\nopen east 1200 800 400\nplan east\n") == """
+      ok
+      err in_use
+      plan east running
+      pallet 1200 800 400 ending
+      layer 1
+      held a 600 800 200 0 0 0 0 r1
+      due b 600 800 200
+      done
+
+      """
+
+    expect send("r2", "next\n") == "wait no_pallet\n"
+    expect send("r1", "placed a\nnext\n") == "ok\nwait no_pallet\n"
+    expect send("ann", "plan east\n").contains("pallet 1200 800 400 ended\n")
+    expect send("ann", "open east 1200 800 400\n") == "ok\n"
+    expect send("r2", "next\n") == "place b 0 0 0 0\n"
+  })
+}
+
+test "a broken robot's carton can be withdrawn, but not while the cell runs" with scenarios {
+  with_server(() => {
+    expect send("ann", "due east 1200 800 200 a b c\nopen east 1200 800 400\n") == "ok\nok\n"
+    expect send("r1", "next\n") == "place a 0 0 0 0\n"
+    expect send("ann", "withdraw east a\nwithdraw east b\n") == "err held\nok\n"
+    expect send("ann", "pause east\nwithdraw east a\nresume east\n") == "ok\nok\nok\n"
+    expect send("r2", "next\nplaced c\n") == "place c 0 0 0 0\nok\n"
+    expect send("r1", "placed a\n") == "err rejected\n"
+    expect send("ann", "withdraw east c\nwithdraw east b\n") == "err placed\nerr unknown_carton\n"
   })
 }

@@ -40,6 +40,10 @@ fn run(edit cell: Cell, request: Request) -> Text {
     :reject(id, robot) => cell.reject(id, robot)
     :due(cartons) => cell.announce(cartons)
     :open(space) => cell.open_pallet(space)
+    :withdraw(id) => cell.withdraw(id)
+    :end => cell.end_pallet()
+    :pause => cell.set_paused(true)
+    :resume => cell.set_paused(false)
     :plan => return replies.plan(request.cell, cell)
   }
 

@@ -10,7 +10,7 @@ import ./stack { Stack }
 pub type Progress = held | placed | rejected
 pub data Handout { placement: Placement, robot: Name, progress: Progress = :held }
 
-pub type Status = building | full
+pub type Status = building | full | ended
 
 // A carton of the stack that has no handout is only planned, and a replan may move it.
 pub type Pallet {
@@ -40,6 +40,13 @@ pub type Pallet {
     }
   }
 
+  // Once a pallet is full or has been ended, no more cartons are handed out for it.
+  claim every method {
+    if old @status is not :building {
+      @status == old @status and @handouts.size == (old @handouts).size
+    }
+  }
+
 fn is_placed(handouts: Map<Name, Handout>, placement: Placement) -> Bool {
   handouts.get(placement.carton.id) is some(handout) and handout.progress is :placed
 }
@@ -56,6 +63,11 @@ pub fn Pallet.planned(self) -> List<Placement> {
 // Whether some carton of the top layer is still planned or held.
 pub fn Pallet.is_layer_under_way(self) -> Bool {
   not @stack.top.placements.all(placement => is_placed(@handouts, placement))
+}
+
+// Whether some robot may still be on its way to this pallet.
+pub fn Pallet.has_held_cartons(self) -> Bool {
+  @handouts.any((_, handout) => handout.progress is :held)
 }
 
 pub fn Pallet.held_by(self, robot: Name) -> Placement? {
@@ -77,6 +89,7 @@ pub fn Pallet.hand_out(edit self, robot: Name) -> Placement? {
       and @handouts.get(placement.carton.id) == Handout { placement, robot, progress: :held }
   }
 
+  if @status is not :building { return none }
   placement = try @planned().first()
   @handouts[placement.carton.id] = Handout { placement, robot }
   placement
@@ -105,16 +118,22 @@ pub fn Pallet.reject(edit self, id: Name, robot: Name) {
   @stack.remove(id)
 }
 
+// Gives up the planned cartons. Those that robots hold are still placed or rejected.
+pub fn Pallet.end(edit self) {
+  claim @status is not :building
+
+  if @status is not :building { return }
+  @clear_plan()
+  @status = :ended
+}
+
 // Plans the rest of the top layer with the cartons that are due, around those that have been handed
 // out. If that layer is complete, it plans the next, and if nothing fits there the pallet is full.
 pub fn Pallet.replan(edit self, due: [Carton]) {
   if @status is not :building { return }
 
   earlier_plan = @planned()
-  for placement in earlier_plan { @stack.remove(placement.carton.id) }
-
-  // A layer that nobody has started on is given up, in case a new carton fills a gap under it.
-  @stack.drop_empty_layer()
+  @clear_plan()
   @plan_top_layer(due, earlier_plan)
   if @is_layer_under_way() or @stack.top.placements.is_empty() { return }
 
@@ -126,6 +145,12 @@ pub fn Pallet.replan(edit self, due: [Carton]) {
   @stack.drop_empty_layer()
   bare_deck = Layer.first(@stack.top.space, @stack.top.rules)
   if due.any(carton => bare_deck.has_space_for(carton.size)) { @status = :full }
+}
+
+// A layer that nobody has started on is given up too, in case a new carton fills a gap under it.
+fn Pallet.clear_plan(edit self) {
+  for placement in @planned() { @stack.remove(placement.carton.id) }
+  @stack.drop_empty_layer()
 }
 
 fn Pallet.plan_top_layer(edit self, due: [Carton], earlier_plan: [Placement]) {

@@ -8,6 +8,10 @@ pub type Command =
   | reject(carton: Name, robot: Name)
   | due(List<Carton>)
   | open(Dimensions)
+  | withdraw(carton: Name)
+  | end
+  | pause
+  | resume
   | plan
 
 pub data Request { cell: Name, command: Command }
@@ -52,6 +56,10 @@ fn parse_operator_command(verb: Str, arguments: [Str]) -> Command? {
       :due(cartons)
     }
     ("open", [length, width, height]) => :open(try parse_dimensions(length, width, height))
+    ("withdraw", [id]) => :withdraw(try Name.of(id))
+    ("end", []) => :end
+    ("pause", []) => :pause
+    ("resume", []) => :resume
     ("plan", []) => :plan
     else => none
   }

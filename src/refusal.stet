@@ -7,3 +7,5 @@ pub type Refusal =
   | placed          // That carton is already on the pallet.
   | rejected        // That carton has been rejected.
   | unknown_carton  // The cell knows no carton with that barcode.
+  | held            // A robot holds that carton, and the cell is running.
+  | no_pallet       // No pallet has been opened in the cell.

@@ -13,9 +13,10 @@ pub fn instruction(given: Instruction) -> Text {
 
 // Lists the pallet's cartons from the deck up, and then those that have no place yet.
 pub fn plan(name: Name, cell: Cell) -> Text {
-  var text = "plan {name}\n", planned = Set<Name>()
+  var text = "plan {name} {if cell.is_paused { "paused" } else { "running" }}\n"
+  var planned = Set<Name>()
   if cell.pallet is some(pallet) {
-    text.add("pallet {dimensions(pallet.stack.top.space)} {pallet.status.name}\n")
+    text.add("pallet {dimensions(pallet.stack.top.space)} {status(pallet)}\n")
     for index, layer in pallet.stack.lower + [pallet.stack.top] {
       text.add(if layer.placements.is_empty() { "" } else { "layer {index + 1}\n" })
       for placement in layer.placements { text.add(stacked_carton(pallet, placement)) }
@@ -29,6 +30,11 @@ pub fn plan(name: Name, cell: Cell) -> Text {
   }
 
   text + "done\n"
+}
+
+// An operator mustn't take a pallet away while a robot may still reach for it.
+fn status(pallet: Pallet) -> Text {
+  if pallet.status is :ended and pallet.has_held_cartons() { "ending" } else { pallet.status.name }
 }
 
 fn stacked_carton(pallet: Pallet, placement: Placement) -> Text {
