@@ -5,8 +5,9 @@ import net
 import tasks
 import server/mailbox
 import ./access { Caller, Roster }
+import ./cartons { Name }
 import ./owner { Requests }
-import ./protocol
+import ./protocol { Request }
 
 const max_line_size = 4096
 const sign_in_timeout = 5s
@@ -29,6 +30,8 @@ type Client {
   input: List<u8> = [],
   has_stopped_sending: Bool = false,
   held_back: Text? = none,  // Output that has to wait until the client has read what came before.
+  watched: Set<Name> = Set(),
+  outdated: List<Name> = [],  // The watched cells whose latest plan it hasn't been sent.
 }
 
 // Whether there's a line to answer, or a reason to close the connection.
@@ -52,6 +55,7 @@ pub fn serve(listener: net.ConnId, roster: Roster) {
     while server.connections.next() is some(event) { server.handle(event) }
     round_began = Clock.monotonic()
     for key in server.clients.keys() { server.take_turn(key, round_began) }
+    server.push_plans()
   }
 
   tasks.uncanceled(shutdown_timeout, () => server.close_all())
@@ -148,7 +152,41 @@ fn Server.answer(edit self, key: Key, caller: Caller, line: Str) {
   // A bad line closes the connection, since the client and the server no longer agree.
   request = protocol.parse(line, caller) else return @close(key, "err bad_request\n")
   reply = mailbox.call(Requests, request) catch _ { return @close(key, "err shutting_down\n") }
-  @send(key, reply)
+  @send(key, reply.text)
+
+  if request.command is :watch and reply.outcome is not :refused {
+    if edit @clients.get(key) is some(client) {
+      client.watched.add(request.cell)
+      client.outdated.push_unique(request.cell)
+    }
+  }
+
+  if reply.outcome is :changed {
+    for _, edit client in @clients {
+      if client.watched.has(request.cell) { client.outdated.push_unique(request.cell) }
+    }
+  }
+}
+
+// A console that reads slowly skips to the latest plan, so plans never pile up for it.
+fn Server.push_plans(edit self) {
+  var plans = Map<Name, Text>()
+  for key in @clients.keys() {
+    while @take_cell_to_push(key) is some(cell) {
+      if not plans.has(cell) {
+        reply = mailbox.call(Requests, Request { cell, command: :plan }) catch _ { return }
+        plans[cell] = reply.text
+      }
+
+      @send(key, plans[cell])
+    }
+  }
+}
+
+fn Server.take_cell_to_push(edit self, key: Key) -> Name? {
+  edit client = @clients.get(key) else return none
+  if client.held_back is not none or client.outdated.is_empty() { return none }
+  client.outdated.remove(0)
 }
 
 fn Server.send(edit self, key: Key, text: Str) {

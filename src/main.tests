@@ -277,3 +277,41 @@ test "a broken robot's carton can be withdrawn, but not while the cell runs" wit
     expect send("ann", "withdraw east c\nwithdraw east b\n") == "err placed\nerr unknown_carton\n"
   })
 }
+
+test "a watcher gets the plan at once, and again whenever its cell changes" with scenarios {
+  with_server(() => {
+    expect send("bob", "watch north\nwatch east\n")
+      == "err unknown_cell\nok\nplan east running\ndone\n"
+    expect send("ann", "pause west\nresume east\nend east\n") == "ok\nok\nerr no_pallet\n"
+    expect send("r1", "next\n") == "wait no_pallet\n"
+    expect send("bob", "") == ""
+
+    expect send("ann", "due east 600 800 200 a\n") == "ok\n"
+    expect send("bob", "") == "plan east running\ndue a 600 800 200\ndone\n"
+    expect send("ann", "open east 1200 800 400\n") == "ok\n"
+    expect send("bob", "").contains("planned a 600 800 200 0 0 0 0\n")
+    expect send("r1", "next\n") == "place a 0 0 0 0\n"
+    expect send("bob", "") == send("ann", "plan east\n")
+  })
+}
+
+test "a watcher that stops reading holds nobody up, and skips to the latest plan" with scenarios {
+  with_server(() => {
+    // These make a plan of some 40 KB, so that a few fill the buffers on the way to bob.
+    for line in 0..10 {
+      ids = List.filled_by(50, index => "{line}-{index}".pad_start(64, '0'))
+      expect send("ann", "due east 1 1 1 {ids.join(" ")}\n") == "ok\n"
+    }
+
+    expect send("bob", "watch east\n").count("done\n") == 1
+    for _ in 0..15 {
+      expect send("ann", "pause east\nresume east\n") == "ok\nok\n"
+    }
+
+    expect send("ann", "due east 1 1 1 last\n") == "ok\n"
+
+    backlog = send("bob", "")
+    expect backlog.count("plan east") == backlog.count("done\n") and backlog.count("done\n") < 10
+    expect backlog.ends_with(send("ann", "plan east\n"))
+  })
+}

@@ -13,6 +13,7 @@ pub type Command =
   | pause
   | resume
   | plan
+  | watch
 
 pub data Request { cell: Name, command: Command }
 
@@ -61,6 +62,7 @@ fn parse_operator_command(verb: Str, arguments: [Str]) -> Command? {
     ("pause", []) => :pause
     ("resume", []) => :resume
     ("plan", []) => :plan
+    ("watch", []) => :watch
     else => none
   }
 }
