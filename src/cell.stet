@@ -2,7 +2,7 @@
 // waits, and a request that's refused changes nothing.
 import ./cartons { Carton, Dimensions, Name }
 import ./geometry { Placement }
-import ./pallet { Handout, Pallet }
+import ./pallet { Handout, Pallet, keeps_handouts }
 import ./refusal { Refusal }
 import ./rules { Rules }
 
@@ -24,6 +24,12 @@ pub type Cell {
   pub readonly due: List<Carton> = [],  // The cartons that no robot has been handed, oldest first.
   pub readonly pallet: Pallet? = none,  // The latest one, which stays until the next is opened.
 }
+  // Only opening the next pallet lets go of what was handed out for this one.
+  claim every method except [open_pallet] {
+    if old @pallet is some(before) {
+      @pallet is some(after) and keeps_handouts(before.handouts, after.handouts)
+    }
+  }
 
 pub fn Cell.new(rules: Rules) -> Cell { Cell { rules } }
 

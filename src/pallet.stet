@@ -31,13 +31,11 @@ pub type Pallet {
   }
 
   // A handout is never forgotten, moved or passed to another robot, and its outcome is final.
+  claim every method { keeps_handouts(old @handouts, @handouts) }
+
+  // The pallet is always judged by the size and the rules that it was opened with.
   claim every method {
-    every id, was in old @handouts {
-      @handouts.get(id) is some(now)
-        and now.placement == was.placement
-        and now.robot == was.robot
-        and (was.progress is :held or now.progress == was.progress)
-    }
+    @stack.top.space == old @stack.top.space and @stack.top.rules == old @stack.top.rules
   }
 
   // Once a pallet is full or has been ended, no more cartons are handed out for it.
@@ -47,7 +45,28 @@ pub type Pallet {
     }
   }
 
+pub spec fn keeps_handouts(before: Map<Name, Handout>, after: Map<Name, Handout>) -> Bool {
+  every id, was in before {
+    after.get(id) is some(now)
+      and now.placement == was.placement
+      and now.robot == was.robot
+      and (was.progress is :held or now.progress == was.progress)
+  }
+}
+
+// No robot is sent to where another carton is, or is about to be.
+pub proof fn robots_never_share_a_spot(pallet: Pallet, a: Name, b: Name) {
+  require a != b
+  claim if pallet.handouts.get(a) is some(first) and pallet.handouts.get(b) is some(second) {
+    first.progress is :rejected
+      or second.progress is :rejected
+      or not rules.overlap(first.placement, second.placement)
+  }
+}
+
 fn is_placed(handouts: Map<Name, Handout>, placement: Placement) -> Bool {
+  claim result == (handouts.get(placement.carton.id)?.progress == :placed)
+
   handouts.get(placement.carton.id) is some(handout) and handout.progress is :placed
 }
 
