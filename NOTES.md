@@ -13,3 +13,15 @@
 4. A placement handed to one robot is never handed to another.
 5. A replan never moves a carton that's been placed, or that a robot is on its way to place.
 6. No robot is sent anywhere while its cell is paused, and no new carton goes to a pallet that has ended.
+
+## Other rules
+- A cell builds one pallet at a time. Only one layer is planned ahead, and the next starts once all of this one is reported as placed.
+- Announcing, rejecting or withdrawing a carton replans the cartons that no robot has been handed, so those may move or go back to being due.
+- Planned cartons are handed out oldest first. Cartons stay upright, and their weight isn't considered.
+- A pallet is full, for good, when its layer is complete and the planner finds no place for any carton that's due. A carton that's too large for the empty pallet doesn't count, and stays due until it's withdrawn. If no cartons are due, the pallet stays open.
+- The planner looks at the 100 oldest sizes that are due, and its search is bounded, so it can miss a place. Every client waits while it runs, which is usually for less than 50 ms, and about 0.4 s at the largest sizes.
+- A placement stays with its robot through a disconnection or the end of the pallet, with no time limit.
+- A barcode can't be announced while it's due in that cell, or was handed out for the cell's latest pallet, even if it was then rejected.
+- A cell knows at most 10,000 cartons, counting those handed out for its latest pallet.
+- Any operator may act on any cell.
+- The server takes 512 connections. When it's full, a new one replaces the oldest that hasn't signed in. A client that reads nothing of its replies for a minute is disconnected.

@@ -1,3 +1,89 @@
 # Robot cell placement server
 
-A TCP server that hands stacking robots their next placement. SPEC.md describes it.
+A TCP server that tells stacking robots which carton to take, where to put it and which way round. It plans a pallet one layer at a time, with each layer's seams offset from those below. When a camera rejects a carton, it replans the rest of the layer with the cartons that are still due. Operators announce cartons, open pallets, watch their plans, pause cells and end pallets early.
+
+## Running it
+
+    stet build
+    export ROBOT_TOKENS=east/r1:sample-token-for-r1,east/r2:sample-token-for-r2
+    export OPERATOR_TOKENS=ann:sample-token-for-ann
+    tmp/main --listen 127.0.0.1:7000 --support 75 --offset 30
+
+`--support` is the percentage of a carton's footprint that has to be supported, and seams have to be more than `--offset` millimetres from those below. The values shown are the defaults.
+
+A robot's entry is `CELL/ROBOT:TOKEN`, and the cells are those that have a robot. Give each robot a random token of its own, since the token is all that tells robots apart. Traffic isn't encrypted, so keep the server on the cell's own network. Nothing is saved, and a restart forgets all pallets and cartons.
+
+Here are a console and a robot, with what they send marked `>`:
+
+    console> login sample-token-for-ann
+    ok
+    console> due east 600 800 200 a b c
+    ok
+    console> open east 1200 800 1500
+    ok
+    robot> login sample-token-for-r1
+    ok
+    robot> next
+    place a 0 0 0 0
+    robot> placed a
+    ok
+    robot> next
+    place b 600 0 0 0
+    robot> reject b
+    ok
+    console> plan east
+    plan east running
+    pallet 1200 800 1500 building
+    layer 1
+    placed a 600 800 200 0 0 0 0 r1
+    planned c 600 800 200 600 0 0 0
+    done
+
+## The protocol
+
+A request is one line of words, of up to 4,096 bytes. The first has to be `login TOKEN`, within five seconds. Replies come in order, and are `ok` or `err REASON` unless a table says otherwise. A refused request changes nothing.
+
+Sizes are whole millimetres from 1 to 10,000. A carton's barcode, like a cell's or a robot's name, is up to 64 letters, digits, `-`, `_` or `.`.
+
+| A robot sends | To |
+|-|-|
+| `next` | Get `place CARTON X Y Z TURN`, or `wait REASON`, after which it asks again in a moment. The reasons are `paused`, `no_pallet`, `no_cartons` and `layer_busy` |
+| `placed CARTON` | Report that the carton it holds is on the pallet |
+| `reject CARTON` | Report that the camera rejected the carton it holds, or one that's still on the conveyor |
+
+X runs along the pallet's length from one corner of its deck, Y along its width, and Z upward. They locate the carton's corner that's nearest that origin, once it's turned. TURN is 0 if the carton's length runs along X, and 90 if it runs along Y.
+
+A robot holds one placement at a time, and `next` repeats it until the robot reports. So after a lost reply, reconnect and send the same request again. If a repeated report gets `not_yours` or `unknown_carton`, the carton has already been dealt with.
+
+| An operator sends | To |
+|-|-|
+| `due CELL LENGTH WIDTH HEIGHT CARTON…` | Announce cartons of one size. Pallets are fuller if their cartons are announced well ahead |
+| `open CELL LENGTH WIDTH HEIGHT` | Start on an empty pallet, whose load may be HEIGHT high |
+| `plan CELL` | Get the plan |
+| `watch CELL` | Get `ok`, and then the plan now and after each change, between other replies. A slow reader skips to the latest |
+| `pause CELL`, `resume CELL` | Stop and start handing out placements. A robot that's already moving may still finish and report |
+| `end CELL` | End the pallet early. Its planned cartons stay due |
+| `withdraw CELL CARTON` | Take out a carton that's due. If the cell is paused or the pallet has ended, it may also be one that a broken robot holds. First make sure that it isn't on the pallet and never will be, since its spot is given to another |
+
+A plan has these lines. Don't move a pallet that's `ending`, since a robot still holds a carton for it.
+
+    plan CELL running|paused
+    pallet LENGTH WIDTH HEIGHT building|full|ending|ended        once one has been opened
+    layer NUMBER                                                 before each layer's cartons
+    placed|held CARTON LENGTH WIDTH HEIGHT X Y Z TURN ROBOT
+    planned CARTON LENGTH WIDTH HEIGHT X Y Z TURN
+    due CARTON LENGTH WIDTH HEIGHT                               for each that has no place yet
+    done
+
+src/refusal.stet explains the reasons for refusing a request. Two more are `unknown_cell`, and `internal`, which means a bug that's in the log. The server closes the connection after `bad_request`, `bad_token`, `too_long`, `timed_out`, `shutting_down`, and `replaced`, which means that the same robot has signed in on another.
+
+## What's proved
+
+These hold for each pallet as the server records it, whatever the planner proposes. NOTES.md says what counts as a seam.
+- No two placed, held or planned cartons overlap, and none overhangs the pallet or stands above its height.
+- Each carton above the first layer has the configured share of its footprint on cartons that robots have reported as placed.
+- No seam is within the offset of a seam in the layer below.
+- A placement that's been handed to one robot is never handed to another. No replan moves a carton that's held or placed, and a rejected one is no longer in the stack.
+- A paused cell hands out nothing, and a pallet that's full or ended gets no new handouts. The next pallet can't be opened while a robot holds a carton for the last.
+
+The rest is only tested. That includes that the planner finds places for cartons and how well it fills a pallet, that no announced carton is lost, signing in, passing on the settings, reading requests and writing replies. Simulated robots reject cartons over a failing network, while a separate audit checks at every step what they're told and what a console is shown.
