@@ -83,7 +83,7 @@ These hold for each pallet as the server records it, whatever the planner propos
 - No two placed, held or planned cartons overlap, and none overhangs the pallet or stands above its height.
 - Each carton above the first layer has the configured share of its footprint on cartons that robots have reported as placed.
 - No seam is within the offset of a seam in the layer below.
-- A placement that's been handed to one robot is never handed to another. No replan moves a carton that's held or placed, and a rejected one is no longer in the stack.
+- A placement that's been handed to one robot is never handed to another. No replan moves a carton that's held or placed. Rejecting a held carton takes it out of the stack.
 - A paused cell hands out nothing, and a pallet that's full or ended gets no new handouts. The next pallet can't be opened while a robot holds a carton for the last.
 
 The rest is only tested. That includes that the planner finds places for cartons and how well it fills a pallet, that no announced carton is lost, signing in, passing on the settings, reading requests and writing replies. Simulated robots reject cartons over a failing network, while a separate audit checks at every step what they're told and what a console is shown.

@@ -125,7 +125,7 @@ pub fn Pallet.confirm(edit self, id: Name, robot: Name) {
 // Records that the robot's carton will never be placed, which frees its spot for the next replan.
 // Saying so again does no harm.
 pub fn Pallet.reject(edit self, id: Name, robot: Name) {
-  // Nothing is ever planned on top of the rejected carton.
+  // The carton leaves the stack, so it can't count as support.
   claim if succeeds {
     every placement: Placement { placement.carton.id != id or not @stack.has(placement) }
   }
