@@ -19,19 +19,31 @@ pub type Wait =
 pub type Instruction = place(Placement) | wait(Wait)
 
 pub type Cell {
-  rules: Rules,
+  pub readonly rules: Rules,
   pub readonly is_paused: Bool = false,
   pub readonly due: List<Carton> = [],  // The cartons that no robot has been handed, oldest first.
   pub readonly pallet: Pallet? = none,  // The latest one, which stays until the next is opened.
 }
-  // Only opening the next pallet lets go of what was handed out for this one.
+  // Every pallet is judged by the rules that the cell was made with.
+  claim if @pallet is some(pallet) { pallet.stack.top.rules == @rules }
+  claim every method { @rules == old @rules }
+
+  // Only opening the next pallet changes the size, or lets go of what was handed out for this one.
   claim every method except [open_pallet] {
     if old @pallet is some(before) {
-      @pallet is some(after) and keeps_handouts(before.handouts, after.handouts)
+      @pallet is some(after)
+        and after.stack.top.space == before.stack.top.space
+        and keeps_handouts(before.handouts, after.handouts)
+    } else {
+      @pallet is none
     }
   }
 
-pub fn Cell.new(rules: Rules) -> Cell { Cell { rules } }
+pub fn Cell.new(rules: Rules) -> Cell {
+  claim result.rules == rules and result.due.is_empty() and result.pallet is none
+
+  Cell { rules }
+}
 
 // ## What operators do
 
@@ -49,10 +61,19 @@ pub fn Cell.announce(edit self, cartons: [Carton]) {
 }
 
 pub fn Cell.open_pallet(edit self, space: Dimensions) {
-  // No robot can bring a placement for the last pallet to the new one.
-  claim if succeeds and old @pallet is some(last) {
-    every _, handout in last.handouts { handout.progress is not :held }
+  // The new pallet has the size that was asked for, and nothing on it has been handed out.
+  claim if succeeds {
+    @pallet is some(opened) and opened.stack.top.space == space and opened.handouts.is_empty()
   }
+
+  // It's opened just if the last is finished, and no robot can bring a placement for that one.
+  claim succeeds
+    == if old @pallet is some(last) {
+      last.status is not :building
+        and every _, handout in last.handouts { handout.progress is not :held }
+    } else {
+      true
+    }
 
   if @pallet is some(pallet) and (pallet.status is :building or pallet.has_held_cartons()) {
     fail Refusal.in_use

@@ -71,6 +71,10 @@ fn is_placed(handouts: Map<Name, Handout>, placement: Placement) -> Bool {
 }
 
 pub fn Pallet.new(space: Dimensions, rules: Rules) -> Pallet {
+  claim result.stack.top.space == space and result.stack.top.rules == rules
+  claim result.status is :building and result.handouts.is_empty()
+  claim result.stack.lower.is_empty() and result.stack.top.placements.is_empty()
+
   Pallet { stack: Stack.new(space, rules) }
 }
 

@@ -16,6 +16,9 @@ pub type Stack {
   }
   claim every i in 1..@lower.size { lies_on(@lower[i], @lower[i - 1]) }
 
+  // The top layer's size and rules are those of the whole stack.
+  claim every layer in @lower { layer.space == @top.space and layer.rules == @top.rules }
+
   // No carton reaches into any higher layer.
   claim every layer in @lower { stays_under(layer, @top.floor) }
   claim every i in 0..@lower.size {
