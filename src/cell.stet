@@ -1,5 +1,5 @@
 // One palletising cell: the cartons on its conveyor, and the pallet that they go to. Nothing here
-// waits, and a request that's refused changes nothing.
+// waits.
 import ./cartons { Carton, Dimensions, Name }
 import ./geometry { Placement }
 import ./pallet { Handout, Pallet, keeps_handouts }
@@ -38,6 +38,37 @@ pub type Cell {
       @pallet is none
     }
   }
+
+  // A request that's refused changes nothing.
+  claim every method {
+    if fails { identical(self, old self) }
+  }
+
+  // Only a report marks a carton as placed.
+  claim every method except [confirm] {
+    every id: Name {
+      if @handout(id)?.progress == :placed { (old self).handout(id)?.progress == :placed }
+    }
+  }
+
+  // Only `next` hands a carton out.
+  claim every method except [next] {
+    every id: Name { @handout(id) is none or (old self).handout(id) is not none }
+  }
+
+  // Only a rejection or a withdrawal takes a carton away from its robot.
+  claim every method except [reject, withdraw] {
+    every id: Name {
+      if @handout(id)?.progress == :rejected { (old self).handout(id)?.progress == :rejected }
+    }
+  }
+
+// What was handed out with this barcode for the latest pallet.
+pub spec fn Cell.handout(self, id: Name) -> Handout? { (try @pallet).handouts.get(id) }
+
+spec fn has_same_handouts(before: Cell, after: Cell, but: Name?) -> Bool {
+  every id: Name { id == but or after.handout(id) == before.handout(id) }
+}
 
 pub fn Cell.new(rules: Rules) -> Cell {
   claim result.rules == rules and result.due.is_empty() and result.pallet is none
@@ -93,6 +124,17 @@ pub fn Cell.set_paused(edit self, is_paused: Bool) { @is_paused = is_paused }
 // Takes out a carton that's due, or one that's held by a robot that has broken down. That robot's
 // spot may be given to another, so the cell has to be stopped while someone makes sure it's empty.
 pub fn Cell.withdraw(edit self, id: Name) {
+  claim succeeds
+    == if (old self).handout(id) is some(was) {
+      was.progress is :rejected
+        or (was.progress is :held and (@is_paused or (old @pallet)?.status != :building))
+    } else {
+      any carton in old @due { carton.id == id }
+    }
+
+  claim if succeeds and @handout(id) is some(now) { now.progress is :rejected }
+  claim has_same_handouts(old self, self, but: id)
+
   if edit @pallet is some(pallet) and pallet.handouts.get(id) is some(handout) {
     is_running = pallet.status is :building and not @is_paused
     if handout.progress is :held and is_running { fail Refusal.held }
@@ -115,6 +157,18 @@ pub fn Cell.next(edit self, robot: Name) -> Instruction {
       and pallet.handouts.get(placement.carton.id) == Handout { placement, robot, progress: :held }
   }
 
+  // Until it reports, it gets the same placement and no other.
+  claim every id: Name {
+    if (old self).handout(id) is some(was) and was.robot == robot and was.progress is :held {
+      old @is_paused or result == :place(was.placement)
+    }
+  }
+
+  claim match result {
+    :place(placement) => has_same_handouts(old self, self, but: placement.carton.id)
+    :wait(_) => has_same_handouts(old self, self, but: none)
+  }
+
   // It's sent nowhere while the cell is paused.
   claim if old @is_paused { result == :wait(:paused) }
 
@@ -130,6 +184,14 @@ pub fn Cell.next(edit self, robot: Name) -> Instruction {
 }
 
 pub fn Cell.confirm(edit self, id: Name, robot: Name) {
+  // Only the robot that was handed a carton can report it as placed, and that marks no other.
+  claim succeeds
+    == ((old self).handout(id) is some(was)
+      and was.robot == robot
+      and was.progress is not :rejected)
+  claim if succeeds { @handout(id)?.progress == :placed }
+  claim has_same_handouts(old self, self, but: id)
+
   edit pallet = @pallet else fail Refusal.not_yours
   was_under_way = pallet.is_layer_under_way()
   pallet.confirm(id, robot)
@@ -138,6 +200,16 @@ pub fn Cell.confirm(edit self, id: Name, robot: Name) {
 
 // A robot may report the carton that it holds, or any that's still on the conveyor.
 pub fn Cell.reject(edit self, id: Name, robot: Name) {
+  claim succeeds
+    == if (old self).handout(id) is some(was) {
+      was.robot == robot and was.progress is not :placed
+    } else {
+      any carton in old @due { carton.id == id }
+    }
+
+  claim if succeeds and @handout(id) is some(now) { now.progress is :rejected }
+  claim has_same_handouts(old self, self, but: id)
+
   if edit @pallet is some(pallet) and pallet.handouts.has(id) {
     pallet.reject(id, robot)
   } else {

@@ -30,6 +30,18 @@ pub type Pallet {
     every placement in layer.placements { is_placed(@handouts, placement) }
   }
 
+  // A robot holds at most one placement.
+  claim every a, first in @handouts {
+    every b, second in @handouts {
+      if first.progress is :held and second.progress is :held and first.robot == second.robot {
+        a == b
+      }
+    }
+  }
+
+  // Planning and ending leave the handouts alone.
+  claim every method except [hand_out, confirm, reject] { identical(@handouts, old @handouts) }
+
   // A handout is never forgotten, moved or passed to another robot, and its outcome is final.
   claim every method { keeps_handouts(old @handouts, @handouts) }
 
@@ -93,10 +105,17 @@ pub fn Pallet.has_held_cartons(self) -> Bool {
   @handouts.any((_, handout) => handout.progress is :held)
 }
 
+// The robot holds no placement.
+pub spec fn Pallet.is_idle(self, robot: Name) -> Bool {
+  every _, handout in @handouts { handout.progress is not :held or handout.robot != robot }
+}
+
 pub fn Pallet.held_by(self, robot: Name) -> Placement? {
   claim if result is some(placement) {
     @handouts.get(placement.carton.id) == Handout { placement, robot, progress: :held }
   }
+
+  claim (result is none) == @is_idle(robot)
 
   for _, handout in @handouts {
     if handout.progress is :held and handout.robot == robot { return handout.placement }
@@ -107,6 +126,7 @@ pub fn Pallet.held_by(self, robot: Name) -> Placement? {
 
 // Hands the robot a placement, if any is planned. They're planned in the conveyor's order.
 pub fn Pallet.hand_out(edit self, robot: Name) -> Placement? {
+  proved require @is_idle(robot)
   claim if result is some(placement) {
     not (old @handouts).has(placement.carton.id)
       and @handouts.get(placement.carton.id) == Handout { placement, robot, progress: :held }
