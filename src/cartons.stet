@@ -10,6 +10,10 @@ pub type Name = Text where is_name(it)
 pub data Dimensions { length: Length, width: Length, height: Length }
 pub data Carton { id: Name, size: Dimensions }
 
+pub spec fn have_distinct_ids(cartons: [Carton]) -> Bool {
+  cartons.all_distinct(carton => carton.id)
+}
+
 fn is_name(text: Str) -> Bool {
   1 <= text.size <= max_name_size
     and text.bytes.all(byte => byte is 'a'..='z' | 'A'..='Z' | '0'..='9' | '-' | '_' | '.')

@@ -1,6 +1,6 @@
 // One palletising cell: the cartons on its conveyor, and the pallet that they go to. Nothing here
 // waits.
-import ./cartons { Carton, Dimensions, Name }
+import ./cartons { Carton, Dimensions, Name, have_distinct_ids }
 import ./geometry { Placement }
 import ./pallet { Handout, Pallet, keeps_handouts }
 import ./refusal { Refusal }
@@ -24,6 +24,37 @@ pub type Cell {
   pub readonly due: List<Carton> = [],  // The cartons that no robot has been handed, oldest first.
   pub readonly pallet: Pallet? = none,  // The latest one, which stays until the next is opened.
 }
+  // A carton is either due, once, or has been handed out. Only cartons that are due are planned.
+  claim have_distinct_ids(@due)
+  claim if @pallet is some(pallet) {
+    pallet.has_handed_out_none_of(@due) and pallet.plans_only(@due)
+  }
+
+  // Only an announcement makes a carton due, so one that has left the conveyor can't come back by
+  // itself, even for a later pallet.
+  claim every method except [announce] {
+    every carton in @due { (old @due).has(carton) }
+  }
+
+  // Whatever is handed out was due until then, with that size.
+  claim every method {
+    every id: Name {
+      if @handout(id) is some(now) and (old self).handout(id) is none {
+        (old @due).has(now.placement.carton)
+      }
+    }
+  }
+
+  // No carton is lost. Unless it's rejected or withdrawn, it stays due until a robot holds it.
+  claim every method except [reject, withdraw] {
+    every carton in old @due {
+      @due.has(carton)
+        or (@handout(carton.id) is some(now)
+          and now.placement.carton == carton
+          and now.progress is :held)
+    }
+  }
+
   // Every pallet is judged by the rules that the cell was made with.
   claim if @pallet is some(pallet) { pallet.stack.top.rules == @rules }
   claim every method { @rules == old @rules }
@@ -70,6 +101,13 @@ spec fn has_same_handouts(before: Cell, after: Cell, but: Name?) -> Bool {
   every id: Name { id == but or after.handout(id) == before.handout(id) }
 }
 
+// That carton is no longer due, held or placed, and every other is as it was.
+spec fn has_thrown_out(before: Cell, after: Cell, id: Name) -> Bool {
+  after.due == before.due.filter(carton => carton.id != id)
+    and (after.handout(id) is none or after.handout(id)?.progress == :rejected)
+    and has_same_handouts(before, after, but: id)
+}
+
 pub fn Cell.new(rules: Rules) -> Cell {
   claim result.rules == rules and result.due.is_empty() and result.pallet is none
 
@@ -80,15 +118,26 @@ pub fn Cell.new(rules: Rules) -> Cell {
 
 // Adds cartons to the conveyor.
 pub fn Cell.announce(edit self, cartons: [Carton]) {
-  var known = Set.of(@due.map(carton => carton.id))
-  if @pallet is some(pallet) { known.extend(pallet.handouts.keys()) }
-  for carton in cartons {
-    if not known.add(carton.id) { fail Refusal.duplicate }
+  claim if succeeds { @due == old @due + cartons }
+
+  // They're refused only for a barcode that the cell knows, or for going over its limit.
+  claim succeeds
+    == (have_distinct_ids(old @due + cartons)
+      and (every carton in cartons { (old self).handout(carton.id) is none })
+      and (old @due).size + cartons.size + ((old @pallet)?.handouts.size else 0) <= 10_000)
+
+  ids = @due.map(carton => carton.id) + cartons.map(carton => carton.id)
+  if Set.of(ids).size < ids.size { fail Refusal.duplicate }
+
+  var known = ids.size
+  if @pallet is some(pallet) {
+    if cartons.any(carton => pallet.handouts.has(carton.id)) { fail Refusal.duplicate }
+    known += pallet.handouts.size
   }
 
-  if known.size > max_cartons { fail Refusal.too_many }
+  if known > max_cartons { fail Refusal.too_many }
   @due.extend(cartons)
-  @replan()
+  replan(edit @pallet, @due)
 }
 
 pub fn Cell.open_pallet(edit self, space: Dimensions) {
@@ -111,7 +160,7 @@ pub fn Cell.open_pallet(edit self, space: Dimensions) {
   }
 
   @pallet = Pallet.new(space, @rules)
-  @replan()
+  replan(edit @pallet, @due)
 }
 
 pub fn Cell.end_pallet(edit self) {
@@ -132,18 +181,17 @@ pub fn Cell.withdraw(edit self, id: Name) {
       any carton in old @due { carton.id == id }
     }
 
-  claim if succeeds and @handout(id) is some(now) { now.progress is :rejected }
-  claim has_same_handouts(old self, self, but: id)
+  claim if succeeds { has_thrown_out(old self, self, id) }
 
   if edit @pallet is some(pallet) and pallet.handouts.get(id) is some(handout) {
     is_running = pallet.status is :building and not @is_paused
     if handout.progress is :held and is_running { fail Refusal.held }
     pallet.reject(id, handout.robot)
   } else {
-    @remove_from_conveyor(id)
+    remove_from_conveyor(edit @due, id)
   }
 
-  @replan()
+  replan(edit @pallet, @due)
 }
 
 // ## What robots do
@@ -195,7 +243,7 @@ pub fn Cell.confirm(edit self, id: Name, robot: Name) {
   edit pallet = @pallet else fail Refusal.not_yours
   was_under_way = pallet.is_layer_under_way()
   pallet.confirm(id, robot)
-  if was_under_way and not pallet.is_layer_under_way() { @replan() }
+  if was_under_way and not pallet.is_layer_under_way() { replan(edit @pallet, @due) }
 }
 
 // A robot may report the carton that it holds, or any that's still on the conveyor.
@@ -207,25 +255,28 @@ pub fn Cell.reject(edit self, id: Name, robot: Name) {
       any carton in old @due { carton.id == id }
     }
 
-  claim if succeeds and @handout(id) is some(now) { now.progress is :rejected }
-  claim has_same_handouts(old self, self, but: id)
+  claim if succeeds { has_thrown_out(old self, self, id) }
 
   if edit @pallet is some(pallet) and pallet.handouts.has(id) {
     pallet.reject(id, robot)
   } else {
-    @remove_from_conveyor(id)
+    remove_from_conveyor(edit @due, id)
   }
 
-  @replan()
+  replan(edit @pallet, @due)
 }
 
 // ## Helpers
+// These aren't methods, since a cell's claims don't hold between a change to `due` and the replan.
 
-fn Cell.remove_from_conveyor(edit self, id: Name) {
-  index = @due.find_where(carton => carton.id == id) else fail Refusal.unknown_carton
-  _ = @due.remove(index)
+fn remove_from_conveyor(edit due: List<Carton>, id: Name) {
+  index = due.find_where(carton => carton.id == id) else fail Refusal.unknown_carton
+  _ = due.remove(index)
 }
 
-fn Cell.replan(edit self) {
-  if edit @pallet is some(pallet) { pallet.replan(@due) }
+fn replan(edit latest: Pallet?, due: [Carton]) {
+  proved require have_distinct_ids(due)
+  proved require if latest is some(pallet) { pallet.has_handed_out_none_of(due) }
+
+  if edit latest is some(pallet) { pallet.replan(due) }
 }

@@ -1,5 +1,5 @@
 // One pallet: its stack of placed and planned cartons, and which robot was handed each one.
-import ./cartons { Carton, Dimensions, Name }
+import ./cartons { Carton, Dimensions, Name, have_distinct_ids }
 import ./geometry { Placement }
 import ./layer { Layer }
 import ./planner
@@ -25,9 +25,20 @@ pub type Pallet {
       and (handout.progress is :rejected or @stack.has(handout.placement))
   }
 
-  // Whatever carries a layer has really been placed.
+  // Whatever carries a layer has really been placed, and just there.
   claim every layer in @stack.lower {
-    every placement in layer.placements { is_placed(@handouts, placement) }
+    every placement in layer.placements {
+      is_placed(@handouts, placement) and @handouts.get(placement.carton.id)?.placement == placement
+    }
+  }
+
+  // A carton of the top layer is in it once, and is either planned or where its robot was sent.
+  claim @stack.top.placements.all_distinct(placement => placement.carton.id)
+  claim every placement in @stack.top.placements {
+    match @handouts.get(placement.carton.id) {
+      some(handout) => handout.placement == placement and handout.progress is not :rejected
+      none => @status is :building
+    }
   }
 
   // A robot holds at most one placement.
@@ -74,6 +85,17 @@ pub proof fn robots_never_share_a_spot(pallet: Pallet, a: Name, b: Name) {
       or second.progress is :rejected
       or not rules.overlap(first.placement, second.placement)
   }
+}
+
+// Each carton that's only planned is one of `due`, with the same barcode and size.
+pub spec fn Pallet.plans_only(self, due: [Carton]) -> Bool {
+  every placement in @stack.top.placements {
+    @handouts.has(placement.carton.id) or due.has(placement.carton)
+  }
+}
+
+pub spec fn Pallet.has_handed_out_none_of(self, due: [Carton]) -> Bool {
+  every carton in due { not @handouts.has(carton.id) }
 }
 
 fn is_placed(handouts: Map<Name, Handout>, placement: Placement) -> Bool {
@@ -173,6 +195,9 @@ pub fn Pallet.end(edit self) {
 // Plans the rest of the top layer with the cartons that are due, around those that have been handed
 // out. If that layer is complete, it plans the next, and if nothing fits there the pallet is full.
 pub fn Pallet.replan(edit self, due: [Carton]) {
+  proved require have_distinct_ids(due) and @has_handed_out_none_of(due)
+  claim @plans_only(due)
+
   if @status is not :building { return }
 
   earlier_plan = @planned()
@@ -192,11 +217,25 @@ pub fn Pallet.replan(edit self, due: [Carton]) {
 
 // A layer that nobody has started on is given up too, in case a new carton fills a gap under it.
 fn Pallet.clear_plan(edit self) {
-  for placement in @planned() { @stack.remove(placement.carton.id) }
+  claim @plans_only([])
+
+  planned = @planned()
+  for done, placement in planned {
+    invariant every left in @stack.top.placements {
+      @handouts.has(left.carton.id) or planned[done..].has(left)
+    }
+
+    @stack.remove(placement.carton.id)
+  }
+
   @stack.drop_empty_layer()
 }
 
 fn Pallet.plan_top_layer(edit self, due: [Carton], earlier_plan: [Placement]) {
+  proved require @status is :building and @plans_only([])
+  proved require have_distinct_ids(due) and @has_handed_out_none_of(due)
+  claim @plans_only(due)
+
   var patterns: List<List<Placement>> = [
     earlier_plan.filter(placement => placement.z == @stack.top.floor),
   ]
@@ -205,8 +244,10 @@ fn Pallet.plan_top_layer(edit self, due: [Carton], earlier_plan: [Placement]) {
   chosen = planner.plan(@stack.top, due, patterns)
   by_carton = Map.of(chosen, placement => (placement.carton.id, placement))
   for carton in due {
-    placement = by_carton.get(carton.id) else continue
-    if not @stack.add(placement) {
+    proposed = by_carton.get(carton.id) else continue
+
+    // Only the position is taken from the planner, which isn't proved.
+    if not @stack.add(Placement { ..proposed, carton }) {
       panic("a layer that keeps the rules can be built in any order")
     }
   }
