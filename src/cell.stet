@@ -70,6 +70,19 @@ pub type Cell {
     }
   }
 
+  // A pause lasts until it's lifted, and nothing is handed out meanwhile.
+  claim every method except [set_paused] { @is_paused == old @is_paused }
+  claim every method {
+    if old @is_paused { hands_out_nothing(old self, self) }
+  }
+
+  // A pallet that's full or has ended stays so, and nothing more is handed out for it.
+  claim every method except [open_pallet] {
+    if old @pallet is some(before) and before.status is not :building {
+      @pallet?.status == before.status and hands_out_nothing(old self, self)
+    }
+  }
+
   // A request that's refused changes nothing.
   claim every method {
     if fails { identical(self, old self) }
@@ -83,9 +96,7 @@ pub type Cell {
   }
 
   // Only `next` hands a carton out.
-  claim every method except [next] {
-    every id: Name { @handout(id) is none or (old self).handout(id) is not none }
-  }
+  claim every method except [next] { hands_out_nothing(old self, self) }
 
   // Only a rejection or a withdrawal takes a carton away from its robot.
   claim every method except [reject, withdraw] {
@@ -96,6 +107,10 @@ pub type Cell {
 
 // What was handed out with this barcode for the latest pallet.
 pub spec fn Cell.handout(self, id: Name) -> Handout? { (try @pallet).handouts.get(id) }
+
+spec fn hands_out_nothing(before: Cell, after: Cell) -> Bool {
+  every id: Name { after.handout(id) is none or before.handout(id) is not none }
+}
 
 spec fn has_same_handouts(before: Cell, after: Cell, but: Name?) -> Bool {
   every id: Name { id == but or after.handout(id) == before.handout(id) }
@@ -164,11 +179,17 @@ pub fn Cell.open_pallet(edit self, space: Dimensions) {
 }
 
 pub fn Cell.end_pallet(edit self) {
+  claim succeeds == (@pallet is not none) and @pallet?.status != :building
+
   edit pallet = @pallet else fail Refusal.no_pallet
   pallet.end()
 }
 
-pub fn Cell.set_paused(edit self, is_paused: Bool) { @is_paused = is_paused }
+pub fn Cell.set_paused(edit self, is_paused: Bool) {
+  claim @is_paused == is_paused
+
+  @is_paused = is_paused
+}
 
 // Takes out a carton that's due, or one that's held by a robot that has broken down. That robot's
 // spot may be given to another, so the cell has to be stopped while someone makes sure it's empty.
@@ -217,8 +238,11 @@ pub fn Cell.next(edit self, robot: Name) -> Instruction {
     :wait(_) => has_same_handouts(old self, self, but: none)
   }
 
-  // It's sent nowhere while the cell is paused.
-  claim if old @is_paused { result == :wait(:paused) }
+  // It's sent nowhere while the cell is paused, and otherwise never waits if a carton is planned.
+  claim (result == :wait(:paused)) == old @is_paused
+  claim if not old @is_paused and old @pallet is some(pallet) and not pallet.plans_only([]) {
+    result is :place(_)
+  }
 
   if @is_paused { return :wait(:paused) }
   edit pallet = @pallet else return :wait(:no_pallet)
