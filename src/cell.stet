@@ -112,12 +112,12 @@ spec fn hands_out_nothing(before: Cell, after: Cell) -> Bool {
   every id: Name { after.handout(id) is none or before.handout(id) is not none }
 }
 
-spec fn has_same_handouts(before: Cell, after: Cell, but: Name?) -> Bool {
+pub spec fn has_same_handouts(before: Cell, after: Cell, but: Name?) -> Bool {
   every id: Name { id == but or after.handout(id) == before.handout(id) }
 }
 
 // That carton is no longer due, held or placed, and every other is as it was.
-spec fn has_thrown_out(before: Cell, after: Cell, id: Name) -> Bool {
+pub spec fn has_thrown_out(before: Cell, after: Cell, id: Name) -> Bool {
   after.due == before.due.filter(carton => carton.id != id)
     and (after.handout(id) is none or after.handout(id)?.progress == :rejected)
     and has_same_handouts(before, after, but: id)

@@ -2,8 +2,9 @@
 import tasks
 import server/mailbox
 import ./cartons { Name }
-import ./cell { Cell }
-import ./protocol { Request }
+import ./cell { Cell, has_same_handouts, has_thrown_out }
+import ./pallet { Progress }
+import ./protocol { Command, Request }
 import ./refusal { Refusal }
 import ./replies
 import ./rules { Rules }
@@ -13,17 +14,38 @@ pub data Reply { text: Text, outcome: Outcome }
 
 pub shared port Requests = mailbox.Mailbox<Request, Reply>
 
+type Plant { rules: Rules, cells: Map<Name, Cell> }
+  claim every _, cell in @cells { cell.rules == @rules }
+
 // Answers requests until this task is canceled.
 pub fn serve(cell_names: [Name], rules: Rules) {
-  var cells = Map.of(cell_names, name => (name, Cell.new(rules)))
-  mailbox.serve(Requests, request => {
-    edit cell = cells.get(request.cell) else return refuse("unknown_cell")
-    answer(edit cell, request)
-  })
+  // Every request is carried out on a cell that has these rules.
+  claim before run(cell, _) { cell.rules == rules }
+
+  var plant = Plant { rules, cells: Map.of(cell_names, name => (name, Cell.new(rules))) }
+  mailbox.serve(Requests, request => plant.dispatch(request))
+}
+
+fn Plant.dispatch(edit self, request: Request) -> Reply {
+  // A request changes only its own cell.
+  claim every name: Name {
+    name == request.cell or identical(@cells.get(name), (old @cells).get(name))
+  }
+
+  claim match (old @cells).get(request.cell) {
+    some(before) => @cells.get(request.cell) is some(after)
+      and is_answered(before, after, request.command, result)
+    none => not @cells.has(request.cell) and result.outcome is :refused
+  }
+
+  edit cell = @cells.get(request.cell) else return refuse("unknown_cell")
+  answer(edit cell, request)
 }
 
 // Works on a copy of the cell, so that a bug in one request can't lose the pallets being built.
 fn answer(edit cell: Cell, request: Request) -> Reply {
+  claim is_answered(old cell, cell, request.command, result)
+
   (changed, text) = tasks.isolated(() => {
     var draft = copy cell
     said = run(edit draft, request)
@@ -46,6 +68,8 @@ fn answer(edit cell: Cell, request: Request) -> Reply {
 fn refuse(reason: Str) -> Reply { Reply { text: "err {reason}\n", outcome: :refused } }
 
 fn run(edit cell: Cell, request: Request) -> Text {
+  claim if succeeds { is_carried_out(old cell, cell, request.command) }
+
   match request.command {
     :next(robot) => return replies.instruction(cell.next(robot))
     :placed(id, robot) => cell.confirm(id, robot)
@@ -61,4 +85,52 @@ fn run(edit cell: Cell, request: Request) -> Text {
   }
 
   "ok\n"
+}
+
+// ## What a request may do
+
+// A request that's refused changes nothing, and the outcome tells watchers of every change.
+spec fn is_answered(before: Cell, after: Cell, command: Command, reply: Reply) -> Bool {
+  if reply.outcome is :refused {
+    return identical(after, before) and reply.text.starts_with("err ")
+  }
+
+  is_carried_out(before, after, command) and (reply.outcome is :unchanged) == (after == before)
+}
+
+spec fn is_carried_out(before: Cell, after: Cell, command: Command) -> Bool {
+  // Only `resume` lifts a pause.
+  is_paused = match command {
+    :pause => true
+    :resume => false
+    else => before.is_paused
+  }
+
+  after.rules == before.rules and after.is_paused == is_paused and match command {
+    :next(robot) => every id: Name {
+      after.handout(id) == before.handout(id)
+        or (not is_paused and before.handout(id) is none and is_with(after, id, robot, :held))
+    }
+    :placed(id, robot) => before.handout(id)?.robot == robot
+      and is_with(after, id, robot, :placed)
+      and has_same_handouts(before, after, but: id)
+    :reject(id, robot) => has_thrown_out(before, after, id)
+      and (before.handout(id) is none or before.handout(id)?.robot == robot)
+    :withdraw(id) => has_thrown_out(before, after, id)
+    :due(cartons) =>
+      after.due == before.due + cartons and has_same_handouts(before, after, but: none)
+    :open(space) => after.due == before.due
+      and after.pallet is some(pallet)
+      and pallet.stack.top.space == space
+      and pallet.handouts.is_empty()
+    :end => after.due == before.due
+      and after.pallet?.status != :building
+      and has_same_handouts(before, after, but: none)
+    :pause | :resume => after.due == before.due and identical(after.pallet, before.pallet)
+    :plan | :watch => identical(after, before)
+  }
+}
+
+spec fn is_with(cell: Cell, id: Name, robot: Name, progress: Progress) -> Bool {
+  cell.handout(id) is some(handout) and handout.robot == robot and handout.progress == progress
 }
