@@ -49,6 +49,14 @@ type Server {
 
 // Serves the clients that connect to `listener`, until this task is canceled.
 pub fn serve(listener: net.ConnId, roster: Roster) {
+  // A line is only ever answered for the caller that its connection signed in as.
+  claim before Server.answer(server, key, caller, _) {
+    server.clients.get(key)?.identity == :known(caller)
+  }
+
+  // Nothing else reaches the cells, apart from fetching plans for watchers.
+  claim never uses mailbox.call except [Server.answer, Server.push_plans]
+
   var server = Server { roster, connections: Conns<Key>.new(limits) }
   while not tasks.is_canceled() {
     tasks.limit_waits(server.time_to_wait(), () => server.connections.wait_and_accept([listener]))
@@ -149,6 +157,8 @@ fn Server.sign_in(edit self, key: Key, socket: net.ConnId, line: Str) {
 }
 
 fn Server.answer(edit self, key: Key, caller: Caller, line: Str) {
+  claim before mailbox.call<Request, owner.Reply>(_, asked) { protocol.may_make(caller, asked) }
+
   // A bad line closes the connection, since the client and the server no longer agree.
   request = protocol.parse(line, caller) else return @close(key, "err bad_request\n")
   reply = mailbox.call(Requests, request) catch _ { return @close(key, "err shutting_down\n") }
@@ -170,6 +180,8 @@ fn Server.answer(edit self, key: Key, caller: Caller, line: Str) {
 
 // A console that reads slowly skips to the latest plan, so plans never pile up for it.
 fn Server.push_plans(edit self) {
+  claim before mailbox.call<Request, owner.Reply>(_, asked) { asked.command is :plan }
+
   var plans = Map<Name, Text>()
   for key in @clients.keys() {
     while @take_cell_to_push(key) is some(cell) {

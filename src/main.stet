@@ -22,6 +22,13 @@ data Options is cli.Cli {
 
 // The exit code is 2 for a bad setting, and 1 for any other failure.
 fn main() {
+  // The cells get the rules that the command line gave.
+  claim before owner.serve(_, given) {
+    any cli.read<Options>(_, _, _, _, _) returned flags {
+      given.support_percent == flags.support and given.seam_offset == flags.offset
+    }
+  }
+
   options = cli.read<Options>("placement-server")
   rules = Rules { support_percent: options.support, seam_offset: options.offset }
   roster = Roster.from_env()

@@ -23,9 +23,20 @@ pub fn parse_login(line: Str) -> Str? {
   token
 }
 
-// An operator names the cell after the verb, and a robot's requests are about its own cell. Neither
-// can make the other's requests.
+// A robot speaks only for itself, in its own cell. Neither it nor an operator can make the other's
+// requests.
+pub spec fn may_make(caller: Caller, request: Request) -> Bool {
+  match request.command {
+    :next(name) | :placed(_, name) | :reject(_, name) =>
+      caller is :robot(robot) and robot.name == name and robot.cell == request.cell
+    else => caller is :operator
+  }
+}
+
+// An operator names the cell after the verb, and a robot's requests are about its own cell.
 pub fn parse(line: Str, caller: Caller) -> Request? {
+  claim if result is some(request) { may_make(caller, request) }
+
   words = line.words().list()
   match caller {
     :robot(robot) => Request {
