@@ -159,6 +159,11 @@ fn Server.sign_in(edit self, key: Key, socket: net.ConnId, line: Str) {
 fn Server.answer(edit self, key: Key, caller: Caller, line: Str) {
   claim before mailbox.call<Request, owner.Reply>(_, asked) { protocol.may_make(caller, asked) }
 
+  // The owner's reply goes to the client that asked, and to no other.
+  claim before Server.send(_, to, text) {
+    to == key and last mailbox.call<Request, owner.Reply> returned given and text == given.text
+  }
+
   // A bad line closes the connection, since the client and the server no longer agree.
   request = protocol.parse(line, caller) else return @close(key, "err bad_request\n")
   reply = mailbox.call(Requests, request) catch _ { return @close(key, "err shutting_down\n") }

@@ -69,6 +69,7 @@ fn refuse(reason: Str) -> Reply { Reply { text: "err {reason}\n", outcome: :refu
 
 fn run(edit cell: Cell, request: Request) -> Text {
   claim if succeeds { is_carried_out(old cell, cell, request.command) }
+  claim if succeeds { is_truthful(result, cell, request.command) }
 
   match request.command {
     :next(robot) => return replies.instruction(cell.next(robot))
@@ -95,7 +96,9 @@ spec fn is_answered(before: Cell, after: Cell, command: Command, reply: Reply) -
     return identical(after, before) and reply.text.starts_with("err ")
   }
 
-  is_carried_out(before, after, command) and (reply.outcome is :unchanged) == (after == before)
+  is_carried_out(before, after, command)
+    and is_truthful(reply.text, after, command)
+    and (reply.outcome is :unchanged) == (after == before)
 }
 
 spec fn is_carried_out(before: Cell, after: Cell, command: Command) -> Bool {
@@ -128,6 +131,23 @@ spec fn is_carried_out(before: Cell, after: Cell, command: Command) -> Bool {
       and has_same_handouts(before, after, but: none)
     :pause | :resume => after.due == before.due and identical(after.pallet, before.pallet)
     :plan | :watch => identical(after, before)
+  }
+}
+
+// A robot is told the position that's recorded for it, or else to wait. A plan's text is only
+// tested.
+spec fn is_truthful(text: Text, cell: Cell, command: Command) -> Bool {
+  match command {
+    :next(robot) => if cell.is_paused {
+      text == "wait paused\n"
+    } else if cell.pallet is some(pallet) and pallet.held_by(robot) is some(it) {
+      degrees = if it.turn is :lengthwise { 0 } else { 90 }
+      text == "place {it.carton.id} {it.x} {it.y} {it.z} {degrees}\n"
+    } else {
+      text.starts_with("wait ")
+    }
+    :plan => true
+    else => text == "ok\n"
   }
 }
 
