@@ -1,120 +1,257 @@
 import ./audit
 import ./cartons { Length }
+import ./pallet { Progress }
 
-const space: Dimensions = Dimensions { length: 1200, width: 800, height: 600 }
+const euro_pallet: Dimensions = Dimensions { length: 1200, width: 800, height: 600 }
 const usual_rules: Rules = Rules { support_percent: 75, seam_offset: 30 }
 
 table Kind | length: Length | width: Length | height: Length {
   large    | 600            | 400           | 200
   medium   | 500            | 300           | 200
+  small    | 250            | 333           | 100
   tall     | 400            | 400           | 300
   long     | 1000           | 250           | 100
   oversize | 1300           | 400           | 200
 }
 
-type Arm = left | right
+// Pallets on the scale of those cartons, since most of `Dimensions` would take none or all of them.
+type Extent = Int where 200 <= it <= 1400
+data Deck { length: Extent, width: Extent, height: Extent }
+
+type Arm = left | right | rear
+
+// The carton that a request names. `announced` may be anywhere by now, even on an earlier pallet.
+type Target = held_by(Arm) | due(u8) | announced(u8)
 
 type Action =
   | supply(Kind)
+  | supply_again(Target, Kind)
   | ask(Arm)
   | put_down(Arm)
   | place_several(Arm)
   | reject_held(Arm)
-  | reject_due(u8)
-  | withdraw_held(Arm)
+  | confirm(Target, Arm)
+  | reject(Target, Arm)
+  | withdraw(Target)
   | pause(Bool)
   | end
-  | open
+  | open(Deck?)  // With none, it's the same size as the last.
+
+data Trip { placement: Placement, arm: Arm, progress: Progress = :held }
 
 // A cell, and what its robots and operators know from its answers alone.
 type Witness {
-  cell: Cell = Cell.new(usual_rules),
-  count: Int = 0,
-  waiting: List<Name> = [],
-  held: Map<Arm, Placement> = Map(),
-  placed: List<Placement> = [],
+  cell: Cell,
+  rules: Rules,
+  space: Dimensions,
+  is_paused: Bool = false,
+  has_ended: Bool = false,
+  announced: List<Name> = [],
+  waiting: List<Carton> = [],
+  trips: Map<Name, Trip> = Map(),  // For the latest pallet.
+}
+
+fn Kind.size(self) -> Dimensions {
+  Dimensions { length: @length, width: @width, height: @height }
+}
+
+fn Deck.space(self) -> Dimensions {
+  Dimensions { length: @length, width: @width, height: @height }
+}
+
+fn refusal_of(request: fn() fails Refusal) -> Refusal? {
+  request() catch refusal { return refusal }
+  none
 }
 
 fn Witness.act(edit self, action: Action) {
   match action {
     :supply(kind) => {
-      size = Dimensions { length: kind.length, width: kind.width, height: kind.height }
-      cartons = List.filled_by(3, index => Carton { id: "c{@count + index}", size })
-      @count += 3
-      @cell.announce(cartons)
-      @waiting.extend(cartons.map(carton => carton.id))
+      ids = List.filled_by(3, index => Name("c{@announced.size + index}"))
+      @announced.extend(ids)
+      @announce(ids.map(id => Carton { id, size: kind.size() }))
     }
+    :supply_again(target, kind) => @announce([Carton { id: @id_of(target), size: kind.size() }])
     :ask(arm) => @ask(arm)
-    :put_down(arm) => @put_down(arm)
+    :put_down(arm) => @confirm(@id_of(:held_by(arm)), arm)
     :place_several(arm) => for _ in 0..4 {
       @ask(arm)
-      @put_down(arm)
+      @confirm(@id_of(:held_by(arm)), arm)
     }
-    :reject_held(arm) => if @held.swap_remove(arm) is some(it) {
-      @cell.reject(it.carton.id, arm.name)
+    :reject_held(arm) => @reject(@id_of(:held_by(arm)), arm)
+    :confirm(target, arm) => @confirm(@id_of(target), arm)
+    :reject(target, arm) => @reject(@id_of(target), arm)
+    :withdraw(target) => @withdraw(@id_of(target))
+    :pause(is_paused) => {
+      @cell.set_paused(is_paused)
+      @is_paused = is_paused
     }
-    :reject_due(index) => if index < @waiting.size { @cell.reject(@waiting.remove(index), "left") }
-    :withdraw_held(arm) => {
-      placement = @held.get(arm) else return
-      @cell.withdraw(placement.carton.id) catch :held { return }
-      @held.swap_remove(arm)
+    :end => {
+      @cell.end_pallet()
+      @has_ended = true
     }
-    :pause(is_paused) => @cell.set_paused(is_paused)
-    :end => @cell.end_pallet()
-    :open => {
-      @cell.open_pallet(space) catch :in_use { return }
-      expect @held.is_empty()
-      @placed.clear()
-    }
+    :open(deck) => @open(deck?.space() else @space)
   }
+}
+
+fn Witness.id_of(self, target: Target) -> Name {
+  match target {
+    :held_by(arm) => @held_by(arm)?.carton.id else "unknown"
+    :due(index) => @waiting.get(index % max(@waiting.size, 1))?.id else "unknown"
+    :announced(index) => @announced[index % @announced.size]
+  }
+}
+
+fn Witness.placements(self, progress: Progress) -> List<Placement> {
+  @trips.values().filter(trip => trip.progress == progress).map(trip => trip.placement)
+}
+
+fn Witness.held_by(self, arm: Arm) -> Placement? {
+  @trips.values().first_where(trip => trip.arm == arm and trip.progress is :held)?.placement
+}
+
+// When a pallet is full is the planner's to say.
+fn Witness.is_building(self) -> Bool { not @has_ended and @cell.pallet?.status != :full }
+
+fn Witness.is_waiting(self, id: Name) -> Bool { @waiting.any(carton => carton.id == id) }
+
+fn Witness.fits_empty_pallet(self, size: Dimensions) -> Bool {
+  size.height <= @space.height
+    and ((size.length <= @space.length and size.width <= @space.width)
+      or (size.width <= @space.length and size.length <= @space.width))
+}
+
+fn Witness.announce(edit self, cartons: [Carton]) {
+  is_known = cartons.any(carton => @is_waiting(carton.id) or @trips.has(carton.id))
+  expected: Refusal? = if is_known { :duplicate } else { none }
+  expect refusal_of(() => @cell.announce(cartons)) == expected
+  if expected is none { @waiting.extend(cartons) }
+}
+
+fn Witness.open(edit self, space: Dimensions) {
+  is_in_use = @is_building() or not @placements(:held).is_empty()
+  expected: Refusal? = if is_in_use { :in_use } else { none }
+  expect refusal_of(() => @cell.open_pallet(space)) == expected
+  if expected is none { (@space, @has_ended, @trips) = (space, false, Map()) }
 }
 
 fn Witness.ask(edit self, arm: Arm) {
-  match @cell.next(arm.name) {
-    :place(placement) => {
-      if @held.get(arm) is some(earlier) {
-        expect placement == earlier
-        return
-      }
-
-      index = @waiting.find(placement.carton.id) else panic("that carton isn't on the conveyor")
-      _ = @waiting.remove(index)
-      @held[arm] = placement
-    }
-    :wait(:layer_busy) => expect not @held.is_empty() and not @held.has(arm)
-    :wait(:no_cartons) => expect @cell.due.all(carton => carton.size.length > 1200)
-    :wait(:paused) => expect @cell.is_paused
-    :wait(:no_pallet) => expect @cell.pallet?.status != :building
+  instruction = @cell.next(arm.name)
+  if @is_paused {
+    expect instruction == :wait(:paused)
+  } else if @held_by(arm) is some(earlier) {
+    expect instruction == :place(earlier)
+  } else if not @is_building() {
+    expect instruction == :wait(:no_pallet)
+  } else if instruction is :place(placement) {
+    index = @waiting.find(placement.carton) else panic("that carton isn't on the conveyor")
+    _ = @waiting.remove(index)
+    @trips[placement.carton.id] = Trip { placement, arm }
+  } else if @placements(:held).is_empty() {
+    expect instruction == :wait(:no_cartons)
+    expect not @waiting.any(carton => @fits_empty_pallet(carton.size))
+  } else {
+    expect instruction == :wait(:layer_busy)
   }
 }
 
-fn Witness.put_down(edit self, arm: Arm) {
-  placement = @held.swap_remove(arm) else return
-  @cell.confirm(placement.carton.id, arm.name)
-  @placed.push(placement)
+fn Witness.confirm(edit self, id: Name, arm: Arm) {
+  expected: Refusal? = match @trips.get(id) {
+    some(trip) if trip.arm == arm => if trip.progress is :rejected { :rejected } else { none }
+    else => :not_yours
+  }
+
+  expect refusal_of(() => @cell.confirm(id, arm.name)) == expected
+  if expected is none { @trips[id].progress = :placed }
+}
+
+fn Witness.reject(edit self, id: Name, arm: Arm) {
+  expected: Refusal? = match @trips.get(id) {
+    some(trip) if trip.arm != arm => :not_yours
+    some(trip) => if trip.progress is :placed { :placed } else { none }
+    none => if @is_waiting(id) { none } else { :unknown_carton }
+  }
+
+  expect refusal_of(() => @cell.reject(id, arm.name)) == expected
+  if expected is none { @throw_out(id) }
+}
+
+fn Witness.withdraw(edit self, id: Name) {
+  expected: Refusal? = match @trips.get(id)?.progress {
+    some(:held) => if @is_building() and not @is_paused { :held } else { none }
+    some(:placed) => :placed
+    some(:rejected) => none
+    none => if @is_waiting(id) { none } else { :unknown_carton }
+  }
+
+  expect refusal_of(() => @cell.withdraw(id)) == expected
+  if expected is none { @throw_out(id) }
+}
+
+fn Witness.throw_out(edit self, id: Name) {
+  @waiting.retain(carton => carton.id != id)
+  if edit @trips.get(id) is some(trip) { trip.progress = :rejected }
 }
 
 fn Witness.check(self) {
   pallet = @cell.pallet else panic("a pallet was opened first")
-  out = @placed + @held.values()
+  out = @placements(:placed) + @placements(:held)
   whole_plan = (pallet.stack.lower + [pallet.stack.top]).flat_map(layer => layer.placements)
 
-  expect audit.fault(@placed, space, usual_rules) == ""
-  expect audit.fault(whole_plan, space, usual_rules) == ""
+  expect audit.fault(@placements(:placed), @space, @rules) == ""
+  expect audit.fault(whole_plan, @space, @rules) == ""
   expect Set.of(whole_plan) == Set.of(out + pallet.planned())
-  expect pallet.planned().all(placement => @waiting.has(placement.carton.id))
-  expect @cell.due.map(carton => carton.id) == @waiting
+  expect pallet.planned().all(placement => @waiting.has(placement.carton))
+  expect @cell.due == @waiting
+}
+
+fn check_run(rules: Rules, space: Dimensions, actions: [Action]) {
+  var witness = Witness { cell: Cell.new(rules), rules, space }
+  witness.cell.open_pallet(space)
+  opening: List<Action> = [:supply(:large), :supply(:medium)]
+  for action in opening + actions {
+    witness.act(action)
+    witness.check()
+  }
 }
 
 test "whatever happens, the pallet is sound, no carton is lost and no robot waits in vain" (
   actions: [Action],
 ) {
-  var witness = Witness {}
-  opening: List<Action> = [:open, :supply(:large), :supply(:medium)]
-  for action in opening + actions {
-    witness.act(action)
-    witness.check()
-  }
+  check_run(usual_rules, euro_pallet, actions)
+}
+
+test "that also holds for any rules, on pallets of other sizes" (
+  rules: Rules,
+  deck: Deck,
+  actions: [Action],
+) {
+  check_run(rules, deck.space(), actions)
+}
+
+// Generated actions seldom get a pallet past its first layer, so here the robots work between them.
+test "that also holds in the upper layers, and from one pallet to the next" (
+  rules: Rules,
+  deck: Deck,
+  rounds: [(Kind, Action, Action); 10],
+) {
+  check_run(
+    rules,
+    deck.space(),
+    rounds.flat_map(((kind, first, second)) => {
+      round: List<Action> = [
+        :open(none),
+        :supply(kind),
+        :ask(:left),
+        first,
+        :place_several(:right),
+        second,
+        :put_down(:left),
+        :pause(false),
+      ]
+      round
+    }),
+  )
 }
 
 test "a cell knows up to 10,000 cartons" {
