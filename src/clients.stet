@@ -39,11 +39,12 @@ fn Client.is_ready(self) -> Bool {
   @held_back is none and (@input.has('\n') or @input.size > max_line_size or @has_stopped_sending)
 }
 
-// A connection that's closing is in `connections`, but no longer in `clients`.
+// A connection that's closing is in `connections`, but has moved from `clients` to `closing`.
 type Server {
   roster: Roster,
   connections: Conns<Key>,
   clients: Map<Key, Client> = Map(),
+  closing: Map<Key, Identity> = Map(),
   next_key: Key = 0,
 }
 
@@ -96,20 +97,30 @@ fn Server.handle(edit self, take event: conns.Event<Key>) {
       edit client = @clients.get(key) else return
       if client.held_back.take() is some(text) { @send(key, text) }
     }
-    :closed(key, _) => @clients.swap_remove(key)
+    :closed(key, _) => @forget(key)
   }
 }
 
 fn Server.accept(edit self, take socket: net.Conn) {
-  // Connections that never sign in mustn't keep a robot out.
-  if @clients.size >= limits.max_connections - 1 and @oldest_stranger() is some((_, key)) {
-    @clients.swap_remove(key)
-    @connections.abort(key)
-  }
+  if @clients.size + @closing.size >= limits.max_connections - 1 { @evict_stranger() }
 
   client = Client { socket: socket.id(), identity: :stranger(Clock.monotonic() + sign_in_timeout) }
   @next_key += 1
   if @connections.add(@next_key, socket) { @clients[@next_key] = client }
+}
+
+// Connections that never sign in mustn't keep a robot out. One that has been turned away still
+// takes up a place until its peer closes too, so it goes first.
+fn Server.evict_stranger(edit self) {
+  turned_away = @closing.filter((_, identity) => identity is :stranger(_)).keys()
+  key = turned_away.min() else @oldest_stranger()?.1 else return
+  @forget(key)
+  @connections.abort(key)
+}
+
+fn Server.forget(edit self, key: Key) {
+  @clients.swap_remove(key)
+  @closing.swap_remove(key)
 }
 
 fn Server.take_turn(edit self, key: Key, round_began: MonotonicTime) {
@@ -216,6 +227,7 @@ fn Server.send(edit self, key: Key, text: Str) {
 // Closes a connection once it has been sent all of its replies, and then `goodbye`.
 fn Server.close(edit self, key: Key, goodbye: Str) {
   client = @clients.swap_remove(key) else return
+  @closing[key] = client.identity
   output = "{client.held_back else ""}{goodbye}"
   @connections.set_max_unsent(key, @connections.unsent_bytes(key) + output.size)
   _ = @connections.send(key, output)

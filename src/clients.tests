@@ -216,3 +216,33 @@ test "three robots race for a rejected carton's spot" {
     _ = run_shift(listener.id(), small_order, [2], 250ms)
   }))
 }
+
+test "connections that never sign in don't keep a robot out, even once they've been turned away" {
+  greeting = each("", "hello\n", "login wrong-token-for-r1\n")
+  listener = net.listen("127.0.0.1", port)
+  strangers = List.filled_by(600, index => test_peers.Client {
+    name: "stranger-{index}",
+    steps: [Step { after_ms: index, action: :dial(port) }, test_peers.send(0, greeting)],
+  })
+
+  robot = test_peers.Client {
+    name: "r1",
+    steps: [
+      Step { after_ms: 700, action: :dial(port) },
+      test_peers.send(0, "login token-of-robot-r1\n"),
+    ],
+  }
+
+  var heard = List<u8>()
+  _ = with_peers(
+    1s,
+    [],
+    strangers + [robot],
+    (event, received) => {
+      if event.peer == "r1" { heard = received }
+      []
+    },
+    () => run_server(listener.id()),
+  )
+  expect heard == "ok\n"
+}
