@@ -136,6 +136,7 @@ fn Witness.open(edit self, space: Dimensions) {
 }
 
 fn Witness.ask(edit self, arm: Arm) {
+  planned = @cell.pallet?.planned().map(placement => placement.carton) else []
   instruction = @cell.next(arm.name)
   if @is_paused {
     expect instruction == :wait(:paused)
@@ -145,6 +146,7 @@ fn Witness.ask(edit self, arm: Arm) {
     expect instruction == :wait(:no_pallet)
   } else if instruction is :place(placement) {
     index = @waiting.find(placement.carton) else panic("that carton isn't on the conveyor")
+    expect not @waiting[..index].any(older => planned.has(older))
     _ = @waiting.remove(index)
     @trips[placement.carton.id] = Trip { placement, arm }
   } else if @placements(:held).is_empty() {

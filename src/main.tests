@@ -295,14 +295,17 @@ test "a watcher gets the plan at once, and again whenever its cell changes" with
   })
 }
 
+// Makes a plan of some 40 KB, so that a few fill the buffers on the way to a console.
+fn announce_a_long_plan() {
+  for line in 0..10 {
+    ids = List.filled_by(50, index => "{line}-{index}".pad_start(64, '0'))
+    expect send("ann", "due east 1 1 1 {ids.join(" ")}\n") == "ok\n"
+  }
+}
+
 test "a watcher that stops reading holds nobody up, and skips to the latest plan" with scenarios {
   with_server(() => {
-    // These make a plan of some 40 KB, so that a few fill the buffers on the way to bob.
-    for line in 0..10 {
-      ids = List.filled_by(50, index => "{line}-{index}".pad_start(64, '0'))
-      expect send("ann", "due east 1 1 1 {ids.join(" ")}\n") == "ok\n"
-    }
-
+    announce_a_long_plan()
     expect send("bob", "watch east\n").count("done\n") == 1
     for _ in 0..15 {
       expect send("ann", "pause east\nresume east\n") == "ok\nok\n"
@@ -313,5 +316,71 @@ test "a watcher that stops reading holds nobody up, and skips to the latest plan
     backlog = send("bob", "")
     expect backlog.count("plan east") == backlog.count("done\n") and backlog.count("done\n") < 10
     expect backlog.ends_with(send("ann", "plan east\n"))
+  })
+}
+
+test "a client that reads nothing for a minute is disconnected" with scenarios {
+  (silence, is_dropped) = each((50s, false), (70s, true))
+  with_server(() => {
+    announce_a_long_plan()
+    expect send("bob", "watch east\n").count("done\n") == 1
+    for _ in 0..3 {
+      expect send("ann", "pause east\nresume east\n") == "ok\nok\n"
+    }
+
+    wait(silence)
+    expect write_bytes("bob", "", 1s).is_closed() == is_dropped
+  })
+}
+
+test "a line that's cut off isn't carried out, since it may name another carton" with scenarios {
+  with_server(() => {
+    expect send("ann", "due east 400 300 200 a1 a12\n") == "ok\n"
+    expect send("r1", "reject a1") == ""
+    scenarios.close("r1")
+    wait(1s)
+    expect send("ann", "plan east\n")
+      == "plan east running\ndue a1 400 300 200\ndue a12 400 300 200\ndone\n"
+  })
+}
+
+test "a pause and a held placement outlast their connections, a day and the pallet's end"
+    with scenarios {
+  with_server(() => {
+    expect send("ann", "due east 600 800 200 a b\nopen east 1200 800 400\n") == "ok\nok\n"
+    expect send("r1", "next\n") == "place a 0 0 0 0\n"
+    expect send("ann", "pause east\nend east\n") == "ok\nok\n"
+    for name in ["ann", "r1"] { scenarios.close(name) }
+    wait(24h)
+
+    expect send("r1", "login token-of-robot-r1\nnext\n") == "ok\nwait paused\n"
+    expect send("bob", "resume east\n") == "ok\n"
+    expect send("r2", "next\n") == "wait no_pallet\n"
+    expect send("r1", "next\n") == "place a 0 0 0 0\n"
+  })
+}
+
+test "a wrong token gets the same answer however near it is, and no token is logged"
+    with scenarios {
+  guesses = [
+    "nothing-like-any-of-them",
+    "token-of-robot-r",
+    "token-of-robot-r11",
+    "TOKEN-OF-ROBOT-R1",
+    "token-of-operato",
+    "east/r1",
+    "ann:token-of-operator",
+  ]
+  with_server(() => {
+    since = checkpoint()
+    for guess in guesses {
+      reply = write_bytes(guess, "login {guess}\n", 1s)
+      expect reply.bytes() == "err bad_token\n" and reply.is_closed()
+    }
+
+    expect send("typo", "logon token-of-robot-r1\n") == "err bad_request\n"
+    expect send("r1", "login token-of-robot-r1\n") == "err bad_request\n"
+    expect send("r2 again", "login token-of-robot-r2\n") == "ok\n"
+    expect not since.was_logged("token-of-") and since.output() == ""
   })
 }

@@ -53,3 +53,12 @@ test "nothing is placed once the budget is spent" {
   draft.sweep(batches, Sweep { batch: 0, turn: :crosswise }, edit budget)
   expect corners(draft).is_empty()
 }
+
+test "only the 100 oldest sizes are packed, even if a later one is larger" {
+  cartons = List.filled_by(101, index => Carton {
+    id: "c{index}",
+    size: Dimensions { ..size, length: 1 + index },
+  })
+
+  expect batches_of(cartons).flat_map(batch => batch.cartons) == cartons[..100].reversed()
+}
