@@ -50,7 +50,7 @@ type Server {
 
 // Serves the clients that connect to `listener`, until this task is canceled.
 pub fn serve(listener: net.ConnId, roster: Roster) {
-  // A line is only ever answered for the caller that its connection signed in as.
+  // A line is only ever answered for the caller that's recorded for its connection.
   claim before Server.answer(server, key, caller, _) {
     server.clients.get(key)?.identity == :known(caller)
   }

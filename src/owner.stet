@@ -70,6 +70,7 @@ fn refuse(reason: Str) -> Reply { Reply { text: "err {reason}\n", outcome: :refu
 fn run(edit cell: Cell, request: Request) -> Text {
   claim if succeeds { is_carried_out(old cell, cell, request.command) }
   claim if succeeds { is_truthful(result, cell, request.command) }
+  claim if request.command is :next(_) | :pause | :resume | :plan | :watch { succeeds }
 
   match request.command {
     :next(robot) => return replies.instruction(cell.next(robot))
@@ -109,12 +110,20 @@ spec fn is_carried_out(before: Cell, after: Cell, command: Command) -> Bool {
     else => before.is_paused
   }
 
-  after.rules == before.rules and after.is_paused == is_paused and match command {
-    :next(robot) => every id: Name {
-      after.handout(id) == before.handout(id)
-        or (not is_paused and before.handout(id) is none and is_with(after, id, robot, :held))
-    }
-    :placed(id, robot) => before.handout(id)?.robot == robot
+  keeps_settings = after.rules == before.rules
+    and (command is :open(_) or after.pallet?.stack.top.space == before.pallet?.stack.top.space)
+
+  keeps_settings and after.is_paused == is_paused and match command {
+    :next(robot) => (every carton in before.due {
+      after.due.has(carton) == (after.handout(carton.id) is none)
+    })
+      and (every carton in after.due { before.due.has(carton) })
+      and every id: Name {
+        after.handout(id) == before.handout(id)
+          or (not is_paused and before.handout(id) is none and is_with(after, id, robot, :held))
+      }
+    :placed(id, robot) => after.due == before.due
+      and before.handout(id)?.robot == robot
       and is_with(after, id, robot, :placed)
       and has_same_handouts(before, after, but: id)
     :reject(id, robot) => has_thrown_out(before, after, id)
