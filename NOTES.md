@@ -12,7 +12,10 @@
 3. No seam lies within the offset of a seam directly below it, even after a replan.
 4. A placement handed to one robot is never handed to another.
 5. A replan never moves a carton that's been placed, or that a robot is on its way to place.
-6. No robot is sent anywhere while its cell is paused, and no new carton goes to a pallet that has ended.
+6. No robot is sent anywhere while its cell is paused, only `resume` lifts a pause, and no new carton goes to a pallet that has ended.
+7. An announced carton is in just one state: due, held, placed or rejected. Only a carton that's due is planned or handed out, with the size that was announced.
+8. A robot holds at most one placement, and only its own report marks that carton as placed.
+9. A refused request changes nothing, and a request changes only its own cell.
 
 ## Other rules
 - A cell builds one pallet at a time. Only one layer is planned ahead, and the next starts once all of this one is reported as placed.

@@ -79,11 +79,38 @@ src/refusal.stet explains the reasons for refusing a request. Two more are `unkn
 
 ## What's proved
 
-These hold for each pallet as the server records it, whatever the planner proposes. NOTES.md says what counts as a seam.
+These hold for each cell as the server records it, whatever the planner proposes. NOTES.md says what counts as a seam.
+
+**The stack**
+- Each pallet has the size that its `open` asked for, and is judged by the `--support` and `--offset` that the server was started with.
 - No two placed, held or planned cartons overlap, and none overhangs the pallet or stands above its height.
 - Each carton above the first layer has the configured share of its footprint on cartons that robots have reported as placed.
 - No seam is within the offset of a seam in the layer below.
-- A placement that's been handed to one robot is never handed to another. No replan moves a carton that's held or placed. Rejecting a held carton takes it out of the stack.
-- A paused cell hands out nothing, and a pallet that's full or ended gets no new handouts. The next pallet can't be opened while a robot holds a carton for the last.
 
-The rest is only tested. That includes that the planner finds places for cartons and how well it fills a pallet, that no announced carton is lost, signing in, passing on the settings, reading requests and writing replies. Simulated robots reject cartons over a failing network, while a separate audit checks at every step what they're told and what a console is shown.
+**Cartons**
+- An announced carton is in just one state: due, held, placed or rejected. It stays due until a robot is handed it, or it's rejected or withdrawn. Opening the next pallet forgets those that were placed or rejected.
+- Only a carton that's due is planned or handed out, with the size that was announced. One that was placed, rejected or withdrawn never goes to a robot again, even for a later pallet, unless its barcode is announced again.
+- A placement that's been handed to one robot is never handed to another. No replan moves a carton that's held or placed. Rejecting a held carton takes it out of the stack.
+
+**Robots**
+- A robot holds at most one placement, and only its own report marks that carton as placed.
+- A `place` line has the barcode, position and turn that are recorded for the robot that asked. In a running cell, a robot isn't told to wait if it holds a placement or one is planned.
+- A paused cell hands out nothing, and only `resume` lifts a pause. A pallet that's full or ended gets no new handouts. The next pallet can't be opened while a robot holds a carton for the last.
+
+**Requests**
+- A refused request changes nothing, even if it's refused with `internal`. A request changes only its own cell.
+- A connection that's recorded as a robot's makes requests only in that robot's name and cell, and only an operator's makes the others.
+- A cell accepts each request that the protocol allows, and never refuses `next`, `pause` or `resume`. A panic could still turn one into `err internal`, since the program isn't proved free of those.
+
+**Checked at run time.** The planner isn't proved. Each position that it proposes is checked against the stacking rules, and it's that check that's proved. If one failed it, the request would get `err internal`.
+
+**Only tested**
+- That the planner finds places for cartons, hands out the oldest first and fills a pallet well, and when it calls one full.
+- Signing in: that a token gives the right identity, and that no reply or log line gives one away.
+- That a request which a cell accepts is accepted over the network too, and which reason a refusal gives.
+- Reading the words and numbers of a request, the text of a plan, pushing plans to watchers, and that the owner task's replies reach the right sockets in order.
+- The limits on connections, lines and time.
+
+No test makes a request panic, so the `internal` reply is never run.
+
+Generated runs compare a cell with a plain model, under any rules and on pallets of 200 to 1,400 mm. Simulated robots reject cartons over a failing network, while a separate audit checks at every step what they're told and what a console is shown.
