@@ -264,3 +264,23 @@ test "a cell knows up to 10,000 cartons" {
   cell.withdraw("c0")
   cell.announce([Carton { id: "extra", size }])
 }
+
+test "a rejection in the first layer doesn't leave the load standing as two columns" {
+  size = Dimensions { length: 700, width: 540, height: 300 }
+  var cell = Cell.new(usual_rules), placed = List<Placement>()
+  cell.announce(List.filled_by(40, index => Carton { id: "c{index}", size }))
+  cell.open_pallet(Dimensions { ..euro_pallet, height: 1600 })
+  while cell.next("r1") is :place(placement) {
+    if placement.carton.id == "c1" {
+      cell.reject(placement.carton.id, "r1")
+    } else {
+      cell.confirm(placement.carton.id, "r1")
+      placed.push(placement)
+    }
+  }
+
+  // Wherever the load might part, some carton lies across.
+  spans = placed.map(placement => placement.footprint().x)
+  expect placed.size == 10
+  for at in 300..=900 { expect spans.any(span => span.from < at < span.to) }
+}
