@@ -6,7 +6,7 @@ import ./rules { Rules }
 
 // Each array has an item for x, y and z.
 data Block { low: [Int; 3], high: [Int; 3] }
-data Seam { axis: Int, at: Int, from: Int, to: Int }
+data Seam { axis: Int, near: Int, far: Int, from: Int, to: Int }
 
 fn block_of(placement: Placement) -> Block {
   size = placement.carton.size
@@ -28,8 +28,10 @@ fn seams_of(layer: [Block]) -> List<Seam> {
         length = common(a, b, 1 - axis)
         if a.high[axis] > b.low[axis] or length == 0 { continue }
         from = max(a.low[1 - axis], b.low[1 - axis])
-        for at in [a.high[axis], b.low[axis]] {
-          seams.push(Seam { axis, at, from, to: from + length })
+        gap = Seam { axis, near: a.high[axis], far: b.low[axis], from, to: from + length }
+        seams.extend([Seam { ..gap, far: gap.near }, Seam { ..gap, near: gap.far }])
+        if [a, b].all(it => every side in 0..2 { gap.far - gap.near < common(it, it, side) }) {
+          seams.push(gap)
         }
       }
     }
@@ -74,7 +76,8 @@ pub fn fault(placements: [Placement], space: Dimensions, rules: Rules) -> Str {
     for upper in seams_of(layer) {
       for lower in seams_below {
         is_beside = upper.axis == lower.axis and upper.from < lower.to and lower.from < upper.to
-        if is_beside and (upper.at - lower.at).abs() <= rules.seam_offset { return "seam" }
+        distance = max(upper.near - lower.far, lower.near - upper.far)
+        if is_beside and distance <= rules.seam_offset { return "seam" }
       }
     }
 

@@ -26,6 +26,22 @@ pub type Layer {
     every b in @placements { is_offset(a, b, @below, @rules.seam_offset) }
   }
 
+// No crack runs on down through the layer below, which would leave the load standing as columns.
+pub proof fn cracks_never_line_up(
+  layer: Layer,
+  upper: (Placement, Placement),
+  lower: (Placement, Placement),
+  across: Axis,
+) {
+  require layer.placements.has(upper.0), layer.placements.has(upper.1)
+  require layer.below.has(lower.0), layer.below.has(lower.1)
+  claim every along: Int, at: Int, under: Int {
+    not rules.is_in_crack(upper.0, upper.1, across, at, along)
+      or not rules.is_in_crack(lower.0, lower.1, across, under, along)
+      or (at - under).abs() > layer.rules.seam_offset
+  }
+}
+
 pub fn Layer.first(space: Dimensions, rules: Rules) -> Layer { Layer { space, rules } }
 
 // The height of the top of the tallest carton.

@@ -84,3 +84,14 @@ pub spec fn is_offset(a: Placement, b: Placement, below: [Placement], offset: In
     }
   }
 }
+
+// Seen from above, this point lies between the two cartons, and neither would fit in the gap.
+pub spec fn is_in_crack(a: Placement, b: Placement, across: Axis, at: Int, along: Int) -> Bool {
+  other: Axis = if across is :x { :y } else { :x }
+  width = start(b, across) - end(a, across)
+  end(a, across) <= at <= start(b, across)
+    and start(a, other) <= along < end(a, other)
+    and start(b, other) <= along < end(b, other)
+    and width < min(extent(a, :x), extent(a, :y))
+    and width < min(extent(b, :x), extent(b, :y))
+}
