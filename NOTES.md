@@ -1,7 +1,7 @@
 # Notes
 
 ## Open questions about the spec
-- **What is a seam?** Here it's any stretch of a carton's side that faces another carton of its layer, however wide the gap, so leaving gaps doesn't get columns past the rule. Two seams clash if they're parallel, run beside each other for at least 1 mm, and are the offset apart or less. Seams that cross are allowed. The rule forbids some familiar patterns that share a short stretch of seam, so a pallet may hold less than a pattern book says.
+- **What is a seam?** Where two cartons of a layer face each other, it's the whole gap between them. If either of them would fit in that gap, it's an empty spot, and only its two sides are seams. So a seam may still lie over or under an empty spot. That can't be ruled out, since a rejection leaves one between cartons that can't be moved, but now and then it leaves parts of a load with no carton across them. Two seams clash if they're parallel, run beside each other for at least 1 mm, and are the offset apart or less. Seams that cross are allowed. The rule forbids some familiar patterns that share a short stretch of seam, so a pallet may hold less than a pattern book says.
 - **May a robot take any carton that's due?** It's assumed so, as from an accumulating conveyor. If only the first can be reached, the planner has to change.
 - **Should plans outlast a restart?** The spec doesn't ask for it, so nothing is saved. After a restart no pallet is open, and robots wait until an operator has cleared the cell and opened one.
 - **May a layer mix heights?** It may. The next layer starts at the top of the tallest carton, and only cartons of that height count as support.

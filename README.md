@@ -85,7 +85,7 @@ These hold for each cell as the server records it, whatever the planner proposes
 - Each pallet has the size that its `open` asked for, and is judged by the `--support` and `--offset` that the server was started with.
 - No two placed, held or planned cartons overlap, and none overhangs the pallet or stands above its height.
 - Each carton above the first layer has the configured share of its footprint on cartons that robots have reported as placed.
-- No seam is within the offset of a seam in the layer below.
+- No seam is within the offset of a seam in the layer below. That covers every point of a gap that's too narrow for the cartons on either side, but only the sides of a wider one.
 
 **Cartons**
 - An announced carton is in just one state: due, held, placed or rejected. It stays due until a robot is handed it, or it's rejected or withdrawn. Opening the next pallet forgets those that were placed or rejected.

@@ -21,9 +21,9 @@ pub data Placement { carton: Carton, x: Coordinate, y: Coordinate, z: Coordinate
 pub data Span { from: Edge, to: Edge }
 pub data Rectangle { x: Span, y: Span }
 
-// A stretch of a carton's side, which lies at `at` on the axis `across`, and covers `along` on the
-// other axis.
-pub data Side { across: Axis, at: Edge, along: Span }
+// A strip beside a carton, which covers `gap` on the axis `across`, and `along` on the other axis.
+// Its gap may be as narrow as a line.
+pub data Seam { across: Axis, gap: Span, along: Span }
 
 pub fn Axis.other(self) -> Axis {
   if self is :x { :y } else { :x }
@@ -40,11 +40,15 @@ pub fn Span.shared_length(self, other: Span) -> Edge {
 
 pub fn Span.overlaps(self, other: Span) -> Bool { max(@from, other.from) < min(@to, other.to) }
 
+pub fn Span.at(edge: Edge) -> Span { Span { from: edge, to: edge } }
+
 pub fn Rectangle.span(self, axis: Axis) -> Span {
   if axis is :x { @x } else { @y }
 }
 
 pub fn Rectangle.area(self) -> Int { (@x.to - @x.from) * (@y.to - @y.from) }
+
+fn Rectangle.shorter_side(self) -> Int { min(@x.to - @x.from, @y.to - @y.from) }
 
 pub fn Rectangle.overlaps(self, other: Rectangle) -> Bool {
   @x.overlaps(other.x) and @y.overlaps(other.y)
@@ -54,31 +58,39 @@ pub fn Rectangle.shared_area(self, other: Rectangle) -> Int {
   @x.shared_length(other.x) * @y.shared_length(other.y)
 }
 
-// The stretch of this rectangle's side that faces `other`, if there is one. That's a seam.
-pub fn Rectangle.side_facing(self, other: Rectangle, across: Axis) -> Side? {
+// The seam where this rectangle faces `other`, if it does. That's the whole gap between them,
+// unless there's room in it for either one, and then it's just this one's side.
+pub fn Rectangle.seam_toward(self, other: Rectangle, across: Axis) -> Seam? {
   mine = @span(across.other())
   theirs = other.span(across.other())
   if not mine.overlaps(theirs) { return none }
 
   along = Span { from: max(mine.from, theirs.from), to: min(mine.to, theirs.to) }
-  if @span(across).to <= other.span(across).from {
-    Side { across, at: @span(across).to, along }
+  (side, gap) = if @span(across).to <= other.span(across).from {
+    (@span(across).to, Span { from: @span(across).to, to: other.span(across).from })
   } else if other.span(across).to <= @span(across).from {
-    Side { across, at: @span(across).from, along }
+    (@span(across).from, Span { from: other.span(across).to, to: @span(across).from })
   } else {
-    none
+    return none
   }
+
+  has_room = gap.to - gap.from >= min(@shorter_side(), other.shorter_side())
+  Seam { across, gap: if has_room { Span.at(side) } else { gap }, along }
 }
 
-// Whether either of this rectangle's sides that are parallel to `side` runs near it.
-pub fn Rectangle.has_side_near(self, side: Side, distance: Coordinate) -> Bool {
-  span = @span(side.across)
-  @span(side.across.other()).overlaps(side.along)
-    and ((span.from - side.at).abs() <= distance or (span.to - side.at).abs() <= distance)
+// Whether a seam that starts at one of this rectangle's sides could run near `seam`. Only the far
+// side reaches across a gap, since the gap at the near side is at the far side of another.
+pub fn Rectangle.has_side_near(self, seam: Seam, distance: Coordinate) -> Bool {
+  span = @span(seam.across)
+  (from, to) = (seam.gap.from - distance, seam.gap.to + distance)
+  @span(seam.across.other()).overlaps(seam.along)
+    and (from <= span.from <= to or from - @shorter_side() < span.to <= to)
 }
 
-pub fn Side.runs_near(self, other: Side, distance: Coordinate) -> Bool {
-  @across == other.across and (@at - other.at).abs() <= distance and @along.overlaps(other.along)
+pub fn Seam.runs_near(self, other: Seam, distance: Coordinate) -> Bool {
+  @across == other.across
+    and max(@gap.from - other.gap.to, other.gap.from - @gap.to) <= distance
+    and @along.overlaps(other.along)
 }
 
 pub fn footprint_at(size: Dimensions, turn: Turn, x: Coordinate, y: Coordinate) -> Rectangle {

@@ -1,6 +1,6 @@
 // One layer of cartons. It only accepts a carton that keeps the stacking rules.
 import ./cartons { Dimensions, Name }
-import ./geometry { Axis, Coordinate, Placement, Rectangle, Side }
+import ./geometry { Axis, Coordinate, Placement, Rectangle, Seam }
 import ./rules { Rules, is_offset, is_supported, is_within, overlap }
 
 pub type Layer {
@@ -117,16 +117,23 @@ pub fn Layer.supports(self, footprint: Rectangle) -> Bool {
   100 * support >= @rules.support_percent * footprint.area()
 }
 
-// Whether a seam at this side would be too near one below.
-pub fn Layer.has_seam_below(self, side: Side) -> Bool {
+// Whether this seam would be too near one below.
+pub fn Layer.has_seam_below(self, seam: Seam) -> Bool {
+  claim result == any c in @below {
+    any d in @below {
+      c.footprint().seam_toward(d.footprint(), seam.across) is some(under)
+        and under.runs_near(seam, @rules.seam_offset)
+    }
+  }
+
   offset = @rules.seam_offset
 
-  // The first test only saves time, since few cartons have a side near this one.
+  // The first test only saves time, since few cartons are near this seam.
   @below.any(
-    lower => lower.footprint().has_side_near(side, offset)
+    lower => lower.footprint().has_side_near(seam, offset)
       and @below.any(
-        other => lower.footprint().side_facing(other.footprint(), side.across) is some(seam)
-          and seam.runs_near(side, offset)
+        other => lower.footprint().seam_toward(other.footprint(), seam.across) is some(under)
+          and under.runs_near(seam, offset)
       )
   )
 }
@@ -146,5 +153,5 @@ fn Layer.can_face(self, a: Placement, b: Placement, across: Axis) -> Bool {
     }
   }
 
-  not (a.footprint().side_facing(b.footprint(), across) is some(seam) and @has_seam_below(seam))
+  not (a.footprint().seam_toward(b.footprint(), across) is some(seam) and @has_seam_below(seam))
 }

@@ -13,8 +13,8 @@ fn carton_at(
   Placement { carton: Carton { id: "at-{x}-{y}-{z}", size }, x, y, z, turn: :lengthwise }
 }
 
-fn first_layer(placements: [Placement]) -> Layer {
-  var layer = Layer.first(euro_pallet, Rules { support_percent: 75, seam_offset: 30 })
+fn first_layer(placements: [Placement], support_percent: rules.Percent = 75) -> Layer {
+  var layer = Layer.first(euro_pallet, Rules { support_percent, seam_offset: 30 })
   for placement in placements { expect layer.add(placement) }
   layer
 }
@@ -54,6 +54,22 @@ test "a gap doesn't hide a seam" {
   gap = each(1, 31, 300)
   var layer = first_layer([carton_at(0, 0, 0), carton_at(400 + gap, 0, 0)]).above()
   expect layer.add(carton_at(0, 0, 200)) and not layer.add(carton_at(400 + gap, 0, 200))
+}
+
+// The gap starts at 400, and the seam above is well clear of both its sides.
+test "a seam can't lie over a gap, unless the gap has room for a carton" {
+  (gap, is_allowed) = each((100, false), (399, false), (400, true))
+  var layer =
+    first_layer([carton_at(0, 0, 0), carton_at(400 + gap, 0, 0)], support_percent: 50).above()
+  expect layer.add(carton_at(0, 0, 200, length: 450))
+  expect layer.add(carton_at(450, 0, 200, length: 750)) == is_allowed
+}
+
+test "a gap can't lie over a seam, unless it has room for a carton" {
+  (gap, is_allowed) = each((100, false), (299, false), (300, true))
+  var layer = first_layer([carton_at(0, 0, 0), carton_at(400, 0, 0, length: 800)]).above()
+  expect layer.add(carton_at(50, 0, 200, length: 300))
+  expect layer.add(carton_at(350 + gap, 0, 200)) == is_allowed
 }
 
 test "seams may cross, or line up end to end" {

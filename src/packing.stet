@@ -1,7 +1,7 @@
 // Packs cartons into a draft of a layer, one size at a time. Every carton goes through `Layer.add`,
 // so a slip here can waste space, but can't break a stacking rule.
 import ./cartons { Carton, Dimensions }
-import ./geometry { Axis, Coordinate, Placement, Rectangle, Side, Span, Turn }
+import ./geometry { Axis, Coordinate, Placement, Rectangle, Seam, Span, Turn }
 import ./layer { Layer }
 
 // With many more sizes than this, the budget would be spent before one draft was finished.
@@ -114,7 +114,8 @@ fn Draft.is_clear_of_seams(self, footprint: Rectangle, edit budget: Budget) -> B
   Axis.all.all(across => {
     span = footprint.span(across)
     along = footprint.span(across.other())
-    [span.from, span.to].all(at => not @layer.has_seam_below(Side { across, at, along }))
+    sides = [Span.at(span.from), Span.at(span.to)]
+    sides.all(gap => not @layer.has_seam_below(Seam { across, gap, along }))
   })
 }
 

@@ -53,9 +53,20 @@ pub spec fn is_supported(placement: Placement, below: [Placement], percent: Int)
   100 * below.sum(lower => contact_area(placement, lower)) >= percent * (size.length * size.width)
 }
 
-// Where `a`'s side toward `b` is, if they're apart on this axis.
-spec fn side_toward(a: Placement, b: Placement, axis: Axis) -> Int {
-  if end(a, axis) <= start(b, axis) { end(a, axis) } else { start(a, axis) }
+spec fn shorter_side(placement: Placement) -> Int {
+  min(placement.carton.size.length, placement.carton.size.width)
+}
+
+// Where the seam from `a` toward `b` starts and ends, if they're apart on this axis. It's the whole
+// gap between them, unless one of them would fit in that, and then it's just `a`'s side.
+spec fn seam(a: Placement, b: Placement, axis: Axis) -> (Int, Int) {
+  (from, to, side) = if end(a, axis) <= start(b, axis) {
+    (end(a, axis), start(b, axis), end(a, axis))
+  } else {
+    (end(b, axis), start(a, axis), start(a, axis))
+  }
+
+  if to - from < min(shorter_side(a), shorter_side(b)) { (from, to) } else { (side, side) }
 }
 
 // The seam where `a` faces `b` is within `offset` of the one where `c` faces `d`, over some stretch
@@ -71,7 +82,8 @@ pub spec fn seams_clash(
   along: Axis = if across is :x { :y } else { :x }
   are_apart(a, b, across)
     and are_apart(c, d, across)
-    and -offset <= side_toward(a, b, across) - side_toward(c, d, across) <= offset
+    and seam(a, b, across).0 - seam(c, d, across).1 <= offset
+    and seam(c, d, across).0 - seam(a, b, across).1 <= offset
     and max(max(start(a, along), start(b, along)), max(start(c, along), start(d, along)))
       < min(min(end(a, along), end(b, along)), min(end(c, along), end(d, along)))
 }
