@@ -1,4 +1,5 @@
 // These tests run the real main on a simulated network and clock.
+import net
 import tasks
 import server/scenarios { checkpoint, send_sigterm, wait, write_bytes }
 
@@ -316,6 +317,28 @@ test "a watcher that stops reading holds nobody up, and skips to the latest plan
     backlog = send("bob", "")
     expect backlog.count("plan east") == backlog.count("done\n") and backlog.count("done\n") < 10
     expect backlog.ends_with(send("ann", "plan east\n"))
+  })
+}
+
+// Returns a console that watches the east cell, and has so many plans to read that no more fit.
+fn watcher_that_is_behind() -> net.Conn {
+  announce_a_long_plan()
+  watcher = net.connect("127.0.0.1", 8090)
+  watcher.add("login token-of-operator\nwatch east\n")
+  for _ in 0..5 {
+    expect send("ann", "pause east\nresume east\n") == "ok\nok\n"
+  }
+
+  watcher
+}
+
+test "a watcher that has fallen behind can still pause its cell" with scenarios {
+  with_server(() => {
+    watcher = watcher_that_is_behind()
+    expect send("ann", "open east 1 1 1\n") == "ok\n"
+    watcher.add("pause east\n")
+    wait(1s)
+    expect send("r1", "next\n") == "wait paused\n"
   })
 }
 
