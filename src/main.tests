@@ -1,5 +1,6 @@
 // These tests run the real main on a simulated network and clock.
 import net
+import streams
 import tasks
 import server/scenarios { checkpoint, send_sigterm, wait, write_bytes }
 
@@ -339,6 +340,36 @@ test "a watcher that has fallen behind can still pause its cell" with scenarios 
     watcher.add("pause east\n")
     wait(1s)
     expect send("r1", "next\n") == "wait paused\n"
+  })
+}
+
+// The server has no north cell.
+type Site = east | west | north
+
+test "however far behind a watcher is, its orders act at once, and are answered in turn" (
+  orders: [(Site, Bool); 6],
+) with scenarios {
+  with_server(() => {
+    watcher = watcher_that_is_behind()
+    var expected: List<Text> = ["ok", "ok"]
+    for (site, is_pause) in orders {
+      watcher.add("{if is_pause { "pause" } else { "resume" }} {site.name}\n")
+      expected.push(if site is :north { "err unknown_cell" } else { "ok" })
+      wait(10ms)
+      if site is not :north {
+        robot = if site is :east { "r1" } else { "r3" }
+        expect (send(robot, "next\n") == "wait paused\n") == is_pause
+      }
+    }
+
+    expect send("ann", "due east 1 1 1 last\n") == "ok\n"
+    var lines = streams.LineReader.new(4096), replies = List<Text>()
+    while watcher.next_line(edit lines) and lines.line() != "due last 1 1 1" {
+      line = lines.line().utf8_lossy()
+      if line == "ok" or line.starts_with("err ") { replies.push(line) }
+    }
+
+    expect replies == expected
   })
 }
 
