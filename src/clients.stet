@@ -10,6 +10,7 @@ import ./owner { Requests }
 import ./protocol { Request }
 
 const max_line_size = 4096
+const max_held_back_size = 64 << 10
 const sign_in_timeout = 5s
 const shutdown_timeout = 1s
 
@@ -29,15 +30,19 @@ type Client {
   identity: Identity,
   input: List<u8> = [],
   has_stopped_sending: Bool = false,
-  held_back: Text? = none,  // Output that has to wait until the client has read what came before.
+  held_back: Text? = none,  // While the client is behind in its reading, the replies that wait.
   watched: Set<Name> = Set(),
   outdated: List<Name> = [],  // The watched cells whose latest plan it hasn't been sent.
 }
 
 // Whether there's a line to answer, or a reason to close the connection.
 fn Client.is_ready(self) -> Bool {
-  @held_back is none and (@input.has('\n') or @input.size > max_line_size or @has_stopped_sending)
+  @has_room_for_reply()
+    and (@input.has('\n') or @input.size > max_line_size or @has_stopped_sending)
 }
+
+// Pushed plans are never held back, so they can't get in the way of an operator's `pause`.
+fn Client.has_room_for_reply(self) -> Bool { (@held_back?.size else 0) < max_held_back_size }
 
 // A connection that's closing is in `connections`, but has moved from `clients` to `closing`.
 type Server {
@@ -132,7 +137,7 @@ fn Server.take_turn(edit self, key: Key, round_began: MonotonicTime) {
   }
 
   // Reading stops while a client has work waiting, which bounds the memory that it can take.
-  @connections.pause(key, client.is_ready() or client.held_back is not none)
+  @connections.pause(key, client.is_ready() or not client.has_room_for_reply())
 }
 
 fn Server.answer_next_line(edit self, key: Key) {
@@ -200,27 +205,37 @@ fn Server.push_plans(edit self) {
 
   var plans = Map<Name, Text>()
   for key in @clients.keys() {
-    while @take_cell_to_push(key) is some(cell) {
+    while @cell_to_push(key) is some(cell) {
       if not plans.has(cell) {
         reply = mailbox.call(Requests, Request { cell, command: :plan }) catch _ { return }
         plans[cell] = reply.text
       }
 
-      @send(key, plans[cell])
+      @push(key, plans[cell])
     }
   }
 }
 
-fn Server.take_cell_to_push(edit self, key: Key) -> Name? {
-  edit client = @clients.get(key) else return none
-  if client.held_back is not none or client.outdated.is_empty() { return none }
-  client.outdated.remove(0)
+fn Server.cell_to_push(self, key: Key) -> Name? {
+  client = try @clients.get(key)
+  if client.held_back is none { client.outdated.first() } else { none }
+}
+
+// Sends the plan of `cell_to_push`. If it doesn't fit, that cell stays outdated.
+fn Server.push(edit self, key: Key, plan: Str) {
+  edit client = @clients.get(key) else panic("only a connected client has a cell to push")
+  match @connections.send(key, plan) {
+    :queued | :closed => _ = client.outdated.remove(0)
+    :full => client.held_back = ""
+  }
 }
 
 fn Server.send(edit self, key: Key, text: Str) {
-  match @connections.send(key, text) {
-    :queued | :closed => {}
-    :full => if edit @clients.get(key) is some(client) { client.held_back = text }
+  edit client = @clients.get(key) else return
+  if edit client.held_back is some(earlier) {
+    earlier.add(text)
+  } else if @connections.send(key, text) is :full {
+    client.held_back = text
   }
 }
 

@@ -373,6 +373,23 @@ test "however far behind a watcher is, its orders act at once, and are answered 
   })
 }
 
+test "a client that leaves its replies unread has to wait, and then gets them all" with scenarios {
+  with_server(() => {
+    announce_a_long_plan()
+    plan = send("ann", "plan east\n")
+    console = net.connect("127.0.0.1", 8090)
+    console.add("login token-of-operator\n{"plan east\n".repeat(10)}pause east\n")
+    wait(1s)
+    expect send("r1", "next\n") == "wait no_pallet\n"
+
+    expected = "ok\n{plan.repeat(10)}ok\n"
+    var received = List<u8>()
+    while received.size < expected.size and console.next() is some(bytes) { received.extend(bytes) }
+    expect received == expected.bytes
+    expect send("r1", "next\n") == "wait paused\n"
+  })
+}
+
 test "a client that reads nothing for a minute is disconnected" with scenarios {
   (silence, is_dropped) = each((50s, false), (70s, true))
   with_server(() => {
