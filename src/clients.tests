@@ -217,12 +217,16 @@ test "three robots race for a rejected carton's spot" {
   }))
 }
 
-test "connections that never sign in don't keep a robot out, even once they've been turned away" {
-  greeting = each("", "hello\n", "login wrong-token-for-r1\n")
+// Returns what r1 hears within 300 ms of signing in, once 600 other connections have each sent one
+// of `greetings` and stayed open.
+fn answer_after_flood(greetings: [Str]) -> Text {
   listener = net.listen("127.0.0.1", port)
-  strangers = List.filled_by(600, index => test_peers.Client {
-    name: "stranger-{index}",
-    steps: [Step { after_ms: index, action: :dial(port) }, test_peers.send(0, greeting)],
+  flood = List.filled_by(600, index => test_peers.Client {
+    name: "flood-{index}",
+    steps: [
+      Step { after_ms: index, action: :dial(port) },
+      test_peers.send(0, greetings[index % greetings.size]),
+    ],
   })
 
   robot = test_peers.Client {
@@ -237,12 +241,20 @@ test "connections that never sign in don't keep a robot out, even once they've b
   _ = with_peers(
     1s,
     [],
-    strangers + [robot],
+    flood + [robot],
     (event, received) => {
       if event.peer == "r1" { heard = received }
       []
     },
     () => run_server(listener.id()),
   )
-  expect heard == "ok\n"
+  heard.utf8_lossy()
+}
+
+test "connections that never sign in don't keep a robot out, even once they've been turned away" {
+  expect answer_after_flood([each("", "hello\n", "login wrong-token-for-r1\n")]) == "ok\n"
+}
+
+test "a robot that signs in over and over doesn't keep another out" {
+  expect answer_after_flood(["login token-of-robot-r2\n"]) == "ok\n"
 }
