@@ -219,7 +219,7 @@ test "three robots race for a rejected carton's spot" {
 
 // Returns what r1 hears within 300 ms of signing in, once 600 other connections have each sent one
 // of `greetings` and stayed open.
-fn answer_after_flood(greetings: [Str]) -> Text {
+fn answer_after_flood(greetings: [Text]) -> Text {
   listener = net.listen("127.0.0.1", port)
   flood = List.filled_by(600, index => test_peers.Client {
     name: "flood-{index}",
@@ -257,4 +257,15 @@ test "connections that never sign in don't keep a robot out, even once they've b
 
 test "a robot that signs in over and over doesn't keep another out" {
   expect answer_after_flood(["login token-of-robot-r2\n"]) == "ok\n"
+}
+
+test "nor do connections that are closed after signing in, for any reason, or a mix of all kinds" {
+  signed_in: List<Text> = [
+    "login token-of-robot-r2\n",
+    "login token-of-robot-r3\nhello\n",
+    "login token-of-operator\nhello\n",
+    "login token-of-operator\n{"a".repeat(4097)}",
+  ]
+  greetings = each(signed_in.map(one => List.filled(1, one)) + [signed_in + ["", "hello\n"]])
+  expect answer_after_flood(greetings) == "ok\n"
 }
