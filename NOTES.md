@@ -27,5 +27,5 @@
 - A barcode can't be announced while it's due in that cell, or was handed out for the cell's latest pallet, even if it was then rejected.
 - A cell knows at most 10,000 cartons, counting those handed out for its latest pallet.
 - Any operator may act on any cell.
-- The server takes 512 connections. A new one that takes the last place replaces one that hasn't signed in, if there is one: first any that's been turned away, and then the oldest.
+- The server takes 512 connections. A new one that takes the last place replaces one that hasn't signed in or is closing, if there is one: first any that was turned away without signing in, and then the oldest.
 - A watcher's requests are carried out even while it's behind on its plans. A client's requests wait only once 64 KB of its replies are held up, and one that reads nothing for a minute is disconnected.

@@ -107,18 +107,21 @@ fn Server.handle(edit self, take event: conns.Event<Key>) {
 }
 
 fn Server.accept(edit self, take socket: net.Conn) {
-  if @clients.size + @closing.size >= limits.max_connections - 1 { @evict_stranger() }
+  if @clients.size + @closing.size >= limits.max_connections - 1 { @make_room() }
 
   client = Client { socket: socket.id(), identity: :stranger(Clock.monotonic() + sign_in_timeout) }
   @next_key += 1
   if @connections.add(@next_key, socket) { @clients[@next_key] = client }
 }
 
-// Connections that never sign in mustn't keep a robot out. One that has been turned away still
-// takes up a place until its peer closes too, so it goes first.
-fn Server.evict_stranger(edit self) {
+// Only a connection that's in use by someone who has signed in keeps its place. One that's closing
+// takes up a place until its peer closes too. Those that were turned away go first, and then the
+// oldest, which has the lowest key.
+fn Server.make_room(edit self) {
   turned_away = @closing.filter((_, identity) => identity is :stranger(_)).keys()
-  key = turned_away.min() else @oldest_stranger()?.1 else return
+  var unused = @closing.keys()
+  if @oldest_stranger() is some((_, stranger)) { unused.push(stranger) }
+  key = turned_away.min() else unused.min() else return
   @forget(key)
   @connections.abort(key)
 }
