@@ -143,8 +143,8 @@ spec fn is_carried_out(before: Cell, after: Cell, command: Command) -> Bool {
   }
 }
 
-// A robot is told the position that's recorded for it, or else to wait. A plan's text is only
-// tested.
+// A robot is told the position that's recorded for it, and in a running cell it's only told to
+// wait if nothing is planned. A plan's text is only tested.
 spec fn is_truthful(text: Text, cell: Cell, command: Command) -> Bool {
   match command {
     :next(robot) => if cell.is_paused {
@@ -153,7 +153,7 @@ spec fn is_truthful(text: Text, cell: Cell, command: Command) -> Bool {
       degrees = if it.turn is :lengthwise { 0 } else { 90 }
       text == "place {it.carton.id} {it.x} {it.y} {it.z} {degrees}\n"
     } else {
-      text.starts_with("wait ")
+      text.starts_with("wait ") and (cell.pallet?.plans_only([]) else true)
     }
     :plan => true
     else => text == "ok\n"
