@@ -3,6 +3,11 @@
 ## Open questions about the spec
 - **What is a seam?** Where two cartons of a layer face each other, it's the whole gap between them. If either of them would fit in that gap, it's an empty spot, and only its two sides are seams. So a seam may still lie over or under an empty spot. That can't be ruled out, since a rejection leaves one between cartons that can't be moved, but now and then it leaves parts of a load with no carton across them. Two seams clash if they're parallel, run beside each other for at least 1 mm, and are the offset apart or less. Seams that cross are allowed. The rule forbids some familiar patterns that share a short stretch of seam, so a pallet may hold less than a pattern book says.
 - **May a robot take any carton that's due?** It's assumed so, as from an accumulating conveyor. If only the first can be reached, the planner has to change.
+- **Is a barcode ever used twice?** It's assumed that it may be. A cell forgets a barcode when the next pallet is opened, or at once if it's rejected or withdrawn on the conveyor, and two cells may know the same one. So a console that repeats an old `due` sends a robot for a carton that's gone. If barcodes are unique, the server could remember the latest ones and refuse them.
+- **Can a camera reject a carton that another robot was just handed?** It's assumed not. That `reject` gets `not_yours` and isn't recorded, so the other robot may still place the carton. The alternative is to mark it as bad and pause the cell, since that robot can't be called back.
+- **What if a robot places a carton that was withdrawn from it?** Its report gets `rejected`, and the cell runs on, though another carton may be sent to that spot. The operator who withdraws it is trusted to rule that out. The alternative is for such a report to pause the cell.
+- **Should the load as a whole be stable?** Only the spec's rules are kept. They allow a tower of single cartons, which is what's built when cartons are too small for the offset, such as 50 mm cubes with an offset of 30.
+- **How long may a request wait?** The spec sets no limit, and every client waits while the planner runs, even for `pause`. That's usually under 0.1 s, but about 1 s with thousands of cartons in a layer or hundreds in one row, and over 3 s with a thousand in one row. A shorter search would leave such pallets emptier.
 - **Should plans outlast a restart?** The spec doesn't ask for it, so nothing is saved. After a restart no pallet is open, and robots wait until an operator has cleared the cell and opened one.
 - **May a layer mix heights?** It may. The next layer starts at the top of the tallest carton, and only cartons of that height count as support.
 
@@ -22,7 +27,7 @@
 - Announcing, rejecting or withdrawing a carton replans the cartons that no robot has been handed, so those may move or go back to being due.
 - Planned cartons are handed out oldest first. Cartons stay upright, and their weight isn't considered.
 - A pallet is full, for good, when its layer is complete and the planner finds no place for any carton that's due. A carton that's too large for the empty pallet doesn't count, and stays due until it's withdrawn. If no cartons are due, the pallet stays open.
-- The planner looks at the 100 oldest sizes that are due, and its search is bounded, so it can miss a place. Every client waits while it runs, which is usually for less than 50 ms, and about 0.4 s at the largest sizes.
+- The planner looks at the 100 oldest sizes that are due, and its search is bounded, so it can miss a place.
 - A placement stays with its robot through a disconnection or the end of the pallet, with no time limit.
 - A barcode can't be announced while it's due in that cell, or was handed out for the cell's latest pallet, even if it was then rejected.
 - A cell knows at most 10,000 cartons, counting those handed out for its latest pallet.

@@ -53,7 +53,7 @@ Sizes are whole millimetres from 1 to 10,000. A carton's barcode, like a cell's 
 
 X runs along the pallet's length from one corner of its deck, Y along its width, and Z upward. They locate the carton's corner that's nearest that origin, once it's turned. TURN is 0 if the carton's length runs along X, and 90 if it runs along Y.
 
-A robot holds one placement at a time, and `next` repeats it until the robot reports. So after a lost reply, reconnect and send the same request again. If a repeated report gets `not_yours` or `unknown_carton`, the carton has already been dealt with.
+A robot holds one placement at a time, and `next` repeats it until the robot reports. So after a lost reply, reconnect and send the same request again. If a repeated report on the carton that it held gets `not_yours` or `unknown_carton`, that carton has already been dealt with. But `not_yours` for a carton on the conveyor means that another robot has been handed it, and the rejection wasn't recorded.
 
 | An operator sends | To |
 |-|-|
@@ -64,6 +64,8 @@ A robot holds one placement at a time, and `next` repeats it until the robot rep
 | `pause CELL`, `resume CELL` | Stop and start handing out placements. A robot that's already moving may still finish and report |
 | `end CELL` | End the pallet early. Its planned cartons stay due |
 | `withdraw CELL CARTON` | Take out a carton that's due. If the cell is paused or the pallet has ended, it may also be one that a broken robot holds. First make sure that it isn't on the pallet and never will be, since its spot is given to another |
+
+After a lost reply, a console should look at the plan before it repeats a request. A late `due` could announce a carton that's gone, and a late `end` could end the next pallet.
 
 A plan has these lines. Don't move a pallet that's `ending`, since a robot still holds a carton for it.
 
@@ -88,9 +90,9 @@ These hold for each cell as the server records it, whatever the planner proposes
 - No seam is within the offset of a seam in the layer below. That covers every point of a gap that's too narrow for the cartons on either side, but only the sides of a wider one.
 
 **Cartons**
-- An announced carton is in just one state: due, held, placed or rejected. It stays due until a robot is handed it, or it's rejected or withdrawn. Opening the next pallet forgets those that were placed or rejected.
+- An announced carton is in just one state: due, held, placed or rejected. It stays due until a robot is handed it, or it's rejected or withdrawn. One that's rejected or withdrawn on the conveyor is forgotten at once, and opening the next pallet forgets those that were handed out.
 - Only a carton that's due is planned or handed out, with the size that was announced. One that was placed, rejected or withdrawn never goes to a robot again, even for a later pallet, unless its barcode is announced again.
-- A placement that's been handed to one robot is never handed to another. No replan moves a carton that's held or placed. Rejecting a held carton takes it out of the stack.
+- A placement that's been handed to one robot is never handed to another for that pallet. No replan moves a carton that's held or placed. Rejecting or withdrawing a held carton takes it out of the stack, and its spot may go to another carton.
 
 **Robots**
 - A robot holds at most one placement, and only its own report marks that carton as placed.
@@ -105,6 +107,7 @@ These hold for each cell as the server records it, whatever the planner proposes
 **Checked at run time.** The planner isn't proved. Each position that it proposes is checked against the stacking rules, and it's that check that's proved. If one failed it, the request would get `err internal`.
 
 **Only tested**
+- That a rejection or an announcement leads to a new plan.
 - That the planner finds places for cartons, hands out the oldest first and fills a pallet well, and when it calls one full.
 - Signing in: that a token gives the right identity, and that no reply or log line gives one away.
 - That a request which a cell accepts is accepted over the network too, and which reason a refusal gives.
