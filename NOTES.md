@@ -1,15 +1,9 @@
 # Notes
 
 ## Open questions about the spec
-- **What is a seam?** Where two cartons of a layer face each other, it's the whole gap between them. If either of them would fit in that gap, it's an empty spot, and only its two sides are seams. So a seam may still lie over or under an empty spot. That can't be ruled out, since a rejection leaves one between cartons that can't be moved, but now and then it leaves parts of a load with no carton across them. Two seams clash if they're parallel, run beside each other for at least 1 mm, and are the offset apart or less. Seams that cross are allowed. The rule forbids some familiar patterns that share a short stretch of seam, so a pallet may hold less than a pattern book says.
-- **May a robot take any carton that's due?** It's assumed so, as from an accumulating conveyor. If only the first can be reached, the planner has to change.
 - **Is a barcode ever used twice?** It's assumed that it may be. A cell forgets a barcode when the next pallet is opened, or at once if it's rejected or withdrawn on the conveyor, and two cells may know the same one. So a console that repeats an old `due` sends a robot for a carton that's gone. If barcodes are unique, the server could remember the latest ones and refuse them.
 - **Can a camera reject a carton that another robot was just handed?** It's assumed not. That `reject` gets `not_yours` and isn't recorded, so the other robot may still place the carton. The alternative is to mark it as bad and pause the cell, since that robot can't be called back.
 - **What if a robot places a carton that was withdrawn from it?** Its report gets `rejected`, and the cell runs on, though another carton may be sent to that spot. The operator who withdraws it is trusted to rule that out. The alternative is for such a report to pause the cell.
-- **Should the load as a whole be stable?** Only the spec's rules are kept. They allow a tower of single cartons, which is what's built when cartons are too small for the offset, such as 50 mm cubes with an offset of 30.
-- **How long may a request wait?** The spec sets no limit, and every client waits while the planner runs, even for `pause`. That's usually under 0.1 s, but about 1 s with thousands of cartons in a layer or hundreds in one row, and over 3 s with a thousand in one row. A shorter search would leave such pallets emptier.
-- **Should plans outlast a restart?** The spec doesn't ask for it, so nothing is saved. After a restart no pallet is open, and robots wait until an operator has cleared the cell and opened one.
-- **May a layer mix heights?** It may. The next layer starts at the top of the tallest carton, and only cartons of that height count as support.
 
 ## Rules that must always hold
 1. No two cartons on a pallet overlap, whether placed or planned, and none overhangs its edge.
@@ -23,6 +17,13 @@
 9. A refused request changes nothing, and a request changes only its own cell.
 
 ## Other rules
+- Where two cartons of a layer face each other, the whole gap between them is a seam. If either of them would fit in that gap, it's an empty spot, and only its two sides are seams. A seam may lie over or under an empty spot.
+- Two seams clash if they're parallel, run beside each other for at least 1 mm, and are the offset apart or less. Seams that cross are allowed.
+- A robot may take any carton that's due, as from an accumulating conveyor.
+- A layer may mix heights. The next layer starts at the top of the tallest carton, and only cartons of that height count as support.
+- The load as a whole needn't be stable, so towers are allowed. One is built when cartons are too small for the offset, such as 50 mm cubes with an offset of 30.
+- Nothing outlasts a restart. After one, no pallet is open, and robots wait until an operator has emptied the cell and opened one.
+- Planning may delay any request, in any cell, with no time limit.
 - A cell builds one pallet at a time. Only one layer is planned ahead, and the next starts once all of this one is reported as placed.
 - Announcing, rejecting or withdrawing a carton replans the cartons that no robot has been handed, so those may move or go back to being due.
 - Planned cartons are handed out oldest first. Cartons stay upright, and their weight isn't considered.

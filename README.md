@@ -13,6 +13,8 @@ A TCP server that tells stacking robots which carton to take, where to put it an
 
 A robot's entry is `CELL/ROBOT:TOKEN`, and the cells are those that have a robot. Give each robot a random token of its own, since the token is all that tells robots apart. Traffic isn't encrypted, so keep the server on the cell's own network. Nothing is saved, and a restart forgets all pallets and cartons.
 
+**`pause` isn't an emergency stop.** Every request waits while the planner runs. That's usually under 0.1 s, but about 1 s with thousands of cartons in a layer or hundreds in one row, and over 3 s with a thousand in one row. Nor does a pause stop a robot that's already moving.
+
 Here are a console and a robot, with what they send marked `>`:
 
     console> login sample-token-for-ann
