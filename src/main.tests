@@ -1,8 +1,11 @@
 // These tests run the real main on a simulated network and clock.
 import net
+import sim
 import streams
 import tasks
 import server/scenarios { checkpoint, send_sigterm, wait, write_bytes }
+import ./cell { Cell }
+import ./owner { Probe }
 
 const robot_tokens = "east/r1:token-of-robot-r1,east/r2:token-of-robot-r2,west/r3:token-of-robot-r3"
 const operator_tokens = "ann:token-of-operator"
@@ -453,5 +456,41 @@ test "a wrong token gets the same answer however near it is, and no token is log
     expect send("r1", "login token-of-robot-r1\n") == "err bad_request\n"
     expect send("r2 again", "login token-of-robot-r2\n") == "ok\n"
     expect not since.was_logged("token-of-") and since.output() == ""
+  })
+}
+
+// Starts the server with four cartons due in the east cell, of which r1 has been handed the first.
+fn with_carton_held(scenario: fn()) {
+  with_server(() => {
+    expect send("ann", "due east 600 800 200 a b c d\nopen east 1200 800 1500\n") == "ok\nok\n"
+    expect send("r1", "next\n") == "place a 0 0 0 0\n"
+    scenario()
+  })
+}
+
+// Strikes once a request has taken r1's carton away from it.
+type PlantedBug {}
+
+PlantedBug is Probe {
+  fn draft_was_edited(self, draft: Cell) {
+    if draft.pallet?.handouts.get("a") is some(handout) and handout.progress is not :held {
+      panic("a planted bug")
+    }
+  }
+}
+
+test "a request that panics part of the way through changes nothing, and the server carries on"
+    with scenarios, Probe = PlantedBug {} {
+  request = each("placed a\n", "reject a\n")
+  sim.allow_panics(1)
+  with_carton_held(() => {
+    plan = send("ann", "plan east\n")
+    expect send("bob", "watch east\n") == "ok\n{plan}"
+    since = checkpoint()
+
+    expect send("r1", request) == "err internal\n"
+    expect since.was_logged("a request to cell east was stopped")
+    expect send("ann", "plan east\n") == plan and send("bob", "") == ""
+    expect send("r1", "next\n") == "place a 0 0 0 0\n"
   })
 }

@@ -14,6 +14,19 @@ pub data Reply { text: Text, outcome: Outcome }
 
 pub shared port Requests = mailbox.Mailbox<Request, Reply>
 
+// Does nothing in the program. A test provides one that panics, to stand in for a bug.
+pub port Probe {
+  draft_was_edited(draft: Cell)
+}
+
+type NoProbe {}
+
+NoProbe is Probe {
+  fn draft_was_edited(self, _draft: Cell) {}
+}
+
+default Probe = NoProbe {}
+
 type Plant { rules: Rules, cells: Map<Name, Cell> }
   claim every _, cell in @cells { cell.rules == @rules }
 
@@ -49,6 +62,7 @@ fn answer(edit cell: Cell, request: Request) -> Reply {
   (changed, text) = tasks.isolated(() => {
     var draft = copy cell
     said = run(edit draft, request)
+    Probe.draft_was_edited(draft)
     (draft, said)
   }) catch e {
     match e {
