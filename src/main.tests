@@ -494,3 +494,26 @@ test "a request that panics part of the way through changes nothing, and the ser
     expect send("r1", "next\n") == "place a 0 0 0 0\n"
   })
 }
+
+test "a carton that has gone with its pallet can't be announced again" with scenarios {
+  with_carton_held(() => {
+    expect send("r1", "placed a\n") == "ok\n"
+    expect send("ann", "end east\nopen east 1200 800 1500\n") == "ok\nok\n"
+    plan = send("ann", "plan east\n")
+    expect send("bob", "due east 600 800 200 a\ndue east 600 800 200 e a\n")
+      == "err duplicate\nerr duplicate\n"
+    expect send("ann", "plan east\n") == plan
+    expect send("bob", "due west 600 800 200 a\n") == "ok\n"
+  })
+}
+
+test "a carton that's rejected on the conveyor is remembered, but not one that's withdrawn there"
+    with scenarios {
+  with_carton_held(() => {
+    expect send("r2", "reject c\n") == "ok\n"
+    expect send("ann", "withdraw east d\n") == "ok\n"
+    expect send("ann", "due east 600 800 200 c\ndue east 400 300 200 d\n") == "err duplicate\nok\n"
+    expect send("r2", "placed a\nreject c\n") == "err not_yours\nerr unknown_carton\n"
+    expect send("ann", "plan east\n").starts_with("plan east running\npallet ")
+  })
+}
