@@ -49,6 +49,7 @@ type Witness {
   announced: List<Name> = [],
   waiting: List<Carton> = [],
   trips: Map<Name, Trip> = Map(),  // For the latest pallet.
+  gone: List<Name> = [],  // Each carton that was handed out or rejected, as it left the conveyor.
 }
 
 fn Kind.size(self) -> Dimensions {
@@ -115,6 +116,8 @@ fn Witness.is_building(self) -> Bool { not @has_ended and @cell.pallet?.status !
 
 fn Witness.is_waiting(self, id: Name) -> Bool { @waiting.any(carton => carton.id == id) }
 
+fn Witness.remembers(self, id: Name) -> Bool { @gone.last_items(10_000).has(id) or @trips.has(id) }
+
 fn Witness.fits_empty_pallet(self, size: Dimensions) -> Bool {
   size.height <= @space.height
     and ((size.length <= @space.length and size.width <= @space.width)
@@ -122,7 +125,7 @@ fn Witness.fits_empty_pallet(self, size: Dimensions) -> Bool {
 }
 
 fn Witness.announce(edit self, cartons: [Carton]) {
-  is_known = cartons.any(carton => @is_waiting(carton.id) or @trips.has(carton.id))
+  is_known = cartons.any(carton => @is_waiting(carton.id) or @remembers(carton.id))
   expected: Refusal? = if is_known { :duplicate } else { none }
   expect refusal_of(() => @cell.announce(cartons)) == expected
   if expected is none { @waiting.extend(cartons) }
@@ -149,6 +152,7 @@ fn Witness.ask(edit self, arm: Arm) {
     expect not @waiting[..index].any(older => planned.has(older))
     _ = @waiting.remove(index)
     @trips[placement.carton.id] = Trip { placement, arm }
+    @gone.push(placement.carton.id)
   } else if @placements(:held).is_empty() {
     expect instruction == :wait(:no_cartons)
     expect not @waiting.any(carton => @fits_empty_pallet(carton.size))
@@ -175,7 +179,9 @@ fn Witness.reject(edit self, id: Name, arm: Arm) {
   }
 
   expect refusal_of(() => @cell.reject(id, arm.name)) == expected
-  if expected is none { @throw_out(id) }
+  if expected is not none { return }
+  if @is_waiting(id) { @gone.push(id) }
+  @throw_out(id)
 }
 
 fn Witness.withdraw(edit self, id: Name) {
@@ -205,6 +211,7 @@ fn Witness.check(self) {
   expect Set.of(whole_plan) == Set.of(out + pallet.planned())
   expect pallet.planned().all(placement => @waiting.has(placement.carton))
   expect @cell.due == @waiting
+  expect not @cell.due.any(carton => @remembers(carton.id))
 }
 
 fn check_run(rules: Rules, space: Dimensions, actions: [Action]) {
@@ -263,6 +270,39 @@ test "a cell knows up to 10,000 cartons" {
   expect cell.announce([Carton { id: "extra", size }]) fails :too_many
   cell.withdraw("c0")
   cell.announce([Carton { id: "extra", size }])
+}
+
+const cube: Dimensions = Dimensions { length: 100, width: 100, height: 100 }
+
+fn announce_and_reject(edit cell: Cell, id: Name) {
+  cell.announce([Carton { id, size: cube }])
+  cell.reject(id, "r1")
+}
+
+test "a cell remembers the last 10,000 cartons to leave, which don't count toward its limit" {
+  var cell = Cell.new(usual_rules)
+  announce_and_reject(edit cell, "x")
+  for index in 0..9999 { announce_and_reject(edit cell, "c{index}") }
+  expect cell.announce([Carton { id: "x", size: cube }]) fails :duplicate
+
+  announce_and_reject(edit cell, "last")
+  cell.announce([Carton { id: "x", size: cube }])
+  cell.announce(List.filled_by(9999, index => Carton { id: "d{index}", size: cube }))
+  expect cell.announce([Carton { id: "extra", size: cube }]) fails :too_many
+}
+
+test "a cell remembers what was handed out for its latest pallet, however many have left since" {
+  var cell = Cell.new(usual_rules)
+  cell.announce([Carton { id: "x", size: cube }])
+  cell.open_pallet(euro_pallet)
+  expect cell.next("r2") is :place(_)
+  cell.confirm("x", "r2")
+  cell.end_pallet()
+  for index in 0..10_000 { announce_and_reject(edit cell, "c{index}") }
+  expect cell.announce([Carton { id: "x", size: cube }]) fails :duplicate
+
+  cell.open_pallet(euro_pallet)
+  cell.announce([Carton { id: "x", size: cube }])
 }
 
 test "a rejection in the first layer doesn't leave the load standing as two columns" {
