@@ -1,7 +1,6 @@
 # Notes
 
 ## Open questions about the spec
-- **Is a barcode ever used twice?** It's assumed that it may be. A cell forgets a barcode when the next pallet is opened, or at once if it's rejected or withdrawn on the conveyor, and two cells may know the same one. So a console that repeats an old `due` sends a robot for a carton that's gone. If barcodes are unique, the server could remember the latest ones and refuse them.
 - **Can a camera reject a carton that another robot was just handed?** It's assumed not. That `reject` gets `not_yours` and isn't recorded, so the other robot may still place the carton. The alternative is to mark it as bad and pause the cell, since that robot can't be called back.
 - **What if a robot places a carton that was withdrawn from it?** Its report gets `rejected`, and the cell runs on, though another carton may be sent to that spot. The operator who withdraws it is trusted to rule that out. The alternative is for such a report to pause the cell.
 
@@ -15,6 +14,7 @@
 7. An announced carton is in just one state: due, held, placed or rejected. Only a carton that's due is planned or handed out, with the size that was announced.
 8. A robot holds at most one placement, and only its own report marks that carton as placed.
 9. A refused request changes nothing, and a request changes only its own cell.
+10. A barcode that a cell remembers never becomes due there again.
 
 ## Other rules
 - Where two cartons of a layer face each other, the whole gap between them is a seam. If either of them would fit in that gap, it's an empty spot, and only its two sides are seams. A seam may lie over or under an empty spot.
@@ -30,8 +30,9 @@
 - A pallet is full, for good, when its layer is complete and the planner finds no place for any carton that's due. A carton that's too large for the empty pallet doesn't count, and stays due until it's withdrawn. If no cartons are due, the pallet stays open.
 - The planner looks at the 100 oldest sizes that are due, and its search is bounded, so it can miss a place.
 - A placement stays with its robot through a disconnection or the end of the pallet, with no time limit.
-- A barcode can't be announced while it's due in that cell, or was handed out for the cell's latest pallet, even if it was then rejected.
-- A cell knows at most 10,000 cartons, counting those handed out for its latest pallet.
+- A barcode can't be announced while it's due in that cell, or remembered there. A cell remembers the last 10,000 cartons to leave its conveyor by being handed out or rejected, and all that were handed out for its latest pallet. One that's withdrawn while it's due is forgotten at once. Two cells may know the same barcode.
+- A cell that has run for weeks answers as quickly as a new one.
+- At most 10,000 cartons are due in a cell or were handed out for its latest pallet. Others that it remembers don't count.
 - Any operator may act on any cell.
 - The server takes 512 connections. A new one that takes the last place replaces one that hasn't signed in or is closing, if there is one: first any that was turned away without signing in, and then the oldest.
 - A watcher's requests are carried out even while it's behind on its plans. A client's requests wait only once 64 KB of its replies are held up, and one that reads nothing for a minute is disconnected.

@@ -67,7 +67,7 @@ A robot holds one placement at a time, and `next` repeats it until the robot rep
 | `end CELL` | End the pallet early. Its planned cartons stay due |
 | `withdraw CELL CARTON` | Take out a carton that's due. If the cell is paused or the pallet has ended, it may also be one that a broken robot holds. First make sure that it isn't on the pallet and never will be, since its spot is given to another |
 
-After a lost reply, a console should look at the plan before it repeats a request. A late `due` could announce a carton that's gone, and a late `end` could end the next pallet.
+After a lost reply, a console should look at the plan before it repeats a request. A late `end` could end the next pallet, and a late `due` could bring back a carton that was withdrawn while it was due. Other cartons that have gone get `duplicate`, since a cell remembers the last 10,000 that were handed out or rejected, and all that were handed out for its latest pallet.
 
 A plan has these lines. Don't move a pallet that's `ending`, since a robot still holds a carton for it.
 
@@ -92,8 +92,9 @@ These hold for each cell as the server records it, whatever the planner proposes
 - No seam is within the offset of a seam in the layer below. That covers every point of a gap that's too narrow for the cartons on either side, but only the sides of a wider one.
 
 **Cartons**
-- An announced carton is in just one state: due, held, placed or rejected. It stays due until a robot is handed it, or it's rejected or withdrawn. One that's rejected or withdrawn on the conveyor is forgotten at once, and opening the next pallet forgets those that were handed out.
-- Only a carton that's due is planned or handed out, with the size that was announced. One that was placed, rejected or withdrawn never goes to a robot again, even for a later pallet, unless its barcode is announced again.
+- An announced carton is in just one state: due, held, placed or rejected. It stays due until a robot is handed it, or it's rejected or withdrawn.
+- A cell remembers just the last 10,000 cartons to be handed out or rejected on its conveyor, and all that were handed out for its latest pallet. None of those is ever due. One that's withdrawn while it's due is forgotten at once.
+- Only a carton that's due is planned or handed out, with the size that was announced. One that was placed, rejected or withdrawn never goes to a robot again, even for a later pallet, unless its barcode is forgotten and then announced again.
 - A placement that's been handed to one robot is never handed to another for that pallet. No replan moves a carton that's held or placed. Rejecting or withdrawing a held carton takes it out of the stack, and its spot may go to another carton.
 
 **Robots**

@@ -1,12 +1,13 @@
 // One palletising cell: the cartons on its conveyor, and the pallet that they go to. Nothing here
 // waits.
 import ./cartons { Carton, Dimensions, Name, have_distinct_ids }
+import ./departures { Departures, has_added }
 import ./geometry { Placement }
 import ./pallet { Handout, Pallet, keeps_handouts }
 import ./refusal { Refusal }
 import ./rules { Rules }
 
-// How many cartons a cell may know of, counting those handed out for its latest pallet.
+// How many cartons may be due in a cell, or have been handed out for its latest pallet.
 const max_cartons = 10_000
 
 // Why a robot has nothing to do for now.
@@ -23,12 +24,21 @@ pub type Cell {
   pub readonly is_paused: Bool = false,
   pub readonly due: List<Carton> = [],  // The cartons that no robot has been handed, oldest first.
   pub readonly pallet: Pallet? = none,  // The latest one, which stays until the next is opened.
+  pub readonly departures: Departures = Departures.new(),  // Handed out or rejected, not withdrawn.
 }
   // A carton is either due, once, or has been handed out. Only cartons that are due are planned.
   claim have_distinct_ids(@due)
   claim if @pallet is some(pallet) {
     pallet.has_handed_out_none_of(@due) and pallet.plans_only(@due)
   }
+
+  // A barcode that the cell remembers is never due.
+  claim every carton in @due { not @departures.has(carton.id) }
+
+  // A carton that leaves the conveyor is remembered, unless it's withdrawn, and nothing else makes
+  // the cell forget an older one.
+  claim every method except [next, reject] { has_same_departures(old self, self) }
+  claim every method except [withdraw] { records_departure(old self, self) }
 
   // Only an announcement makes a carton due, so one that has left the conveyor can't come back by
   // itself, even for a later pallet.
@@ -108,6 +118,24 @@ pub type Cell {
 // What was handed out with this barcode for the latest pallet.
 pub spec fn Cell.handout(self, id: Name) -> Handout? { (try @pallet).handouts.get(id) }
 
+pub spec fn Cell.remembers(self, id: Name) -> Bool {
+  @handout(id) is not none or @departures.has(id)
+}
+
+pub spec fn has_same_departures(before: Cell, after: Cell) -> Bool {
+  every id: Name { after.departures.age(id) == before.departures.age(id) }
+}
+
+pub spec fn records_departure(before: Cell, after: Cell) -> Bool {
+  if every carton in before.due { after.due.has(carton) } {
+    has_same_departures(before, after)
+  } else {
+    every carton in before.due {
+      after.due.has(carton) or has_added(before.departures, after.departures, carton.id)
+    }
+  }
+}
+
 spec fn hands_out_nothing(before: Cell, after: Cell) -> Bool {
   every id: Name { after.handout(id) is none or before.handout(id) is not none }
 }
@@ -129,6 +157,11 @@ pub fn Cell.new(rules: Rules) -> Cell {
   Cell { rules }
 }
 
+// Whether the two have the same plan. It skips the departures, which take a while to compare.
+pub fn Cell.looks_like(self, other: Cell) -> Bool {
+  @is_paused == other.is_paused and @due == other.due and @pallet == other.pallet
+}
+
 // ## What operators do
 
 // Adds cartons to the conveyor.
@@ -138,11 +171,12 @@ pub fn Cell.announce(edit self, cartons: [Carton]) {
   // They're refused only for a barcode that the cell knows, or for going over its limit.
   claim succeeds
     == (have_distinct_ids(old @due + cartons)
-      and (every carton in cartons { (old self).handout(carton.id) is none })
+      and (every carton in cartons { not (old self).remembers(carton.id) })
       and (old @due).size + cartons.size + ((old @pallet)?.handouts.size else 0) <= 10_000)
 
   ids = @due.map(carton => carton.id) + cartons.map(carton => carton.id)
   if Set.of(ids).size < ids.size { fail Refusal.duplicate }
+  if cartons.any(carton => @departures.has(carton.id)) { fail Refusal.duplicate }
 
   var known = ids.size
   if @pallet is some(pallet) {
@@ -252,6 +286,7 @@ pub fn Cell.next(edit self, robot: Name) -> Instruction {
   placement = pallet.hand_out(robot)
     else return :wait(if pallet.is_layer_under_way() { :layer_busy } else { :no_cartons })
   @due.retain(carton => carton.id != placement.carton.id)
+  @departures.add(placement.carton.id)
   :place(placement)
 }
 
@@ -285,6 +320,7 @@ pub fn Cell.reject(edit self, id: Name, robot: Name) {
     pallet.reject(id, robot)
   } else {
     remove_from_conveyor(edit @due, id)
+    @departures.add(id)
   }
 
   replan(edit @pallet, @due)

@@ -2,7 +2,7 @@
 import tasks
 import server/mailbox
 import ./cartons { Name }
-import ./cell { Cell, has_same_handouts, has_thrown_out }
+import ./cell { Cell, has_same_departures, has_same_handouts, has_thrown_out, records_departure }
 import ./pallet { Progress }
 import ./protocol { Command, Request }
 import ./refusal { Refusal }
@@ -74,7 +74,7 @@ fn answer(edit cell: Cell, request: Request) -> Reply {
     }
   }
 
-  outcome: Outcome = if changed == cell { :unchanged } else { :changed }
+  outcome: Outcome = if changed.looks_like(cell) { :unchanged } else { :changed }
   cell = changed
   Reply { text, outcome }
 }
@@ -127,7 +127,13 @@ spec fn is_carried_out(before: Cell, after: Cell, command: Command) -> Bool {
   keeps_settings = after.rules == before.rules
     and (command is :open(_) or after.pallet?.stack.top.space == before.pallet?.stack.top.space)
 
-  keeps_settings and after.is_paused == is_paused and match command {
+  remembers = if command is :withdraw(_) {
+    has_same_departures(before, after)
+  } else {
+    records_departure(before, after)
+  }
+
+  keeps_settings and remembers and after.is_paused == is_paused and match command {
     :next(robot) => (every carton in before.due {
       after.due.has(carton) == (after.handout(carton.id) is none)
     })
