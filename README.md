@@ -116,6 +116,7 @@ These hold for each cell as the server records it, whatever the planner proposes
 - That a request which a cell accepts is accepted over the network too, and which reason a refusal gives.
 - Reading the words and numbers of a request, the text of a plan, pushing plans to watchers, and that the owner task's replies reach the right sockets in order.
 - The limits on connections, lines and time.
+- That a cell which remembers 10,000 cartons answers about as quickly as a new one.
 - That a request which panics gets `err internal`, and the server carries on.
 
 Generated runs compare a cell with a plain model, under any rules and on pallets of 200 to 1,400 mm. Simulated robots reject cartons over a failing network, while a separate audit checks at every step what they're told and what a console is shown.

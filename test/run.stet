@@ -1,12 +1,15 @@
-// Runs the built server over real sockets, with as many cartons as a cell may have and more
-// connections than it takes. PROGRAM is the server's path, and PORT is a free port.
+// Runs the built server over real sockets, with as many cartons as a cell may have or remember, and
+// more connections than it takes. PROGRAM is the server's path, and PORT is a free port.
 import exec
 import net
 import settings
 import streams
 import tasks
 
-const robot_tokens = "east/r0:token-of-robot-r0,east/r1:token-of-robot-r1,east/r2:token-of-robot-r2"
+const east_tokens: Literal =
+  "east/r0:token-of-robot-r0,east/r1:token-of-robot-r1,east/r2:token-of-robot-r2"
+
+const other_tokens: Literal = "old/r3:token-of-robot-r3,new/r4:token-of-robot-r4"
 const carton_count = 10_000
 
 type Client { socket: net.Conn, lines: streams.LineReader = streams.LineReader.new(4096) }
@@ -73,11 +76,44 @@ fn placed_in_plan(edit console: Client) -> List<Text> {
   placed
 }
 
+// Announces 50 cartons, and times their rejection, with a request that changes nothing after each.
+fn time_rejections(edit console: Client, edit robot: Client, cell: Str, batch: Int) -> Duration {
+  ids = List.filled_by(50, index => "{batch}-{index}".pad_start(64, '0'))
+  console.order("due {cell} 400 300 200 {ids.join(" ")}")
+
+  began = Clock.monotonic()
+  robot.socket.add(ids.map(id => "reject {id}\nnext\n").join(""))
+  for _ in ids {
+    if robot.read_line() != "ok" { panic("a rejection was refused") }
+    if robot.read_line() != "wait no_pallet" { panic("a robot had no pallet to go to") }
+  }
+
+  Clock.monotonic() - began
+}
+
+// The cells take turns, and the best times count, so a busy machine favors neither.
+fn compare_old_cell_with_new(edit console: Client, port: net.Port) {
+  var veteran = sign_in(port, "token-of-robot-r3"), novice = sign_in(port, "token-of-robot-r4")
+  for batch in 20..420 {
+    _ = time_rejections(edit console, edit veteran, "old", batch)
+  }
+
+  var old_time = 1h, new_time = 1h
+  for batch in 0..20 {
+    old_time = min(old_time, time_rejections(edit console, edit veteran, "old", batch))
+    new_time = min(new_time, time_rejections(edit console, edit novice, "new", batch))
+  }
+
+  if old_time > new_time * 3 {
+    panic("an old cell took {old_time}, and a new one {new_time}")
+  }
+}
+
 fn main() {
   program = Env.get("PROGRAM") else panic("PROGRAM isn't set")
   port = settings.port("PORT") else panic("PORT isn't set")
   tokens: List<exec.EnvVar> = [
-    exec.EnvVar { name: "ROBOT_TOKENS", value: robot_tokens },
+    exec.EnvVar { name: "ROBOT_TOKENS", value: "{east_tokens},{other_tokens}" },
     exec.EnvVar { name: "OPERATOR_TOKENS", value: "ann:token-of-operator" },
   ]
   command = exec.any_program(program, ["--listen", "127.0.0.1:{port}"])
@@ -104,5 +140,6 @@ fn main() {
     panic("the plan isn't what was built")
   }
 
+  compare_old_cell_with_new(edit console, port)
   if exec.stop(server, :term, 10s) is not :exited(0) { panic("the server didn't stop cleanly") }
 }
