@@ -517,3 +517,27 @@ test "a carton that's rejected on the conveyor is remembered, but not one that's
     expect send("ann", "plan east\n").starts_with("plan east running\npallet ")
   })
 }
+
+test "a withdrawn carton that's placed after all stops the cell" with scenarios {
+  with_carton_held(() => {
+    expect send("ann", "pause east\nwithdraw east a\nresume east\n") == "ok\nok\nok\n"
+    expect send("r1", "placed a\n") == "ok\n"
+    expect send("r2", "next\n") == "wait paused\n"
+    plan = send("ann", "plan east\n")
+    expect plan.starts_with("plan east paused\nalarm a stray r1\npallet 1200 800 1500 building\n")
+    expect plan.count(" a ") == 1
+
+    expect send("ann", "resume east\nclear east a stray\n") == "err alarm\nok\n"
+    expect send("r2", "next\n") == "wait paused\n"
+    expect send("ann", "resume east\n") == "ok\n"
+    expect send("r2", "next\n").starts_with("place ")
+  })
+}
+
+test "it does so even once the next pallet has been opened" with scenarios {
+  with_carton_held(() => {
+    expect send("ann", "end east\nwithdraw east a\nopen east 1200 800 1500\n") == "ok\nok\nok\n"
+    expect send("r1", "placed a\n") == "ok\n"
+    expect send("ann", "plan east\n").starts_with("plan east paused\nalarm a stray r1\n")
+  })
+}
