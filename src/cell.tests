@@ -20,8 +20,9 @@ data Deck { length: Extent, width: Extent, height: Extent }
 
 type Arm = left | right | rear
 
-// The carton that a request names. `announced` may be anywhere by now, even on an earlier pallet.
-type Target = held_by(Arm) | due(u8) | announced(u8)
+// The carton that a request names. `announced` may be anywhere by now, even on an earlier pallet,
+// and so may `gone`, which has left the conveyor.
+type Target = held_by(Arm) | due(u8) | announced(u8) | gone(u8)
 
 type Action =
   | supply(Kind)
@@ -50,6 +51,7 @@ type Witness {
   waiting: List<Carton> = [],
   trips: Map<Name, Trip> = Map(),  // For the latest pallet.
   gone: List<Name> = [],  // Each carton that was handed out or rejected, as it left the conveyor.
+  thrown_out: Set<Name> = Set(),  // Those of them that were rejected or withdrawn.
 }
 
 fn Kind.size(self) -> Dimensions {
@@ -100,6 +102,7 @@ fn Witness.id_of(self, target: Target) -> Name {
     :held_by(arm) => @held_by(arm)?.carton.id else "unknown"
     :due(index) => @waiting.get(index % max(@waiting.size, 1))?.id else "unknown"
     :announced(index) => @announced[index % @announced.size]
+    :gone(index) => @gone.get(index % max(@gone.size, 1)) else "unknown"
   }
 }
 
@@ -162,11 +165,11 @@ fn Witness.ask(edit self, arm: Arm) {
 }
 
 fn Witness.confirm(edit self, id: Name, arm: Arm) {
-  expected: Refusal? = match @trips.get(id) {
-    some(trip) if trip.arm == arm => if trip.progress is :rejected { :rejected } else { none }
-    else => :not_yours
+  if @remembers(id) and @thrown_out.has(id) {
+    return @expect_alarm((edit cell) => cell.confirm(id, arm.name))
   }
 
+  expected: Refusal? = if @trips.get(id)?.arm == arm { none } else { :not_yours }
   expect refusal_of(() => @cell.confirm(id, arm.name)) == expected
   if expected is none { @trips[id].progress = :placed }
 }
@@ -196,7 +199,16 @@ fn Witness.withdraw(edit self, id: Name) {
   if expected is none { @throw_out(id) }
 }
 
+// A report that contradicts the plan is accepted, and stops the cell with every carton as it was.
+fn Witness.expect_alarm(edit self, report: fn(edit Cell) fails Refusal) {
+  pallet = copy @cell.pallet
+  expect report(edit @cell) succeeds
+  expect @cell.pallet == pallet
+  @is_paused = true
+}
+
 fn Witness.throw_out(edit self, id: Name) {
+  if @remembers(id) { @thrown_out.add(id) }
   @waiting.retain(carton => carton.id != id)
   if edit @trips.get(id) is some(trip) { trip.progress = :rejected }
 }
@@ -210,7 +222,7 @@ fn Witness.check(self) {
   expect audit.fault(whole_plan, @space, @rules) == ""
   expect Set.of(whole_plan) == Set.of(out + pallet.planned())
   expect pallet.planned().all(placement => @waiting.has(placement.carton))
-  expect @cell.due == @waiting
+  expect @cell.due == @waiting and @cell.is_paused == @is_paused
   expect not @cell.due.any(carton => @remembers(carton.id))
 }
 
@@ -261,6 +273,27 @@ test "that also holds in the upper layers, and from one pallet to the next" (
       round
     }),
   )
+}
+
+// They seldom name a carton that has left the conveyor either, so here that's what robots report.
+test "that also holds for reports on cartons that are held, placed or thrown out" (
+  rounds: [(Action, Action, Arm, u8); 8],
+) {
+  check_run(usual_rules, euro_pallet, rounds.flat_map(((first, second, arm, index)) => {
+    round: List<Action> = [
+      :supply(:large),
+      :pause(false),
+      :ask(:left),
+      first,
+      :end,
+      :withdraw(:held_by(:left)),
+      :confirm(:gone(index), arm),
+      second,
+      :open(none),
+      :confirm(:gone(index / 2), arm),
+    ]
+    round
+  }))
 }
 
 test "a cell knows up to 10,000 cartons" {
