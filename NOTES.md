@@ -2,7 +2,6 @@
 
 ## Open questions about the spec
 - **Can a camera reject a carton that another robot was just handed?** It's assumed not. That `reject` gets `not_yours` and isn't recorded, so the other robot may still place the carton. The alternative is to mark it as bad and pause the cell, since that robot can't be called back.
-- **What if a robot places a carton that was withdrawn from it?** Its report gets `rejected`, and the cell runs on, though another carton may be sent to that spot. The operator who withdraws it is trusted to rule that out. The alternative is for such a report to pause the cell.
 
 ## Rules that must always hold
 1. No two cartons on a pallet overlap, whether placed or planned, and none overhangs its edge.
@@ -15,6 +14,8 @@
 8. A robot holds at most one placement, and only its own report marks that carton as placed.
 9. A refused request changes nothing, and a request changes only its own cell.
 10. A barcode that a cell remembers never becomes due there again.
+11. From an alarm until an operator has cleared it and resumed, no robot is sent anywhere in that cell.
+12. Raising or clearing an alarm moves no carton and changes no carton's state.
 
 ## Other rules
 - Where two cartons of a layer face each other, the whole gap between them is a seam. If either of them would fit in that gap, it's an empty spot, and only its two sides are seams. A seam may lie over or under an empty spot.
@@ -33,6 +34,7 @@
 - A barcode can't be announced while it's due in that cell, or remembered there. A cell remembers the last 10,000 cartons to leave its conveyor by being handed out or rejected, and all that were handed out for its latest pallet. One that's withdrawn while it's due is forgotten at once. Two cells may know the same barcode.
 - A cell that has run for weeks answers as quickly as a new one.
 - At most 10,000 cartons are due in a cell or were handed out for its latest pallet. Others that it remembers don't count.
+- An alarm outlasts its pallet, and the cell's memory of its carton. A report that's repeated after its alarm was cleared raises it again.
 - Any operator may act on any cell.
 - The server takes 512 connections. A new one that takes the last place replaces one that hasn't signed in or is closing, if there is one: first any that was turned away without signing in, and then the oldest.
 - A watcher's requests are carried out even while it's behind on its plans. A client's requests wait only once 64 KB of its replies are held up, and one that reads nothing for a minute is disconnected.

@@ -50,7 +50,7 @@ Sizes are whole millimetres from 1 to 10,000. A carton's barcode, like a cell's 
 | A robot sends | To |
 |-|-|
 | `next` | Get `place CARTON X Y Z TURN`, or `wait REASON`, after which it asks again in a moment. The reasons are `paused`, `no_pallet`, `no_cartons` and `layer_busy` |
-| `placed CARTON` | Report that the carton it holds is on the pallet |
+| `placed CARTON` | Report that the carton it holds is on the pallet. One that was rejected or withdrawn raises an alarm |
 | `reject CARTON` | Report that the camera rejected the carton it holds, or one that's still on the conveyor |
 
 X runs along the pallet's length from one corner of its deck, Y along its width, and Z upward. They locate the carton's corner that's nearest that origin, once it's turned. TURN is 0 if the carton's length runs along X, and 90 if it runs along Y.
@@ -64,6 +64,7 @@ A robot holds one placement at a time, and `next` repeats it until the robot rep
 | `plan CELL` | Get the plan |
 | `watch CELL` | Get `ok`, and then the plan now and after each change, between other replies. A slow reader skips to the latest |
 | `pause CELL`, `resume CELL` | Stop and start handing out placements. A robot that's already moving may still finish and report |
+| `clear CELL CARTON KIND` | Remove one alarm, after looking into it |
 | `end CELL` | End the pallet early. Its planned cartons stay due |
 | `withdraw CELL CARTON` | Take out a carton that's due. If the cell is paused or the pallet has ended, it may also be one that a broken robot holds. First make sure that it isn't on the pallet and never will be, since its spot is given to another |
 
@@ -72,6 +73,7 @@ After a lost reply, a console should look at the plan before it repeats a reques
 A plan has these lines. Don't move a pallet that's `ending`, since a robot still holds a carton for it.
 
     plan CELL running|paused
+    alarm CARTON KIND ROBOT                                      for each that stands, oldest first
     pallet LENGTH WIDTH HEIGHT building|full|ending|ended        once one has been opened
     layer NUMBER                                                 before each layer's cartons
     placed|held CARTON LENGTH WIDTH HEIGHT X Y Z TURN ROBOT
@@ -80,6 +82,16 @@ A plan has these lines. Don't move a pallet that's `ending`, since a robot still
     done
 
 src/refusal.stet explains the reasons for refusing a request. Two more are `unknown_cell`, and `internal`, which means a bug that's in the log. The server closes the connection after `bad_request`, `bad_token`, `too_long`, `timed_out`, `shutting_down`, and `replaced`, which means that the same robot has signed in on another.
+
+### Alarms
+
+A report that contradicts the plan gets `ok`, and raises an alarm that names the robot that reported.
+
+| KIND | The report | The carton |
+|-|-|-|
+| `stray` | `placed`, from any of the cell's robots, for a carton that the cell remembers as rejected or withdrawn, even for an earlier pallet | Stays out of the plan, so take it off the pallet before you resume |
+
+An alarm pauses its cell at once, and other requests work as in any pause. While it stands, another of the same kind for that carton adds nothing, and `resume` gets `err alarm`. Only `clear` removes it, and the cell then stays paused until `resume`.
 
 ## What's proved
 

@@ -1,5 +1,6 @@
 // One palletising cell: the cartons on its conveyor, and the pallet that they go to. Nothing here
 // waits.
+import ./alarms { Alarm, AlarmKind }
 import ./cartons { Carton, Dimensions, Name, have_distinct_ids }
 import ./departures { Departures, has_added }
 import ./geometry { Placement }
@@ -12,7 +13,7 @@ const max_cartons = 10_000
 
 // Why a robot has nothing to do for now.
 pub type Wait =
-  | paused      // An operator has paused the cell.
+  | paused      // An operator or an alarm has paused the cell.
   | no_pallet   // No pallet is being built.
   | no_cartons  // No carton is due that the pallet could take.
   | layer_busy  // The rest of the layer is in other robots' hands.
@@ -25,6 +26,7 @@ pub type Cell {
   pub readonly due: List<Carton> = [],  // The cartons that no robot has been handed, oldest first.
   pub readonly pallet: Pallet? = none,  // The latest one, which stays until the next is opened.
   pub readonly departures: Departures = Departures.new(),  // Handed out or rejected, not withdrawn.
+  pub readonly alarms: List<Alarm> = [],  // Those that stand, oldest first.
 }
   // A carton is either due, once, or has been handed out. Only cartons that are due are planned.
   claim have_distinct_ids(@due)
@@ -39,6 +41,12 @@ pub type Cell {
   // the cell forget an older one.
   claim every method except [next, reject] { has_same_departures(old self, self) }
   claim every method except [withdraw] { records_departure(old self, self) }
+
+  // For as long as a carton is remembered, so is whether it was rejected or withdrawn.
+  claim every method except [reject, withdraw] { records_thrown_out(old self, self, newly: none) }
+  claim every id: Name {
+    if @departures.has(id) { @departures.is_thrown_out(id) == @is_thrown_out(id) }
+  }
 
   // Only an announcement makes a carton due, so one that has left the conveyor can't come back by
   // itself, even for a later pallet.
@@ -81,9 +89,19 @@ pub type Cell {
   }
 
   // A pause lasts until it's lifted, and nothing is handed out meanwhile.
-  claim every method except [set_paused] { @is_paused == old @is_paused }
+  claim every method except [set_paused] {
+    @is_paused == (old @is_paused or not @alarms.is_empty())
+  }
   claim every method {
     if old @is_paused { hands_out_nothing(old self, self) }
+  }
+
+  // The cell is paused while any alarm stands. Only a report raises one, and only `clear` ends one.
+  claim @is_paused or @alarms.is_empty()
+  claim @alarms.all_distinct(alarm => (alarm.carton, alarm.kind))
+  claim every method except [confirm, raise, clear] { @alarms == old @alarms }
+  claim every method except [clear] {
+    every alarm in old @alarms { @alarms.has(alarm) }
   }
 
   // A pallet that's full or has ended stays so, and nothing more is handed out for it.
@@ -136,6 +154,12 @@ pub spec fn records_departure(before: Cell, after: Cell) -> Bool {
   }
 }
 
+pub spec fn records_thrown_out(before: Cell, after: Cell, newly: Name?) -> Bool {
+  every id: Name {
+    after.is_thrown_out(id) == (after.remembers(id) and (id == newly or before.is_thrown_out(id)))
+  }
+}
+
 spec fn hands_out_nothing(before: Cell, after: Cell) -> Bool {
   every id: Name { after.handout(id) is none or before.handout(id) is not none }
 }
@@ -149,6 +173,30 @@ pub spec fn has_thrown_out(before: Cell, after: Cell, id: Name) -> Bool {
   after.due == before.due.filter(carton => carton.id != id)
     and (after.handout(id) is none or after.handout(id)?.progress == :rejected)
     and has_same_handouts(before, after, but: id)
+    and records_thrown_out(before, after, newly: id)
+}
+
+// Every carton is where it was, and in the same state.
+pub spec fn has_same_cartons(before: Cell, after: Cell) -> Bool {
+  after.due == before.due
+    and identical(after.pallet, before.pallet)
+    and identical(after.departures, before.departures)
+}
+
+pub spec fn Cell.has_alarm(self, id: Name, kind: AlarmKind) -> Bool {
+  any alarm in @alarms { alarm.carton == id and alarm.kind == kind }
+}
+
+pub spec fn has_raised(before: Cell, after: Cell, alarm: Alarm) -> Bool {
+  is_repeat = before.has_alarm(alarm.carton, alarm.kind)
+  after.is_paused
+    and after.alarms == (if is_repeat { before.alarms } else { before.alarms + [alarm] })
+    and has_same_cartons(before, after)
+}
+
+pub spec fn has_cleared(before: Cell, after: Cell, id: Name, kind: AlarmKind) -> Bool {
+  after.alarms == before.alarms.filter(alarm => alarm.carton != id or alarm.kind != kind)
+    and has_same_cartons(before, after)
 }
 
 pub fn Cell.new(rules: Rules) -> Cell {
@@ -159,7 +207,16 @@ pub fn Cell.new(rules: Rules) -> Cell {
 
 // Whether the two have the same plan. It skips the departures, which take a while to compare.
 pub fn Cell.looks_like(self, other: Cell) -> Bool {
-  @is_paused == other.is_paused and @due == other.due and @pallet == other.pallet
+  @is_paused == other.is_paused
+    and @due == other.due
+    and @pallet == other.pallet
+    and @alarms == other.alarms
+}
+
+// Whether the cell remembers that this carton was rejected or withdrawn.
+pub fn Cell.is_thrown_out(self, id: Name) -> Bool {
+  handout = @pallet?.handouts.get(id) else return @departures.is_thrown_out(id)
+  handout.progress is :rejected
 }
 
 // ## What operators do
@@ -220,9 +277,20 @@ pub fn Cell.end_pallet(edit self) {
 }
 
 pub fn Cell.set_paused(edit self, is_paused: Bool) {
-  claim @is_paused == is_paused
+  claim succeeds == (is_paused or @alarms.is_empty())
+  claim if succeeds { @is_paused == is_paused }
 
+  if not is_paused and not @alarms.is_empty() { fail Refusal.alarm }
   @is_paused = is_paused
+}
+
+// Removes one alarm. The cell stays paused.
+pub fn Cell.clear(edit self, id: Name, kind: AlarmKind) {
+  claim succeeds == (old self).has_alarm(id, kind)
+  claim if succeeds { has_cleared(old self, self, id, kind) }
+
+  if not @alarms.any(alarm => alarm.is_for(id, kind)) { fail Refusal.no_alarm }
+  @alarms.retain(alarm => not alarm.is_for(id, kind))
 }
 
 // Takes out a carton that's due, or one that's held by a robot that has broken down. That robot's
@@ -242,6 +310,7 @@ pub fn Cell.withdraw(edit self, id: Name) {
     is_running = pallet.status is :building and not @is_paused
     if handout.progress is :held and is_running { fail Refusal.held }
     pallet.reject(id, handout.robot)
+    @departures.throw_out(id)
   } else {
     remove_from_conveyor(edit @due, id)
   }
@@ -291,13 +360,18 @@ pub fn Cell.next(edit self, robot: Name) -> Instruction {
 }
 
 pub fn Cell.confirm(edit self, id: Name, robot: Name) {
-  // Only the robot that was handed a carton can report it as placed, and that marks no other.
-  claim succeeds
-    == ((old self).handout(id) is some(was)
-      and was.robot == robot
-      and was.progress is not :rejected)
-  claim if succeeds { @handout(id)?.progress == :placed }
+  // Any robot can report a stray. Otherwise only the one that was handed a carton can report it as
+  // placed, and that marks no other.
+  claim succeeds == ((old self).is_thrown_out(id) or (old self).handout(id)?.robot == robot)
+  claim if (old self).is_thrown_out(id) {
+    has_raised(old self, self, Alarm { carton: id, kind: :stray, robot })
+  } else if succeeds {
+    @handout(id)?.progress == :placed and @alarms == old @alarms
+  }
+
   claim has_same_handouts(old self, self, but: id)
+
+  if @is_thrown_out(id) { return @raise(Alarm { carton: id, kind: :stray, robot }) }
 
   edit pallet = @pallet else fail Refusal.not_yours
   was_under_way = pallet.is_layer_under_way()
@@ -323,7 +397,16 @@ pub fn Cell.reject(edit self, id: Name, robot: Name) {
     @departures.add(id)
   }
 
+  @departures.throw_out(id)
   replan(edit @pallet, @due)
+}
+
+// There's no replan, so the operator is shown the plan that the report contradicts.
+fn Cell.raise(edit self, alarm: Alarm) {
+  claim has_raised(old self, self, alarm)
+
+  @is_paused = true
+  if not @alarms.any(other => other.is_for(alarm.carton, alarm.kind)) { @alarms.push(alarm) }
 }
 
 // ## Helpers

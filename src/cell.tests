@@ -35,6 +35,8 @@ type Action =
   | reject(Target, Arm)
   | withdraw(Target)
   | pause(Bool)
+  | clear(Target, AlarmKind)
+  | clear_all
   | end
   | open(Deck?)  // With none, it's the same size as the last.
 
@@ -52,6 +54,7 @@ type Witness {
   trips: Map<Name, Trip> = Map(),  // For the latest pallet.
   gone: List<Name> = [],  // Each carton that was handed out or rejected, as it left the conveyor.
   thrown_out: Set<Name> = Set(),  // Those of them that were rejected or withdrawn.
+  alarms: List<Alarm> = [],
 }
 
 fn Kind.size(self) -> Dimensions {
@@ -85,10 +88,9 @@ fn Witness.act(edit self, action: Action) {
     :confirm(target, arm) => @confirm(@id_of(target), arm)
     :reject(target, arm) => @reject(@id_of(target), arm)
     :withdraw(target) => @withdraw(@id_of(target))
-    :pause(is_paused) => {
-      @cell.set_paused(is_paused)
-      @is_paused = is_paused
-    }
+    :pause(is_paused) => @set_paused(is_paused)
+    :clear(target, kind) => @clear(@id_of(target), kind)
+    :clear_all => while @alarms.last() is some(alarm) { @clear(alarm.carton, alarm.kind) }
     :end => {
       @cell.end_pallet()
       @has_ended = true
@@ -166,7 +168,7 @@ fn Witness.ask(edit self, arm: Arm) {
 
 fn Witness.confirm(edit self, id: Name, arm: Arm) {
   if @remembers(id) and @thrown_out.has(id) {
-    return @expect_alarm((edit cell) => cell.confirm(id, arm.name))
+    return @expect_alarm(id, :stray, arm, (edit cell) => cell.confirm(id, arm.name))
   }
 
   expected: Refusal? = if @trips.get(id)?.arm == arm { none } else { :not_yours }
@@ -200,11 +202,37 @@ fn Witness.withdraw(edit self, id: Name) {
 }
 
 // A report that contradicts the plan is accepted, and stops the cell with every carton as it was.
-fn Witness.expect_alarm(edit self, report: fn(edit Cell) fails Refusal) {
+fn Witness.expect_alarm(
+  edit self,
+  id: Name,
+  kind: AlarmKind,
+  arm: Arm,
+  report: fn(edit Cell) fails Refusal,
+) {
   pallet = copy @cell.pallet
   expect report(edit @cell) succeeds
   expect @cell.pallet == pallet
   @is_paused = true
+  if @find_alarm(id, kind) is none { @alarms.push(Alarm { carton: id, kind, robot: arm.name }) }
+}
+
+fn Witness.find_alarm(self, id: Name, kind: AlarmKind) -> Int? {
+  @alarms.find_where(alarm => alarm.carton == id and alarm.kind == kind)
+}
+
+fn Witness.clear(edit self, id: Name, kind: AlarmKind) {
+  index = @find_alarm(id, kind)
+  pallet = copy @cell.pallet
+  expected: Refusal? = if index is none { :no_alarm } else { none }
+  expect refusal_of(() => @cell.clear(id, kind)) == expected
+  expect @cell.pallet == pallet
+  if index is some(at) { _ = @alarms.remove(at) }
+}
+
+fn Witness.set_paused(edit self, is_paused: Bool) {
+  expected: Refusal? = if is_paused or @alarms.is_empty() { none } else { :alarm }
+  expect refusal_of(() => @cell.set_paused(is_paused)) == expected
+  if expected is none { @is_paused = is_paused }
 }
 
 fn Witness.throw_out(edit self, id: Name) {
@@ -222,7 +250,7 @@ fn Witness.check(self) {
   expect audit.fault(whole_plan, @space, @rules) == ""
   expect Set.of(whole_plan) == Set.of(out + pallet.planned())
   expect pallet.planned().all(placement => @waiting.has(placement.carton))
-  expect @cell.due == @waiting and @cell.is_paused == @is_paused
+  expect @cell.due == @waiting and @cell.is_paused == @is_paused and @cell.alarms == @alarms
   expect not @cell.due.any(carton => @remembers(carton.id))
 }
 
@@ -268,6 +296,7 @@ test "that also holds in the upper layers, and from one pallet to the next" (
         :place_several(:right),
         second,
         :put_down(:left),
+        :clear_all,
         :pause(false),
       ]
       round
@@ -336,6 +365,23 @@ test "a cell remembers what was handed out for its latest pallet, however many h
 
   cell.open_pallet(euro_pallet)
   cell.announce([Carton { id: "x", size: cube }])
+}
+
+test "a stray raises an alarm for as long as it's remembered, and the alarm outlasts that" {
+  var cell = Cell.new(usual_rules)
+  cell.announce([Carton { id: "x", size: cube }])
+  cell.open_pallet(euro_pallet)
+  expect cell.next("r2") is :place(_)
+  cell.end_pallet()
+  for index in 0..10_000 { announce_and_reject(edit cell, "c{index}") }
+  cell.withdraw("x")
+  cell.confirm("x", "r2")
+  cell.confirm("c0", "r2")
+
+  cell.open_pallet(euro_pallet)
+  announce_and_reject(edit cell, "last")
+  for id in ["x", "c0"] { expect cell.confirm(id, "r2") fails :not_yours }
+  expect cell.alarms.map(alarm => alarm.carton) == ["x", "c0"]
 }
 
 test "a rejection in the first layer doesn't leave the load standing as two columns" {

@@ -1,22 +1,27 @@
-// The barcodes of the last 10,000 cartons to leave a cell's conveyor.
+// The barcodes of the last 10,000 cartons to leave a cell's conveyor, and which of those were
+// rejected or withdrawn.
 import fnv
 import ./cartons { Name }
 
 const max_remembered = 10_000
 const bucket_count = 127
 
-// Each barcode has the number of cartons that left before it.
-type Bucket = Frozen<Map<Name, Int>>
+data Departure {
+  number: Size,  // How many cartons left before it.
+  is_thrown_out: Bool = false,
+}
+
+type Bucket = Frozen<Map<Name, Departure>>
 
 // Every request copies its cell. The copies share these buckets, and a change copies only one, so
 // a request takes no longer for all that's remembered.
 pub type Departures {
   count: Size = 0,
-  buckets: List<Bucket> = List.filled(bucket_count, Frozen.of(Map<Name, Int>())),
+  buckets: List<Bucket> = List.filled(bucket_count, Frozen.of(Map<Name, Departure>())),
 }
   claim @buckets.size == bucket_count
   claim every bucket in @buckets {
-    every _, number in bucket.value { 0 <= number < @count }
+    every _, departure in bucket.value { departure.number < @count }
   }
 
 pub fn Departures.new() -> Departures {
@@ -25,22 +30,43 @@ pub fn Departures.new() -> Departures {
   Departures {}
 }
 
-// How many cartons have left since this one, if it's remembered.
-pub fn Departures.age(self, id: Name) -> Int? {
-  age = @count - 1 - try @buckets[bucket_of(id)].get(id)
-  if age < max_remembered { age } else { none }
+// A carton that's been forgotten stays in its bucket until another is added there.
+fn Departures.find(self, id: Name) -> Departure? {
+  departure = try @buckets[bucket_of(id)].get(id)
+  if @count - departure.number <= max_remembered { departure } else { none }
 }
 
-pub fn Departures.has(self, id: Name) -> Bool { @age(id) is not none }
+// How many cartons have left since this one, if it's remembered.
+pub spec fn Departures.age(self, id: Name) -> Int? { @count - 1 - (try @find(id)).number }
+
+pub fn Departures.has(self, id: Name) -> Bool { @find(id) is not none }
+
+pub fn Departures.is_thrown_out(self, id: Name) -> Bool { @find(id)?.is_thrown_out else false }
 
 pub fn Departures.add(edit self, id: Name) {
   claim has_added(old self, self, id)
+  claim every other: Name {
+    @is_thrown_out(other) == (other != id and @has(other) and (old self).is_thrown_out(other))
+  }
 
   number = @count
   @count += 1
   @buckets[bucket_of(id)].edit_value(bucket => {
-    bucket.retain((_, earlier) => number - earlier < max_remembered)
-    bucket[id] = number
+    bucket.retain((_, earlier) => number - earlier.number < max_remembered)
+    bucket[id] = Departure { number }
+  })
+}
+
+// Records that a carton was rejected or withdrawn, if it's still remembered.
+pub fn Departures.throw_out(edit self, id: Name) {
+  claim every other: Name {
+    @age(other) == (old self).age(other)
+      and @is_thrown_out(other)
+        == if other == id { @has(id) } else { (old self).is_thrown_out(other) }
+  }
+
+  @buckets[bucket_of(id)].edit_value(bucket => {
+    if edit bucket.get(id) is some(departure) { departure.is_thrown_out = true }
   })
 }
 

@@ -16,6 +16,9 @@ test "a barcode that was forgotten, and leaves again, is remembered for as long 
     id = Name("c{index % 10_001}")
     expect not departures.has(id)
     departures.add(id)
+    expect not departures.is_thrown_out(id)
+    departures.throw_out(id)
+    expect departures.is_thrown_out(id)
     expect departures.has("c{(index + 2) % 10_001}") == (index >= 9999)
   }
 }

@@ -55,6 +55,8 @@ test "a bad line closes the connection" with scenarios {
       "due east 0 1 1 a",
       "due east 1 1 10001 a",
       "due east 1 1 1 a/b",
+      "clear east a",
+      "clear east a lost",
     ]
     for index, line in bad_lines {
       expect send("console-{index}", "login token-of-operator\n") == "ok\n"
@@ -84,6 +86,7 @@ test "nothing is done for a client without a token, or for a robot that acts as 
       ("stranger", "due east 1 1 1 a\n", "err bad_request\n"),
       ("guesser", "login token\ndue east 1 1 1 a\n", "err bad_token\n"),
       ("r1", "due east 1 1 1 a\n", "err bad_request\n"),
+      ("r2", "clear east a stray\n", "err bad_request\n"),
     ]
     for (name, text, answer) in attempts {
       reply = write_bytes(name, text, 1s)
@@ -202,8 +205,8 @@ test "a rejected carton's spot goes to another, and its barcode can't come back"
     expect send("ann", "due east 600 800 200 a b c\nopen east 1200 800 400\n") == "ok\nok\n"
     expect send("r1", "next\nplaced a\nnext\n") == "place a 0 0 0 0\nok\nplace b 600 0 0 0\n"
     expect send("r2", "reject b\nreject z\n") == "err not_yours\nerr unknown_carton\n"
-    expect send("r1", "reject a\nreject b\nreject b\nplaced b\n")
-      == "err placed\nok\nok\nerr rejected\n"
+    expect send("r1", "reject a\nreject b\nreject b\nplaced b\n") == "err placed\nok\nok\nok\n"
+    expect send("ann", "clear east b stray\nresume east\n") == "ok\nok\n"
     expect send("ann", "due east 600 800 200 b\n") == "err duplicate\n"
     expect send("r2", "next\n") == "place c 600 0 0 0\n"
   })
@@ -278,7 +281,7 @@ test "a broken robot's carton can be withdrawn, but not while the cell runs" wit
     expect send("ann", "withdraw east a\nwithdraw east b\n") == "err held\nok\n"
     expect send("ann", "pause east\nwithdraw east a\nresume east\n") == "ok\nok\nok\n"
     expect send("r2", "next\nplaced c\n") == "place c 0 0 0 0\nok\n"
-    expect send("r1", "placed a\n") == "err rejected\n"
+    expect send("r1", "placed a\nnext\n") == "ok\nwait paused\n"
     expect send("ann", "withdraw east c\nwithdraw east b\n") == "err placed\nerr unknown_carton\n"
   })
 }
@@ -539,5 +542,23 @@ test "it does so even once the next pallet has been opened" with scenarios {
     expect send("ann", "end east\nwithdraw east a\nopen east 1200 800 1500\n") == "ok\nok\nok\n"
     expect send("r1", "placed a\n") == "ok\n"
     expect send("ann", "plan east\n").starts_with("plan east paused\nalarm a stray r1\n")
+  })
+}
+
+test "a carton that was rejected on the conveyor is a stray, even with no pallet" with scenarios {
+  with_server(() => {
+    expect send("ann", "due east 600 800 200 a b\nwithdraw east b\n") == "ok\nok\n"
+    expect send("r1", "reject a\nplaced b\n") == "ok\nerr not_yours\n"
+    expect send("r3", "placed a\n") == "err not_yours\n"
+    expect send("bob", "watch east\n") == "ok\nplan east running\ndone\n"
+
+    expect send("r2", "placed a\n") == "ok\n"
+    expect send("bob", "") == "plan east paused\nalarm a stray r2\ndone\n"
+    expect send("r1", "placed a\n") == "ok\n"
+    expect send("bob", "") == ""
+    expect send("ann", "clear west a stray\nclear east a stray\n") == "err no_alarm\nok\n"
+    expect send("bob", "") == "plan east paused\ndone\n"
+    expect send("r1", "placed a\n") == "ok\n"
+    expect send("bob", "") == "plan east paused\nalarm a stray r1\ndone\n"
   })
 }

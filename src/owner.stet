@@ -1,8 +1,12 @@
 // The task that owns every cell, and carries out requests one at a time.
 import tasks
 import server/mailbox
+import ./alarms { Alarm }
 import ./cartons { Name }
-import ./cell { Cell, has_same_departures, has_same_handouts, has_thrown_out, records_departure }
+import ./cell {
+  Cell, has_cleared, has_raised, has_same_cartons, has_same_departures, has_same_handouts,
+  has_thrown_out, records_departure, records_thrown_out,
+}
 import ./pallet { Progress }
 import ./protocol { Command, Request }
 import ./refusal { Refusal }
@@ -84,7 +88,9 @@ fn refuse(reason: Str) -> Reply { Reply { text: "err {reason}\n", outcome: :refu
 fn run(edit cell: Cell, request: Request) -> Text {
   claim if succeeds { is_carried_out(old cell, cell, request.command) }
   claim if succeeds { is_truthful(result, cell, request.command) }
-  claim if request.command is :next(_) | :pause | :resume | :plan | :watch { succeeds }
+  claim if request.command is :next(_) | :pause | :plan | :watch { succeeds }
+  claim if request.command is :resume { succeeds == (old cell).alarms.is_empty() }
+  claim if alarm_for(old cell, request.command) is not none { succeeds }
 
   match request.command {
     :next(robot) => return replies.instruction(cell.next(robot))
@@ -93,6 +99,7 @@ fn run(edit cell: Cell, request: Request) -> Text {
     :due(cartons) => cell.announce(cartons)
     :open(space) => cell.open_pallet(space)
     :withdraw(id) => cell.withdraw(id)
+    :clear(id, kind) => cell.clear(id, kind)
     :end => cell.end_pallet()
     :pause => cell.set_paused(true)
     :resume => cell.set_paused(false)
@@ -116,7 +123,19 @@ spec fn is_answered(before: Cell, after: Cell, command: Command, reply: Reply) -
     and (reply.outcome is :unchanged) == (after == before)
 }
 
+// The alarm that a report raises, if it contradicts the plan.
+spec fn alarm_for(cell: Cell, command: Command) -> Alarm? {
+  match command {
+    :placed(id, robot) if cell.is_thrown_out(id) => Alarm { carton: id, kind: :stray, robot }
+    else => none
+  }
+}
+
 spec fn is_carried_out(before: Cell, after: Cell, command: Command) -> Bool {
+  if alarm_for(before, command) is some(alarm) {
+    return after.rules == before.rules and has_raised(before, after, alarm)
+  }
+
   // Only `resume` lifts a pause.
   is_paused = match command {
     :pause => true
@@ -126,11 +145,12 @@ spec fn is_carried_out(before: Cell, after: Cell, command: Command) -> Bool {
 
   keeps_settings = after.rules == before.rules
     and (command is :open(_) or after.pallet?.stack.top.space == before.pallet?.stack.top.space)
+    and (command is :clear(_, _) or after.alarms == before.alarms)
 
-  remembers = if command is :withdraw(_) {
-    has_same_departures(before, after)
-  } else {
-    records_departure(before, after)
+  remembers = match command {
+    :withdraw(_) => has_same_departures(before, after)
+    :reject(_, _) => records_departure(before, after)
+    else => records_departure(before, after) and records_thrown_out(before, after, newly: none)
   }
 
   keeps_settings and remembers and after.is_paused == is_paused and match command {
@@ -158,7 +178,8 @@ spec fn is_carried_out(before: Cell, after: Cell, command: Command) -> Bool {
     :end => after.due == before.due
       and after.pallet?.status != :building
       and has_same_handouts(before, after, but: none)
-    :pause | :resume => after.due == before.due and identical(after.pallet, before.pallet)
+    :clear(id, kind) => has_cleared(before, after, id, kind)
+    :pause | :resume => has_same_cartons(before, after)
     :plan | :watch => identical(after, before)
   }
 }

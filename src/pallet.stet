@@ -163,8 +163,7 @@ pub fn Pallet.hand_out(edit self, robot: Name) -> Placement? {
 // Records that the robot has put its carton down. Saying so again does no harm.
 pub fn Pallet.confirm(edit self, id: Name, robot: Name) {
   edit handout = @handouts.get(id) else fail Refusal.not_yours
-  if handout.robot != robot { fail Refusal.not_yours }
-  if handout.progress is :rejected { fail Refusal.rejected }
+  if handout.robot != robot or handout.progress is :rejected { fail Refusal.not_yours }
   handout.progress = :placed
 }
 

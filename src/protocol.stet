@@ -1,5 +1,6 @@
 // Reads the lines that clients send. README.md describes the protocol.
 import ./access { Caller }
+import ./alarms { AlarmKind }
 import ./cartons { Carton, Dimensions, Length, Name }
 
 pub type Command =
@@ -9,6 +10,7 @@ pub type Command =
   | due(List<Carton>)
   | open(Dimensions)
   | withdraw(carton: Name)
+  | clear(carton: Name, kind: AlarmKind)
   | end
   | pause
   | resume
@@ -69,6 +71,7 @@ fn parse_operator_command(verb: Str, arguments: [Str]) -> Command? {
     }
     ("open", [length, width, height]) => :open(try parse_dimensions(length, width, height))
     ("withdraw", [id]) => :withdraw(try Name.of(id))
+    ("clear", [id, kind]) => :clear(try Name.of(id), try AlarmKind.from_name(kind))
     ("end", []) => :end
     ("pause", []) => :pause
     ("resume", []) => :resume

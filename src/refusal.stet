@@ -5,7 +5,8 @@ pub type Refusal =
   | not_yours       // That carton wasn't handed to this robot.
   | in_use          // The cell's last pallet isn't finished.
   | placed          // That carton is already on the pallet.
-  | rejected        // That carton has been rejected.
   | unknown_carton  // No such carton is due, or was handed out for the latest pallet.
   | held            // A robot holds that carton, and the cell is running.
   | no_pallet       // No pallet has been opened in the cell.
+  | alarm           // An alarm stands, so the cell can't be resumed.
+  | no_alarm        // No alarm of that kind stands for that carton.

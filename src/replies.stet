@@ -11,9 +11,13 @@ pub fn instruction(given: Instruction) -> Text {
   }
 }
 
-// Lists the pallet's cartons from the deck up, and then those that have no place yet.
+// Lists any alarms, the pallet's cartons from the deck up, and then those that have no place yet.
 pub fn plan(name: Name, cell: Cell) -> Text {
   var text = "plan {name} {if cell.is_paused { "paused" } else { "running" }}\n"
+  for alarm in cell.alarms {
+    text.add("alarm {alarm.carton} {alarm.kind.name} {alarm.robot}\n")
+  }
+
   var planned = Set<Name>()
   if cell.pallet is some(pallet) {
     text.add("pallet {dimensions(pallet.stack.top.space)} {status(pallet)}\n")
