@@ -562,3 +562,44 @@ test "a carton that was rejected on the conveyor is a stray, even with no pallet
     expect send("bob", "") == "plan east paused\nalarm a stray r1\ndone\n"
   })
 }
+
+test "rejecting a carton that another robot holds stops the cell" with scenarios {
+  with_carton_held(() => {
+    expect send("r2", "reject a\nreject a\n") == "ok\nok\n"
+    plan = send("ann", "plan east\n")
+    expect plan.starts_with("plan east paused\nalarm a bad r2\npallet ")
+    expect plan.contains("\nheld a 600 800 200 0 0 0 0 r1\n")
+    expect send("r1", "next\n") == "wait paused\n"
+
+    expect send("ann", "clear east a bad\nresume east\n") == "ok\nok\n"
+    expect send("r1", "next\n") == "place a 0 0 0 0\n"
+  })
+}
+
+test "a carton can have an alarm of each kind, and each has to be cleared" with scenarios {
+  with_carton_held(() => {
+    expect send("r2", "reject a\n") == "ok\n"
+    expect send("ann", "withdraw east a\n") == "ok\n"
+    expect send("r1", "placed a\n") == "ok\n"
+    expect send("ann", "plan east\n")
+      .starts_with("plan east paused\nalarm a bad r2\nalarm a stray r1\npallet ")
+    expect send("ann", "clear east a bad\nclear east a bad\nresume east\n")
+      == "ok\nerr no_alarm\nerr alarm\n"
+  })
+}
+
+test "rejecting a placed carton raises an alarm, which outlasts the pallet" with scenarios {
+  with_carton_held(() => {
+    expect send("r1", "placed a\nreject a\n") == "ok\nok\n"
+    plan = send("ann", "plan east\n")
+    expect plan.starts_with("plan east paused\nalarm a bad r1\npallet ")
+    expect plan.contains("\nplaced a 600 800 200 0 0 0 0 r1\n")
+
+    expect send("ann", "end east\nopen east 1200 800 1500\n") == "ok\nok\n"
+    next_plan = send("ann", "plan east\n")
+    expect next_plan.starts_with("plan east paused\nalarm a bad r1\npallet ")
+    expect send("ann", "due east 600 800 200 e a\n") == "err duplicate\n"
+    expect send("r2", "reject a\n") == "err unknown_carton\n"
+    expect send("ann", "plan east\n") == next_plan
+  })
+}
