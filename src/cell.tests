@@ -21,7 +21,7 @@ data Deck { length: Extent, width: Extent, height: Extent }
 type Arm = left | right | rear
 
 // The carton that a request names. `announced` may be anywhere by now, even on an earlier pallet,
-// and so may `gone`, which has left the conveyor.
+// and so may `gone`, which counts back through those that have left the conveyor.
 type Target = held_by(Arm) | due(u8) | announced(u8) | gone(u8)
 
 type Action =
@@ -104,7 +104,7 @@ fn Witness.id_of(self, target: Target) -> Name {
     :held_by(arm) => @held_by(arm)?.carton.id else "unknown"
     :due(index) => @waiting.get(index % max(@waiting.size, 1))?.id else "unknown"
     :announced(index) => @announced[index % @announced.size]
-    :gone(index) => @gone.get(index % max(@gone.size, 1)) else "unknown"
+    :gone(index) => @gone.reversed().get(index % max(@gone.size, 1)) else "unknown"
   }
 }
 
@@ -177,9 +177,13 @@ fn Witness.confirm(edit self, id: Name, arm: Arm) {
 }
 
 fn Witness.reject(edit self, id: Name, arm: Arm) {
+  if @trips.get(id) is some(trip)
+      and (trip.progress is :placed or (trip.progress is :held and trip.arm != arm)) {
+    return @expect_alarm(id, :bad, arm, (edit cell) => cell.reject(id, arm.name))
+  }
+
   expected: Refusal? = match @trips.get(id) {
-    some(trip) if trip.arm != arm => :not_yours
-    some(trip) => if trip.progress is :placed { :placed } else { none }
+    some(trip) => if trip.arm == arm { none } else { :not_yours }
     none => if @is_waiting(id) { none } else { :unknown_carton }
   }
 
@@ -311,9 +315,13 @@ test "that also holds for reports on cartons that are held, placed or thrown out
   check_run(usual_rules, euro_pallet, rounds.flat_map(((first, second, arm, index)) => {
     round: List<Action> = [
       :supply(:large),
+      :clear_all,
       :pause(false),
       :ask(:left),
+      :ask(:right),
+      :put_down(:right),
       first,
+      :reject(:gone(index % 4), arm),
       :end,
       :withdraw(:held_by(:left)),
       :confirm(:gone(index), arm),

@@ -603,3 +603,15 @@ test "rejecting a placed carton raises an alarm, which outlasts the pallet" with
     expect send("ann", "plan east\n") == next_plan
   })
 }
+
+test "however a rejection races with the robot that takes that carton, it's never lost"
+    with scenarios {
+  with_server(() => {
+    expect send("ann", "due east 600 800 200 a\nopen east 1200 800 400\n") == "ok\nok\n"
+    requests = [("r1", "next\nplaced a\n"), ("r2", "reject a\n")]
+    replies = simulate(only: [], () => tasks.map(requests, ((robot, text)) => send(robot, text)))
+    alarm = if replies[0].starts_with("place a") { "alarm a bad r2" } else { "alarm a stray r1" }
+    expect replies[0].ends_with("\nok\n") and replies[1] == "ok\n"
+    expect send("ann", "plan east\n").starts_with("plan east paused\n{alarm}\npallet ")
+  })
+}
