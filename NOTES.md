@@ -1,7 +1,7 @@
 # Notes
 
 ## Open questions about the spec
-- **Can a camera reject a carton that another robot was just handed?** It's assumed not. That `reject` gets `not_yours` and isn't recorded, so the other robot may still place the carton. The alternative is to mark it as bad and pause the cell, since that robot can't be called back.
+None.
 
 ## Rules that must always hold
 1. No two cartons on a pallet overlap, whether placed or planned, and none overhangs its edge.

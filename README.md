@@ -51,11 +51,11 @@ Sizes are whole millimetres from 1 to 10,000. A carton's barcode, like a cell's 
 |-|-|
 | `next` | Get `place CARTON X Y Z TURN`, or `wait REASON`, after which it asks again in a moment. The reasons are `paused`, `no_pallet`, `no_cartons` and `layer_busy` |
 | `placed CARTON` | Report that the carton it holds is on the pallet. One that was rejected or withdrawn raises an alarm |
-| `reject CARTON` | Report that the camera rejected the carton it holds, or one that's still on the conveyor |
+| `reject CARTON` | Report that the camera rejected the carton it holds, or one that's still on the conveyor. One that's placed, or that another robot holds, raises an alarm |
 
 X runs along the pallet's length from one corner of its deck, Y along its width, and Z upward. They locate the carton's corner that's nearest that origin, once it's turned. TURN is 0 if the carton's length runs along X, and 90 if it runs along Y.
 
-A robot holds one placement at a time, and `next` repeats it until the robot reports. So after a lost reply, reconnect and send the same request again. If a repeated report on the carton that it held gets `not_yours` or `unknown_carton`, that carton has already been dealt with. But `not_yours` for a carton on the conveyor means that another robot has been handed it, and the rejection wasn't recorded.
+A robot holds one placement at a time, and `next` repeats it until the robot reports. So after a lost reply, reconnect and send the same request again. If a repeated report on the carton that it held gets `not_yours` or `unknown_carton`, that carton has already been dealt with.
 
 | An operator sends | To |
 |-|-|
@@ -90,6 +90,7 @@ A report that contradicts the plan gets `ok`, and raises an alarm that names the
 | KIND | The report | The carton |
 |-|-|-|
 | `stray` | `placed`, from any of the cell's robots, for a carton that the cell remembers as rejected or withdrawn, even for an earlier pallet | Stays out of the plan, so take it off the pallet before you resume |
+| `bad` | `reject`, for a carton that another robot holds, or that any robot has placed on the latest pallet | Stays held or placed. One that's held counts as good once you clear the alarm and resume, unless you withdraw it |
 
 An alarm pauses its cell at once, and other requests work as in any pause. While it stands, another of the same kind for that carton adds nothing, and `resume` gets `err alarm`. Only `clear` removes it, and the cell then stays paused until `resume`.
 

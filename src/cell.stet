@@ -99,7 +99,7 @@ pub type Cell {
   // The cell is paused while any alarm stands. Only a report raises one, and only `clear` ends one.
   claim @is_paused or @alarms.is_empty()
   claim @alarms.all_distinct(alarm => (alarm.carton, alarm.kind))
-  claim every method except [confirm, raise, clear] { @alarms == old @alarms }
+  claim every method except [confirm, reject, raise, clear] { @alarms == old @alarms }
   claim every method except [clear] {
     every alarm in old @alarms { @alarms.has(alarm) }
   }
@@ -181,6 +181,15 @@ pub spec fn has_same_cartons(before: Cell, after: Cell) -> Bool {
   after.due == before.due
     and identical(after.pallet, before.pallet)
     and identical(after.departures, before.departures)
+}
+
+pub spec fn Cell.is_out_of_reach(self, id: Name, robot: Name) -> Bool {
+  handout = @handout(id) else return false
+  match handout.progress {
+    :held => handout.robot != robot
+    :placed => true
+    :rejected => false
+  }
 }
 
 pub spec fn Cell.has_alarm(self, id: Name, kind: AlarmKind) -> Bool {
@@ -379,18 +388,32 @@ pub fn Cell.confirm(edit self, id: Name, robot: Name) {
   if was_under_way and not pallet.is_layer_under_way() { replan(edit @pallet, @due) }
 }
 
-// A robot may report the carton that it holds, or any that's still on the conveyor.
+// A robot can throw out the carton that it holds, or any that's still on the conveyor. One that's
+// out of its reach needs an operator.
 pub fn Cell.reject(edit self, id: Name, robot: Name) {
   claim succeeds
     == if (old self).handout(id) is some(was) {
-      was.robot == robot and was.progress is not :placed
+      was.robot == robot or was.progress is not :rejected
     } else {
       any carton in old @due { carton.id == id }
     }
 
-  claim if succeeds { has_thrown_out(old self, self, id) }
+  claim if (old self).is_out_of_reach(id, robot) {
+    has_raised(old self, self, Alarm { carton: id, kind: :bad, robot })
+  } else if succeeds {
+    has_thrown_out(old self, self, id) and @alarms == old @alarms
+  }
 
-  if edit @pallet is some(pallet) and pallet.handouts.has(id) {
+  // No rejection is lost: while the carton is due, held or placed, an alarm says that it's bad.
+  claim @has_alarm(id, :bad)
+    or ((every carton in @due { carton.id != id })
+      and (@handout(id) is none or @handout(id)?.progress == :rejected))
+
+  if edit @pallet is some(pallet) and pallet.handouts.get(id) is some(handout) {
+    if handout.progress is :placed or (handout.progress is :held and handout.robot != robot) {
+      return @raise(Alarm { carton: id, kind: :bad, robot })
+    }
+
     pallet.reject(id, robot)
   } else {
     remove_from_conveyor(edit @due, id)

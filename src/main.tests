@@ -204,9 +204,11 @@ test "a rejected carton's spot goes to another, and its barcode can't come back"
   with_server(() => {
     expect send("ann", "due east 600 800 200 a b c\nopen east 1200 800 400\n") == "ok\nok\n"
     expect send("r1", "next\nplaced a\nnext\n") == "place a 0 0 0 0\nok\nplace b 600 0 0 0\n"
-    expect send("r2", "reject b\nreject z\n") == "err not_yours\nerr unknown_carton\n"
-    expect send("r1", "reject a\nreject b\nreject b\nplaced b\n") == "err placed\nok\nok\nok\n"
-    expect send("ann", "clear east b stray\nresume east\n") == "ok\nok\n"
+    expect send("r2", "reject b\nreject z\n") == "ok\nerr unknown_carton\n"
+    expect send("r1", "reject a\nreject b\nreject b\nplaced b\n") == "ok\nok\nok\nok\n"
+    expect send("r2", "reject b\n") == "err not_yours\n"
+    expect send("ann", "clear east b bad\nclear east a bad\nclear east b stray\nresume east\n")
+      == "ok\nok\nok\nok\n"
     expect send("ann", "due east 600 800 200 b\n") == "err duplicate\n"
     expect send("r2", "next\n") == "place c 600 0 0 0\n"
   })

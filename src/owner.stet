@@ -127,6 +127,7 @@ spec fn is_answered(before: Cell, after: Cell, command: Command, reply: Reply) -
 spec fn alarm_for(cell: Cell, command: Command) -> Alarm? {
   match command {
     :placed(id, robot) if cell.is_thrown_out(id) => Alarm { carton: id, kind: :stray, robot }
+    :reject(id, robot) if cell.is_out_of_reach(id, robot) => Alarm { carton: id, kind: :bad, robot }
     else => none
   }
 }
