@@ -25,7 +25,7 @@ pub type Cell {
   pub readonly is_paused: Bool = false,
   pub readonly due: List<Carton> = [],  // The cartons that no robot has been handed, oldest first.
   pub readonly pallet: Pallet? = none,  // The latest one, which stays until the next is opened.
-  pub readonly departures: Departures = Departures.new(),  // Handed out or rejected, not withdrawn.
+  pub readonly departures: Departures = Departures.new(),  // The latest to leave the conveyor.
   pub readonly alarms: List<Alarm> = [],  // Those that stand, oldest first.
 }
   // A carton is either due, once, or has been handed out. Only cartons that are due are planned.
@@ -46,6 +46,11 @@ pub type Cell {
   claim every method except [reject, withdraw] { records_thrown_out(old self, self, newly: none) }
   claim every id: Name {
     if @departures.has(id) { @departures.is_thrown_out(id) == @is_thrown_out(id) }
+  }
+
+  // The departures never change unless the plan does.
+  claim every method {
+    if @looks_like(old self) { identical(@departures, old @departures) }
   }
 
   // Only an announcement makes a carton due, so one that has left the conveyor can't come back by
@@ -210,6 +215,7 @@ pub spec fn has_cleared(before: Cell, after: Cell, id: Name, kind: AlarmKind) ->
 
 pub fn Cell.new(rules: Rules) -> Cell {
   claim result.rules == rules and result.due.is_empty() and result.pallet is none
+  claim result.alarms.is_empty() and every id: Name { not result.remembers(id) }
 
   Cell { rules }
 }

@@ -15,11 +15,7 @@ type Bucket = Frozen<Map<Name, Departure>>
 
 // Every request copies its cell. The copies share these buckets, and a change copies only one, so
 // a request takes no longer for all that's remembered.
-pub type Departures {
-  count: Size = 0,
-  buckets: List<Bucket> = List.filled(bucket_count, Frozen.of(Map<Name, Departure>())),
-}
-  claim @buckets.size == bucket_count
+pub type Departures { count: Size = 0, buckets: [Bucket; bucket_count] }
   claim every bucket in @buckets {
     every _, departure in bucket.value { departure.number < @count }
   }
@@ -27,7 +23,7 @@ pub type Departures {
 pub fn Departures.new() -> Departures {
   claim every id: Name { not result.has(id) }
 
-  Departures {}
+  Departures { buckets: [Frozen.of(Map<Name, Departure>()); bucket_count] }
 }
 
 // A carton that's been forgotten stays in its bucket until another is added there.
@@ -65,6 +61,9 @@ pub fn Departures.throw_out(edit self, id: Name) {
         == if other == id { @has(id) } else { (old self).is_thrown_out(other) }
   }
 
+  claim if (old self).is_thrown_out(id) or not (old self).has(id) { identical(self, old self) }
+
+  if @is_thrown_out(id) or not @has(id) { return }
   @buckets[bucket_of(id)].edit_value(bucket => {
     if edit bucket.get(id) is some(departure) { departure.is_thrown_out = true }
   })

@@ -87,6 +87,10 @@ fn refuse(reason: Str) -> Reply { Reply { text: "err {reason}\n", outcome: :refu
 
 fn run(edit cell: Cell, request: Request) -> Text {
   claim if succeeds { is_carried_out(old cell, cell, request.command) }
+  claim if succeeds and cell.looks_like(old cell) {
+    identical(cell.departures, old cell.departures)
+  }
+
   claim if succeeds { is_truthful(result, cell, request.command) }
   claim if request.command is :next(_) | :pause | :plan | :watch { succeeds }
   claim if request.command is :resume { succeeds == (old cell).alarms.is_empty() }
