@@ -35,6 +35,8 @@ None.
 - A cell that has run for weeks answers as quickly as a new one.
 - At most 10,000 cartons are due in a cell or were handed out for its latest pallet. Others that it remembers don't count.
 - An alarm outlasts its pallet, and the cell's memory of its carton. A report that's repeated after its alarm was cleared raises it again.
+- Some wrong reports raise no alarm. A `reject` for a carton that went with an earlier pallet gets `unknown_carton`, and a `placed` for one that's due, was withdrawn while it was due, or is another robot's gets `not_yours`.
+- A placed carton stays in the plan, and counts as support, even after a `bad` alarm. To take it off the pallet, end the pallet.
 - Any operator may act on any cell.
 - The server takes 512 connections. A new one that takes the last place replaces one that hasn't signed in or is closing, if there is one: first any that was turned away without signing in, and then the oldest.
 - A watcher's requests are carried out even while it's behind on its plans. A client's requests wait only once 64 KB of its replies are held up, and one that reads nothing for a minute is disconnected.

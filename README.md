@@ -1,6 +1,6 @@
 # Robot cell placement server
 
-A TCP server that tells stacking robots which carton to take, where to put it and which way round. It plans a pallet one layer at a time, with each layer's seams offset from those below. When a camera rejects a carton, it replans the rest of the layer with the cartons that are still due. Operators announce cartons, open pallets, watch their plans, pause cells and end pallets early.
+A TCP server that tells stacking robots which carton to take, where to put it and which way round. It plans a pallet one layer at a time, with each layer's seams offset from those below. When a camera rejects a carton, it replans the rest of the layer with the cartons that are still due. A report that contradicts the plan stops the cell with an alarm. Operators announce cartons, open pallets, watch their plans, pause cells, clear alarms and end pallets early.
 
 ## Running it
 
@@ -11,7 +11,7 @@ A TCP server that tells stacking robots which carton to take, where to put it an
 
 `--support` is the percentage of a carton's footprint that has to be supported, and seams have to be more than `--offset` millimetres from those below. The values shown are the defaults.
 
-A robot's entry is `CELL/ROBOT:TOKEN`, and the cells are those that have a robot. Give each robot a random token of its own, since the token is all that tells robots apart. Traffic isn't encrypted, so keep the server on the cell's own network. Nothing is saved, and a restart forgets all pallets and cartons.
+A robot's entry is `CELL/ROBOT:TOKEN`, and the cells are those that have a robot. Give each robot a random token of its own, since the token is all that tells robots apart. Traffic isn't encrypted, so keep the server on the cell's own network. Nothing is saved, and a restart forgets all pallets, cartons and alarms.
 
 **`pause` isn't an emergency stop.** Every request waits while the planner runs. That's usually under 0.1 s, but about 1 s with thousands of cartons in a layer or hundreds in one row, and over 3 s with a thousand in one row. Nor does a pause stop a robot that's already moving.
 
@@ -115,10 +115,15 @@ These hold for each cell as the server records it, whatever the planner proposes
 - A `place` line has the barcode, position and turn that are recorded for the robot that asked. In a running cell, a robot isn't told to wait if it holds a placement or one is planned.
 - A paused cell hands out nothing, and only `resume` lifts a pause. A pallet that's full or ended gets no new handouts. The next pallet can't be opened while a robot holds a carton for the last.
 
+**Alarms**
+- Each report in the table above raises its alarm, unless one of that kind already stands for that carton, and no other request raises any. After a `reject`, that carton is no longer due, held or placed, or else it has a `bad` alarm.
+- A cell is paused while any alarm stands. Only `clear` removes one, and just the one that it names. So no robot is sent anywhere in that cell until an operator has cleared them all and resumed.
+- Raising or clearing an alarm moves no carton and changes no carton's state.
+
 **Requests**
 - A refused request changes nothing, even if it's refused with `internal`. A request changes only its own cell.
 - A connection that's recorded as a robot's makes requests only in that robot's name and cell, and only an operator's makes the others.
-- A cell accepts each request that the protocol allows, and never refuses `next`, `pause` or `resume`. A panic could still turn one into `err internal`, since the program isn't proved free of those.
+- A cell accepts each request that the protocol allows, never refuses `next` or `pause`, and refuses `resume` only while an alarm stands. A panic could still turn one into `err internal`, since the program isn't proved free of those.
 
 **Checked at run time.** The planner isn't proved. Each position that it proposes is checked against the stacking rules, and it's that check that's proved. If one failed it, the request would get `err internal`.
 
@@ -127,7 +132,7 @@ These hold for each cell as the server records it, whatever the planner proposes
 - That the planner finds places for cartons, hands out the oldest first and fills a pallet well, and when it calls one full.
 - Signing in: that a token gives the right identity, and that no reply or log line gives one away.
 - That a request which a cell accepts is accepted over the network too, and which reason a refusal gives.
-- Reading the words and numbers of a request, the text of a plan, pushing plans to watchers, and that the owner task's replies reach the right sockets in order.
+- Reading the words and numbers of a request, the text of a plan and its alarms, pushing plans to watchers, and that the owner task's replies reach the right sockets in order.
 - The limits on connections, lines and time.
 - That a cell which remembers 10,000 cartons answers about as quickly as a new one.
 - That a request which panics gets `err internal`, and the server carries on.
