@@ -10,12 +10,15 @@ None.
 4. A placement handed to one robot is never handed to another.
 5. A replan never moves a carton that's been placed, or that a robot is on its way to place.
 6. No robot is sent anywhere while its cell is paused, only `resume` lifts a pause, and no new carton goes to a pallet that has ended.
-7. An announced carton is in just one state: due, held, placed or rejected. Only a carton that's due is planned or handed out, with the size that was announced.
+7. An announced carton is in just one state: due, held, placed or rejected. Only a carton that's due is planned or handed out, with the size and weights that were announced.
 8. A robot holds at most one placement, and only its own report marks that carton as placed.
 9. A refused request changes nothing, and a request changes only its own cell.
 10. A barcode that a cell remembers never becomes due there again.
 11. From an alarm until an operator has cleared it and resumed, no robot is sent anywhere in that cell.
 12. Raising or clearing an alarm moves no carton and changes no carton's state.
+13. No weighed carton ever carries more than it bears, or any part of an unweighed one, even after a replan.
+14. A pallet's cartons never weigh more than its limit, so an unweighed one never goes on a pallet that has a limit.
+15. Rules 13 and 14 are judged by the weights and the limit that the operator sent. Placed, held and planned cartons all count, even with a `bad` alarm, and one that's rejected or withdrawn stops counting at once.
 
 ## Other rules
 - Where two cartons of a layer face each other, the whole gap between them is a seam. If either of them would fit in that gap, it's an empty spot, and only its two sides are seams. A seam may lie over or under an empty spot.
@@ -27,8 +30,10 @@ None.
 - Planning may delay any request, in any cell, with no time limit.
 - A cell builds one pallet at a time. Only one layer is planned ahead, and the next starts once all of this one is reported as placed.
 - Announcing, rejecting or withdrawing a carton replans the cartons that no robot has been handed, so those may move or go back to being due.
-- Planned cartons are handed out oldest first. Cartons stay upright, and their weight isn't considered.
-- A pallet is full, for good, when its layer is complete and the planner finds no place for any carton that's due. A carton that's too large for the empty pallet doesn't count, and stays due until it's withdrawn. If no cartons are due, the pallet stays open.
+- Each carton above the deck passes on its weight plus its load to those that it rests on, in proportion to their areas of contact, and each share is rounded up to a whole gram. An unweighed carton bears anything.
+- Of the cartons that are due, the strong ones go low and the weak ones are kept for the top. Cartons of one size that differ in weight don't make a pallet emptier for that alone.
+- Planned cartons are handed out oldest first, and stay upright.
+- A pallet is full, for good, when its layer is complete and the planner finds no place that keeps the rules for any carton that's due. A carton that the empty pallet couldn't take, because it's too large, over the limit or unweighed, doesn't count, and stays due until it's withdrawn. If no cartons are due, the pallet stays open.
 - The planner looks at the 100 oldest sizes that are due, and its search is bounded, so it can miss a place.
 - A placement stays with its robot through a disconnection or the end of the pallet, with no time limit.
 - A barcode can't be announced while it's due in that cell, or remembered there. A cell remembers the last 10,000 cartons to leave its conveyor by being handed out or rejected, and all that were handed out for its latest pallet. One that's withdrawn while it's due is forgotten at once. Two cells may know the same barcode.
