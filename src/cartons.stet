@@ -1,14 +1,25 @@
-// Cartons and their sizes. Every length in the program is in whole millimetres.
+// Cartons, their sizes and their weights. Every length in the program is in whole millimetres, and
+// every weight is in whole grams.
 pub const max_length = 10_000
 const max_name_size = 64
 
 pub type Length = Int where 1 <= it <= max_length
+pub type Weight = Int where 1 <= it <= 1_000_000
+pub type Strength = Int where 0 <= it <= 10_000_000
 
 // A carton's barcode, or the name of a cell or a robot. It's always one word of the protocol.
 pub type Name = Text where is_name(it)
 
 pub data Dimensions { length: Length, width: Length, height: Length }
-pub data Carton { id: Name, size: Dimensions }
+pub data Weighing { weight: Weight, bears: Strength }
+
+// An unweighed carton could weigh anything, and is taken to bear anything.
+pub data Carton { id: Name, size: Dimensions, weighing: Weighing? = none }
+
+pub fn Carton.is_weighed(self) -> Bool { @weighing is not none }
+
+// This is 0 for an unweighed carton, so the rules keep those away from whatever counts weight.
+pub fn Carton.known_weight(self) -> Int { @weighing?.weight else 0 }
 
 pub spec fn have_distinct_ids(cartons: [Carton]) -> Bool {
   cartons.all_distinct(carton => carton.id)

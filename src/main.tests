@@ -617,3 +617,100 @@ test "however a rejection races with the robot that takes that carton, it's neve
     expect send("ann", "plan east\n").starts_with("plan east paused\n{alarm}\npallet ")
   })
 }
+
+// ## Weights
+
+const slab = "1200 800 200"
+
+fn order(request: Str) { expect send("ann", "{request}\n") == "ok\n" }
+
+fn east_plan() -> Text { send("ann", "plan east\n") }
+
+// Announces a carton, which r1 is handed and places.
+fn stack_carton(details: Str, id: Str) {
+  order("due east {details} {id}")
+  expect send("r1", "next\n").starts_with("place {id} ") and send("r1", "placed {id}\n") == "ok\n"
+}
+
+test "any other use of the words for weights is a bad request, and changes nothing" with scenarios {
+  with_server(() => {
+    bad_lines = [
+      "due east 600 400 200 weight=0 bears=5 a",
+      "due east 600 400 200 weight=5 a",
+      "due east 600 400 200 bears=5 weight=5 a",
+      "due east 600 400 200 weight=5 bears=5",
+      "due east 600 400 200 weight=1000001 bears=5 a",
+      "due east 600 400 200 weight=5 bears=10000001 a",
+      "due east 600 400 200 weight=5 bears=-1 a",
+      "due east 600 400 200 weight=+5 bears=5 a",
+      "due east 600 400 200 weight=5 bears= a",
+      "due east 600 400 200 weight=99999999999999999999 bears=5 a",
+      "due east 600 400 200 bears=5 a",
+      "due east 600 400 200 a weight=5 bears=5",
+      "due east 600 400 200 weight=5 bears=5 a weight=6 bears=6 b",
+      "open east 1200 800 1600 weight=5",
+    ]
+    for index, line in bad_lines {
+      expect send("console-{index}", "login token-of-operator\n{line}\n") == "ok\nerr bad_request\n"
+    }
+
+    expect east_plan() == "plan east running\ndone\n"
+  })
+}
+
+test "a carton that's due is listed with its weights, and a barcode may be any word"
+    with scenarios {
+  with_server(() => {
+    order("due east 600 400 200 weight=1 bears=0 a b")
+    order("due east 600 400 200 weight=1000000 bears=10000000 c")
+    order("due east 600 400 200 weight bears")
+    expect east_plan() == """
+      plan east running
+      due a 600 400 200 weight=1 bears=0
+      due b 600 400 200 weight=1 bears=0
+      due c 600 400 200 weight=1000000 bears=10000000
+      due weight 600 400 200
+      due bears 600 400 200
+      done
+
+      """
+  })
+}
+
+// Starts with a and b side by side on the deck, and then announces a slab.
+fn with_slab_over_two(b_bears: Int, scenario: fn()) {
+  with_server(() => {
+    order("open east 1200 800 1600")
+    stack_carton("800 800 200 weight=5000 bears=6667", "a")
+    stack_carton("400 800 200 weight=3000 bears={b_bears}", "b")
+    order("due east {slab} weight=10000 bears=0 c")
+    scenario()
+  })
+}
+
+test "a weight is shared by area of contact, and each share is rounded up" with scenarios {
+  with_slab_over_two(3334, () => {
+    expect east_plan() == """
+      plan east running
+      pallet 1200 800 1600 building
+      layer 1
+      placed a 800 800 200 0 0 0 0 r1 weight=5000 bears=6667 load=6667
+      placed b 400 800 200 800 0 0 0 r1 weight=3000 bears=3334 load=3334
+      layer 2
+      planned c 1200 800 200 0 0 200 0 weight=10000 bears=0 load=0
+      done
+
+      """
+  })
+}
+
+test "a carton with a bad alarm still counts, until it's withdrawn" with scenarios {
+  with_slab_over_two(3334, () => {
+    expect send("r1", "next\n") == "place c 0 0 200 0\n" and send("r2", "reject c\n") == "ok\n"
+    expect east_plan().contains("\nheld c {slab} 0 0 200 0 r1 weight=10000 bears=0 load=0\n")
+    expect east_plan().contains(" bears=6667 load=6667\n")
+    order("end east")
+    order("withdraw east c")
+    expect east_plan().contains(" bears=6667 load=0\n")
+  })
+}

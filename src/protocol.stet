@@ -1,7 +1,7 @@
 // Reads the lines that clients send. README.md describes the protocol.
 import ./access { Caller }
 import ./alarms { AlarmKind }
-import ./cartons { Carton, Dimensions, Length, Name }
+import ./cartons { Carton, Dimensions, Length, Name, Strength, Weighing, Weight }
 
 pub type Command =
   | next(robot: Name)
@@ -65,8 +65,13 @@ fn parse_operator_command(verb: Str, arguments: [Str]) -> Command? {
   match (verb, arguments) {
     ("due", [length, width, height, _, ..]) => {
       size = try parse_dimensions(length, width, height)
+      weighing = parse_weighing(arguments[3..])
+      ids = arguments[if weighing is none { 3 } else { 5 }..]
+      if ids.is_empty() { return none }
+
+      // A barcode has no `=`, so this also refuses any other use of `weight=` or `bears=`.
       var cartons = List<Carton>()
-      for id in arguments[3..] { cartons.push(Carton { id: try Name.of(id), size }) }
+      for id in ids { cartons.push(Carton { id: try Name.of(id), size, weighing }) }
       :due(cartons)
     }
     ("open", [length, width, height]) => :open(try parse_dimensions(length, width, height))
@@ -88,5 +93,15 @@ fn parse_dimensions(length: Str, width: Str, height: Str) -> Dimensions? {
     height: try parse_length(height),
   }
 }
+
+fn parse_weighing(words: [Str]) -> Weighing? {
+  [weight, bears, ..] = words else return none
+  Weighing {
+    weight: try Weight.of(try parse_grams(weight, "weight=")),
+    bears: try Strength.of(try parse_grams(bears, "bears=")),
+  }
+}
+
+fn parse_grams(word: Str, label: Str) -> Int? { (try word.strip_prefix(label)).parse_digits(10) }
 
 fn parse_length(word: Str) -> Length? { Length.of(try word.parse_digits(10)) }

@@ -2,6 +2,7 @@
 import ./cartons { Carton, Dimensions, Name }
 import ./cell { Cell, Instruction }
 import ./geometry { Placement }
+import ./loads
 import ./pallet { Pallet }
 
 pub fn instruction(given: Instruction) -> Text {
@@ -21,16 +22,22 @@ pub fn plan(name: Name, cell: Cell) -> Text {
   var planned = Set<Name>()
   if cell.pallet is some(pallet) {
     text.add("pallet {dimensions(pallet.stack.top.space)} {status(pallet)}\n")
-    for index, layer in pallet.stack.lower + [pallet.stack.top] {
+    layers = pallet.stack.lower + [pallet.stack.top]
+    has_weights = layers.any(layer => layer.placements.any(it => it.carton.is_weighed()))
+    carried = if has_weights { loads.of_layers(pallet.stack.lower, pallet.stack.top) } else { [] }
+    for index, layer in layers {
       text.add(if layer.placements.is_empty() { "" } else { "layer {index + 1}\n" })
-      for placement in layer.placements { text.add(stacked_carton(pallet, placement)) }
+      for at, placement in layer.placements {
+        load = if placement.carton.is_weighed() { " load={carried[index][at]}" } else { "" }
+        text.add("{stacked_carton(pallet, placement)}{weights(placement.carton)}{load}\n")
+      }
     }
 
     planned.extend(pallet.planned().map(placement => placement.carton.id))
   }
 
   for waiting in cell.due {
-    if not planned.has(waiting.id) { text.add("due {carton(waiting)}\n") }
+    if not planned.has(waiting.id) { text.add("due {carton(waiting)}{weights(waiting)}\n") }
   }
 
   text + "done\n"
@@ -43,11 +50,16 @@ fn status(pallet: Pallet) -> Text {
 
 fn stacked_carton(pallet: Pallet, placement: Placement) -> Text {
   details = "{carton(placement.carton)} {position(placement)}"
-  handout = pallet.handouts.get(placement.carton.id) else return "planned {details}\n"
-  "{handout.progress.name} {details} {handout.robot}\n"
+  handout = pallet.handouts.get(placement.carton.id) else return "planned {details}"
+  "{handout.progress.name} {details} {handout.robot}"
 }
 
 fn carton(it: Carton) -> Text { "{it.id} {dimensions(it.size)}" }
+
+fn weights(it: Carton) -> Text {
+  weighing = it.weighing else return ""
+  " weight={weighing.weight} bears={weighing.bears}"
+}
 
 fn dimensions(size: Dimensions) -> Text { "{size.length} {size.width} {size.height}" }
 

@@ -1,0 +1,33 @@
+// Works out what each carton of a stack carries, in grams.
+import ./layer { Layer }
+
+// The part of `burden` that goes through one contact. `support` is the area of all of them.
+pub fn share(burden: Int, area: Int, support: Int) -> Int { (burden * area).ceil_div(support) }
+
+// The load on each carton of each layer, from the deck up.
+pub fn of_layers(lower: [Layer], top: Layer) -> List<List<Int>> {
+  var loads = List.filled(lower.size + 1, List<Int>())
+  loads[lower.size] = List.filled(top.placements.size, 0)
+  for level in reverse 0..lower.size {
+    above = if level + 1 < lower.size { lower[level + 1] } else { top }
+    loads[level] = passed_down(above, loads[level + 1])
+  }
+
+  loads
+}
+
+// The loads on the cartons below a layer, given those on its own.
+fn passed_down(layer: Layer, loads: [Int]) -> List<Int> {
+  var passed = List.filled(layer.below.size, 0)
+  for index, upper in layer.placements {
+    footprint = upper.footprint()
+    burden = upper.carton.known_weight() + loads[index]
+    support = layer.support(footprint)
+    for at, lower in layer.below {
+      area = layer.contact(footprint, lower)
+      if area > 0 { passed[at] += share(burden, area, support) }
+    }
+  }
+
+  passed
+}
