@@ -51,6 +51,41 @@ pub fn has_overlap(placements: [Placement]) -> Bool {
   false
 }
 
+fn contact(upper: Block, lower: Block) -> Int {
+  if lower.high[2] == upper.low[2] { common(upper, lower, 0) * common(upper, lower, 1) } else { 0 }
+}
+
+// What each carton carries, worked out from the highest carton down.
+pub fn loads(placements: [Placement]) -> List<Int> {
+  blocks = placements.map(block_of)
+  var carried = List.filled(blocks.size, 0)
+  for upper in List.filled_by(blocks.size, it => it).sorted_by(it => -blocks[it].low[2]) {
+    passed_on = carried[upper] + (placements[upper].carton.weighing?.weight else 0)
+    whole = blocks.sum(lower => contact(blocks[upper], lower))
+    for index, lower in blocks {
+      part = contact(blocks[upper], lower)
+      if part > 0 { carried[index] += (passed_on * part + whole - 1) / whole }
+    }
+  }
+
+  carried
+}
+
+fn weight_fault(placements: [Placement]) -> Str {
+  for index, load in loads(placements) {
+    lower = placements[index]
+    weighing = lower.carton.weighing else continue
+    if load > weighing.bears { return "crushed" }
+    if placements.any(
+      it => it.carton.weighing is none and contact(block_of(it), block_of(lower)) > 0
+    ) {
+      return "unweighed"
+    }
+  }
+
+  ""
+}
+
 // Returns a rule that the pallet breaks, or "" if it keeps them all.
 pub fn fault(placements: [Placement], space: Dimensions, rules: Rules) -> Str {
   if has_overlap(placements) { return "overlap" }
@@ -84,5 +119,5 @@ pub fn fault(placements: [Placement], space: Dimensions, rules: Rules) -> Str {
     below = layer
   }
 
-  ""
+  weight_fault(placements)
 }

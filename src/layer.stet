@@ -1,7 +1,7 @@
 // One layer of cartons. It only accepts a carton that keeps the stacking rules.
 import ./cartons { Dimensions, Name }
 import ./geometry { Axis, Coordinate, Placement, Rectangle, Seam }
-import ./rules { Rules, is_offset, is_supported, is_within, overlap }
+import ./rules { Rules, is_offset, is_supported, is_within, overlap, spares_weighed }
 
 pub type Layer {
   pub readonly space: Dimensions,  // The pallet's deck, and how high its load may be.
@@ -20,6 +20,9 @@ pub type Layer {
   claim every placement in @placements {
     @floor == 0 or is_supported(placement, @below, @rules.support_percent)
   }
+
+  // An unweighed carton never rests on a weighed one.
+  claim every placement in @placements { spares_weighed(placement, @below) }
 
   // Every seam is offset from the seams below.
   claim every a in @placements {
@@ -56,6 +59,10 @@ pub fn Layer.ceiling(self) -> Coordinate {
 
 pub fn Layer.height(self) -> Int { @ceiling() - @floor }
 
+pub fn Layer.has_weighed_cartons(self) -> Bool {
+  @placements.any(placement => placement.carton.is_weighed())
+}
+
 // Whether a carton of this size would fit in this layer if no other cartons mattered.
 pub fn Layer.has_space_for(self, size: Dimensions) -> Bool {
   @floor + size.height <= @space.height
@@ -75,6 +82,7 @@ pub fn Layer.add(edit self, placement: Placement) -> Bool {
     == (placement.z == @floor
       and is_within(placement, @space)
       and (@floor == 0 or is_supported(placement, @below, @rules.support_percent))
+      and spares_weighed(placement, @below)
       and every other in old @placements {
         not overlap(placement, other)
           and is_offset(placement, other, @below, @rules.seam_offset)
@@ -90,6 +98,7 @@ pub fn Layer.add(edit self, placement: Placement) -> Bool {
     and footprint.y.to <= @space.width
     and @obstacle(footprint) is none
     and @supports(footprint)
+    and (placement.carton.is_weighed() or not @is_over_weighed(footprint))
     and @placements.all(other => @interlocks(placement, other))
 
   if fits { @placements.push(placement) }
@@ -117,6 +126,10 @@ pub fn Layer.support(self, footprint: Rectangle) -> Int {
 
 pub fn Layer.contact(self, footprint: Rectangle, lower: Placement) -> Int {
   if lower.top() == @floor { footprint.shared_area(lower.footprint()) } else { 0 }
+}
+
+pub fn Layer.is_over_weighed(self, footprint: Rectangle) -> Bool {
+  @below.any(lower => lower.carton.is_weighed() and @contact(footprint, lower) > 0)
 }
 
 // Whether this seam would be too near one below.

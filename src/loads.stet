@@ -16,6 +16,20 @@ pub fn of_layers(lower: [Layer], top: Layer) -> List<List<Int>> {
   loads
 }
 
+// Whether some carton would carry more than it bears.
+pub fn crushes(lower: [Layer], top: Layer) -> Bool {
+  if not lower.any(layer => layer.has_weighed_cartons()) { return false }
+
+  loads = of_layers(lower, top)
+  for level, layer in lower {
+    for index, placement in layer.placements {
+      if placement.carton.weighing is some(it) and loads[level][index] > it.bears { return true }
+    }
+  }
+
+  false
+}
+
 // The loads on the cartons below a layer, given those on its own.
 fn passed_down(layer: Layer, loads: [Int]) -> List<Int> {
   var passed = List.filled(layer.below.size, 0)

@@ -714,3 +714,50 @@ test "a carton with a bad alarm still counts, until it's withdrawn" with scenari
     expect east_plan().contains(" bears=6667 load=0\n")
   })
 }
+
+test "a gram too much leaves a carton due, and the pallet full" with scenarios {
+  with_slab_over_two(3333, () => {
+    expect east_plan().contains("\npallet 1200 800 1600 full\n")
+    expect east_plan().ends_with(" load=0\ndue c {slab} weight=10000 bears=0\ndone\n")
+  })
+}
+
+test "weight reaches all the way down, and a rejection frees what it took" with scenarios {
+  with_server(() => {
+    order("open east 1200 800 1600")
+    stack_carton("{slab} weight=1000 bears=5000", "a")
+    stack_carton("{slab} weight=3000 bears=9000", "b")
+    order("due east 600 800 200 weight=2000 bears=500 c d")
+    loads = [" bears=5000 load=5000\n", " bears=9000 load=2000\n"]
+    expect send("r1", "next\n").starts_with("place c ")
+    expect send("r2", "next\n") == "wait layer_busy\n"
+    expect loads.all(load => east_plan().contains(load))
+
+    expect send("r1", "reject c\n") == "ok\n"
+    expect send("r2", "next\n").starts_with("place d ") and send("r2", "placed d\n") == "ok\n"
+    expect loads.all(load => east_plan().contains(load))
+    expect east_plan().contains("\npallet 1200 800 1600 building\n")
+    order("due east 600 800 200 weight=1 bears=0 e")
+    expect east_plan().contains("\npallet 1200 800 1600 full\n")
+  })
+}
+
+test "a weighed carton may rest on an unweighed one, but not the other way round" with scenarios {
+  with_server(() => {
+    order("open east 1200 800 1600")
+    stack_carton(slab, "u")
+    stack_carton("{slab} weight=9000 bears=10000000", "w")
+    order("due east {slab} v")
+    expect east_plan() == """
+      plan east running
+      pallet 1200 800 1600 full
+      layer 1
+      placed u 1200 800 200 0 0 0 0 r1
+      layer 2
+      placed w 1200 800 200 0 0 200 0 r1 weight=9000 bears=10000000 load=0
+      due v 1200 800 200
+      done
+
+      """
+  })
+}

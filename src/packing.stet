@@ -1,6 +1,7 @@
 // Packs cartons into a draft of a layer, one size at a time. Every carton goes through `Layer.add`,
 // so a slip here can waste space, but can't break a stacking rule.
 import ./cartons { Carton, Dimensions }
+import ./footing { Footing }
 import ./geometry { Axis, Coordinate, Placement, Rectangle, Seam, Span, Turn }
 import ./layer { Layer }
 
@@ -33,6 +34,7 @@ pub fn Budget.is_spent(self) -> Bool { @left <= 0 }
 
 pub type Draft {
   pub readonly layer: Layer,
+  footing: Footing,
   used: List<Size>,  // For each batch, how many of its cartons are in this layer or one below.
 }
 
@@ -43,12 +45,14 @@ pub fn batches_of(cartons: [Carton]) -> List<Batch> {
   batches.first_items(max_sizes).sorted_by(batch => -(batch.size.length * batch.size.width))
 }
 
-pub fn Draft.new(layer: Layer, batches: [Batch]) -> Draft {
-  Draft { layer, used: List.filled(batches.size, 0) }
+pub fn Draft.new(layer: Layer, footing: Footing, batches: [Batch]) -> Draft {
+  Draft { layer, footing, used: List.filled(batches.size, 0) }
 }
 
 // An empty draft of the next layer, for the cartons that this one leaves.
-pub fn Draft.above(self) -> Draft { Draft { layer: @layer.above(), used: @used } }
+pub fn Draft.above(self) -> Draft {
+  Draft { layer: @layer.above(), footing: @footing.above(@layer), used: @used }
+}
 
 pub fn Draft.cartons_left(self, batches: [Batch], batch: Size) -> Int {
   batches[batch].cartons.size - @used[batch]
@@ -132,7 +136,8 @@ fn Draft.place(
 
   carton = batches[batch].cartons[@used[batch]]
   placement = Placement { carton, x: footprint.x.from, y: footprint.y.from, z: @layer.floor, turn }
-  if not @layer.add(placement) { return false }
+  if not (@footing.takes(@layer, placement, edit budget) and @layer.add(placement)) { return false }
+  @footing.add(@layer, placement)
   @used[batch] += 1
   true
 }

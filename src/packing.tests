@@ -1,4 +1,5 @@
 import ./rules { Rules }
+import ./stack { Stack }
 
 const size: Dimensions = Dimensions { length: 400, width: 300, height: 200 }
 
@@ -8,7 +9,8 @@ fn one_batch(count: Size) -> List<Batch> {
 
 fn empty_draft(batches: [Batch]) -> Draft {
   space = Dimensions { length: 1200, width: 800, height: 1000 }
-  Draft.new(Layer.first(space, Rules { support_percent: 75, seam_offset: 30 }), batches)
+  stack = Stack.new(space, Rules { support_percent: 75, seam_offset: 30 })
+  Draft.new(stack.top, Footing.under_top_of(stack), batches)
 }
 
 fn corners(draft: Draft) -> List<(Int, Int)> {

@@ -240,14 +240,17 @@ fn Pallet.plan_top_layer(edit self, due: [Carton], earlier_plan: [Placement]) {
   ]
   if @stack.lower.last() is some(below) { patterns.push(below.below) }
 
-  chosen = planner.plan(@stack.top, due, patterns)
+  chosen = planner.plan(@stack, due, patterns)
   by_carton = Map.of(chosen, placement => (placement.carton.id, placement))
+
+  // Only the position is taken from the planner, which isn't proved.
+  var placements = List<Placement>()
   for carton in due {
     proposed = by_carton.get(carton.id) else continue
+    placements.push(Placement { ..proposed, carton })
+  }
 
-    // Only the position is taken from the planner, which isn't proved.
-    if not @stack.add(Placement { ..proposed, carton }) {
-      panic("a layer that keeps the rules can be built in any order")
-    }
+  if not @stack.add(placements) {
+    panic("a layer that keeps the rules can be built in any order")
   }
 }

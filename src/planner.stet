@@ -2,9 +2,11 @@
 // and keeps the one that promises the fullest pallet. It doesn't try every layout.
 import random { Rng }
 import ./cartons { Carton, Length }
+import ./footing { Footing }
 import ./geometry { Placement, Turn }
 import ./layer { Layer }
 import ./packing { Batch, Budget, Draft, Route, Sweep }
+import ./stack { Stack }
 
 const draft_count = 60
 const finalist_count = 12
@@ -16,13 +18,14 @@ const comparisons = 20_000_000
 
 type Search { batches: List<Batch>, rng: Rng, budget: Budget }
 
-// Returns placements for cartons from `due`, all of which can be added to `layer`. `patterns` are
-// layouts to try first, and the earliest wins a tie. Include the layer two below, since the choice
-// of the last layer counted on repeating it.
-pub fn plan(layer: Layer, due: [Carton], patterns: [List<Placement>]) -> List<Placement> {
+// Returns placements for cartons from `due`, all of which can be added to the top layer. `patterns`
+// are layouts to try first, and the earliest wins a tie. Include the layer two below, since the
+// choice of the last layer counted on repeating it.
+pub fn plan(stack: Stack, due: [Carton], patterns: [List<Placement>]) -> List<Placement> {
+  layer = stack.top
   batches = packing.batches_of(due.filter(carton => layer.has_space_for(carton.size)))
   var search = Search { batches, rng: random.new(0), budget: Budget { left: comparisons } }
-  start = Draft.new(layer, batches)
+  start = Draft.new(layer, Footing.under_top_of(stack), batches)
 
   var drafts = List<Draft>()
   for pattern in patterns { drafts.push(search.draft_like(start, pattern)) }

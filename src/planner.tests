@@ -1,5 +1,5 @@
 import ./audit
-import ./cartons { Dimensions }
+import ./cartons { Dimensions, Strength, Weighing, Weight }
 import ./rules { Rules }
 
 const euro_pallet: Dimensions = Dimensions { length: 1200, width: 800, height: 1600 }
@@ -10,18 +10,26 @@ fn cartons_of(count: Size, length: Length, width: Length, height: Length) -> Lis
   List.filled_by(count, index => Carton { id: "{length}x{width}x{height}-{index}", size })
 }
 
+fn weighed(cartons: [Carton], weight: Weight, bears: Strength) -> List<Carton> {
+  cartons.map(carton => Carton {
+    ..carton,
+    id: "{carton.id}-{weight}-{bears}",
+    weighing: Weighing { weight, bears },
+  })
+}
+
 // Plans layer after layer, and returns all of their cartons.
 fn build(cartons: [Carton], rules: Rules = usual_rules) -> List<Placement> {
-  var layer = Layer.first(euro_pallet, rules), due = copy cartons, stacked = List<Placement>()
+  var stack = Stack.new(euro_pallet, rules), due = copy cartons, stacked = List<Placement>()
   var two_below = List<Placement>()
   loop {
-    planned = plan(layer, due, [two_below])
+    planned = plan(stack, due, [two_below])
     if planned.is_empty() { return stacked }
-    for placement in planned { expect layer.add(placement) }
+    expect stack.add(planned)
     due.retain(carton => planned.all(placement => placement.carton.id != carton.id))
     stacked.extend(planned)
-    two_below = layer.below
-    layer = layer.above()
+    two_below = stack.top.below
+    stack.begin_layer()
   }
 }
 
@@ -50,12 +58,9 @@ test "a few cartons of different heights go side by side, and not in a tower" {
 
 test "a tall carton joins a layer that has barely begun, but doesn't spoil one that's nearly full" {
   short_count = each(1, 7)
-  var layer = Layer.first(euro_pallet, usual_rules)
-  for placement in plan(layer, cartons_of(8, 400, 300, 100), [])[..short_count] {
-    expect layer.add(placement)
-  }
-
-  expect plan(layer, cartons_of(20, 400, 300, 200), []).is_empty() == (short_count == 7)
+  var stack = Stack.new(euro_pallet, usual_rules)
+  expect stack.add(plan(stack, cartons_of(8, 400, 300, 100), [])[..short_count])
+  expect plan(stack, cartons_of(20, 400, 300, 200), []).is_empty() == (short_count == 7)
 }
 
 test "a carton that's too large is left out, and one that only fits turned is turned" {
@@ -90,4 +95,52 @@ test "any cartons are stacked by any rules" (sizes: [(Int, Int, Bool); 3], rules
   stacked = build(cartons, rules)
   expect audit.fault(stacked, euro_pallet, rules) == "" and not stacked.is_empty()
   expect Set.of(stacked.map(placement => placement.carton.id)).size == stacked.size
+}
+
+test "the audit notices a carton that's crushed, or that carries an unweighed one" {
+  slabs = cartons_of(3, 1200, 800, 200)
+  column = build(weighed(slabs, 10, 20))
+  expect audit.loads(column) == [20, 10, 0] and audit.fault(column, euro_pallet, usual_rules) == ""
+
+  (top, fault) = each((weighed(slabs, 11, 20)[2], "crushed"), (slabs[2], "unweighed"))
+  changed = column[..2] + [Placement { ..column[2], carton: top }]
+  expect audit.fault(changed, euro_pallet, usual_rules) == fault
+}
+
+test "weights that are well within what the cartons bear don't change the plan" {
+  plain = cartons_of(10, 600, 400, 300) + cartons_of(30, 400, 300, 200)
+  var checkweighed = List<Carton>()
+  for index, carton in plain {
+    checkweighed.push(Carton {
+      ..carton,
+      weighing: Weighing { weight: 5000 + index * 37 % 100, bears: 1_000_000 },
+    })
+  }
+
+  unweighed_again = build(checkweighed).map(placement => Placement {
+    ..placement,
+    carton: Carton { ..placement.carton, weighing: none },
+  })
+
+  expect unweighed_again == build(plain)
+}
+
+// At a few grams, the rounding of shares decides whether a carton is crushed.
+test "cartons of any weights are stacked without crushing one" (
+  kinds: [(Int, Int, (u8, u8)?); 3],
+  is_in_grams: Bool,
+) {
+  var cartons = List<Carton>()
+  unit = if is_in_grams { 1 } else { 997 }
+  for index, (length, width, weighing) in kinds {
+    batch = cartons_of(8, 250 + length.floor_mod(400), 250 + width.floor_mod(400), 200)
+      .map(carton => Carton { ..carton, id: "{index}-{carton.id}" })
+    cartons.extend(match weighing {
+      some((weight, bears)) => weighed(batch, unit * (1 + weight % 16), unit * (bears % 64))
+      none => batch
+    })
+  }
+
+  stacked = build(cartons)
+  expect audit.fault(stacked, euro_pallet, usual_rules) == "" and not stacked.is_empty()
 }

@@ -23,7 +23,7 @@ pub fn plan(name: Name, cell: Cell) -> Text {
   if cell.pallet is some(pallet) {
     text.add("pallet {dimensions(pallet.stack.top.space)} {status(pallet)}\n")
     layers = pallet.stack.lower + [pallet.stack.top]
-    has_weights = layers.any(layer => layer.placements.any(it => it.carton.is_weighed()))
+    has_weights = layers.any(layer => layer.has_weighed_cartons())
     carried = if has_weights { loads.of_layers(pallet.stack.lower, pallet.stack.top) } else { [] }
     for index, layer in layers {
       text.add(if layer.placements.is_empty() { "" } else { "layer {index + 1}\n" })

@@ -53,6 +53,13 @@ pub spec fn is_supported(placement: Placement, below: [Placement], percent: Int)
   100 * below.sum(lower => contact_area(placement, lower)) >= percent * (size.length * size.width)
 }
 
+// If the carton is unweighed, it touches no weighed carton below.
+pub spec fn spares_weighed(placement: Placement, below: [Placement]) -> Bool {
+  placement.carton.weighing is not none or every lower in below {
+    lower.carton.weighing is none or contact_area(placement, lower) == 0
+  }
+}
+
 spec fn shorter_side(placement: Placement) -> Int {
   min(placement.carton.size.length, placement.carton.size.width)
 }

@@ -2,6 +2,7 @@
 import ./cartons { Dimensions, Name }
 import ./geometry { Placement }
 import ./layer { Layer }
+import ./loads
 import ./rules { Rules, overlap }
 
 pub type Stack {
@@ -57,8 +58,20 @@ pub fn Stack.new(space: Dimensions, rules: Rules) -> Stack {
   Stack { top: Layer.first(space, rules) }
 }
 
-// Adds a carton to the top layer, unless that would break a rule.
-pub fn Stack.add(edit self, placement: Placement) -> Bool { @top.add(placement) }
+// Adds cartons to the top layer, unless that would break a rule. They come together, so that the
+// stack is only weighed once.
+pub fn Stack.add(edit self, placements: [Placement]) -> Bool {
+  if placements.is_empty() { return true }
+
+  var top = copy @top
+  for placement in placements {
+    if not top.add(placement) { return false }
+  }
+
+  if loads.crushes(@lower, top) { return false }
+  @top = top
+  true
+}
 
 // Takes a carton out of the top layer, if it's there.
 pub fn Stack.remove(edit self, id: Name) { @top.remove(id) }

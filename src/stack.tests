@@ -1,4 +1,4 @@
-import ./cartons { Carton }
+import ./cartons { Carton, Weighing }
 import ./geometry { Coordinate }
 
 fn box_at(id: Name, x: Coordinate, z: Coordinate) -> Placement {
@@ -9,15 +9,43 @@ fn box_at(id: Name, x: Coordinate, z: Coordinate) -> Placement {
 test "a layer lies on the one before, which is open again once the top one is emptied" {
   space = Dimensions { length: 800, width: 400, height: 400 }
   var stack = Stack.new(space, Rules { support_percent: 75, seam_offset: 30 })
-  expect stack.add(box_at("a", 0, 0))
+  expect stack.add([box_at("a", 0, 0)])
 
   stack.begin_layer()
-  expect not stack.add(box_at("b", 400, 0)) and not stack.add(box_at("b", 400, 200))
-  expect stack.add(box_at("b", 0, 200))
+  expect not stack.add([box_at("b", 400, 0)]) and not stack.add([box_at("b", 400, 200)])
+  expect stack.add([box_at("b", 0, 200)])
   stack.drop_empty_layer()
   expect stack.lower.size == 1
 
   stack.remove("b")
   stack.drop_empty_layer()
-  expect stack.add(box_at("b", 400, 0))
+  expect stack.add([box_at("b", 400, 0)])
+}
+
+fn weighed(placement: Placement, weighing: Weighing) -> Placement {
+  Placement { ..placement, carton: Carton { ..placement.carton, weighing } }
+}
+
+fn empty_stack() -> Stack {
+  space = Dimensions { length: 800, width: 400, height: 600 }
+  Stack.new(space, Rules { support_percent: 75, seam_offset: 30 })
+}
+
+test "weight reaches all the way down, and cartons that would crush another are all refused" {
+  var stack = empty_stack()
+  expect stack.add([weighed(box_at("a", 0, 0), Weighing { weight: 1, bears: 50 })])
+  stack.begin_layer()
+  expect stack.add([weighed(box_at("b", 0, 200), Weighing { weight: 30, bears: 99 })])
+  stack.begin_layer()
+  expect not stack.add([weighed(box_at("c", 0, 400), Weighing { weight: 21, bears: 0 })])
+  expect stack.top.placements.is_empty()
+  expect stack.add([weighed(box_at("c", 0, 400), Weighing { weight: 20, bears: 0 })])
+}
+
+test "an unweighed carton can't rest on a weighed one, even by a millimetre" {
+  var stack = empty_stack()
+  strong = Weighing { weight: 1, bears: 10_000_000 }
+  expect stack.add([box_at("a", 0, 0), weighed(box_at("b", 400, 0), strong)])
+  stack.begin_layer()
+  expect not stack.add([box_at("c", 1, 200)]) and stack.add([box_at("c", 0, 200)])
 }

@@ -1,0 +1,135 @@
+// Tells the planner how much more weight the stack can take, and where. It's quicker than weighing
+// the whole stack for each carton that's tried, but it isn't proved, so `Stack.add` checks the
+// plan.
+import ./geometry { Placement }
+import ./layer { Layer }
+import ./loads { share }
+import ./packing { Budget }
+import ./stack { Stack }
+
+// `upper` and `lower` count through the cartons of several layers, from the deck up. `support` is
+// the area of all of the upper carton's contacts.
+data Contact { upper: Size, lower: Size, area: Int, support: Int }
+
+// The cartons under the layer that's being planned. Their contacts are in the order of `upper`.
+data Frame { weights: List<Int> = [], bears: List<Int?> = [], contacts: List<Contact> = [] }
+
+// What's under one layer. Both lists have an item for each carton of the layer just below it.
+pub type Footing {
+  frame: Frozen<Frame>?,  // Without it, a load that's over a carton's room is simply refused.
+  carried: List<Int>,     // The load that this layer puts on it.
+
+  // A load that's safe whatever the others carry, so long as they stay within their own room. It's
+  // none if any load is.
+  room: List<Int?>,
+}
+
+pub fn Footing.under_top_of(stack: Stack) -> Footing {
+  count = stack.top.below.size
+  if not stack.lower.any(layer => layer.has_weighed_cartons()) { return Footing.unlimited(count) }
+
+  var frame = Frame {}
+  for layer in stack.lower { frame.add(layer) }
+  room = copy frame.room().last_items(count)
+  var footing = Footing { frame: Frozen.of(frame), carried: List.filled(count, 0), room }
+  for placement in stack.top.placements { footing.add(stack.top, placement) }
+  footing
+}
+
+// The footing of the next layer, once `layer` stands on this one. It's only for looking ahead, so
+// it errs on the safe side.
+pub fn Footing.above(self, layer: Layer) -> Footing {
+  count = layer.placements.size
+  if not @has_limits() and not layer.has_weighed_cartons() { return Footing.unlimited(count) }
+
+  var frame = Frame { weights: List.filled(@room.size, 0) }
+  for index, room in @room { frame.bears.push(room.map(it => max(it, @carried[index]))) }
+  frame.add(layer)
+  Footing { frame: none, carried: List.filled(count, 0), room: frame.room().last_items(count) }
+}
+
+fn Footing.unlimited(count: Size) -> Footing {
+  Footing { frame: none, carried: List.filled(count, 0), room: List<Int?>.filled(count, none) }
+}
+
+fn Footing.has_limits(self) -> Bool { @room.any(room => room is not none) }
+
+// Whether this carton can join `layer` without crushing another.
+pub fn Footing.takes(self, layer: Layer, placement: Placement, edit budget: Budget) -> Bool {
+  if not @has_limits() { return true }
+
+  var carried = copy @carried
+  put_down(edit carried, layer, placement)
+  if are_within(carried, @room) { return true }
+
+  frame = @frame else return false
+  budget.left -= 4 * frame.contacts.size + frame.weights.size
+  are_within(frame.loads(carried), frame.bears)
+}
+
+pub fn Footing.add(edit self, layer: Layer, placement: Placement) {
+  if @has_limits() { put_down(edit @carried, layer, placement) }
+}
+
+fn put_down(edit carried: [Int], layer: Layer, placement: Placement) {
+  footprint = placement.footprint()
+  support = layer.support(footprint)
+  for index, lower in layer.below {
+    area = layer.contact(footprint, lower)
+    if area > 0 {
+      carried[index] += share(placement.carton.known_weight(), area, support)
+    }
+  }
+}
+
+fn are_within(loads: [Int], limits: [Int?]) -> Bool {
+  for index, limit in limits {
+    if limit is some(most) and loads[index] > most { return false }
+  }
+
+  true
+}
+
+// Adds the layer that lies on the frame's last.
+fn Frame.add(edit self, layer: Layer) {
+  first_below = @weights.size - layer.below.size
+  for placement in layer.placements {
+    footprint = placement.footprint()
+    support = layer.support(footprint)
+    for index, lower in layer.below {
+      area = layer.contact(footprint, lower)
+      if area == 0 { continue }
+      @contacts.push(Contact { upper: @weights.size, lower: first_below + index, area, support })
+    }
+
+    @weights.push(placement.carton.known_weight())
+    @bears.push(placement.carton.weighing?.bears)
+  }
+}
+
+// The load on every carton, given those on the last layer's.
+fn Frame.loads(self, carried: [Int]) -> List<Int> {
+  var loads = List.filled(@weights.size - carried.size, 0) + carried
+  for contact in reverse @contacts {
+    burden = @weights[contact.upper] + loads[contact.upper]
+    loads[contact.lower] += share(burden, contact.area, contact.support)
+  }
+
+  loads
+}
+
+// Each carton's spare strength is divided among those on it, by area. A carton has room for as much
+// as keeps all of its shares within those parts.
+fn Frame.room(self) -> List<Int?> {
+  var room = List<Int?>(), covered = List.filled(@weights.size, 0)
+  for index, load in @loads([]) { room.push(@bears[index].map(bears => bears - load)) }
+  for contact in @contacts { covered[contact.lower] += contact.area }
+
+  for contact in @contacts {
+    spare = room[contact.lower] else continue
+    most = spare * contact.area / covered[contact.lower] * contact.support / contact.area
+    room[contact.upper] = min(room[contact.upper] else most, most)
+  }
+
+  room
+}
