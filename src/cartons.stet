@@ -6,6 +6,7 @@ const max_name_size = 64
 pub type Length = Int where 1 <= it <= max_length
 pub type Weight = Int where 1 <= it <= 1_000_000
 pub type Strength = Int where 0 <= it <= 10_000_000
+pub type Limit = Int where 1 <= it <= 10_000_000  // What a pallet's cartons may weigh in all.
 
 // A carton's barcode, or the name of a cell or a robot. It's always one word of the protocol.
 pub type Name = Text where is_name(it)
@@ -20,6 +21,12 @@ pub fn Carton.is_weighed(self) -> Bool { @weighing is not none }
 
 // This is 0 for an unweighed carton, so the rules keep those away from whatever counts weight.
 pub fn Carton.known_weight(self) -> Int { @weighing?.weight else 0 }
+
+// Whether a pallet that may take `allowance` more grams can take this carton.
+pub fn Carton.is_allowed(self, allowance: Int?) -> Bool {
+  most = allowance else return true
+  @weighing is some(it) and it.weight <= most
+}
 
 pub spec fn have_distinct_ids(cartons: [Carton]) -> Bool {
   cartons.all_distinct(carton => carton.id)

@@ -1,7 +1,7 @@
 // One palletising cell: the cartons on its conveyor, and the pallet that they go to. Nothing here
 // waits.
 import ./alarms { Alarm, AlarmKind }
-import ./cartons { Carton, Dimensions, Name, have_distinct_ids }
+import ./cartons { Carton, Dimensions, Limit, Name, have_distinct_ids }
 import ./departures { Departures, has_added }
 import ./geometry { Placement }
 import ./pallet { Handout, Pallet, keeps_handouts }
@@ -82,11 +82,13 @@ pub type Cell {
   claim if @pallet is some(pallet) { pallet.stack.top.rules == @rules }
   claim every method { @rules == old @rules }
 
-  // Only opening the next pallet changes the size, or lets go of what was handed out for this one.
+  // Only opening the next pallet changes the size or the limit, or lets go of what was handed out
+  // for this one.
   claim every method except [open_pallet] {
     if old @pallet is some(before) {
       @pallet is some(after)
         and after.stack.top.space == before.stack.top.space
+        and after.stack.limit == before.stack.limit
         and keeps_handouts(before.handouts, after.handouts)
     } else {
       @pallet is none
@@ -261,10 +263,14 @@ pub fn Cell.announce(edit self, cartons: [Carton]) {
   replan(edit @pallet, @due)
 }
 
-pub fn Cell.open_pallet(edit self, space: Dimensions) {
-  // The new pallet has the size that was asked for, and nothing on it has been handed out.
+pub fn Cell.open_pallet(edit self, space: Dimensions, limit: Limit? = none) {
+  // The new pallet has the size and limit that were asked for, and nothing on it has been handed
+  // out.
   claim if succeeds {
-    @pallet is some(opened) and opened.stack.top.space == space and opened.handouts.is_empty()
+    @pallet is some(opened)
+      and opened.stack.top.space == space
+      and opened.stack.limit == limit
+      and opened.handouts.is_empty()
   }
 
   // It's opened just if the last is finished, and no robot can bring a placement for that one.
@@ -280,7 +286,7 @@ pub fn Cell.open_pallet(edit self, space: Dimensions) {
     fail Refusal.in_use
   }
 
-  @pallet = Pallet.new(space, @rules)
+  @pallet = Pallet.new(space, @rules, limit)
   replan(edit @pallet, @due)
 }
 

@@ -1,5 +1,6 @@
 import ./audit
-import ./cartons { Length }
+import ./cartons { Length, Weighing }
+import ./loads
 import ./pallet { Progress }
 
 const euro_pallet: Dimensions = Dimensions { length: 1200, width: 800, height: 600 }
@@ -14,6 +15,12 @@ table Kind | length: Length | width: Length | height: Length {
   oversize | 1300           | 400           | 200
 }
 
+// Weights on the scale of three layers, so that each rule often decides what fits.
+type Heft = Int where 1 <= it <= 20
+type Toughness = Int where 0 <= it <= 60
+type Rack = Int where 1 <= it <= 200
+data Label { weight: Heft, bears: Toughness }
+
 // Pallets on the scale of those cartons, since most of `Dimensions` would take none or all of them.
 type Extent = Int where 200 <= it <= 1400
 data Deck { length: Extent, width: Extent, height: Extent }
@@ -26,6 +33,7 @@ type Target = held_by(Arm) | due(u8) | announced(u8) | gone(u8)
 
 type Action =
   | supply(Kind)
+  | supply_weighed(Kind, Label)
   | supply_again(Target, Kind)
   | ask(Arm)
   | put_down(Arm)
@@ -39,6 +47,7 @@ type Action =
   | clear_all
   | end
   | open(Deck?)  // With none, it's the same size as the last.
+  | open_limited(Rack)
 
 data Trip { placement: Placement, arm: Arm, progress: Progress = :held }
 
@@ -47,6 +56,7 @@ type Witness {
   cell: Cell,
   rules: Rules,
   space: Dimensions,
+  limit: Limit? = none,
   is_paused: Bool = false,
   has_ended: Bool = false,
   announced: List<Name> = [],
@@ -72,11 +82,8 @@ fn refusal_of(request: fn() fails Refusal) -> Refusal? {
 
 fn Witness.act(edit self, action: Action) {
   match action {
-    :supply(kind) => {
-      ids = List.filled_by(3, index => Name("c{@announced.size + index}"))
-      @announced.extend(ids)
-      @announce(ids.map(id => Carton { id, size: kind.size() }))
-    }
+    :supply(kind) => @supply(kind, none)
+    :supply_weighed(kind, it) => @supply(kind, Weighing { weight: it.weight, bears: it.bears })
     :supply_again(target, kind) => @announce([Carton { id: @id_of(target), size: kind.size() }])
     :ask(arm) => @ask(arm)
     :put_down(arm) => @confirm(@id_of(:held_by(arm)), arm)
@@ -95,8 +102,15 @@ fn Witness.act(edit self, action: Action) {
       @cell.end_pallet()
       @has_ended = true
     }
-    :open(deck) => @open(deck?.space() else @space)
+    :open(deck) => @open(deck?.space() else @space, none)
+    :open_limited(limit) => @open(@space, limit)
   }
+}
+
+fn Witness.supply(edit self, kind: Kind, weighing: Weighing?) {
+  ids = List.filled_by(3, index => Name("c{@announced.size + index}"))
+  @announced.extend(ids)
+  @announce(ids.map(id => Carton { id, size: kind.size(), weighing }))
 }
 
 fn Witness.id_of(self, target: Target) -> Name {
@@ -123,8 +137,16 @@ fn Witness.is_waiting(self, id: Name) -> Bool { @waiting.any(carton => carton.id
 
 fn Witness.remembers(self, id: Name) -> Bool { @gone.last_items(10_000).has(id) or @trips.has(id) }
 
-fn Witness.fits_empty_pallet(self, size: Dimensions) -> Bool {
-  size.height <= @space.height
+fn Witness.is_within_limit(self, cartons: [Carton]) -> Bool {
+  limit = @limit else return true
+  weights = cartons.filter_map(carton => carton.weighing?.weight)
+  weights.size == cartons.size and weights.sum(it => Int(it)) <= limit
+}
+
+fn Witness.fits_empty_pallet(self, carton: Carton) -> Bool {
+  size = carton.size
+  @is_within_limit([carton])
+    and size.height <= @space.height
     and ((size.length <= @space.length and size.width <= @space.width)
       or (size.width <= @space.length and size.length <= @space.width))
 }
@@ -136,11 +158,13 @@ fn Witness.announce(edit self, cartons: [Carton]) {
   if expected is none { @waiting.extend(cartons) }
 }
 
-fn Witness.open(edit self, space: Dimensions) {
+fn Witness.open(edit self, space: Dimensions, limit: Limit?) {
   is_in_use = @is_building() or not @placements(:held).is_empty()
   expected: Refusal? = if is_in_use { :in_use } else { none }
-  expect refusal_of(() => @cell.open_pallet(space)) == expected
-  if expected is none { (@space, @has_ended, @trips) = (space, false, Map()) }
+  expect refusal_of(() => @cell.open_pallet(space, limit)) == expected
+  if expected is none {
+    (@space, @limit, @has_ended, @trips) = (space, limit, false, Map())
+  }
 }
 
 fn Witness.ask(edit self, arm: Arm) {
@@ -160,7 +184,7 @@ fn Witness.ask(edit self, arm: Arm) {
     @gone.push(placement.carton.id)
   } else if @placements(:held).is_empty() {
     expect instruction == :wait(:no_cartons)
-    expect not @waiting.any(carton => @fits_empty_pallet(carton.size))
+    expect not @waiting.any(carton => @fits_empty_pallet(carton))
   } else {
     expect instruction == :wait(:layer_busy)
   }
@@ -252,6 +276,8 @@ fn Witness.check(self) {
 
   expect audit.fault(@placements(:placed), @space, @rules) == ""
   expect audit.fault(whole_plan, @space, @rules) == ""
+  expect @is_within_limit(whole_plan.map(placement => placement.carton))
+  expect loads.of_layers(pallet.stack.lower, pallet.stack.top).join([]) == audit.loads(whole_plan)
   expect Set.of(whole_plan) == Set.of(out + pallet.planned())
   expect pallet.planned().all(placement => @waiting.has(placement.carton))
   expect @cell.due == @waiting and @cell.is_paused == @is_paused and @cell.alarms == @alarms
@@ -306,6 +332,28 @@ test "that also holds in the upper layers, and from one pallet to the next" (
       round
     }),
   )
+}
+
+// Nor do they often stack weighed cartons, or open a pallet with a limit.
+test "that also holds by weight, on pallets with and without a limit" (
+  rounds: [(Rack?, Kind, Label, Action, Action); 10],
+) {
+  steps = rounds.flat_map(((limit, kind, label, first, second)) => {
+    round: List<Action> = [
+      if limit is some(it) { :open_limited(it) } else { :open(none) },
+      :supply_weighed(kind, label),
+      :ask(:left),
+      first,
+      :place_several(:right),
+      second,
+      :put_down(:left),
+      :clear_all,
+      :pause(false),
+    ]
+    round
+  })
+
+  check_run(usual_rules, Dimensions { ..euro_pallet, height: 1000 }, [Action.end] + steps)
 }
 
 // They seldom name a carton that has left the conveyor either, so here that's what robots report.

@@ -16,8 +16,9 @@ data Frame { weights: List<Int> = [], bears: List<Int?> = [], contacts: List<Con
 
 // What's under one layer. Both lists have an item for each carton of the layer just below it.
 pub type Footing {
-  frame: Frozen<Frame>?,  // Without it, a load that's over a carton's room is simply refused.
-  carried: List<Int>,     // The load that this layer puts on it.
+  pub readonly allowance: Int?,  // How much more the pallet's cartons may weigh, if it has a limit.
+  frame: Frozen<Frame>? = none,  // Without it, a load that's over a carton's room is refused.
+  carried: List<Int>,            // The load that this layer puts on it.
 
   // A load that's safe whatever the others carry, so long as they stay within their own room. It's
   // none if any load is.
@@ -25,38 +26,41 @@ pub type Footing {
 }
 
 pub fn Footing.under_top_of(stack: Stack) -> Footing {
-  count = stack.top.below.size
-  if not stack.lower.any(layer => layer.has_weighed_cartons()) { return Footing.unlimited(count) }
+  var footing = Footing.firm(stack.top.below.size, stack.allowance())
+  if not stack.lower.any(layer => layer.has_weighed_cartons()) { return footing }
 
   var frame = Frame {}
   for layer in stack.lower { frame.add(layer) }
-  room = copy frame.room().last_items(count)
-  var footing = Footing { frame: Frozen.of(frame), carried: List.filled(count, 0), room }
-  for placement in stack.top.placements { footing.add(stack.top, placement) }
+  footing.room = frame.room().last_items(stack.top.below.size)
+  footing.frame = Frozen.of(frame)
+  for placement in stack.top.placements { put_down(edit footing.carried, stack.top, placement) }
   footing
 }
 
 // The footing of the next layer, once `layer` stands on this one. It's only for looking ahead, so
 // it errs on the safe side.
 pub fn Footing.above(self, layer: Layer) -> Footing {
-  count = layer.placements.size
-  if not @has_limits() and not layer.has_weighed_cartons() { return Footing.unlimited(count) }
+  var footing = Footing.firm(layer.placements.size, @allowance)
+  if @is_firm() and not layer.has_weighed_cartons() { return footing }
 
   var frame = Frame { weights: List.filled(@room.size, 0) }
   for index, room in @room { frame.bears.push(room.map(it => max(it, @carried[index]))) }
   frame.add(layer)
-  Footing { frame: none, carried: List.filled(count, 0), room: frame.room().last_items(count) }
+  footing.room = frame.room().last_items(layer.placements.size)
+  footing
 }
 
-fn Footing.unlimited(count: Size) -> Footing {
-  Footing { frame: none, carried: List.filled(count, 0), room: List<Int?>.filled(count, none) }
+// `count` cartons that bear anything.
+fn Footing.firm(count: Size, allowance: Int?) -> Footing {
+  Footing { allowance, carried: List.filled(count, 0), room: List<Int?>.filled(count, none) }
 }
 
-fn Footing.has_limits(self) -> Bool { @room.any(room => room is not none) }
+fn Footing.is_firm(self) -> Bool { @room.all(room => room is none) }
 
-// Whether this carton can join `layer` without crushing another.
+// Whether this carton can join `layer` without crushing another or going over the limit.
 pub fn Footing.takes(self, layer: Layer, placement: Placement, edit budget: Budget) -> Bool {
-  if not @has_limits() { return true }
+  if not placement.carton.is_allowed(@allowance) { return false }
+  if @is_firm() { return true }
 
   var carried = copy @carried
   put_down(edit carried, layer, placement)
@@ -68,7 +72,8 @@ pub fn Footing.takes(self, layer: Layer, placement: Placement, edit budget: Budg
 }
 
 pub fn Footing.add(edit self, layer: Layer, placement: Placement) {
-  if @has_limits() { put_down(edit @carried, layer, placement) }
+  @allowance = @allowance.map(left => left - placement.carton.known_weight())
+  if not @is_firm() { put_down(edit @carried, layer, placement) }
 }
 
 fn put_down(edit carried: [Int], layer: Layer, placement: Placement) {

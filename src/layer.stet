@@ -59,6 +59,10 @@ pub fn Layer.ceiling(self) -> Coordinate {
 
 pub fn Layer.height(self) -> Int { @ceiling() - @floor }
 
+pub fn Layer.known_weight(self) -> Int {
+  @placements.sum(placement => placement.carton.known_weight())
+}
+
 pub fn Layer.has_weighed_cartons(self) -> Bool {
   @placements.any(placement => placement.carton.is_weighed())
 }

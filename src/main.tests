@@ -648,7 +648,14 @@ test "any other use of the words for weights is a bad request, and changes nothi
       "due east 600 400 200 bears=5 a",
       "due east 600 400 200 a weight=5 bears=5",
       "due east 600 400 200 weight=5 bears=5 a weight=6 bears=6 b",
+      "due east 600 400 200 limit=5 a",
       "open east 1200 800 1600 weight=5",
+      "open east 1200 800 1600 limit=0",
+      "open east 1200 800 1600 limit=10000001",
+      "open east 1200 800 1600 limit=",
+      "open east 1200 800 1600 5",
+      "open east 1200 800 1600 limit=5 limit=5",
+      "open east limit=5 1200 800 1600",
     ]
     for index, line in bad_lines {
       expect send("console-{index}", "login token-of-operator\n{line}\n") == "ok\nerr bad_request\n"
@@ -759,5 +766,37 @@ test "a weighed carton may rest on an unweighed one, but not the other way round
       done
 
       """
+  })
+}
+
+test "a pallet is full at its limit, but not for cartons that it could never take" with scenarios {
+  like_a = "600 400 200 weight=10000 bears=90000"
+  with_server(() => {
+    order("open east 1200 800 1600 limit=20000")
+    stack_carton(like_a, "a")
+    order("due east 600 400 200 weight=20001 bears=90000 h")
+    order("due east 600 400 200 u")
+    expect send("r1", "next\n") == "wait no_cartons\n"
+    expect east_plan().contains("\npallet 1200 800 1600 building weight=10000 limit=20000\n")
+
+    order("due east {like_a} b c")
+    expect east_plan().contains("\npallet 1200 800 1600 building weight=20000 limit=20000\n")
+    expect send("r1", "next\n").starts_with("place b ") and send("r1", "placed b\n") == "ok\n"
+    expect east_plan().contains("\npallet 1200 800 1600 full weight=20000 limit=20000\n")
+    order("open east 1200 800 1600")
+    expect east_plan().contains("\npallet 1200 800 1600 building\n")
+  })
+}
+
+test "two robots that ask at once can't take a pallet over its limit" with scenarios {
+  with_server(() => {
+    order("due east 400 300 200 weight=600 bears=0 a b")
+    order("open east 1200 800 400 limit=1000")
+    replies = simulate(only: [], () => tasks.map(["r1", "r2"], robot => send(robot, "next\n")))
+    expect replies.sorted() == ["place a 0 0 0 0\n", "wait layer_busy\n"]
+
+    order("pause east")
+    order("withdraw east a")
+    expect east_plan().contains(" building weight=600 limit=1000\nlayer 1\nplanned b ")
   })
 }

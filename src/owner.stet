@@ -101,7 +101,7 @@ fn run(edit cell: Cell, request: Request) -> Text {
     :placed(id, robot) => cell.confirm(id, robot)
     :reject(id, robot) => cell.reject(id, robot)
     :due(cartons) => cell.announce(cartons)
-    :open(space) => cell.open_pallet(space)
+    :open(space, limit) => cell.open_pallet(space, limit)
     :withdraw(id) => cell.withdraw(id)
     :clear(id, kind) => cell.clear(id, kind)
     :end => cell.end_pallet()
@@ -149,7 +149,8 @@ spec fn is_carried_out(before: Cell, after: Cell, command: Command) -> Bool {
   }
 
   keeps_settings = after.rules == before.rules
-    and (command is :open(_) or after.pallet?.stack.top.space == before.pallet?.stack.top.space)
+    and (command is :open(_, _) or after.pallet?.stack.top.space == before.pallet?.stack.top.space)
+    and (command is :open(_, _) or after.pallet?.stack.limit == before.pallet?.stack.limit)
     and (command is :clear(_, _) or after.alarms == before.alarms)
 
   remembers = match command {
@@ -176,9 +177,10 @@ spec fn is_carried_out(before: Cell, after: Cell, command: Command) -> Bool {
     :withdraw(id) => has_thrown_out(before, after, id)
     :due(cartons) =>
       after.due == before.due + cartons and has_same_handouts(before, after, but: none)
-    :open(space) => after.due == before.due
+    :open(space, limit) => after.due == before.due
       and after.pallet is some(pallet)
       and pallet.stack.top.space == space
+      and pallet.stack.limit == limit
       and pallet.handouts.is_empty()
     :end => after.due == before.due
       and after.pallet?.status != :building

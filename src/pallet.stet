@@ -1,5 +1,5 @@
 // One pallet: its stack of placed and planned cartons, and which robot was handed each one.
-import ./cartons { Carton, Dimensions, Name, have_distinct_ids }
+import ./cartons { Carton, Dimensions, Limit, Name, have_distinct_ids }
 import ./geometry { Placement }
 import ./layer { Layer }
 import ./planner
@@ -56,9 +56,11 @@ pub type Pallet {
   // A handout is never forgotten, moved or passed to another robot, and its outcome is final.
   claim every method { keeps_handouts(old @handouts, @handouts) }
 
-  // The pallet is always judged by the size and the rules that it was opened with.
+  // The pallet is always judged by the size, the rules and the limit that it was opened with.
   claim every method {
-    @stack.top.space == old @stack.top.space and @stack.top.rules == old @stack.top.rules
+    @stack.top.space == old @stack.top.space
+      and @stack.top.rules == old @stack.top.rules
+      and @stack.limit == old @stack.limit
   }
 
   // Once a pallet is full or has been ended, no more cartons are handed out for it.
@@ -104,12 +106,13 @@ fn is_placed(handouts: Map<Name, Handout>, placement: Placement) -> Bool {
   handouts.get(placement.carton.id) is some(handout) and handout.progress is :placed
 }
 
-pub fn Pallet.new(space: Dimensions, rules: Rules) -> Pallet {
+pub fn Pallet.new(space: Dimensions, rules: Rules, limit: Limit? = none) -> Pallet {
   claim result.stack.top.space == space and result.stack.top.rules == rules
+  claim result.stack.limit == limit
   claim result.status is :building and result.handouts.is_empty()
   claim result.stack.lower.is_empty() and result.stack.top.placements.is_empty()
 
-  Pallet { stack: Stack.new(space, rules) }
+  Pallet { stack: Stack.new(space, rules, limit) }
 }
 
 // The cartons that are in the plan, but that no robot has been handed.
@@ -208,10 +211,12 @@ pub fn Pallet.replan(edit self, due: [Carton]) {
   @plan_top_layer(due, earlier_plan)
   if not @stack.top.placements.is_empty() { return }
 
-  // A carton that's too large for the empty pallet says nothing about whether this one is full.
+  // A carton that the empty pallet couldn't take says nothing about whether this one is full.
   @stack.drop_empty_layer()
   bare_deck = Layer.first(@stack.top.space, @stack.top.rules)
-  if due.any(carton => bare_deck.has_space_for(carton.size)) { @status = :full }
+  if due.any(carton => bare_deck.has_space_for(carton.size) and carton.is_allowed(@stack.limit)) {
+    @status = :full
+  }
 }
 
 // A layer that nobody has started on is given up too, in case a new carton fills a gap under it.

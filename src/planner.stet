@@ -23,9 +23,12 @@ type Search { batches: List<Batch>, rng: Rng, budget: Budget }
 // choice of the last layer counted on repeating it.
 pub fn plan(stack: Stack, due: [Carton], patterns: [List<Placement>]) -> List<Placement> {
   layer = stack.top
-  batches = packing.batches_of(due.filter(carton => layer.has_space_for(carton.size)))
+  footing = Footing.under_top_of(stack)
+  batches = packing.batches_of(
+    due.filter(carton => layer.has_space_for(carton.size) and carton.is_allowed(footing.allowance))
+  )
   var search = Search { batches, rng: random.new(0), budget: Budget { left: comparisons } }
-  start = Draft.new(layer, Footing.under_top_of(stack), batches)
+  start = Draft.new(layer, footing, batches)
 
   var drafts = List<Draft>()
   for pattern in patterns { drafts.push(search.draft_like(start, pattern)) }

@@ -1,14 +1,14 @@
 // Reads the lines that clients send. README.md describes the protocol.
 import ./access { Caller }
 import ./alarms { AlarmKind }
-import ./cartons { Carton, Dimensions, Length, Name, Strength, Weighing, Weight }
+import ./cartons { Carton, Dimensions, Length, Limit, Name, Strength, Weighing, Weight }
 
 pub type Command =
   | next(robot: Name)
   | placed(carton: Name, robot: Name)
   | reject(carton: Name, robot: Name)
   | due(List<Carton>)
-  | open(Dimensions)
+  | open(space: Dimensions, limit: Limit?)
   | withdraw(carton: Name)
   | clear(carton: Name, kind: AlarmKind)
   | end
@@ -74,7 +74,11 @@ fn parse_operator_command(verb: Str, arguments: [Str]) -> Command? {
       for id in ids { cartons.push(Carton { id: try Name.of(id), size, weighing }) }
       :due(cartons)
     }
-    ("open", [length, width, height]) => :open(try parse_dimensions(length, width, height))
+    ("open", [length, width, height]) => :open(try parse_dimensions(length, width, height), none)
+    ("open", [length, width, height, word]) => {
+      limit = try Limit.of(try parse_grams(word, "limit="))
+      :open(try parse_dimensions(length, width, height), limit)
+    }
     ("withdraw", [id]) => :withdraw(try Name.of(id))
     ("clear", [id, kind]) => :clear(try Name.of(id), try AlarmKind.from_name(kind))
     ("end", []) => :end

@@ -21,7 +21,7 @@ pub fn plan(name: Name, cell: Cell) -> Text {
 
   var planned = Set<Name>()
   if cell.pallet is some(pallet) {
-    text.add("pallet {dimensions(pallet.stack.top.space)} {status(pallet)}\n")
+    text.add("pallet {dimensions(pallet.stack.top.space)} {status(pallet)}{total(pallet)}\n")
     layers = pallet.stack.lower + [pallet.stack.top]
     has_weights = layers.any(layer => layer.has_weighed_cartons())
     carried = if has_weights { loads.of_layers(pallet.stack.lower, pallet.stack.top) } else { [] }
@@ -46,6 +46,11 @@ pub fn plan(name: Name, cell: Cell) -> Text {
 // An operator mustn't take a pallet away while a robot may still reach for it.
 fn status(pallet: Pallet) -> Text {
   if pallet.status is :ended and pallet.has_held_cartons() { "ending" } else { pallet.status.name }
+}
+
+fn total(pallet: Pallet) -> Text {
+  limit = pallet.stack.limit else return ""
+  " weight={pallet.stack.known_weight()} limit={limit}"
 }
 
 fn stacked_carton(pallet: Pallet, placement: Placement) -> Text {

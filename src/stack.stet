@@ -1,5 +1,5 @@
 // The layers on one pallet, each lying on the one before. Only the top layer ever changes.
-import ./cartons { Dimensions, Name }
+import ./cartons { Dimensions, Limit, Name }
 import ./geometry { Placement }
 import ./layer { Layer }
 import ./loads
@@ -8,6 +8,7 @@ import ./rules { Rules, overlap }
 pub type Stack {
   pub readonly lower: List<Layer> = [],  // The layers under the top one, from the deck up.
   pub readonly top: Layer,
+  pub readonly limit: Limit?,
 }
   // Each layer was checked against the cartons that really are below it, by the same rules.
   claim if @lower.is_empty() {
@@ -51,21 +52,29 @@ pub proof fn cartons_never_overlap(stack: Stack, a: Placement, b: Placement) {
   claim not overlap(a, b)
 }
 
-pub fn Stack.new(space: Dimensions, rules: Rules) -> Stack {
+pub fn Stack.new(space: Dimensions, rules: Rules, limit: Limit? = none) -> Stack {
   claim result.lower.is_empty() and result.top.placements.is_empty()
-  claim result.top.space == space and result.top.rules == rules
+  claim result.top.space == space and result.top.rules == rules and result.limit == limit
 
-  Stack { top: Layer.first(space, rules) }
+  Stack { top: Layer.first(space, rules), limit }
 }
+
+pub fn Stack.known_weight(self) -> Int {
+  @lower.sum(layer => layer.known_weight()) + @top.known_weight()
+}
+
+// How much more the cartons may weigh, if there's a limit.
+pub fn Stack.allowance(self) -> Int? { (try @limit) - @known_weight() }
 
 // Adds cartons to the top layer, unless that would break a rule. They come together, so that the
 // stack is only weighed once.
 pub fn Stack.add(edit self, placements: [Placement]) -> Bool {
   if placements.is_empty() { return true }
 
-  var top = copy @top
+  var top = copy @top, allowance = @allowance()
   for placement in placements {
-    if not top.add(placement) { return false }
+    if not (placement.carton.is_allowed(allowance) and top.add(placement)) { return false }
+    allowance = allowance.map(left => left - placement.carton.known_weight())
   }
 
   if loads.crushes(@lower, top) { return false }

@@ -26,9 +26,9 @@ fn weighed(placement: Placement, weighing: Weighing) -> Placement {
   Placement { ..placement, carton: Carton { ..placement.carton, weighing } }
 }
 
-fn empty_stack() -> Stack {
+fn empty_stack(limit: Limit? = none) -> Stack {
   space = Dimensions { length: 800, width: 400, height: 600 }
-  Stack.new(space, Rules { support_percent: 75, seam_offset: 30 })
+  Stack.new(space, Rules { support_percent: 75, seam_offset: 30 }, limit)
 }
 
 test "weight reaches all the way down, and cartons that would crush another are all refused" {
@@ -48,4 +48,14 @@ test "an unweighed carton can't rest on a weighed one, even by a millimetre" {
   expect stack.add([box_at("a", 0, 0), weighed(box_at("b", 400, 0), strong)])
   stack.begin_layer()
   expect not stack.add([box_at("c", 1, 200)]) and stack.add([box_at("c", 0, 200)])
+}
+
+test "the cartons may weigh just the limit, and none may be unweighed" {
+  var stack = empty_stack(limit: 30)
+  expect not stack.add([box_at("a", 0, 0)])
+  expect stack.add([weighed(box_at("a", 0, 0), Weighing { weight: 10, bears: 99 })])
+  (weight, is_allowed) = each((10, true), (11, false))
+  expect stack.add([weighed(box_at("b", 400, 0), Weighing { weight: 10, bears: 0 })])
+  stack.begin_layer()
+  expect stack.add([weighed(box_at("c", 0, 200), Weighing { weight, bears: 0 })]) == is_allowed
 }
