@@ -1,7 +1,8 @@
 // Tells the planner how much more weight the stack can take, and where. It's quicker than weighing
 // the whole stack for each carton that's tried, but it isn't proved, so `Stack.add` checks the
 // plan.
-import ./geometry { Placement }
+import ./cartons { Carton }
+import ./geometry { Placement, Rectangle }
 import ./layer { Layer }
 import ./loads { share }
 import ./packing { Budget }
@@ -33,7 +34,10 @@ pub fn Footing.under_top_of(stack: Stack) -> Footing {
   for layer in stack.lower { frame.add(layer) }
   footing.room = frame.room().last_items(stack.top.below.size)
   footing.frame = Frozen.of(frame)
-  for placement in stack.top.placements { put_down(edit footing.carried, stack.top, placement) }
+  for placement in stack.top.placements {
+    put_down(edit footing.carried, stack.top, placement.carton, placement.footprint())
+  }
+
   footing
 }
 
@@ -58,12 +62,18 @@ fn Footing.firm(count: Size, allowance: Int?) -> Footing {
 fn Footing.is_firm(self) -> Bool { @room.all(room => room is none) }
 
 // Whether this carton can join `layer` without crushing another or going over the limit.
-pub fn Footing.takes(self, layer: Layer, placement: Placement, edit budget: Budget) -> Bool {
-  if not placement.carton.is_allowed(@allowance) { return false }
+pub fn Footing.takes(
+  self,
+  layer: Layer,
+  carton: Carton,
+  footprint: Rectangle,
+  edit budget: Budget,
+) -> Bool {
+  if not carton.is_allowed(@allowance) { return false }
   if @is_firm() { return true }
 
   var carried = copy @carried
-  put_down(edit carried, layer, placement)
+  put_down(edit carried, layer, carton, footprint)
   if are_within(carried, @room) { return true }
 
   frame = @frame else return false
@@ -73,16 +83,17 @@ pub fn Footing.takes(self, layer: Layer, placement: Placement, edit budget: Budg
 
 pub fn Footing.add(edit self, layer: Layer, placement: Placement) {
   @allowance = @allowance.map(left => left - placement.carton.known_weight())
-  if not @is_firm() { put_down(edit @carried, layer, placement) }
+  if not @is_firm() {
+    put_down(edit @carried, layer, placement.carton, placement.footprint())
+  }
 }
 
-fn put_down(edit carried: [Int], layer: Layer, placement: Placement) {
-  footprint = placement.footprint()
+fn put_down(edit carried: [Int], layer: Layer, carton: Carton, footprint: Rectangle) {
   support = layer.support(footprint)
   for index, lower in layer.below {
     area = layer.contact(footprint, lower)
     if area > 0 {
-      carried[index] += share(placement.carton.known_weight(), area, support)
+      carried[index] += share(carton.known_weight(), area, support)
     }
   }
 }

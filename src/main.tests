@@ -800,3 +800,24 @@ test "two robots that ask at once can't take a pallet over its limit" with scena
     expect east_plan().contains(" building weight=600 limit=1000\nlayer 1\nplanned b ")
   })
 }
+
+// Has r1 place all that it's handed, and returns how many that was.
+fn place_all() -> Int {
+  var count = 0
+  while send("r1", "next\n").words().list() is ["place", id, ..] {
+    expect send("r1", "placed {id}\n") == "ok\n"
+    count += 1
+  }
+
+  count
+}
+
+test "cartons that each have their own weight fill a pallet as well as any" with scenarios {
+  with_server(() => {
+    lines =
+      List.filled_by(300, at => "due east 400 300 200 weight={5001 + at} bears=100000 c{at}\n")
+    expect send("ann", lines.join("")) == "ok\n".repeat(300)
+    order("open east 1200 800 1600")
+    expect place_all() >= 53
+  })
+}

@@ -8,8 +8,15 @@ import ./layer { Layer }
 // With many more sizes than this, the budget would be spent before one draft was finished.
 const max_sizes = 100
 
-// Cartons of one size, oldest first.
-pub data Batch { size: Dimensions, cartons: List<Carton> }
+// Cartons of one size, oldest first. Either all of them are weighed, or none is.
+pub data Batch {
+  size: Dimensions,
+  cartons: List<Carton>,
+  by_weight: List<Size>,  // Their indexes, lightest first. It's empty if they all weigh the same.
+}
+
+// Which of a batch's cartons are in a draft's layer or one below.
+data Stock { is_used: List<Bool>, left: Size }
 
 // The corner that a sweep starts from, and the axis that its rows run along.
 pub data Route { rows_along: Axis = :x, from_far_x: Bool = false, from_far_y: Bool = false }
@@ -35,43 +42,65 @@ pub fn Budget.is_spent(self) -> Bool { @left <= 0 }
 pub type Draft {
   pub readonly layer: Layer,
   footing: Footing,
-  used: List<Size>,  // For each batch, how many of its cartons are in this layer or one below.
+  stocks: List<Stock>,  // One for each batch.
 }
 
 // Groups the cartons of the `max_sizes` oldest sizes, with the largest footprint first.
 pub fn batches_of(cartons: [Carton]) -> List<Batch> {
-  groups = cartons.group_by(carton => carton.size)
-  batches = groups.map((size, alike) => Batch { size, cartons: alike })
-  batches.first_items(max_sizes).sorted_by(batch => -(batch.size.length * batch.size.width))
+  var batches = List<Batch>()
+  for alike in cartons.group_by(carton => carton.size).values().first_items(max_sizes) {
+    // The unweighed ones come first, since they can't go on top of the others.
+    for is_weighed in [false, true] {
+      part = alike.filter(carton => carton.is_weighed() == is_weighed)
+      if not part.is_empty() { batches.push(Batch.of(part)) }
+    }
+  }
+
+  batches.sort_by(batch => -(batch.size.length * batch.size.width))
+  batches
+}
+
+fn Batch.of(take cartons: List<Carton>) -> Batch {
+  weights = cartons.map(carton => carton.known_weight())
+  var by_weight =
+    List<Size>.filled_by(if weights.min() == weights.max() { 0 } else { weights.size }, it => it)
+  by_weight.sort_by_int(index => weights[index])
+  Batch { size: cartons[0].size, cartons, by_weight }
 }
 
 pub fn Draft.new(layer: Layer, footing: Footing, batches: [Batch]) -> Draft {
-  Draft { layer, footing, used: List.filled(batches.size, 0) }
+  stocks = batches.map(batch => Stock {
+    is_used: List.filled(batch.cartons.size, false),
+    left: batch.cartons.size,
+  })
+
+  Draft { layer, footing, stocks }
 }
 
 // An empty draft of the next layer, for the cartons that this one leaves.
 pub fn Draft.above(self) -> Draft {
-  Draft { layer: @layer.above(), footing: @footing.above(@layer), used: @used }
+  Draft { layer: @layer.above(), footing: @footing.above(@layer), stocks: @stocks }
 }
 
-pub fn Draft.cartons_left(self, batches: [Batch], batch: Size) -> Int {
-  batches[batch].cartons.size - @used[batch]
-}
+pub fn Draft.cartons_left(self, batch: Size) -> Int { @stocks[batch].left }
 
 // Copies as much of a pattern as fits, with any cartons of the same sizes.
 pub fn Draft.follow(edit self, batches: [Batch], pattern: [Placement], edit budget: Budget) {
   for model in pattern {
     budget.left -= batches.size
-    batch = batches.find_where(each => each.size == model.carton.size) else continue
-    if @cartons_left(batches, batch) > 0 and not budget.is_spent() {
-      _ = @place(batches, batch, model.footprint(), model.turn, edit budget)
+    for batch, each in batches {
+      if each.size != model.carton.size or @cartons_left(batch) == 0 or budget.is_spent() {
+        continue
+      }
+
+      if @place(batches, batch, model.footprint(), model.turn, edit budget) { break }
     }
   }
 }
 
 pub fn Draft.sweep(edit self, batches: [Batch], sweep: Sweep, edit budget: Budget) {
   size = batches[sweep.batch].size
-  var wanted = @cartons_left(batches, sweep.batch)
+  var wanted = @cartons_left(sweep.batch)
   if wanted == 0 or budget.is_spent() or not @layer.has_space_for(size) { return }
 
   shape = geometry.footprint_at(size, sweep.turn, 0, 0)
@@ -134,12 +163,34 @@ fn Draft.place(
   // In a square layer, a carton faces about this many others, and each seam is looked for below.
   budget.left -= 4 * @layer.placements.size.isqrt() * @neighbours()
 
-  carton = batches[batch].cartons[@used[batch]]
+  index = @pick(batches[batch], @stocks[batch], footprint, edit budget) else return false
+  carton = batches[batch].cartons[index]
   placement = Placement { carton, x: footprint.x.from, y: footprint.y.from, z: @layer.floor, turn }
-  if not (@footing.takes(@layer, placement, edit budget) and @layer.add(placement)) { return false }
+  if not @layer.add(placement) { return false }
   @footing.add(@layer, placement)
-  @used[batch] += 1
+  @stocks[batch].is_used[index] = true
+  @stocks[batch].left -= 1
   true
+}
+
+// The batch's next carton, or its lightest if the next is too heavy for this spot.
+fn Draft.pick(
+  self,
+  batch: Batch,
+  stock: Stock,
+  footprint: Rectangle,
+  edit budget: Budget,
+) -> Size? {
+  next = try stock.is_used.find(false)
+  if @footing.takes(@layer, batch.cartons[next], footprint, edit budget) { return next }
+
+  lightest = try batch.by_weight.first_where(index => not stock.is_used[index])
+  is_lighter = batch.cartons[lightest].known_weight() < batch.cartons[next].known_weight()
+  if is_lighter and @footing.takes(@layer, batch.cartons[lightest], footprint, edit budget) {
+    lightest
+  } else {
+    none
+  }
 }
 
 // ## Positions worth trying

@@ -65,7 +65,7 @@ fn Search.plain_draft(edit self, start: Draft, height: Int) -> Draft {
 fn Search.random_draft(edit self, start: Draft) -> Draft {
   var draft = copy start
   @budget.left -= 10 * @batches.size
-  left = @in_order().filter(batch => start.cartons_left(@batches, batch) > 0)
+  left = @in_order().filter(batch => start.cartons_left(batch) > 0)
   model = @rng.choice(left) else return draft
   height = max(@batches[model].size.height, start.layer.height())
   carriers = left.filter(batch => @batches[batch].size.height == height)

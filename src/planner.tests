@@ -1,5 +1,5 @@
 import ./audit
-import ./cartons { Dimensions, Strength, Weighing, Weight }
+import ./cartons { Dimensions, Limit, Strength, Weighing, Weight }
 import ./rules { Rules }
 
 const euro_pallet: Dimensions = Dimensions { length: 1200, width: 800, height: 1600 }
@@ -143,4 +143,15 @@ test "cartons of any weights are stacked without crushing one" (
 
   stacked = build(cartons)
   expect audit.fault(stacked, euro_pallet, usual_rules) == "" and not stacked.is_empty()
+}
+
+test "a lighter carton takes a place that older ones of its size are too heavy for" {
+  limit: Limit? = each(none, 150)
+  slab = cartons_of(1, 1200, 800, 200)
+  var stack = Stack.new(euro_pallet, usual_rules, limit)
+  expect stack.add(plan(stack, weighed(slab, 100, if limit is none { 50 } else { 999 }), []))
+  stack.begin_layer()
+
+  due = slab + weighed(slab, 70, 999) + weighed(slab, 50, 0) + weighed(slab, 51, 999)
+  expect plan(stack, due, []).map(placement => placement.carton) == [due[2]]
 }
