@@ -61,6 +61,19 @@ fn Footing.firm(count: Size, allowance: Int?) -> Footing {
 
 fn Footing.is_firm(self) -> Bool { @room.all(room => room is none) }
 
+// The average room of the cartons that carry `layer`, in grams for each square millimetre.
+pub fn Footing.room_per_area(self, layer: Layer) -> F64 {
+  var total = 0, area = 0
+  for index, lower in layer.below {
+    room = @room[index] else continue
+    if lower.top() != layer.floor { continue }
+    total += room
+    area += lower.footprint().area()
+  }
+
+  if area == 0 { F64.infinity() } else { F64(total) / F64(area) }
+}
+
 // Whether this carton can join `layer` without crushing another or going over the limit.
 pub fn Footing.takes(
   self,

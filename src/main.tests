@@ -821,3 +821,32 @@ test "cartons that each have their own weight fill a pallet as well as any" with
     expect place_all() >= 53
   })
 }
+
+test "a strong carton goes under a weak one that was announced before it" with scenarios {
+  with_server(() => {
+    order("due east {slab} weight=2000 bears=0 eggs")
+    order("due east {slab} weight=20000 bears=50000 cans")
+    order("open east 1200 800 1600")
+    expect send("r1", "next\nplaced cans\nnext\n")
+      == "place cans 0 0 0 0\nok\nplace eggs 0 0 200 0\n"
+  })
+}
+
+test "crisps that were announced before the cans go on top, and the pallet still fills"
+    with scenarios {
+  with_server(() => {
+    crisps = List.filled_by(30, index => "crisps{index}").join(" ")
+    cans = List.filled_by(30, index => "cans{index}").join(" ")
+    order("due east 400 300 200 weight=2000 bears=10000 {crisps}")
+    order("due east 400 300 200 weight=12000 bears=100000 {cans}")
+    order("open east 1200 800 1600")
+    count = place_all()
+
+    lines = east_plan().lines().filter(line => line.starts_with("placed ")).map(line => Text(line))
+    expect count >= 50 and lines.size == count
+    for line in lines {
+      load = line.cut_last('=').1?.to_int() else panic("each line ends with a load")
+      expect load <= if line.starts_with("placed crisps") { 10_000 } else { 100_000 }
+    }
+  })
+}

@@ -1,5 +1,6 @@
 // Packs cartons into a draft of a layer, one size at a time. Every carton goes through `Layer.add`,
 // so a slip here can waste space, but can't break a stacking rule.
+import ./backlog { Backlog }
 import ./cartons { Carton, Dimensions }
 import ./footing { Footing }
 import ./geometry { Axis, Coordinate, Placement, Rectangle, Seam, Span, Turn }
@@ -8,7 +9,8 @@ import ./layer { Layer }
 // With many more sizes than this, the budget would be spent before one draft was finished.
 const max_sizes = 100
 
-// Cartons of one size, oldest first. Either all of them are weighed, or none is.
+// Cartons of one size, in the order that they should be used. Either all of them are weighed, or
+// none is.
 pub data Batch {
   size: Dimensions,
   cartons: List<Carton>,
@@ -45,13 +47,15 @@ pub type Draft {
   stocks: List<Stock>,  // One for each batch.
 }
 
-// Groups the cartons of the `max_sizes` oldest sizes, with the largest footprint first.
-pub fn batches_of(cartons: [Carton]) -> List<Batch> {
+// Groups the cartons of the `max_sizes` oldest sizes, with the largest footprint first. Within a
+// size, those that suit this layer best come first, and the oldest wins a tie.
+pub fn batches_of(cartons: [Carton], backlog: Backlog) -> List<Batch> {
   var batches = List<Batch>()
   for alike in cartons.group_by(carton => carton.size).values().first_items(max_sizes) {
     // The unweighed ones come first, since they can't go on top of the others.
     for is_weighed in [false, true] {
-      part = alike.filter(carton => carton.is_weighed() == is_weighed)
+      var part = alike.filter(carton => carton.is_weighed() == is_weighed)
+      if is_weighed { part.sort_by(carton => backlog.rank(carton)) }
       if not part.is_empty() { batches.push(Batch.of(part)) }
     }
   }

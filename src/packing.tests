@@ -3,13 +3,22 @@ import ./stack { Stack }
 
 const size: Dimensions = Dimensions { length: 400, width: 300, height: 200 }
 
+fn empty_stack() -> Stack {
+  space = Dimensions { length: 1200, width: 800, height: 1000 }
+  Stack.new(space, Rules { support_percent: 75, seam_offset: 30 })
+}
+
+fn batches_for_deck(cartons: [Carton]) -> List<Batch> {
+  stack = empty_stack()
+  batches_of(cartons, Backlog.new(cartons, stack.top, Footing.under_top_of(stack)))
+}
+
 fn one_batch(count: Size) -> List<Batch> {
-  batches_of(List.filled_by(count, index => Carton { id: "c{index}", size }))
+  batches_for_deck(List.filled_by(count, index => Carton { id: "c{index}", size }))
 }
 
 fn empty_draft(batches: [Batch]) -> Draft {
-  space = Dimensions { length: 1200, width: 800, height: 1000 }
-  stack = Stack.new(space, Rules { support_percent: 75, seam_offset: 30 })
+  stack = empty_stack()
   Draft.new(stack.top, Footing.under_top_of(stack), batches)
 }
 
@@ -62,5 +71,5 @@ test "only the 100 oldest sizes are packed, even if a later one is larger" {
     size: Dimensions { ..size, length: 1 + index },
   })
 
-  expect batches_of(cartons).flat_map(batch => batch.cartons) == cartons[..100].reversed()
+  expect batches_for_deck(cartons).flat_map(batch => batch.cartons) == cartons[..100].reversed()
 }

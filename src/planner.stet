@@ -1,6 +1,7 @@
 // Chooses the rest of a layer. It drafts many layouts, looks one layer ahead from the best of them,
 // and keeps the one that promises the fullest pallet. It doesn't try every layout.
 import random { Rng }
+import ./backlog { Backlog }
 import ./cartons { Carton, Length }
 import ./footing { Footing }
 import ./geometry { Placement, Turn }
@@ -24,9 +25,10 @@ type Search { batches: List<Batch>, rng: Rng, budget: Budget }
 pub fn plan(stack: Stack, due: [Carton], patterns: [List<Placement>]) -> List<Placement> {
   layer = stack.top
   footing = Footing.under_top_of(stack)
-  batches = packing.batches_of(
+  usable =
     due.filter(carton => layer.has_space_for(carton.size) and carton.is_allowed(footing.allowance))
-  )
+  backlog = Backlog.new(usable, layer, footing)
+  batches = packing.batches_of(usable, backlog)
   var search = Search { batches, rng: random.new(0), budget: Budget { left: comparisons } }
   start = Draft.new(layer, footing, batches)
 

@@ -155,3 +155,26 @@ test "a lighter carton takes a place that older ones of its size are too heavy f
   due = slab + weighed(slab, 70, 999) + weighed(slab, 50, 0) + weighed(slab, 51, 999)
   expect plan(stack, due, []).map(placement => placement.carton) == [due[2]]
 }
+
+fn strengths(placements: [Placement]) -> List<Int> {
+  placements.filter_map(placement => placement.carton.weighing).map(it => Int(it.bears))
+}
+
+test "slabs that only stack one way are all stacked, whatever order they came in" (
+  shuffle: [u8; 8],
+) {
+  order = List.filled_by(8, it => it).sorted_by(it => shuffle[it])
+  slabs = order.flat_map(above => weighed(cartons_of(1, 1200, 800, 200), 1000, 1000 * above))
+  expect strengths(build(slabs)) == [7000, 6000, 5000, 4000, 3000, 2000, 1000, 0]
+}
+
+test "older weak cartons get the top layer, even if there are enough strong ones" {
+  slabs = cartons_of(9, 1200, 800, 400)
+  stacked = build(weighed(slabs, 1000, 0) + weighed(slabs, 1000, 9000))
+  expect strengths(stacked) == [9000, 9000, 9000, 0]
+}
+
+test "heavy cartons don't use up the strength that light ones could fill the pallet with" {
+  cartons = cartons_of(60, 400, 300, 200)
+  expect build(weighed(cartons, 20_000, 40_000) + weighed(cartons, 1000, 25_000)).size >= 50
+}

@@ -1,0 +1,75 @@
+// Estimates what the cartons that are due would put on a layer, as if they were mixed and spread
+// evenly over it. The planner only uses that to choose among safe plans, so it needn't be exact.
+import ./cartons { Carton, Dimensions }
+import ./footing { Footing }
+import ./layer { Layer }
+
+// Cartons in bulk. The weight is that of the weighed ones.
+data Bulk { volume: F64 = 0.0, weighed_volume: F64 = 0.0, weight: F64 = 0.0 }
+
+// The cartons that could go in one layer or above it.
+pub type Backlog {
+  bulk: Bulk,
+  least_height: Int,
+  space: Dimensions,
+  floor: Int,
+  room_per_area: F64,  // What the stack can still take, in grams for each square millimetre.
+}
+
+pub fn Backlog.new(cartons: [Carton], layer: Layer, footing: Footing) -> Backlog {
+  Backlog {
+    bulk: Bulk.of(cartons),
+    least_height: cartons.map(carton => carton.size.height).min() else 0,
+    space: layer.space,
+    floor: layer.floor,
+    room_per_area: footing.room_per_area(layer),
+  }
+}
+
+// Cartons of one size go into this layer in this order: the fittest, and then the strongest. At the
+// top of the pallet they all tie, so that the weak ones get their turn.
+pub fn Backlog.rank(self, carton: Carton) -> (F64, Int) {
+  is_topmost = @headroom(@floor + carton.size.height) == 0.0
+  (-@fitness(carton), if is_topmost { 0 } else { -(carton.weighing?.bears else 0) })
+}
+
+// How much of its part of the backlog a carton could carry in this layer, from 0 to 1. That's
+// limited by what it bears, and by what its own weight leaves of the stack's room.
+pub fn Backlog.fitness(self, carton: Carton) -> F64 {
+  weighing = carton.weighing else return 1.0
+  headroom = @headroom(@floor + carton.size.height)
+  if headroom == 0.0 { return 1.0 }
+
+  weight = F64(weighing.weight)
+  area = base_area(carton.size)
+  needed_per_area = min(headroom * @bulk.density(), (@bulk.weight - weight) / base_area(@space))
+  room = min(F64(weighing.bears), @room_per_area * area - weight)
+  @bulk.carried_share(room, needed_per_area * area)
+}
+
+// The height that's left above `top`, unless it's too little for any carton.
+fn Backlog.headroom(self, top: Int) -> F64 {
+  if top + @least_height > @space.height { 0.0 } else { F64(@space.height - top) }
+}
+
+fn Bulk.of(cartons: [Carton]) -> Bulk {
+  var bulk = Bulk {}
+  for carton in cartons {
+    volume = base_area(carton.size) * F64(carton.size.height)
+    bulk.volume += volume
+    if carton.is_weighed() { bulk.weighed_volume += volume }
+    bulk.weight += F64(carton.known_weight())
+  }
+
+  bulk
+}
+
+fn Bulk.density(self) -> F64 { @weight / @volume }
+
+// The share of these cartons that could stand on a weighed one, which takes no unweighed ones.
+fn Bulk.carried_share(self, room: F64, needed: F64) -> F64 {
+  share = if max(room, 0.0) >= needed { 1.0 } else { max(room, 0.0) / needed }
+  share * (@weighed_volume / @volume)
+}
+
+fn base_area(size: Dimensions) -> F64 { F64(size.length * size.width) }
