@@ -2,10 +2,11 @@
 // evenly over it. The planner only uses that to choose among safe plans, so it needn't be exact.
 import ./cartons { Carton, Dimensions }
 import ./footing { Footing }
+import ./geometry { Placement }
 import ./layer { Layer }
 
 // Cartons in bulk. The weight is that of the weighed ones.
-data Bulk { volume: F64 = 0.0, weighed_volume: F64 = 0.0, weight: F64 = 0.0 }
+data Bulk { volume: Int = 0, weighed_volume: Int = 0, weight: Int = 0 }
 
 // The cartons that could go in one layer or above it.
 pub type Backlog {
@@ -42,9 +43,43 @@ pub fn Backlog.fitness(self, carton: Carton) -> F64 {
 
   weight = F64(weighing.weight)
   area = base_area(carton.size)
-  needed_per_area = min(headroom * @bulk.density(), (@bulk.weight - weight) / base_area(@space))
+  needed_per_area =
+    min(headroom * @bulk.density(), (F64(@bulk.weight) - weight) / base_area(@space))
   room = min(F64(weighing.bears), @room_per_area * area - weight)
   @bulk.carried_share(room, needed_per_area * area)
+}
+
+// How much of what could be stacked from this layer up the weights still allow, from 0 to 1.
+// `added` are the cartons that `layer` took from the backlog.
+pub fn Backlog.outlook(self, layer: Layer, added: [Placement], footing: Footing) -> F64 {
+  rest = @bulk.without(Bulk.of(added.map(placement => placement.carton)))
+  ceiling = layer.ceiling()
+  headroom = @headroom(ceiling)
+  if rest.volume == 0 or headroom == 0.0 or layer.placements.is_empty() { return 1.0 }
+
+  carrying_area =
+    F64(layer.placements.sum(it => if it.top() == ceiling { it.footprint().area() } else { 0 }))
+  var to_come = min(F64(rest.volume), headroom * carrying_area)
+  if footing.allowance is some(allowance) {
+    to_come = min(to_come, F64(allowance) / rest.density())
+  }
+
+  needed_per_area = to_come * rest.density() / carrying_area
+
+  var worst = 1.0, total = 0.0
+  for index, room in footing.above(layer).room {
+    carrier = layer.placements[index]
+    if carrier.top() != ceiling { continue }
+    area = base_area(carrier.carton.size)
+    share = room.map(it => rest.carried_share(F64(it), needed_per_area * area)) else 1.0
+    worst = min(worst, share)
+    total += share * area
+  }
+
+  // The layers above can partly keep off a weak carton, so it counts for more than its area.
+  share = (worst + total / carrying_area) / 2.0
+  own = F64(layer.placements.sum(placement => volume_of(placement.carton.size)))
+  (own + share * to_come) / (own + to_come)
 }
 
 // The height that's left above `top`, unless it's too little for any carton.
@@ -55,21 +90,31 @@ fn Backlog.headroom(self, top: Int) -> F64 {
 fn Bulk.of(cartons: [Carton]) -> Bulk {
   var bulk = Bulk {}
   for carton in cartons {
-    volume = base_area(carton.size) * F64(carton.size.height)
+    volume = volume_of(carton.size)
     bulk.volume += volume
     if carton.is_weighed() { bulk.weighed_volume += volume }
-    bulk.weight += F64(carton.known_weight())
+    bulk.weight += carton.known_weight()
   }
 
   bulk
 }
 
-fn Bulk.density(self) -> F64 { @weight / @volume }
+fn Bulk.without(self, part: Bulk) -> Bulk {
+  Bulk {
+    volume: @volume - part.volume,
+    weighed_volume: @weighed_volume - part.weighed_volume,
+    weight: @weight - part.weight,
+  }
+}
+
+fn Bulk.density(self) -> F64 { F64(@weight) / F64(@volume) }
 
 // The share of these cartons that could stand on a weighed one, which takes no unweighed ones.
 fn Bulk.carried_share(self, room: F64, needed: F64) -> F64 {
   share = if max(room, 0.0) >= needed { 1.0 } else { max(room, 0.0) / needed }
-  share * (@weighed_volume / @volume)
+  share * (F64(@weighed_volume) / F64(@volume))
 }
+
+fn volume_of(size: Dimensions) -> Int { size.length * size.width * size.height }
 
 fn base_area(size: Dimensions) -> F64 { F64(size.length * size.width) }

@@ -23,7 +23,7 @@ pub type Footing {
 
   // A load that's safe whatever the others carry, so long as they stay within their own room. It's
   // none if any load is.
-  room: List<Int?>,
+  pub readonly room: List<Int?>,
 }
 
 pub fn Footing.under_top_of(stack: Stack) -> Footing {

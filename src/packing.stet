@@ -14,6 +14,7 @@ const max_sizes = 100
 pub data Batch {
   size: Dimensions,
   cartons: List<Carton>,
+  fitness: List<F64>,     // For each carton, how well it could carry what's to come.
   by_weight: List<Size>,  // Their indexes, lightest first. It's empty if they all weigh the same.
 }
 
@@ -43,8 +44,11 @@ pub fn Budget.is_spent(self) -> Bool { @left <= 0 }
 
 pub type Draft {
   pub readonly layer: Layer,
-  footing: Footing,
+  pub readonly footing: Footing,
   stocks: List<Stock>,  // One for each batch.
+
+  // A carton that's less fit than this is only used if it's too short to carry anything.
+  pub least_fitness: F64 = 0.0,
 }
 
 // Groups the cartons of the `max_sizes` oldest sizes, with the largest footprint first. Within a
@@ -56,7 +60,7 @@ pub fn batches_of(cartons: [Carton], backlog: Backlog) -> List<Batch> {
     for is_weighed in [false, true] {
       var part = alike.filter(carton => carton.is_weighed() == is_weighed)
       if is_weighed { part.sort_by(carton => backlog.rank(carton)) }
-      if not part.is_empty() { batches.push(Batch.of(part)) }
+      if not part.is_empty() { batches.push(Batch.of(part, backlog)) }
     }
   }
 
@@ -64,12 +68,13 @@ pub fn batches_of(cartons: [Carton], backlog: Backlog) -> List<Batch> {
   batches
 }
 
-fn Batch.of(take cartons: List<Carton>) -> Batch {
+fn Batch.of(take cartons: List<Carton>, backlog: Backlog) -> Batch {
   weights = cartons.map(carton => carton.known_weight())
   var by_weight =
     List<Size>.filled_by(if weights.min() == weights.max() { 0 } else { weights.size }, it => it)
   by_weight.sort_by_int(index => weights[index])
-  Batch { size: cartons[0].size, cartons, by_weight }
+  fitness = cartons.map(carton => backlog.fitness(carton))
+  Batch { size: cartons[0].size, cartons, fitness, by_weight }
 }
 
 pub fn Draft.new(layer: Layer, footing: Footing, batches: [Batch]) -> Draft {
@@ -106,6 +111,7 @@ pub fn Draft.sweep(edit self, batches: [Batch], sweep: Sweep, edit budget: Budge
   size = batches[sweep.batch].size
   var wanted = @cartons_left(sweep.batch)
   if wanted == 0 or budget.is_spent() or not @layer.has_space_for(size) { return }
+  if @next_of(batches, sweep.batch) is none { return }
 
   shape = geometry.footprint_at(size, sweep.turn, 0, 0)
   var rows = Track.new(@layer, shape, sweep.route.rows_along.other(), sweep.route)
@@ -133,6 +139,7 @@ pub fn Draft.sweep(edit self, batches: [Batch], sweep: Sweep, edit budget: Budge
           and (not sweep.is_cautious or @is_clear_of_seams(footprint, edit budget))
           and @place(batches, sweep.batch, footprint, sweep.turn, edit budget) {
         wanted -= 1
+        if @next_of(batches, sweep.batch) is none { return }
         rows.add_stop(rows.far_edge(footprint))
         columns.add_stop(columns.far_edge(footprint))
       }
@@ -167,7 +174,7 @@ fn Draft.place(
   // In a square layer, a carton faces about this many others, and each seam is looked for below.
   budget.left -= 4 * @layer.placements.size.isqrt() * @neighbours()
 
-  index = @pick(batches[batch], @stocks[batch], footprint, edit budget) else return false
+  index = @pick(batches, batch, footprint, edit budget) else return false
   carton = batches[batch].cartons[index]
   placement = Placement { carton, x: footprint.x.from, y: footprint.y.from, z: @layer.floor, turn }
   if not @layer.add(placement) { return false }
@@ -180,21 +187,33 @@ fn Draft.place(
 // The batch's next carton, or its lightest if the next is too heavy for this spot.
 fn Draft.pick(
   self,
-  batch: Batch,
-  stock: Stock,
+  batches: [Batch],
+  batch: Size,
   footprint: Rectangle,
   edit budget: Budget,
 ) -> Size? {
-  next = try stock.is_used.find(false)
-  if @footing.takes(@layer, batch.cartons[next], footprint, edit budget) { return next }
+  cartons = batches[batch].cartons
+  next = try @next_of(batches, batch)
+  if @footing.takes(@layer, cartons[next], footprint, edit budget) { return next }
 
-  lightest = try batch.by_weight.first_where(index => not stock.is_used[index])
-  is_lighter = batch.cartons[lightest].known_weight() < batch.cartons[next].known_weight()
-  if is_lighter and @footing.takes(@layer, batch.cartons[lightest], footprint, edit budget) {
+  lightest = try batches[batch].by_weight.first_where(
+    index => not @stocks[batch].is_used[index] and @is_fit(batches[batch], index)
+  )
+  is_lighter = cartons[lightest].known_weight() < cartons[next].known_weight()
+  if is_lighter and @footing.takes(@layer, cartons[lightest], footprint, edit budget) {
     lightest
   } else {
     none
   }
+}
+
+fn Draft.next_of(self, batches: [Batch], batch: Size) -> Size? {
+  next = try @stocks[batch].is_used.find(false)
+  if @is_fit(batches[batch], next) { next } else { none }
+}
+
+fn Draft.is_fit(self, batch: Batch, index: Size) -> Bool {
+  batch.fitness[index] >= @least_fitness or batch.size.height < @layer.height()
 }
 
 // ## Positions worth trying

@@ -1,5 +1,6 @@
 // Chooses the rest of a layer. It drafts many layouts, looks one layer ahead from the best of them,
-// and keeps the one that promises the fullest pallet. It doesn't try every layout.
+// and keeps the one that promises the fullest pallet, allowing for how much more each could carry.
+// It doesn't try every layout.
 import random { Rng }
 import ./backlog { Backlog }
 import ./cartons { Carton, Length }
@@ -17,7 +18,10 @@ const max_opening_sweeps = 3
 // For the drafts of this layer, and again for those of the next.
 const comparisons = 20_000_000
 
-type Search { batches: List<Batch>, rng: Rng, budget: Budget }
+// A choosy draft leaves out the cartons that have less than this share of its model's fitness.
+const choosiness = 0.75
+
+type Search { batches: List<Batch>, backlog: Backlog, rng: Rng, budget: Budget }
 
 // Returns placements for cartons from `due`, all of which can be added to the top layer. `patterns`
 // are layouts to try first, and the earliest wins a tie. Include the layer two below, since the
@@ -29,17 +33,22 @@ pub fn plan(stack: Stack, due: [Carton], patterns: [List<Placement>]) -> List<Pl
     due.filter(carton => layer.has_space_for(carton.size) and carton.is_allowed(footing.allowance))
   backlog = Backlog.new(usable, layer, footing)
   batches = packing.batches_of(usable, backlog)
-  var search = Search { batches, rng: random.new(0), budget: Budget { left: comparisons } }
+  var search = Search { batches, backlog, rng: random.new(0), budget: Budget { left: comparisons } }
   start = Draft.new(layer, footing, batches)
 
   var drafts = List<Draft>()
-  for pattern in patterns { drafts.push(search.draft_like(start, pattern)) }
-  drafts.push(search.plain_draft(start, layer.height()))
-  drafts.push(search.plain_draft(start, layer.space.height))
+  for least_fitness in search.standards() {
+    var opening = copy start
+    opening.least_fitness = least_fitness
+    for pattern in patterns { drafts.push(search.draft_like(opening, pattern)) }
+    drafts.push(search.plain_draft(opening, layer.height()))
+    drafts.push(search.plain_draft(opening, layer.space.height))
+  }
+
   if drafts.all(draft => draft.layer.placements.size == layer.placements.size) { return [] }
 
   while drafts.size < draft_count and not search.budget.is_spent() {
-    drafts.push(search.random_draft(start))
+    drafts.push(search.random_draft(start, is_choosy: drafts.size % 3 > 0))
   }
 
   drafts.retain(draft => not draft.layer.placements.is_empty())
@@ -48,6 +57,12 @@ pub fn plan(stack: Stack, due: [Carton], patterns: [List<Placement>]) -> List<Pl
 }
 
 // ## Drafting
+
+// The first drafts are made from the fittest cartons, and then from all, if that's any different.
+fn Search.standards(self) -> List<F64> {
+  high = choosiness * (@batches.map(batch => batch.fitness[0]).max() else 0.0)
+  if @batches.any(batch => batch.fitness.any(it => it < high)) { [high, 0.0] } else { [0.0] }
+}
 
 fn Search.draft_like(edit self, start: Draft, pattern: [Placement]) -> Draft {
   var draft = copy start
@@ -64,11 +79,15 @@ fn Search.plain_draft(edit self, start: Draft, height: Int) -> Draft {
 
 // Opens with a few short sweeps from any corners, which is how rows that are turned different ways
 // and pinwheels come about.
-fn Search.random_draft(edit self, start: Draft) -> Draft {
+fn Search.random_draft(edit self, start: Draft, is_choosy: Bool = false) -> Draft {
   var draft = copy start
   @budget.left -= 10 * @batches.size
   left = @in_order().filter(batch => start.cartons_left(batch) > 0)
   model = @rng.choice(left) else return draft
+  if is_choosy {
+    draft.least_fitness = choosiness * @batches[model].fitness[0]
+  }
+
   height = max(@batches[model].size.height, start.layer.height())
   carriers = left.filter(batch => @batches[batch].size.height == height)
 
@@ -129,23 +148,27 @@ fn Search.toss(edit self) -> Bool { @rng.below(2) == 0 }
 
 fn Search.choose(edit self, drafts: [Draft], before: Layer) -> Layer {
   var finalists: List<Draft> = [drafts[0]]
-  for draft in drafts.sorted_by(draft => -merit(draft.layer)) {
+  for draft in drafts.sorted_by(draft => -F64(merit(draft.layer)) * @outlook(draft, before)) {
     is_new = finalists.all(other => other.layer.placements != draft.layer.placements)
     if is_new and finalists.size < finalist_count { finalists.push(draft) }
   }
 
-  var scores = List<(Bool, Int)>()
+  var scores = List<(Bool, F64)>()
   for finalist in finalists {
     @budget = Budget { left: comparisons / finalists.size }
     promise = @promise(finalist)
 
     // A layout that adds nothing, and on which nothing fits, would end the pallet.
     goes_on = finalist.layer.placements.size > before.placements.size or promise > 0
-    scores.push((goes_on, merit(finalist.layer) + promise))
+    scores.push((goes_on, F64(merit(finalist.layer) + promise) * @outlook(finalist, before)))
   }
 
   best = scores.max() else panic("there's always a finalist")
   finalists[scores.find(best) else panic("the best is one of the scores")].layer
+}
+
+fn Search.outlook(self, draft: Draft, before: Layer) -> F64 {
+  @backlog.outlook(draft.layer, draft.layer.placements[before.placements.size..], draft.footing)
 }
 
 // Area counts for more the lower it is, or a tower would be as good as a flat layer.

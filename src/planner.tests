@@ -178,3 +178,40 @@ test "heavy cartons don't use up the strength that light ones could fill the pal
   cartons = cartons_of(60, 400, 300, 200)
   expect build(weighed(cartons, 20_000, 40_000) + weighed(cartons, 1000, 25_000)).size >= 50
 }
+
+// The weak cartons come first, and could be packed more tightly.
+test "strong cartons go under weak ones of another size, and the pallet still fills" {
+  (weak, strong) = each(
+    (weighed(cartons_of(16, 600, 400, 200), 2000, 12_000), cartons_of(60, 300, 200, 200)),
+    (weighed(cartons_of(30, 400, 300, 200), 2000, 10_000), cartons_of(50, 350, 250, 150)),
+    (weighed(cartons_of(30, 400, 300, 200), 2000, 10_000), cartons_of(60, 400, 300, 100)),
+  )
+  stacked = build(weak + weighed(strong, 8000, 100_000))
+  expect audit.fault(stacked, euro_pallet, usual_rules) == "" and percent_filled(stacked) >= 70
+  expect strengths(stacked.filter(placement => placement.z < 600)).min() == 100_000
+}
+
+test "slabs of different heights are stacked by strength too" (shuffle: [u8; 8]) {
+  order = List.filled_by(8, it => it).sorted_by(it => shuffle[it])
+  slabs =
+    order.flat_map(above => weighed(cartons_of(1, 1200, 800, 200 - above), 1000, 1000 * above))
+  expect strengths(build(slabs)) == [7000, 6000, 5000, 4000, 3000, 2000, 1000, 0]
+}
+
+test "small fragile cartons don't fill the gaps that the next layer has to bridge" {
+  eggs = weighed(cartons_of(100, 200, 100, 200), 200, 0)
+  stacked = build(eggs + weighed(cartons_of(60, 400, 300, 200), 12_000, 100_000))
+  expect percent_filled(stacked) >= 80
+}
+
+test "unweighed cartons go under weighed ones, whichever came first" {
+  unweighed = each(cartons_of(25, 400, 300, 200), cartons_of(40, 300, 200, 200))
+  stacked = build(weighed(cartons_of(30, 400, 300, 200), 5000, 100_000) + unweighed)
+  expect stacked.all(placement => placement.z >= 400 or not placement.carton.is_weighed())
+  expect percent_filled(stacked) >= 70
+}
+
+test "a strong carton and a weak one go side by side, so that later ones still have a place" {
+  one = cartons_of(1, 400, 300, 200)
+  expect build(weighed(one, 2000, 0) + weighed(one, 9000, 90_000)).map(it => it.z) == [0, 0]
+}
