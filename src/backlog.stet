@@ -5,6 +5,9 @@ import ./footing { Footing }
 import ./geometry { Placement }
 import ./layer { Layer }
 
+// The fitness of a carton that seems too heavy for the layer.
+pub const overweight = -1.0
+
 // Cartons in bulk. The weight is that of the weighed ones.
 data Bulk { volume: Int = 0, weighed_volume: Int = 0, weight: Int = 0 }
 
@@ -23,7 +26,7 @@ pub fn Backlog.new(cartons: [Carton], layer: Layer, footing: Footing) -> Backlog
     least_height: cartons.map(carton => carton.size.height).min() else 0,
     space: layer.space,
     floor: layer.floor,
-    room_per_area: footing.room_per_area(layer),
+    room_per_area: footing.room_per_area,
   }
 }
 
@@ -38,15 +41,17 @@ pub fn Backlog.rank(self, carton: Carton) -> (F64, Int) {
 // limited by what it bears, and by what its own weight leaves of the stack's room.
 pub fn Backlog.fitness(self, carton: Carton) -> F64 {
   weighing = carton.weighing else return 1.0
+  weight = F64(weighing.weight)
+  area = base_area(carton.size)
+  room_below = @room_per_area * area - weight
+  if room_below < 0.0 { return overweight }
+
   headroom = @headroom(@floor + carton.size.height)
   if headroom == 0.0 { return 1.0 }
 
-  weight = F64(weighing.weight)
-  area = base_area(carton.size)
   needed_per_area =
     min(headroom * @bulk.density(), (F64(@bulk.weight) - weight) / base_area(@space))
-  room = min(F64(weighing.bears), @room_per_area * area - weight)
-  @bulk.carried_share(room, needed_per_area * area)
+  @bulk.carried_share(min(F64(weighing.bears), room_below), needed_per_area * area)
 }
 
 // How much of what could be stacked from this layer up the weights still allow, from 0 to 1.
@@ -111,7 +116,7 @@ fn Bulk.density(self) -> F64 { F64(@weight) / F64(@volume) }
 
 // The share of these cartons that could stand on a weighed one, which takes no unweighed ones.
 fn Bulk.carried_share(self, room: F64, needed: F64) -> F64 {
-  share = if max(room, 0.0) >= needed { 1.0 } else { max(room, 0.0) / needed }
+  share = if room >= needed { 1.0 } else { room / needed }
   share * (F64(@weighed_volume) / F64(@volume))
 }
 

@@ -24,6 +24,7 @@ pub type Footing {
   // A load that's safe whatever the others carry, so long as they stay within their own room. It's
   // none if any load is.
   pub readonly room: List<Int?>,
+  pub readonly room_per_area: F64 = F64.infinity(),  // The most, in grams per square millimetre.
 }
 
 pub fn Footing.under_top_of(stack: Stack) -> Footing {
@@ -32,7 +33,7 @@ pub fn Footing.under_top_of(stack: Stack) -> Footing {
 
   var frame = Frame {}
   for layer in stack.lower { frame.add(layer) }
-  footing.room = frame.room().last_items(stack.top.below.size)
+  footing.set_room(frame, stack.lower[stack.lower.size - 1])
   footing.frame = Frozen.of(frame)
   for placement in stack.top.placements {
     put_down(edit footing.carried, stack.top, placement.carton, placement.footprint())
@@ -50,8 +51,20 @@ pub fn Footing.above(self, layer: Layer) -> Footing {
   var frame = Frame { weights: List.filled(@room.size, 0) }
   for index, room in @room { frame.bears.push(room.map(it => max(it, @carried[index]))) }
   frame.add(layer)
-  footing.room = frame.room().last_items(layer.placements.size)
+  footing.set_room(frame, layer)
   footing
+}
+
+// `last` is the frame's last layer.
+fn Footing.set_room(edit self, frame: Frame, last: Layer) {
+  @room = frame.room().last_items(last.placements.size)
+  @room_per_area = 0.0
+  ceiling = last.ceiling()
+  for index, placement in last.placements {
+    if placement.top() != ceiling { continue }
+    room = @room[index].map(it => F64(it)) else F64.infinity()
+    @room_per_area = max(@room_per_area, room / F64(placement.footprint().area()))
+  }
 }
 
 // `count` cartons that bear anything.
@@ -61,17 +74,10 @@ fn Footing.firm(count: Size, allowance: Int?) -> Footing {
 
 fn Footing.is_firm(self) -> Bool { @room.all(room => room is none) }
 
-// The average room of the cartons that carry `layer`, in grams for each square millimetre.
-pub fn Footing.room_per_area(self, layer: Layer) -> F64 {
-  var total = 0, area = 0
-  for index, lower in layer.below {
-    room = @room[index] else continue
-    if lower.top() != layer.floor { continue }
-    total += room
-    area += lower.footprint().area()
-  }
-
-  if area == 0 { F64.infinity() } else { F64(total) / F64(area) }
+// Whether it isn't worth looking for a place for this carton.
+pub fn Footing.rules_out(self, carton: Carton) -> Bool {
+  most = @room_per_area * F64(carton.size.length * carton.size.width)
+  not carton.is_allowed(@allowance) or (@frame is none and F64(carton.known_weight()) > most)
 }
 
 // Whether this carton can join `layer` without crushing another or going over the limit.

@@ -132,7 +132,12 @@ pub fn Layer.contact(self, footprint: Rectangle, lower: Placement) -> Int {
   if lower.top() == @floor { footprint.shared_area(lower.footprint()) } else { 0 }
 }
 
-pub fn Layer.is_over_weighed(self, footprint: Rectangle) -> Bool {
+// Whether the deck or some carton below could take an unweighed one.
+pub fn Layer.takes_unweighed(self) -> Bool {
+  @floor == 0 or @below.any(lower => lower.top() == @floor and not lower.carton.is_weighed())
+}
+
+fn Layer.is_over_weighed(self, footprint: Rectangle) -> Bool {
   @below.any(lower => lower.carton.is_weighed() and @contact(footprint, lower) > 0)
 }
 

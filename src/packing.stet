@@ -1,6 +1,6 @@
 // Packs cartons into a draft of a layer, one size at a time. Every carton goes through `Layer.add`,
 // so a slip here can waste space, but can't break a stacking rule.
-import ./backlog { Backlog }
+import ./backlog { Backlog, overweight }
 import ./cartons { Carton, Dimensions }
 import ./footing { Footing }
 import ./geometry { Axis, Coordinate, Placement, Rectangle, Seam, Span, Turn }
@@ -111,7 +111,7 @@ pub fn Draft.sweep(edit self, batches: [Batch], sweep: Sweep, edit budget: Budge
   size = batches[sweep.batch].size
   var wanted = @cartons_left(sweep.batch)
   if wanted == 0 or budget.is_spent() or not @layer.has_space_for(size) { return }
-  if @next_of(batches, sweep.batch) is none { return }
+  if not @may_use(batches, sweep.batch) { return }
 
   shape = geometry.footprint_at(size, sweep.turn, 0, 0)
   var rows = Track.new(@layer, shape, sweep.route.rows_along.other(), sweep.route)
@@ -139,7 +139,7 @@ pub fn Draft.sweep(edit self, batches: [Batch], sweep: Sweep, edit budget: Budge
           and (not sweep.is_cautious or @is_clear_of_seams(footprint, edit budget))
           and @place(batches, sweep.batch, footprint, sweep.turn, edit budget) {
         wanted -= 1
-        if @next_of(batches, sweep.batch) is none { return }
+        if not @may_use(batches, sweep.batch) { return }
         rows.add_stop(rows.far_edge(footprint))
         columns.add_stop(columns.far_edge(footprint))
       }
@@ -196,9 +196,7 @@ fn Draft.pick(
   next = try @next_of(batches, batch)
   if @footing.takes(@layer, cartons[next], footprint, edit budget) { return next }
 
-  lightest = try batches[batch].by_weight.first_where(
-    index => not @stocks[batch].is_used[index] and @is_fit(batches[batch], index)
-  )
+  lightest = try @lightest_of(batches, batch)
   is_lighter = cartons[lightest].known_weight() < cartons[next].known_weight()
   if is_lighter and @footing.takes(@layer, cartons[lightest], footprint, edit budget) {
     lightest
@@ -212,8 +210,23 @@ fn Draft.next_of(self, batches: [Batch], batch: Size) -> Size? {
   if @is_fit(batches[batch], next) { next } else { none }
 }
 
+fn Draft.lightest_of(self, batches: [Batch], batch: Size) -> Size? {
+  if batches[batch].by_weight.is_empty() { return @next_of(batches, batch) }
+  batches[batch].by_weight.first_where(
+    index => not @stocks[batch].is_used[index] and @is_fit(batches[batch], index)
+  )
+}
+
+// Whether the batch has a carton left that's worth looking for a place for.
+fn Draft.may_use(self, batches: [Batch], batch: Size) -> Bool {
+  if @next_of(batches, batch) is none { return false }
+  carton = batches[batch].cartons[@lightest_of(batches, batch) else return false]
+  not @footing.rules_out(carton) and (carton.is_weighed() or @layer.takes_unweighed())
+}
+
 fn Draft.is_fit(self, batch: Batch, index: Size) -> Bool {
-  batch.fitness[index] >= @least_fitness or batch.size.height < @layer.height()
+  fitness = batch.fitness[index]
+  fitness >= @least_fitness or (fitness != overweight and batch.size.height < @layer.height())
 }
 
 // ## Positions worth trying

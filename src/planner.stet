@@ -2,7 +2,7 @@
 // and keeps the one that promises the fullest pallet, allowing for how much more each could carry.
 // It doesn't try every layout.
 import random { Rng }
-import ./backlog { Backlog }
+import ./backlog { Backlog, overweight }
 import ./cartons { Carton, Length }
 import ./footing { Footing }
 import ./geometry { Placement, Turn }
@@ -29,8 +29,13 @@ type Search { batches: List<Batch>, backlog: Backlog, rng: Rng, budget: Budget }
 pub fn plan(stack: Stack, due: [Carton], patterns: [List<Placement>]) -> List<Placement> {
   layer = stack.top
   footing = Footing.under_top_of(stack)
-  usable =
-    due.filter(carton => layer.has_space_for(carton.size) and carton.is_allowed(footing.allowance))
+  takes_unweighed = layer.takes_unweighed()
+  usable = due.filter(
+    carton => layer.has_space_for(carton.size)
+      and carton.is_allowed(footing.allowance)
+      and (carton.is_weighed() or takes_unweighed)
+  )
+
   backlog = Backlog.new(usable, layer, footing)
   batches = packing.batches_of(usable, backlog)
   var search = Search { batches, backlog, rng: random.new(0), budget: Budget { left: comparisons } }
@@ -38,14 +43,12 @@ pub fn plan(stack: Stack, due: [Carton], patterns: [List<Placement>]) -> List<Pl
 
   var drafts = List<Draft>()
   for least_fitness in search.standards() {
-    var opening = copy start
-    opening.least_fitness = least_fitness
-    for pattern in patterns { drafts.push(search.draft_like(opening, pattern)) }
-    drafts.push(search.plain_draft(opening, layer.height()))
-    drafts.push(search.plain_draft(opening, layer.space.height))
+    // Drafts that found nothing mustn't keep later ones from finding the only place there is.
+    if adds_nothing(drafts, layer) { search.budget = Budget { left: comparisons } }
+    drafts.extend(search.first_drafts(start, patterns, least_fitness))
   }
 
-  if drafts.all(draft => draft.layer.placements.size == layer.placements.size) { return [] }
+  if adds_nothing(drafts, layer) { return [] }
 
   while drafts.size < draft_count and not search.budget.is_spent() {
     drafts.push(search.random_draft(start, is_choosy: drafts.size % 3 > 0))
@@ -56,12 +59,35 @@ pub fn plan(stack: Stack, due: [Carton], patterns: [List<Placement>]) -> List<Pl
   copy best.placements[layer.placements.size..]
 }
 
+fn adds_nothing(drafts: [Draft], layer: Layer) -> Bool {
+  drafts.all(draft => draft.layer.placements.size == layer.placements.size)
+}
+
 // ## Drafting
 
-// The first drafts are made from the fittest cartons, and then from all, if that's any different.
+// The first drafts are made from the fittest cartons, then with weaker ones too, and then with
+// those that seem too heavy. Those take long to rule out, so no other drafts try them.
 fn Search.standards(self) -> List<F64> {
-  high = choosiness * (@batches.map(batch => batch.fitness[0]).max() else 0.0)
-  if @batches.any(batch => batch.fitness.any(it => it < high)) { [high, 0.0] } else { [0.0] }
+  fitness = @batches.flat_map(batch => batch.fitness)
+  high = choosiness * (fitness.max() else 0.0)
+  var standards: List<F64> = [0.0]
+  if fitness.any(it => 0.0 <= it < high) { standards.insert(0, high) }
+  if fitness.has(overweight) { standards.push(overweight) }
+  standards
+}
+
+fn Search.first_drafts(
+  edit self,
+  start: Draft,
+  patterns: [List<Placement>],
+  least_fitness: F64,
+) -> List<Draft> {
+  var drafts = List<Draft>(), opening = copy start
+  opening.least_fitness = least_fitness
+  for pattern in patterns { drafts.push(@draft_like(opening, pattern)) }
+  drafts.push(@plain_draft(opening, start.layer.height()))
+  drafts.push(@plain_draft(opening, start.layer.space.height))
+  drafts
 }
 
 fn Search.draft_like(edit self, start: Draft, pattern: [Placement]) -> Draft {

@@ -215,3 +215,25 @@ test "a strong carton and a weak one go side by side, so that later ones still h
   one = cartons_of(1, 400, 300, 200)
   expect build(weighed(one, 2000, 0) + weighed(one, 9000, 90_000)).map(it => it.z) == [0, 0]
 }
+
+test "cartons that are too heavy don't use up the search for one that isn't" {
+  var stack = Stack.new(euro_pallet, usual_rules)
+  for level in 0..8 {
+    small = weighed(cartons_of(40, 200, 150, 100), 100, 5000 + level)
+    expect stack.add(plan(stack, small, [stack.lower.last()?.below else []]))
+    stack.begin_layer()
+  }
+
+  heavy = List.filled_by(60, it => weighed(cartons_of(1, 210 + it, 160, 100), 900_000, 900_000)[0])
+  light = weighed(cartons_of(1, 200, 150, 100), 100, 0)
+  expect plan(stack, heavy + light, []).map(placement => placement.carton) == light
+}
+
+test "a carton may take more than an even share of what the stack can carry" {
+  var stack = Stack.new(euro_pallet, usual_rules)
+  expect stack.add(plan(stack, weighed(cartons_of(1, 1200, 800, 200), 1000, 5000), []))
+  stack.begin_layer()
+
+  half = cartons_of(1, 600, 800, 200)
+  expect plan(stack, weighed(half, 4000, 0) + weighed(half, 1000, 0), []).size == 2
+}
