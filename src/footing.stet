@@ -4,7 +4,7 @@
 import ./cartons { Carton }
 import ./geometry { Placement, Rectangle }
 import ./layer { Layer }
-import ./loads { share }
+import ./loads { pass_on, share }
 import ./packing { Budget }
 import ./stack { Stack }
 
@@ -35,9 +35,7 @@ pub fn Footing.under_top_of(stack: Stack) -> Footing {
   for layer in stack.lower { frame.add(layer) }
   footing.set_room(frame, stack.lower[stack.lower.size - 1])
   footing.frame = Frozen.of(frame)
-  for placement in stack.top.placements {
-    put_down(edit footing.carried, stack.top, placement.carton, placement.footprint())
-  }
+  for placement in stack.top.placements { footing.carry(stack.top, placement) }
 
   footing
 }
@@ -92,7 +90,7 @@ pub fn Footing.takes(
   if @is_firm() { return true }
 
   var carried = copy @carried
-  put_down(edit carried, layer, carton, footprint)
+  pass_on(carton.known_weight(), layer.contacts(footprint), edit carried)
   if are_within(carried, @room) { return true }
 
   frame = @frame else return false
@@ -102,19 +100,11 @@ pub fn Footing.takes(
 
 pub fn Footing.add(edit self, layer: Layer, placement: Placement) {
   @allowance = @allowance.map(left => left - placement.carton.known_weight())
-  if not @is_firm() {
-    put_down(edit @carried, layer, placement.carton, placement.footprint())
-  }
+  if not @is_firm() { @carry(layer, placement) }
 }
 
-fn put_down(edit carried: [Int], layer: Layer, carton: Carton, footprint: Rectangle) {
-  support = layer.support(footprint)
-  for index, lower in layer.below {
-    area = layer.contact(footprint, lower)
-    if area > 0 {
-      carried[index] += share(carton.known_weight(), area, support)
-    }
-  }
+fn Footing.carry(edit self, layer: Layer, placement: Placement) {
+  pass_on(placement.carton.known_weight(), layer.contacts(placement.footprint()), edit @carried)
 }
 
 fn are_within(loads: [Int], limits: [Int?]) -> Bool {
@@ -129,10 +119,9 @@ fn are_within(loads: [Int], limits: [Int?]) -> Bool {
 fn Frame.add(edit self, layer: Layer) {
   first_below = @weights.size - layer.below.size
   for placement in layer.placements {
-    footprint = placement.footprint()
-    support = layer.support(footprint)
-    for index, lower in layer.below {
-      area = layer.contact(footprint, lower)
+    areas = layer.contacts(placement.footprint())
+    support = areas.sum()
+    for index, area in areas {
       if area == 0 { continue }
       @contacts.push(Contact { upper: @weights.size, lower: first_below + index, area, support })
     }

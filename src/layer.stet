@@ -120,15 +120,17 @@ pub fn Layer.obstacle(self, footprint: Rectangle) -> Rectangle? {
 }
 
 pub fn Layer.supports(self, footprint: Rectangle) -> Bool {
-  @floor == 0 or 100 * @support(footprint) >= @rules.support_percent * footprint.area()
+  if @floor == 0 { return true }
+  support = @below.sum(lower => @contact(footprint, lower))
+  100 * support >= @rules.support_percent * footprint.area()
 }
 
-// The area over which a carton of this layer would touch those below.
-pub fn Layer.support(self, footprint: Rectangle) -> Int {
-  @below.sum(lower => @contact(footprint, lower))
+// The area over which a carton of this layer would touch each of those below.
+pub fn Layer.contacts(self, footprint: Rectangle) -> List<Int> {
+  @below.map(lower => @contact(footprint, lower))
 }
 
-pub fn Layer.contact(self, footprint: Rectangle, lower: Placement) -> Int {
+fn Layer.contact(self, footprint: Rectangle, lower: Placement) -> Int {
   if lower.top() == @floor { footprint.shared_area(lower.footprint()) } else { 0 }
 }
 

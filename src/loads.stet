@@ -34,14 +34,17 @@ pub fn crushes(lower: [Layer], top: Layer) -> Bool {
 fn passed_down(layer: Layer, loads: [Int]) -> List<Int> {
   var passed = List.filled(layer.below.size, 0)
   for index, upper in layer.placements {
-    footprint = upper.footprint()
     burden = upper.carton.known_weight() + loads[index]
-    support = layer.support(footprint)
-    for at, lower in layer.below {
-      area = layer.contact(footprint, lower)
-      if area > 0 { passed[at] += share(burden, area, support) }
-    }
+    pass_on(burden, layer.contacts(upper.footprint()), edit passed)
   }
 
   passed
+}
+
+// Shares one carton's burden among those below it, which it touches over these areas.
+pub fn pass_on(burden: Int, areas: [Int], edit loads: [Int]) {
+  support = areas.sum()
+  for index, area in areas {
+    if area > 0 { loads[index] += share(burden, area, support) }
+  }
 }
