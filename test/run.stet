@@ -9,7 +9,9 @@ import tasks
 const east_tokens: Literal =
   "east/r0:token-of-robot-r0,east/r1:token-of-robot-r1,east/r2:token-of-robot-r2"
 
-const other_tokens: Literal = "old/r3:token-of-robot-r3,new/r4:token-of-robot-r4"
+const other_tokens: Literal =
+  "old/r3:token-of-robot-r3,new/r4:token-of-robot-r4,weighed/r5:token-of-robot-r5"
+
 const carton_count = 10_000
 
 type Client { socket: net.Conn, lines: streams.LineReader = streams.LineReader.new(4096) }
@@ -38,14 +40,15 @@ fn Client.order(edit self, request: Str) {
   if reply != "ok" { panic("{request} got {reply}") }
 }
 
-fn announce_cartons(edit console: Client) {
+// `weights` gives the words that go after the size in each line.
+fn announce_cartons(edit console: Client, cell: Str, weights: fn(Int) -> Text) {
   sizes = ["400 300 200", "300 200 200", "600 400 200", "350 250 150", "200 150 150"]
   for line in 0..carton_count / 10 {
     ids = List.filled_by(10, index => "c{10 * line + index}")
-    console.order("due east {sizes[line % sizes.size]} {ids.join(" ")}")
+    console.order("due {cell} {sizes[line % sizes.size]} {weights(line)} {ids.join(" ")}")
   }
 
-  if console.ask("due east 1 1 1 extra") != "err too_many" { panic("the limit wasn't kept") }
+  if console.ask("due {cell} 1 1 1 extra") != "err too_many" { panic("the limit wasn't kept") }
 }
 
 // Works until the pallet is full, and returns the cartons that it placed.
@@ -74,6 +77,51 @@ fn placed_in_plan(edit console: Client) -> List<Text> {
   }
 
   placed
+}
+
+fn grams(word: Str) -> Int {
+  word.cut('=').1?.to_int() else panic("{word} isn't a weight")
+}
+
+fn check_weights(edit console: Client) {
+  var total = 0, count = 0, line = console.ask("plan weighed")
+  while line != "done" {
+    if line.words().list() is ["placed", _, _, _, _, _, _, _, _, _, weight, bears, load] {
+      if grams(load) > grams(bears) { panic("a carton is crushed: {line}") }
+      total += grams(weight)
+      count += 1
+    }
+
+    line = console.read_line()
+  }
+
+  if count < 80 or total > 1_000_000 { panic("{count} cartons weigh {total} g") }
+}
+
+// The cells take turns to build a pallet, and the best times count.
+fn compare_weighed_with_unweighed(edit console: Client, port: net.Port) {
+  announce_cartons(
+    edit console,
+    "weighed",
+    line => "weight={500 + line * 7919 % 15_000} bears={line * 104_729 % 100_000}",
+  )
+
+  var unweighed_time = 1h, weighed_time = 1h
+  for _ in 0..3 {
+    began = Clock.monotonic()
+    console.order("open east 1200 1000 2000")
+    _ = work_as_robot(port, 0)
+    halfway = Clock.monotonic()
+    console.order("open weighed 1200 1000 2000 limit=1000000")
+    _ = work_as_robot(port, 5)
+    unweighed_time = min(unweighed_time, halfway - began)
+    weighed_time = min(weighed_time, Clock.monotonic() - halfway)
+    check_weights(edit console)
+  }
+
+  if weighed_time > unweighed_time * 4 {
+    panic("a weighed pallet took {weighed_time}, and an unweighed one {unweighed_time}")
+  }
 }
 
 // Announces 50 cartons, and times their rejection, with a request that changes nothing after each.
@@ -132,7 +180,7 @@ fn main() {
   var console = sign_in(port, "token-of-operator")
   if Clock.monotonic() - began >= 5s { panic("strangers kept the console out") }
 
-  announce_cartons(edit console)
+  announce_cartons(edit console, "east", _ => "")
   console.order("open east 1200 1000 2000")
   placed = tasks.map_index(3, number => work_as_robot(port, number)).flat_map(ids => ids)
   if placed.size < 80 { panic("the pallet has only {placed.size} cartons") }
@@ -140,6 +188,7 @@ fn main() {
     panic("the plan isn't what was built")
   }
 
+  compare_weighed_with_unweighed(edit console, port)
   compare_old_cell_with_new(edit console, port)
   if exec.stop(server, :term, 10s) is not :exited(0) { panic("the server didn't stop cleanly") }
 }
