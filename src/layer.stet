@@ -2,6 +2,7 @@
 import ./cartons { Dimensions, Name }
 import ./geometry { Axis, Coordinate, Placement, Rectangle, Seam }
 import ./rules { Rules, is_offset, is_supported, is_within, overlap, spares_weighed }
+import ./weight_rules { total_weight }
 
 pub type Layer {
   pub readonly space: Dimensions,  // The pallet's deck, and how high its load may be.
@@ -60,6 +61,8 @@ pub fn Layer.ceiling(self) -> Coordinate {
 pub fn Layer.height(self) -> Int { @ceiling() - @floor }
 
 pub fn Layer.known_weight(self) -> Int {
+  claim result == total_weight(@placements)
+
   @placements.sum(placement => placement.carton.known_weight())
 }
 

@@ -245,17 +245,26 @@ fn Pallet.plan_top_layer(edit self, due: [Carton], earlier_plan: [Placement]) {
   ]
   if @stack.lower.last() is some(below) { patterns.push(below.below) }
 
-  chosen = planner.plan(@stack, due, patterns)
-  by_carton = Map.of(chosen, placement => (placement.carton.id, placement))
+  placements = in_conveyor_order(planner.plan(@stack, due, patterns), due)
+  if not @stack.add(placements) {
+    panic("a layer that keeps the rules can be built in any order")
+  }
+}
 
-  // Only the position is taken from the planner, which isn't proved.
+// Only the position is taken from the planner, which isn't proved.
+fn in_conveyor_order(chosen: [Placement], due: [Carton]) -> List<Placement> {
+  proved require have_distinct_ids(due)
+  claim every placement in result { due.has(placement.carton) }
+  claim result.all_distinct(placement => placement.carton.id)
+
+  by_carton = Map.of(chosen, placement => (placement.carton.id, placement))
   var placements = List<Placement>()
-  for carton in due {
+  for index, carton in due {
+    invariant every placement in placements { due[..index].has(placement.carton) }
+
     proposed = by_carton.get(carton.id) else continue
     placements.push(Placement { ..proposed, carton })
   }
 
-  if not @stack.add(placements) {
-    panic("a layer that keeps the rules can be built in any order")
-  }
+  placements
 }

@@ -4,6 +4,7 @@ import ./geometry { Placement }
 import ./layer { Layer }
 import ./loads
 import ./rules { Rules, overlap }
+import ./weight_rules { crushes_nothing, is_within_limit, total_weight }
 
 pub type Stack {
   pub readonly lower: List<Layer> = [],  // The layers under the top one, from the deck up.
@@ -26,6 +27,10 @@ pub type Stack {
   claim every i in 0..@lower.size {
     every j in 0..i { stays_under(@lower[j], @lower[i].floor) }
   }
+
+  // No weighed carton carries more than it bears, and the cartons keep within any limit.
+  claim crushes_nothing(@lower + [@top])
+  claim if @limit is some(limit) { is_within_limit(@lower, @top, limit) }
 
 spec fn lies_on(upper: Layer, lower: Layer) -> Bool {
   upper.below == lower.placements
@@ -52,6 +57,38 @@ pub proof fn cartons_never_overlap(stack: Stack, a: Placement, b: Placement) {
   claim not overlap(a, b)
 }
 
+// Whichever layers they're in, nothing stands on a carton that bears nothing, and no unweighed
+// carton stands on a weighed one.
+pub proof fn fragile_cartons_are_spared(stack: Stack, upper: Placement, lower: Placement) {
+  require stack.has(upper), stack.has(lower), rules.contact_area(upper, lower) > 0
+  claim if lower.carton.weighing is some(it) { it.bears > 0 and upper.carton.weighing is not none }
+
+  layers = stack.lower + [stack.top]
+  prove any level in 0..layers.size { layers[level].placements.has(lower) }
+  prove any level in 0..layers.size { layers[level].placements.has(upper) }
+  prove every low in 0..layers.size {
+    every high in 0..layers.size {
+      if layers[low].placements.has(lower) and layers[high].placements.has(upper) {
+        high == low + 1
+      }
+    }
+  }
+
+  prove every level in 0..layers.size - 1 {
+    if layers[level].placements.has(lower)
+        and layers[level + 1].placements.has(upper)
+        and upper.carton.weighing is not none {
+      weight_rules.load(layers, level, lower) > 0
+    }
+  } by {
+    if layers[level].placements.has(lower)
+        and layers[level + 1].placements.has(upper)
+        and upper.carton.weighing is not none {
+      weight_rules.contact_adds_load(layers, level, upper, lower)
+    }
+  }
+}
+
 pub fn Stack.new(space: Dimensions, rules: Rules, limit: Limit? = none) -> Stack {
   claim result.lower.is_empty() and result.top.placements.is_empty()
   claim result.top.space == space and result.top.rules == rules and result.limit == limit
@@ -60,6 +97,9 @@ pub fn Stack.new(space: Dimensions, rules: Rules, limit: Limit? = none) -> Stack
 }
 
 pub fn Stack.known_weight(self) -> Int {
+  claim result
+    == @lower.sum(layer => total_weight(layer.placements)) + total_weight(@top.placements)
+
   @lower.sum(layer => layer.known_weight()) + @top.known_weight()
 }
 
@@ -69,10 +109,21 @@ pub fn Stack.allowance(self) -> Int? { (try @limit) - @known_weight() }
 // Adds cartons to the top layer, unless that would break a rule. They come together, so that the
 // stack is only weighed once.
 pub fn Stack.add(edit self, placements: [Placement]) -> Bool {
+  claim @top.placements
+    == if result { old @top.placements + placements } else { old @top.placements }
+
   if placements.is_empty() { return true }
 
   var top = copy @top, allowance = @allowance()
   for placement in placements {
+    invariant if @limit is some(limit) {
+      is_within_limit(@lower, top, limit)
+        and allowance
+          == limit
+            - @lower.sum(layer => total_weight(layer.placements))
+            - total_weight(top.placements)
+    }
+
     if not (placement.carton.is_allowed(allowance) and top.add(placement)) { return false }
     allowance = allowance.map(left => left - placement.carton.known_weight())
   }
@@ -83,16 +134,24 @@ pub fn Stack.add(edit self, placements: [Placement]) -> Bool {
 }
 
 // Takes a carton out of the top layer, if it's there.
-pub fn Stack.remove(edit self, id: Name) { @top.remove(id) }
+pub fn Stack.remove(edit self, id: Name) {
+  @top.remove(id)
+  proof weight_rules.removal_crushes_nothing(@lower, old @top, @top, id)
+}
 
 pub fn Stack.begin_layer(edit self) {
   require not @top.placements.is_empty()
 
   above = @top.above()
+  proof weight_rules.empty_layer_crushes_nothing(@lower + [@top], above)
   @lower.push(replace(edit @top, above))
 }
 
 // If the top layer is empty, the one under it becomes the top again.
 pub fn Stack.drop_empty_layer(edit self) {
-  if @top.placements.is_empty() and @lower.pop() is some(layer) { @top = layer }
+  if @top.placements.is_empty() and @lower.pop() is some(layer) {
+    prove @lower + [layer] == old @lower
+    proof weight_rules.empty_layer_crushes_nothing(old @lower, @top)
+    @top = layer
+  }
 }
