@@ -26,7 +26,6 @@ pub fn of_layers(lower: [Layer], top: Layer) -> List<List<Int>> {
   var loads = List.filled(lower.size + 1, List<Int>())
   loads[lower.size] = List.filled(top.placements.size, 0)
   for level in reverse 0..lower.size {
-    invariant loads.size == lower.size + 1
     invariant every done in level..=lower.size { are_loads(loads[done], lower + [top], done) }
 
     above = if level + 1 < lower.size { lower[level + 1] } else { top }
@@ -122,20 +121,4 @@ proof fn loads_pass_down(layers: [Layer], level: Int, upper: [Int], lower: [Int]
   }
 
   claim are_loads(lower, layers, level)
-
-  prove every at in 0..lower.size {
-    lower[at] == load(layers, level, layers[level].placements[at])
-  } by {
-    first_add_up(upper.size, layers, level, upper, layers[level].placements[at])
-  }
-}
-
-proof fn first_add_up(count: Int, layers: [Layer], level: Int, loads: [Int], lower: Placement) {
-  require are_loads(loads, layers, level + 1), 0 <= count <= loads.size
-  claim from_first(count, layers[level + 1], loads, lower)
-    == layers[level + 1].placements[..count].sum(
-      upper => passed_on(layers[level + 1], upper, load(layers, level + 1, upper), lower)
-    )
-
-  if count > 0 { first_add_up(count - 1, layers, level, loads, lower) }
 }

@@ -60,7 +60,6 @@ pub proof fn contact_adds_load(layers: [Layer], level: Int, upper: Placement, lo
   claim load(layers, level, lower) > 0
 
   above = layers[level + 1]
-  prove above.below.sum(each => contact_area(upper, each)) > 0
   prove passed_on(above, upper, load(layers, level + 1, upper), lower) > 0
 }
 
@@ -77,8 +76,6 @@ pub proof fn empty_layer_crushes_nothing(layers: [Layer], empty: Layer) {
   } by {
     empty_layer_adds_no_load(layers, empty, level, it)
   }
-
-  prove every level in 0..layers.size { (layers + [empty])[level] == layers[level] }
 }
 
 proof fn empty_layer_adds_no_load(layers: [Layer], empty: Layer, level: Int, lower: Placement) {
@@ -93,12 +90,6 @@ proof fn empty_layer_adds_no_load(layers: [Layer], empty: Layer, level: Int, low
     } by {
       empty_layer_adds_no_load(layers, empty, level + 1, upper)
     }
-
-    sum_same(
-      above.placements,
-      upper => passed_on(above, upper, load(layers + [empty], level + 1, upper), lower),
-      upper => passed_on(above, upper, load(layers, level + 1, upper), lower),
-    )
   }
 }
 
@@ -118,8 +109,6 @@ pub proof fn removal_crushes_nothing(under: [Layer], before: Layer, after: Layer
   } by {
     removal_adds_no_load(under, before, after, id, level, it)
   }
-
-  prove every level in 0..under.size { (under + [before])[level] == under[level] }
 }
 
 proof fn removal_adds_no_load(
@@ -142,12 +131,6 @@ proof fn removal_adds_no_load(
     } by {
       removal_adds_no_load(under, before, after, id, level + 1, upper)
     }
-
-    sum_le(
-      above.placements,
-      upper => passed_on(above, upper, load(under + [after], level + 1, upper), lower),
-      upper => passed_on(above, upper, load(under + [before], level + 1, upper), lower),
-    )
   } else {
     prove load(under + [before], level, lower)
       == before.placements.sum(upper => passed_on(before, upper, 0, lower))
