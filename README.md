@@ -1,6 +1,6 @@
 # Robot cell placement server
 
-A TCP server that tells stacking robots which carton to take, where to put it and which way round. It plans a pallet one layer at a time, with each layer's seams offset from those below. When a camera rejects a carton, it replans the rest of the layer with the cartons that are still due. A report that contradicts the plan stops the cell with an alarm. Operators announce cartons, open pallets, watch their plans, pause cells, clear alarms and end pallets early.
+A TCP server that tells stacking robots which carton to take, where to put it and which way round. It plans a pallet one layer at a time, with each layer's seams offset from those below, and with no more weight on a carton than it bears. When a camera rejects a carton, it replans the rest of the layer with the cartons that are still due. A report that contradicts the plan stops the cell with an alarm. Operators announce cartons, open pallets, watch their plans, pause cells, clear alarms and end pallets early.
 
 ## Running it
 
@@ -45,7 +45,7 @@ Here are a console and a robot, with what they send marked `>`:
 
 A request is one line of words, of up to 4,096 bytes. The first has to be `login TOKEN`, within five seconds. Replies come in order, and are `ok` or `err REASON` unless a table says otherwise. A refused request changes nothing.
 
-Sizes are whole millimetres from 1 to 10,000. A carton's barcode, like a cell's or a robot's name, is up to 64 letters, digits, `-`, `_` or `.`.
+Sizes are whole millimetres from 1 to 10,000, and weights are whole grams. A carton's barcode, like a cell's or a robot's name, is up to 64 letters, digits, `-`, `_` or `.`.
 
 | A robot sends | To |
 |-|-|
@@ -60,7 +60,9 @@ A robot holds one placement at a time, and `next` repeats it until the robot rep
 | An operator sends | To |
 |-|-|
 | `due CELL LENGTH WIDTH HEIGHT CARTON…` | Announce cartons of one size. Pallets are fuller if their cartons are announced well ahead |
+| `due CELL LENGTH WIDTH HEIGHT weight=W bears=B CARTON…` | The same, for cartons that each weigh W, from 1 to 1,000,000, and can carry B, from 0 to 10,000,000. Without those words they're *unweighed* |
 | `open CELL LENGTH WIDTH HEIGHT` | Start on an empty pallet, whose load may be HEIGHT high |
+| `open CELL LENGTH WIDTH HEIGHT limit=G` | The same, and its cartons may weigh G in all, from 1 to 10,000,000 |
 | `plan CELL` | Get the plan |
 | `watch CELL` | Get `ok`, and then the plan now and after each change, between other replies. A slow reader skips to the latest |
 | `pause CELL`, `resume CELL` | Stop and start handing out placements. A robot that's already moving may still finish and report |
@@ -81,7 +83,17 @@ A plan has these lines. Don't move a pallet that's `ending`, since a robot still
     due CARTON LENGTH WIDTH HEIGHT                               for each that has no place yet
     done
 
+A weighed carton's line ends with `weight=W bears=B`, and then with `load=N` if it's placed, held or planned. The line of a pallet that has a limit ends with `weight=TOTAL limit=G`.
+
 src/refusal.stet explains the reasons for refusing a request. Two more are `unknown_cell`, and `internal`, which means a bug that's in the log. The server closes the connection after `bad_request`, `bad_token`, `too_long`, `timed_out`, `shutting_down`, and `replaced`, which means that the same robot has signed in on another.
+
+### Weights
+
+A carton's *load* is what it carries. Each carton above the deck passes on its weight plus its load to those that it rests on. They share it by their areas of contact, and each share is rounded up to a whole gram. A load may equal B, and a pallet's total may equal G. Placed, held and planned cartons all count.
+
+An unweighed carton could weigh anything, and is taken to bear anything. It rests only on the deck or on other unweighed cartons, and never goes on a pallet that has a limit. A carton that the empty pallet couldn't take stays due, and doesn't make the pallet full.
+
+Among the cartons that are due, the planner puts the strong ones low and keeps the weak ones for the top, whatever order they came in. **It doesn't find the best pallet, or wait for cartons that haven't been announced.** If only weak cartons are due, they go at the bottom, and the pallet is soon full. So announce the strong ones before the robots start on it.
 
 ### Alarms
 
@@ -99,15 +111,17 @@ An alarm pauses its cell at once, and other requests work as in any pause. While
 These hold for each cell as the server records it, whatever the planner proposes. NOTES.md says what counts as a seam.
 
 **The stack**
-- Each pallet has the size that its `open` asked for, and is judged by the `--support` and `--offset` that the server was started with.
+- Each pallet has the size and the limit that its `open` asked for, and is judged by the `--support` and `--offset` that the server was started with.
 - No two placed, held or planned cartons overlap, and none overhangs the pallet or stands above its height.
 - Each carton above the first layer has the configured share of its footprint on cartons that robots have reported as placed.
 - No seam is within the offset of a seam in the layer below. That covers every point of a gap that's too narrow for the cartons on either side, but only the sides of a wider one.
+- No weighed carton's load is more than it bears, and no unweighed carton rests on a weighed one. Nothing stands on a carton that bears 0.
+- On a pallet that has a limit, every placed, held or planned carton is weighed, and together they weigh no more than the limit.
 
 **Cartons**
 - An announced carton is in just one state: due, held, placed or rejected. It stays due until a robot is handed it, or it's rejected or withdrawn.
 - A cell remembers just the last 10,000 cartons to be handed out or rejected on its conveyor, and all that were handed out for its latest pallet. None of those is ever due. One that's withdrawn while it's due is forgotten at once.
-- Only a carton that's due is planned or handed out, with the size that was announced. One that was placed, rejected or withdrawn never goes to a robot again, even for a later pallet, unless its barcode is forgotten and then announced again.
+- Only a carton that's due is planned or handed out, with the size and weights that were announced. One that was placed, rejected or withdrawn never goes to a robot again, even for a later pallet, unless its barcode is forgotten and then announced again.
 - A placement that's been handed to one robot is never handed to another for that pallet. No replan moves a carton that's held or placed. Rejecting or withdrawing a held carton takes it out of the stack, and its spot may go to another carton.
 
 **Robots**
@@ -125,16 +139,17 @@ These hold for each cell as the server records it, whatever the planner proposes
 - A connection that's recorded as a robot's makes requests only in that robot's name and cell, and only an operator's makes the others.
 - A cell accepts each request that the protocol allows, never refuses `next` or `pause`, and refuses `resume` only while an alarm stands. A panic could still turn one into `err internal`, since the program isn't proved free of those.
 
-**Checked at run time.** The planner isn't proved. Each position that it proposes is checked against the stacking rules, and it's that check that's proved. If one failed it, the request would get `err internal`.
+**Checked at run time.** The planner isn't proved. Each position that it proposes is checked against the rules on stacking and weight, and it's that check that's proved. If one failed it, the request would get `err internal`.
 
 **Only tested**
 - That a rejection or an announcement leads to a new plan.
-- That the planner finds places for cartons, hands out the oldest first and fills a pallet well, and when it calls one full.
+- That the planner finds places for cartons, hands out the oldest first, puts the strong ones low and fills a pallet well, and when it calls one full.
 - Signing in: that a token gives the right identity, and that no reply or log line gives one away.
 - That a request which a cell accepts is accepted over the network too, and which reason a refusal gives.
-- Reading the words and numbers of a request, the text of a plan and its alarms, pushing plans to watchers, and that the owner task's replies reach the right sockets in order.
+- Reading the words and numbers of a request, including its weights and limit, the text of a plan with its alarms and loads, pushing plans to watchers, and that the owner task's replies reach the right sockets in order.
 - The limits on connections, lines and time.
 - That a cell which remembers 10,000 cartons answers about as quickly as a new one.
+- That a pallet of weighed cartons is planned about as quickly as one of unweighed ones.
 - That a request which panics gets `err internal`, and the server carries on.
 
-Generated runs compare a cell with a plain model, under any rules and on pallets of 200 to 1,400 mm. Simulated robots reject cartons over a failing network, while a separate audit checks at every step what they're told and what a console is shown.
+Generated runs compare a cell with a plain model, under any rules and on pallets of 200 to 1,400 mm, with and without weights and limits. Simulated robots reject cartons over a failing network, while a separate audit checks at every step what they're told and what a console is shown.
