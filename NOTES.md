@@ -19,6 +19,8 @@ None.
 13. No weighed carton ever carries more than it bears, or any part of an unweighed one, even after a replan.
 14. A pallet's cartons never weigh more than its limit, so an unweighed one never goes on a pallet that has a limit.
 15. Rules 13 and 14 are judged by the weights and the limit that the operator sent. Placed, held and planned cartons all count, even with a `bad` alarm, and one that's rejected or withdrawn stops counting at once.
+16. Withdrawing a carton moves no other carton that's placed or held, and changes no other's state.
+17. No placed carton leaves the plan unless an operator withdraws it or opens the next pallet.
 
 ## Other rules
 - Where two cartons of a layer face each other, the whole gap between them is a seam. If either of them would fit in that gap, it's an empty spot, and only its two sides are seams. A seam may lie over or under an empty spot.
@@ -43,7 +45,9 @@ None.
 - At most 10,000 cartons are due in a cell or were handed out for its latest pallet. Others that it remembers don't count.
 - An alarm outlasts its pallet, and the cell's memory of its carton. A report that's repeated after its alarm was cleared raises it again.
 - Some wrong reports raise no alarm. A `reject` for a carton that went with an earlier pallet gets `unknown_carton`, and a `placed` for one that's due, was withdrawn while it was due, or is another robot's gets `not_yours`.
-- A placed carton stays in the plan, and counts as support, even after a `bad` alarm. To take it off the pallet, end the pallet.
+- A placed carton stays in the plan, and counts as support, even after a `bad` alarm, until it's withdrawn.
+- A placed carton can be withdrawn from any layer, if the cell is paused or the pallet is full or has ended. It's refused while a placed or held carton is over any part of it, even one that doesn't touch it. Planned cartons don't count.
+- The spot of a withdrawn carton stays empty while a higher layer has a carton that's placed or held.
 - Any operator may act on any cell.
 - The server takes 512 connections. A new one that takes the last place replaces one that hasn't signed in or is closing, if there is one: first any that was turned away without signing in, and then the oldest.
 - A watcher's requests are carried out even while it's behind on its plans. A client's requests wait only once 64 KB of its replies are held up, and one that reads nothing for a minute is disconnected.
