@@ -117,6 +117,25 @@ pub fn Layer.remove(edit self, id: Name) {
   @placements.retain(placement => placement.carton.id != id)
 }
 
+pub spec fn Layer.rests_on(self, id: Name) -> Bool {
+  any upper in @placements {
+    any lower in @below {
+      lower.carton.id == id and rules.contact_area(upper, lower) > 0
+    }
+  }
+}
+
+// This layer, once a carton has been taken out of it or out of the one below.
+pub fn Layer.without(self, id: Name) -> Layer {
+  proved require not @rests_on(id)
+
+  Layer {
+    ..self,
+    below: @below.filter(placement => placement.carton.id != id),
+    placements: @placements.filter(placement => placement.carton.id != id),
+  }
+}
+
 // The footprint of a carton that's in the way of this one.
 pub fn Layer.obstacle(self, footprint: Rectangle) -> Rectangle? {
   (try @placements.first_where(other => other.footprint().overlaps(footprint))).footprint()

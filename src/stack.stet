@@ -1,4 +1,4 @@
-// The layers on one pallet, each lying on the one before. Only the top layer ever changes.
+// The layers on one pallet, each lying on the one before. Only the top layer ever gains a carton.
 import ./cartons { Dimensions, Limit, Name }
 import ./geometry { Placement }
 import ./layer { Layer }
@@ -137,6 +137,14 @@ pub fn Stack.add(edit self, placements: [Placement]) -> Bool {
 pub fn Stack.remove(edit self, id: Name) {
   @top.remove(id)
   proof weight_rules.removal_crushes_nothing(@lower, old @top, @top, id)
+}
+
+// Takes a carton that carries nothing out of whichever layer it's in.
+pub fn Stack.take_out(edit self, id: Name) {
+  proved require every layer in @lower + [@top] { not layer.rests_on(id) }
+
+  @lower = @lower.map(layer => layer.without(id))
+  @top = @top.without(id)
 }
 
 pub fn Stack.begin_layer(edit self) {

@@ -59,3 +59,20 @@ test "the cartons may weigh just the limit, and none may be unweighed" {
   stack.begin_layer()
   expect stack.add([weighed(box_at("c", 0, 200), Weighing { weight, bears: 0 })]) == is_allowed
 }
+
+test "a carton that's taken out of a lower layer stops counting, as weight and as support" {
+  var stack = empty_stack(limit: 30)
+  light = Weighing { weight: 10, bears: 99 }
+  [a, b, c] = [box_at("a", 0, 0), box_at("b", 400, 0), box_at("c", 0, 200)].map(
+    placement => weighed(placement, light)
+  ) else panic("there are three")
+  expect stack.add([a, b])
+  stack.begin_layer()
+  expect stack.add([c])
+
+  stack.take_out("b")
+  expect stack.lower[0].placements == [a] and stack.top.placements == [c]
+  expect stack.allowance() == 10
+  stack.remove("c")
+  expect not stack.add([weighed(box_at("c", 400, 200), light)]) and stack.add([c])
+}
