@@ -51,6 +51,13 @@ pub fn has_overlap(placements: [Placement]) -> Bool {
   false
 }
 
+// Whether `lower` would hit one of these cartons if it were lifted straight up.
+pub fn is_covered(lower: Placement, placements: [Placement]) -> Bool {
+  it = block_of(lower)
+  shaft = Block { low: [it.low[0], it.low[1], it.high[2]], high: [it.high[0], it.high[1], 20_000] }
+  placements.map(block_of).any(other => every axis in 0..3 { common(shaft, other, axis) > 0 })
+}
+
 fn contact(upper: Block, lower: Block) -> Int {
   if lower.high[2] == upper.low[2] { common(upper, lower, 0) * common(upper, lower, 1) } else { 0 }
 }

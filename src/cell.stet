@@ -314,8 +314,9 @@ pub fn Cell.clear(edit self, id: Name, kind: AlarmKind) {
   @alarms.retain(alarm => not alarm.is_for(id, kind))
 }
 
-// Takes out a carton that's due, or one that's held by a robot that has broken down. That robot's
-// spot may be given to another, so the cell has to be stopped while someone makes sure it's empty.
+// Takes out a carton that's due, held by a robot that has broken down, or placed but damaged. A
+// spot on the pallet may be given to another, so the cell has to be stopped until someone has
+// emptied it.
 pub fn Cell.withdraw(edit self, id: Name) {
   claim succeeds
     == if (old self).handout(id) is some(was) {
@@ -329,14 +330,21 @@ pub fn Cell.withdraw(edit self, id: Name) {
 
   if edit @pallet is some(pallet) and pallet.handouts.get(id) is some(handout) {
     is_running = pallet.status is :building and not @is_paused
-    if handout.progress is :held and is_running { fail Refusal.held }
-    pallet.reject(id, handout.robot)
+    match handout.progress {
+      :held if is_running => fail Refusal.held
+      :placed if is_running => fail Refusal.placed
+      :placed => pallet.take_off(id, @due)
+      :held | :rejected => {
+        pallet.reject(id, handout.robot)
+        pallet.replan(@due)
+      }
+    }
+
     @departures.throw_out(id)
   } else {
     remove_from_conveyor(edit @due, id)
+    replan(edit @pallet, @due)
   }
-
-  replan(edit @pallet, @due)
 }
 
 // ## What robots do

@@ -218,15 +218,23 @@ fn Witness.reject(edit self, id: Name, arm: Arm) {
 }
 
 fn Witness.withdraw(edit self, id: Name) {
+  is_running = @is_building() and not @is_paused
+  out = @placements(:placed) + @placements(:held)
   expected: Refusal? = match @trips.get(id)?.progress {
-    some(:held) => if @is_building() and not @is_paused { :held } else { none }
-    some(:placed) => :placed
+    some(:held) => if is_running { :held } else { none }
+    some(:placed) => if is_running or audit.is_covered(@trips[id].placement, out) {
+      :placed
+    } else {
+      none
+    }
     some(:rejected) => none
     none => if @is_waiting(id) { none } else { :unknown_carton }
   }
 
+  before = copy @cell
   expect refusal_of(() => @cell.withdraw(id)) == expected
-  if expected is none { @throw_out(id) }
+  if expected is none { @throw_out(id) } else { expect @cell.looks_like(before) }
+  if before.pallet?.status != :building { expect @cell.pallet?.status == before.pallet?.status }
 }
 
 // A report that contradicts the plan is accepted, and stops the cell with every carton as it was.

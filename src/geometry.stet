@@ -106,3 +106,8 @@ pub fn footprint_at(size: Dimensions, turn: Turn, x: Coordinate, y: Coordinate) 
 pub fn Placement.footprint(self) -> Rectangle { footprint_at(@carton.size, @turn, @x, @y) }
 
 pub fn Placement.top(self) -> Edge { @z + @carton.size.height }
+
+// Whether this carton would be in the way of lifting the other.
+pub fn Placement.is_over(self, other: Placement) -> Bool {
+  @z >= other.top() and @footprint().overlaps(other.footprint())
+}

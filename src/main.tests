@@ -284,7 +284,7 @@ test "a broken robot's carton can be withdrawn, but not while the cell runs" wit
     expect send("ann", "pause east\nwithdraw east a\nresume east\n") == "ok\nok\nok\n"
     expect send("r2", "next\nplaced c\n") == "place c 0 0 0 0\nok\n"
     expect send("r1", "placed a\nnext\n") == "ok\nwait paused\n"
-    expect send("ann", "withdraw east c\nwithdraw east b\n") == "err placed\nerr unknown_carton\n"
+    expect send("ann", "withdraw east c\nwithdraw east b\n") == "ok\nerr unknown_carton\n"
   })
 }
 
@@ -848,5 +848,114 @@ test "crisps that were announced before the cans go on top, and the pallet still
       load = line.cut_last('=').1?.to_int() else panic("each line ends with a load")
       expect load <= if line.starts_with("placed crisps") { 10_000 } else { 100_000 }
     }
+  })
+}
+
+// ## Taking a placed carton off
+
+// Starts with four cartons announced in the east cell, of which r1 has placed the first.
+fn with_carton_placed(scenario: fn()) {
+  with_carton_held(() => {
+    expect send("r1", "placed a\n") == "ok\n"
+    scenario()
+  })
+}
+
+test "a placed carton can be withdrawn once the cell is paused, and watchers see it go"
+    with scenarios {
+  with_carton_placed(() => {
+    expect send("ann", "withdraw east a\n") == "err placed\n"
+    order("pause east")
+    expect send("bob", "watch east\n").contains("\nplaced a ")
+    order("withdraw east a")
+    expect send("bob", "") == east_plan()
+    expect east_plan() == """
+      plan east paused
+      pallet 1200 800 1500 building
+      layer 1
+      planned b 600 800 200 0 0 0 0
+      planned c 600 800 200 600 0 0 0
+      due d 600 800 200
+      done
+
+      """
+  })
+}
+
+test "withdrawing a placed carton doesn't clear its alarm" with scenarios {
+  with_carton_placed(() => {
+    expect send("r2", "reject a\n") == "ok\n"
+    order("withdraw east a")
+    expect east_plan().starts_with("plan east paused\nalarm a bad r2\npallet ")
+    expect send("ann", "resume east\nclear east a bad\nresume east\n") == "err alarm\nok\nok\n"
+    expect send("r1", "next\n") == "place b 0 0 0 0\n"
+  })
+}
+
+test "a carton that was taken off is remembered as withdrawn" with scenarios {
+  with_carton_placed(() => {
+    order("pause east")
+    order("withdraw east a")
+    plan = east_plan()
+    expect send("ann", "withdraw east a\ndue east 600 800 200 a\n") == "ok\nerr duplicate\n"
+    expect east_plan() == plan
+    expect send("r1", "placed a\n") == "ok\n"
+    expect east_plan().starts_with("plan east paused\nalarm a stray r1\npallet ")
+  })
+}
+
+test "a held carton stays where it is, and a planned one gets the freed spot" with scenarios {
+  with_carton_placed(() => {
+    expect send("r2", "next\n") == "place b 600 0 0 0\n"
+    order("pause east")
+    order("withdraw east a")
+    expect east_plan()
+      .contains("\nheld b 600 800 200 600 0 0 0 r2\nplanned c 600 800 200 0 0 0 0\n")
+  })
+}
+
+test "a carton can be taken off a pallet that has ended, until the next is opened" with scenarios {
+  with_carton_placed(() => {
+    order("end east")
+    order("withdraw east a")
+    expect east_plan().starts_with("plan east running\npallet 1200 800 1500 ended\ndue b ")
+    expect not east_plan().contains(" a ")
+    order("open east 1200 800 1500")
+    expect send("ann", "withdraw east a\n") == "err unknown_carton\n"
+    expect send("r2", "placed a\n") == "ok\n"
+    expect east_plan().starts_with("plan east paused\nalarm a stray r2\npallet ")
+  })
+}
+
+test "a full pallet stays full when a carton is taken off, and weighs less" with scenarios {
+  with_server(() => {
+    order("due east 600 800 200 weight=10000 bears=90000 a b c")
+    order("open east 1200 800 1600 limit=20000")
+    expect place_all() == 2 and east_plan().contains(" full weight=20000 ")
+    order("withdraw east b")
+    expect east_plan() == """
+      plan east running
+      pallet 1200 800 1600 full weight=10000 limit=20000
+      layer 1
+      placed a 600 800 200 0 0 0 0 r1 weight=10000 bears=90000 load=0
+      due c 600 800 200 weight=10000 bears=90000
+      done
+
+      """
+    expect send("r1", "next\n") == "wait no_pallet\n"
+  })
+}
+
+test "a carton that's taken off stops loading the one below, and its empty layer goes"
+    with scenarios {
+  with_server(() => {
+    order("open east 1200 800 1600")
+    stack_carton("{slab} weight=1000 bears=5000", "x")
+    stack_carton("{slab} weight=3000 bears=0", "y")
+    order("pause east")
+    expect send("ann", "withdraw east x\n") == "err placed\n"
+    order("withdraw east y")
+    expect east_plan()
+      .ends_with("\nlayer 1\nplaced x {slab} 0 0 0 0 r1 weight=1000 bears=5000 load=0\ndone\n")
   })
 }

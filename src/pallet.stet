@@ -7,7 +7,7 @@ import ./refusal { Refusal }
 import ./rules { Rules }
 import ./stack { Stack }
 
-pub type Progress = held | placed | rejected
+pub type Progress = held | placed | rejected  // A carton that's withdrawn counts as rejected.
 pub data Handout { placement: Placement, robot: Name, progress: Progress = :held }
 
 pub type Status = building | full | ended
@@ -185,6 +185,25 @@ pub fn Pallet.reject(edit self, id: Name, robot: Name) {
   @stack.remove(id)
 }
 
+// Takes a placed carton out of the stack and replans, unless one that's placed or held is over it.
+pub fn Pallet.take_off(edit self, id: Name, due: [Carton]) {
+  proved require @handouts.get(id)?.progress == :placed
+  proved require have_distinct_ids(due) and @has_handed_out_none_of(due)
+
+  placement = @handouts[id].placement
+  if @handouts.any((_, it) => it.progress is not :rejected and it.placement.is_over(placement)) {
+    fail Refusal.placed
+  }
+
+  // The planner tries the freed spot first, since the layer was laid out around it.
+  earlier_plan = [placement] + @planned()
+  @clear_plan()
+  @handouts[id].progress = :rejected
+  @stack.take_out(id)
+  @stack.drop_empty_layer()
+  if @status is :building { @plan_afresh(due, earlier_plan) }
+}
+
 // Gives up the planned cartons. Those that robots hold are still placed or rejected.
 pub fn Pallet.end(edit self) {
   claim @status is not :building
@@ -204,6 +223,14 @@ pub fn Pallet.replan(edit self, due: [Carton]) {
 
   earlier_plan = @planned()
   @clear_plan()
+  @plan_afresh(due, earlier_plan)
+}
+
+fn Pallet.plan_afresh(edit self, due: [Carton], earlier_plan: [Placement]) {
+  proved require @status is :building and @plans_only([])
+  proved require have_distinct_ids(due) and @has_handed_out_none_of(due)
+  claim @plans_only(due)
+
   @plan_top_layer(due, earlier_plan)
   if @is_layer_under_way() or @stack.top.placements.is_empty() { return }
 

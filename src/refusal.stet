@@ -4,7 +4,7 @@ pub type Refusal =
   | too_many        // The cell has as many cartons as it may.
   | not_yours       // That carton wasn't handed to this robot.
   | in_use          // The cell's last pallet isn't finished.
-  | placed          // That carton is already on the pallet.
+  | placed          // That carton is on the pallet, and the cell is running or another is over it.
   | unknown_carton  // No such carton is due, or was handed out for the latest pallet.
   | held            // A robot holds that carton, and the cell is running.
   | no_pallet       // No pallet has been opened in the cell.
