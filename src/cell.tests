@@ -389,6 +389,44 @@ test "that also holds for reports on cartons that are held, placed or thrown out
   }))
 }
 
+// Nor do they often withdraw a placed carton, so here one is taken from any layer in each round.
+test "that also holds when placed cartons are taken off" (
+  is_weighed: Bool,
+  rounds: [(Kind, Label, Action, u8, u8); 10],
+) {
+  steps = rounds.flat_map(((kind, label, action, recent, any_one)) => {
+    round: List<Action> = [
+      :open(none),
+      if is_weighed { :supply_weighed(kind, label) } else { :supply(kind) },
+      :place_several(:right),
+      :ask(:left),
+      :pause(true),
+      action,
+      :withdraw(:gone(recent % 4)),
+      :withdraw(:gone(any_one)),
+      :put_down(:left),
+      :clear_all,
+      :pause(false),
+    ]
+    round
+  })
+
+  check_run(usual_rules, Dimensions { ..euro_pallet, height: 1000 }, steps)
+}
+
+test "a pallet can be taken apart in any order that its cartons allow" (
+  has_ended: Bool,
+  kinds: [Kind; 4],
+  picks: [u8; 12],
+) {
+  var steps = kinds[..].map(kind => Action.supply(kind))
+  steps.extend(List<Action>.filled(4, :place_several(:right)))
+  steps.extend([Action.ask(:left), if has_ended { :end } else { :pause(true) }])
+  steps.extend(picks.map(pick => Action.withdraw(:gone(pick))))
+  steps.extend(List.filled_by(17, index => Action.withdraw(:gone(u8(index)))))
+  check_run(usual_rules, euro_pallet, steps)
+}
+
 test "a cell knows up to 10,000 cartons" {
   size = Dimensions { length: 1, width: 1, height: 1 }
   var cell = Cell.new(usual_rules)

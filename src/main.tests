@@ -959,3 +959,78 @@ test "a carton that's taken off stops loading the one below, and its empty layer
       .ends_with("\nlayer 1\nplaced x {slab} 0 0 0 0 r1 weight=1000 bears=5000 load=0\ndone\n")
   })
 }
+
+test "a carton can't be withdrawn from under one that's held or placed, but planned ones make way"
+    with scenarios {
+  (requests, answer) =
+    each(("", "ok\n"), ("next\n", "err placed\n"), ("next\nplaced c\n", "err placed\n"))
+  with_carton_placed(() => {
+    expect send("r1", "next\nplaced b\n") == "place b 600 0 0 0\nok\n"
+    expect east_plan().contains("\nplanned c 600 800 200 31 0 200 0\n")
+    _ = send("r1", requests)
+    order("pause east")
+    plan = east_plan()
+
+    // Only 31 mm of c is over b, so it would still have its share of support.
+    expect send("ann", "withdraw east b\n") == answer
+    if answer == "ok\n" {
+      expect east_plan().contains("\nplanned c 600 800 200 600 0 0 0\n")
+    } else {
+      expect east_plan() == plan
+    }
+  })
+}
+
+test "a carton in a lower layer can be withdrawn, and its spot waits for the layer above to go"
+    with scenarios {
+  with_server(() => {
+    order("open east 1200 800 1600")
+    for id in ["a", "b"] { stack_carton("600 800 200", id) }
+    stack_carton("500 800 200", "c")
+    order("pause east")
+    order("withdraw east b")
+    order("due east 600 800 200 d")
+    expect east_plan() == """
+      plan east paused
+      pallet 1200 800 1600 building
+      layer 1
+      placed a 600 800 200 0 0 0 0 r1
+      layer 2
+      placed c 500 800 200 0 0 200 0 r1
+      layer 3
+      planned d 600 800 200 0 0 400 0
+      done
+
+      """
+
+    order("withdraw east c")
+    expect east_plan().ends_with(" r1\nplanned d 600 800 200 600 0 0 0\ndone\n")
+  })
+}
+
+test "a short carton can't be lifted out from under one that doesn't touch it" with scenarios {
+  with_server(() => {
+    order("open east 1200 800 1600")
+    stack_carton("1000 800 200", "tall")
+    stack_carton("200 800 100", "short")
+    stack_carton(slab, "lid")
+    order("end east")
+    expect east_plan().contains("\nplaced short 200 800 100 1000 0 0 0 r1\nlayer 2\n")
+    expect send("ann", "withdraw east short\nwithdraw east lid\nwithdraw east short\n")
+      == "err placed\nok\nok\n"
+  })
+}
+
+test "however a withdrawal races with a robot that would build on that carton, only one wins"
+    with scenarios {
+  with_server(() => {
+    order("open east 1200 800 1600")
+    stack_carton(slab, "a")
+    order("due east {slab} b")
+    requests = [("r1", "next\n"), ("ann", "pause east\nwithdraw east a\nresume east\n")]
+    replies = simulate(only: [], () => tasks.map(requests, ((name, text)) => send(name, text)))
+    is_built_on = replies[0] == "place b 0 0 200 0\n"
+    expect replies[1] == if is_built_on { "ok\nerr placed\nok\n" } else { "ok\nok\nok\n" }
+    expect send("r1", "next\n") == "place b 0 0 {if is_built_on { 200 } else { 0 }} 0\n"
+  })
+}

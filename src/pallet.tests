@@ -70,6 +70,26 @@ test "the next layer waits for the last carton of this one" {
   expect bench.hand_out("r1")?.z == 200 and bench.pallet.held_by("r2") is none
 }
 
+test "a carton of the same size gets the spot of one that's taken off, and the pallet still fills" {
+  count = each(1..=12)
+  var bench = Bench {}, untouched = Bench {}, placed = List<Placement>()
+  bench.supply(30, length: 500)
+  untouched.supply(30, length: 500)
+  for _ in 0..count {
+    placement = bench.hand_out("r1") else panic("the pallet takes 12 cartons")
+    bench.pallet.confirm(placement.carton.id, "r1")
+    if not bench.pallet.is_layer_under_way() { bench.pallet.replan(bench.due) }
+    placed.push(placement)
+  }
+
+  damaged = placed.pop() else panic("one was placed")
+  bench.pallet.take_off(damaged.carton.id, bench.due)
+  rest = bench.build()
+  expect rest.any(it => it.z == damaged.z and it.footprint() == damaged.footprint())
+  expect placed.size + rest.size == untouched.build().size
+  expect audit.fault(placed + rest, space, usual_rules) == ""
+}
+
 test "a rejection anywhere in the second layer keeps the interlock, and moves nothing" {
   before_rejection = each(8..14)
   var bench = Bench {}, placed = List<Placement>()
