@@ -331,10 +331,11 @@ pub fn Cell.withdraw(edit self, id: Name) {
   if edit @pallet is some(pallet) and pallet.handouts.get(id) is some(handout) {
     is_running = pallet.status is :building and not @is_paused
     match handout.progress {
+      :rejected => return  // Another replan could move the planned cartons.
       :held if is_running => fail Refusal.held
       :placed if is_running => fail Refusal.placed
       :placed => pallet.take_off(id, @due)
-      :held | :rejected => {
+      :held => {
         pallet.reject(id, handout.robot)
         pallet.replan(@due)
       }

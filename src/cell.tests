@@ -233,7 +233,12 @@ fn Witness.withdraw(edit self, id: Name) {
 
   before = copy @cell
   expect refusal_of(() => @cell.withdraw(id)) == expected
-  if expected is none { @throw_out(id) } else { expect @cell.looks_like(before) }
+  if expected is none and @trips.get(id)?.progress != :rejected {
+    @throw_out(id)
+  } else {
+    expect @cell.looks_like(before)
+  }
+
   if before.pallet?.status != :building { expect @cell.pallet?.status == before.pallet?.status }
 }
 

@@ -1034,3 +1034,22 @@ test "however a withdrawal races with a robot that would build on that carton, o
     expect send("r1", "next\n") == "place b 0 0 {if is_built_on { 200 } else { 0 }} 0\n"
   })
 }
+
+// With these cartons, a second replan would choose another layout.
+test "a repeated withdrawal doesn't move the planned cartons" with scenarios {
+  with_server(() => {
+    order("due east 600 400 200 a0 a1 a2 a3 a4 a5")
+    order("due east 300 200 200 b0 b1 b2 b3 b4 b5")
+    order("open east 1200 800 1600")
+    for _ in 0..2 {
+      ["place", id, ..] = send("r1", "next\n").words().list() else panic("there's a plan")
+      expect send("r1", "placed {id}\n") == "ok\n"
+    }
+
+    order("pause east")
+    order("withdraw east a0")
+    plan = east_plan()
+    order("withdraw east a0")
+    expect east_plan() == plan
+  })
+}
