@@ -79,6 +79,17 @@ fn placed_in_plan(edit console: Client) -> List<Text> {
   placed
 }
 
+// Takes every carton off the full pallet, from the top down.
+fn take_apart(edit console: Client) {
+  placed = placed_in_plan(edit console)
+  if console.ask("withdraw east {placed[0]}") != "err placed" {
+    panic("a carton was taken from under the load")
+  }
+
+  for id in reverse placed { console.order("withdraw east {id}") }
+  if not placed_in_plan(edit console).is_empty() { panic("a withdrawn carton is in the plan") }
+}
+
 fn grams(word: Str) -> Int {
   word.cut('=').1?.to_int() else panic("{word} isn't a weight")
 }
@@ -188,6 +199,7 @@ fn main() {
     panic("the plan isn't what was built")
   }
 
+  take_apart(edit console)
   compare_weighed_with_unweighed(edit console, port)
   compare_old_cell_with_new(edit console, port)
   if exec.stop(server, :term, 10s) is not :exited(0) { panic("the server didn't stop cleanly") }
