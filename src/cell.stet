@@ -95,6 +95,11 @@ pub type Cell {
     }
   }
 
+  // A placed carton stays just where it is, until it's withdrawn or the next pallet is opened.
+  claim every method except [open_pallet, withdraw] {
+    keeps_placed_cartons(old self, self, but: none)
+  }
+
   // A pause lasts until it's lifted, and nothing is handed out meanwhile.
   claim every method except [set_paused] {
     @is_paused == (old @is_paused or not @alarms.is_empty())
@@ -173,6 +178,18 @@ spec fn hands_out_nothing(before: Cell, after: Cell) -> Bool {
 
 pub spec fn has_same_handouts(before: Cell, after: Cell, but: Name?) -> Bool {
   every id: Name { id == but or after.handout(id) == before.handout(id) }
+}
+
+pub spec fn Cell.has_stacked(self, placement: Placement) -> Bool {
+  @pallet is some(pallet) and pallet.stack.has(placement)
+}
+
+pub spec fn keeps_placed_cartons(before: Cell, after: Cell, but: Name?) -> Bool {
+  every id: Name {
+    if id != but and before.handout(id) is some(was) and was.progress is :placed {
+      after.handout(id) == was and after.has_stacked(was.placement)
+    }
+  }
 }
 
 // That carton is no longer due, held or placed, and every other is as it was.
@@ -320,13 +337,33 @@ pub fn Cell.clear(edit self, id: Name, kind: AlarmKind) {
 pub fn Cell.withdraw(edit self, id: Name) {
   claim succeeds
     == if (old self).handout(id) is some(was) {
-      was.progress is :rejected
-        or (was.progress is :held and (@is_paused or (old @pallet)?.status != :building))
+      is_stopped = @is_paused or (old @pallet)?.status != :building
+      match was.progress {
+        :held => is_stopped
+        :placed => is_stopped and (old @pallet)?.covers(was.placement) == false
+        :rejected => true
+      }
     } else {
       any carton in old @due { carton.id == id }
     }
 
   claim if succeeds { has_thrown_out(old self, self, id) }
+  claim keeps_placed_cartons(old self, self, but: id)
+  claim if (old self).is_thrown_out(id) { identical(self, old self) }
+
+  // A carton that was handed out leaves the stack, so its weight stops counting.
+  claim if succeeds and (old self).handout(id) is not none {
+    every placement: Placement { placement.carton.id != id or not @has_stacked(placement) }
+  }
+
+  // Nobody is told to pull a carton out from under one that rests on it, or is about to.
+  claim if succeeds and (old self).handout(id) is some(was) and was.progress is :placed {
+    every other: Name {
+      if (old self).handout(other) is some(it) and it.progress is not :rejected {
+        rules.contact_area(it.placement, was.placement) == 0
+      }
+    }
+  }
 
   if edit @pallet is some(pallet) and pallet.handouts.get(id) is some(handout) {
     is_running = pallet.status is :building and not @is_paused

@@ -3,6 +3,7 @@
 must not panic
 
 import ./cartons { Carton, Dimensions, max_length }
+import ./rules
 
 pub type Coordinate = Int where 0 <= it <= max_length
 type Edge = Int where 0 <= it <= 2 * max_length
@@ -109,5 +110,7 @@ pub fn Placement.top(self) -> Edge { @z + @carton.size.height }
 
 // Whether this carton would be in the way of lifting the other.
 pub fn Placement.is_over(self, other: Placement) -> Bool {
+  claim result == rules.is_above(self, other)
+
   @z >= other.top() and @footprint().overlaps(other.footprint())
 }

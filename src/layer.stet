@@ -125,9 +125,28 @@ pub spec fn Layer.rests_on(self, id: Name) -> Bool {
   }
 }
 
+pub proof fn keeps_its_support(layer: Layer, upper: Placement, id: Name) {
+  require layer.placements.has(upper), not layer.rests_on(id)
+  claim layer.below.filter(it => it.carton.id != id).sum(it => rules.contact_area(upper, it))
+    == layer.below.sum(it => rules.contact_area(upper, it))
+
+  filter_sum(layer.below, it => it.carton.id != id, it => rules.contact_area(upper, it))
+}
+
 // This layer, once a carton has been taken out of it or out of the one below.
 pub fn Layer.without(self, id: Name) -> Layer {
   proved require not @rests_on(id)
+  claim result.space == @space and result.rules == @rules and result.floor == @floor
+  claim result.below == @below.filter(it => it.carton.id != id)
+  claim result.placements == @placements.filter(it => it.carton.id != id)
+  claim total_weight(result.placements) <= total_weight(@placements)
+
+  prove every upper in @placements {
+    @floor == 0
+      or is_supported(upper, @below.filter(it => it.carton.id != id), @rules.support_percent)
+  } by {
+    keeps_its_support(self, upper, id)
+  }
 
   Layer {
     ..self,

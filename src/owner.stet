@@ -5,7 +5,7 @@ import ./alarms { Alarm }
 import ./cartons { Name }
 import ./cell {
   Cell, has_cleared, has_raised, has_same_cartons, has_same_departures, has_same_handouts,
-  has_thrown_out, records_departure, records_thrown_out,
+  has_thrown_out, keeps_placed_cartons, records_departure, records_thrown_out,
 }
 import ./pallet { Progress }
 import ./protocol { Command, Request }
@@ -159,7 +159,13 @@ spec fn is_carried_out(before: Cell, after: Cell, command: Command) -> Bool {
     else => records_departure(before, after) and records_thrown_out(before, after, newly: none)
   }
 
-  keeps_settings and remembers and after.is_paused == is_paused and match command {
+  keeps_placed = match command {
+    :open(_, _) => true
+    :withdraw(id) => keeps_placed_cartons(before, after, but: id)
+    else => keeps_placed_cartons(before, after, but: none)
+  }
+
+  keeps_settings and remembers and keeps_placed and after.is_paused == is_paused and match command {
     :next(robot) => (every carton in before.due {
       after.due.has(carton) == (after.handout(carton.id) is none)
     })

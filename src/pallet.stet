@@ -51,10 +51,14 @@ pub type Pallet {
   }
 
   // Planning and ending leave the handouts alone.
-  claim every method except [hand_out, confirm, reject] { identical(@handouts, old @handouts) }
+  claim every method except [hand_out, confirm, reject, take_off, unstack] {
+    identical(@handouts, old @handouts)
+  }
 
-  // A handout is never forgotten, moved or passed to another robot, and its outcome is final.
+  // A handout is never forgotten, moved or passed to another robot, and its outcome is final unless
+  // a placed carton is taken off.
   claim every method { keeps_handouts(old @handouts, @handouts) }
+  claim every method except [take_off, unstack] { keeps_placed(old @handouts, @handouts) }
 
   // The pallet is always judged by the size, the rules and the limit that it was opened with.
   claim every method {
@@ -75,8 +79,12 @@ pub spec fn keeps_handouts(before: Map<Name, Handout>, after: Map<Name, Handout>
     after.get(id) is some(now)
       and now.placement == was.placement
       and now.robot == was.robot
-      and (was.progress is :held or now.progress == was.progress)
+      and (was.progress is :held or now.progress == was.progress or now.progress is :rejected)
   }
+}
+
+pub spec fn keeps_placed(before: Map<Name, Handout>, after: Map<Name, Handout>) -> Bool {
+  every id, was in before { was.progress is not :placed or after.get(id) == was }
 }
 
 // No robot is sent to where another carton is, or is about to be.
@@ -98,6 +106,13 @@ pub spec fn Pallet.plans_only(self, due: [Carton]) -> Bool {
 
 pub spec fn Pallet.has_handed_out_none_of(self, due: [Carton]) -> Bool {
   every carton in due { not @handouts.has(carton.id) }
+}
+
+// Some carton that's placed or held is above this one.
+pub spec fn Pallet.covers(self, placement: Placement) -> Bool {
+  any _, handout in @handouts {
+    handout.progress is not :rejected and rules.is_above(handout.placement, placement)
+  }
 }
 
 fn is_placed(handouts: Map<Name, Handout>, placement: Placement) -> Bool {
@@ -189,6 +204,15 @@ pub fn Pallet.reject(edit self, id: Name, robot: Name) {
 pub fn Pallet.take_off(edit self, id: Name, due: [Carton]) {
   proved require @handouts.get(id)?.progress == :placed
   proved require have_distinct_ids(due) and @has_handed_out_none_of(due)
+  claim succeeds == not (old self).covers((old @handouts)[id].placement)
+  claim if fails { identical(self, old self) }
+  claim if succeeds {
+    @handouts.get(id)?.progress == :rejected and @plans_only(due)
+  }
+
+  claim every other: Name {
+    other == id or @handouts.get(other) == (old @handouts).get(other)
+  }
 
   placement = @handouts[id].placement
   if @handouts.any((_, it) => it.progress is not :rejected and it.placement.is_over(placement)) {
@@ -198,10 +222,44 @@ pub fn Pallet.take_off(edit self, id: Name, due: [Carton]) {
   // The planner tries the freed spot first, since the layer was laid out around it.
   earlier_plan = [placement] + @planned()
   @clear_plan()
+  @unstack(id)
+  @clear_plan()  // The carton's layer may now be empty.
+  if @status is :building { @plan_afresh(due, earlier_plan) }
+}
+
+fn Pallet.unstack(edit self, id: Name) {
+  proved require @handouts.get(id)?.progress == :placed
+  proved require @plans_only([]) and not @covers(@handouts[id].placement)
+  claim @handouts.get(id)?.progress == :rejected and @plans_only([]) and @status == old @status
+  claim every other: Name {
+    other == id or @handouts.get(other) == (old @handouts).get(other)
+  }
+
+  prove every it: Placement {
+    if @stack.has(it) {
+      @handouts.get(it.carton.id) is some(handout)
+        and handout.placement == it
+        and handout.progress is not :rejected
+    }
+  }
+
+  prove every it: Placement {
+    if @stack.has(it) { not rules.is_above(it, @handouts[id].placement) }
+  }
+
+  prove every it: Placement {
+    if @stack.has(it) { rules.contact_area(it, @handouts[id].placement) == 0 }
+  }
+
   @handouts[id].progress = :rejected
   @stack.take_out(id)
-  @stack.drop_empty_layer()
-  if @status is :building { @plan_afresh(due, earlier_plan) }
+  prove every layer in @stack.lower {
+    every it in layer.placements {
+      @stack.is_buried(it)
+        and is_placed(@handouts, it)
+        and @handouts.get(it.carton.id)?.placement == it
+    }
+  }
 }
 
 // Gives up the planned cartons. Those that robots hold are still placed or rejected.

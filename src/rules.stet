@@ -38,6 +38,11 @@ pub spec fn overlap(a: Placement, b: Placement) -> Bool {
   not (are_apart(a, b, :x) or are_apart(a, b, :y) or top(a) <= b.z or top(b) <= a.z)
 }
 
+// Some part of `upper` is straight above `lower`, whether or not they touch.
+pub spec fn is_above(upper: Placement, lower: Placement) -> Bool {
+  top(lower) <= upper.z and not are_apart(upper, lower, :x) and not are_apart(upper, lower, :y)
+}
+
 spec fn common_length(a: Placement, b: Placement, axis: Axis) -> Int {
   max(min(end(a, axis), end(b, axis)) - max(start(a, axis), start(b, axis)), 0)
 }

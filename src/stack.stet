@@ -141,10 +141,37 @@ pub fn Stack.remove(edit self, id: Name) {
 
 // Takes a carton that carries nothing out of whichever layer it's in.
 pub fn Stack.take_out(edit self, id: Name) {
-  proved require every layer in @lower + [@top] { not layer.rests_on(id) }
+  proved require every upper: Placement, lower: Placement {
+    not (@has(upper) and @has(lower) and lower.carton.id == id)
+      or rules.contact_area(upper, lower) == 0
+  }
 
+  claim @top.placements == (old @top.placements).filter(it => it.carton.id != id)
+  claim every it: Placement {
+    @is_buried(it) == ((old self).is_buried(it) and it.carton.id != id)
+  }
+
+  claim @top.space == old @top.space and @top.rules == old @top.rules and @limit == old @limit
+
+  prove every level in 0..@lower.size { not @lower[level].rests_on(id) }
+  prove not @top.rests_on(id)
   @lower = @lower.map(layer => layer.without(id))
   @top = @top.without(id)
+  prove every level in 0..@lower.size {
+    @lower[level].placements == (old @lower)[level].placements.filter(it => it.carton.id != id)
+  }
+
+  prove every it: Placement {
+    @is_buried(it) == ((old self).is_buried(it) and it.carton.id != id)
+  }
+
+  prove if @limit is not none { weight_rules.are_weighed(@top.placements) }
+  prove if @limit is not none {
+    every layer in @lower { weight_rules.are_weighed(layer.placements) }
+  }
+
+  proof weight_rules.lighter_layers_weigh_less(old @lower, @lower)
+  proof weight_rules.taking_out_crushes_nothing(old @lower + [old @top], @lower + [@top], id)
 }
 
 pub fn Stack.begin_layer(edit self) {

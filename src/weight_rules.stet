@@ -138,3 +138,71 @@ proof fn removal_adds_no_load(
       == after.placements.sum(upper => passed_on(before, upper, 0, lower))
   }
 }
+
+// A carton that carries nothing has been taken out of these layers.
+pub spec fn are_without(after: [Layer], before: [Layer], id: Name) -> Bool {
+  after.size == before.size and every level in 0..before.size {
+    not before[level].rests_on(id)
+      and after[level].below == before[level].below.filter(it => it.carton.id != id)
+      and after[level].placements == before[level].placements.filter(it => it.carton.id != id)
+  }
+}
+
+pub proof fn taking_out_crushes_nothing(before: [Layer], after: [Layer], id: Name) {
+  require are_without(after, before, id), crushes_nothing(before)
+  claim crushes_nothing(after)
+
+  prove every level in 0..after.size {
+    every it in after[level].placements { load(after, level, it) <= load(before, level, it) }
+  } by {
+    taking_out_adds_no_load(before, after, id, level, it)
+  }
+}
+
+proof fn taking_out_adds_no_load(
+  before: [Layer],
+  after: [Layer],
+  id: Name,
+  level: Int,
+  lower: Placement,
+) {
+  require are_without(after, before, id), 0 <= level < before.size
+  decreases before.size - level
+  claim load(after, level, lower) <= load(before, level, lower)
+
+  if level + 1 < before.size {
+    (was, now) = (before[level + 1], after[level + 1])
+    prove every upper in now.placements {
+      passed_on(now, upper, load(after, level + 1, upper), lower)
+        <= passed_on(was, upper, load(before, level + 1, upper), lower)
+    } by {
+      taking_out_adds_no_load(before, after, id, level + 1, upper)
+      layer.keeps_its_support(was, upper, id)
+    }
+
+    sum_le(
+      now.placements,
+      upper => passed_on(now, upper, load(after, level + 1, upper), lower),
+      upper => passed_on(was, upper, load(before, level + 1, upper), lower),
+    )
+    filter_sum(
+      was.placements,
+      it => it.carton.id != id,
+      upper => passed_on(was, upper, load(before, level + 1, upper), lower),
+    )
+  }
+}
+
+pub proof fn lighter_layers_weigh_less(before: [Layer], after: [Layer]) {
+  require after.size == before.size
+  require every level in 0..before.size {
+    total_weight(after[level].placements) <= total_weight(before[level].placements)
+  }
+
+  claim after.sum(it => total_weight(it.placements))
+    <= before.sum(it => total_weight(it.placements))
+
+  if not before.is_empty() {
+    lighter_layers_weigh_less(before[..before.size - 1], after[..after.size - 1])
+  }
+}
