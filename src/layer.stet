@@ -129,8 +129,6 @@ pub proof fn keeps_its_support(layer: Layer, upper: Placement, id: Name) {
   require layer.placements.has(upper), not layer.rests_on(id)
   claim layer.below.filter(it => it.carton.id != id).sum(it => rules.contact_area(upper, it))
     == layer.below.sum(it => rules.contact_area(upper, it))
-
-  filter_sum(layer.below, it => it.carton.id != id, it => rules.contact_area(upper, it))
 }
 
 // This layer, once a carton has been taken out of it or out of the one below.

@@ -244,10 +244,6 @@ fn Pallet.unstack(edit self, id: Name) {
   }
 
   prove every it: Placement {
-    if @stack.has(it) { not rules.is_above(it, @handouts[id].placement) }
-  }
-
-  prove every it: Placement {
     if @stack.has(it) { rules.contact_area(it, @handouts[id].placement) == 0 }
   }
 

@@ -58,9 +58,6 @@ pub proof fn contact_adds_load(layers: [Layer], level: Int, upper: Placement, lo
   require 0 <= level < layers.size - 1, weight(upper) > 0, contact_area(upper, lower) > 0
   require layers[level + 1].placements.has(upper), layers[level + 1].below.has(lower)
   claim load(layers, level, lower) > 0
-
-  above = layers[level + 1]
-  prove passed_on(above, upper, load(layers, level + 1, upper), lower) > 0
 }
 
 // ## Changes that can't crush anything
