@@ -1,6 +1,6 @@
 # Robot cell placement server
 
-A TCP server that tells stacking robots which carton to take, where to put it and which way round. It plans a pallet one layer at a time, with each layer's seams offset from those below, and with no more weight on a carton than it bears. When a camera rejects a carton, it replans the rest of the layer with the cartons that are still due. A report that contradicts the plan stops the cell with an alarm. Operators announce cartons, open pallets, watch their plans, pause cells, clear alarms and end pallets early.
+A TCP server that tells stacking robots which carton to take, where to put it and which way round. It plans a pallet one layer at a time, with each layer's seams offset from those below, and with no more weight on a carton than it bears. When a camera rejects a carton, it replans the rest of the layer with the cartons that are still due. A report that contradicts the plan stops the cell with an alarm. Operators announce cartons, open pallets, watch their plans, pause cells, clear alarms, take damaged cartons off and end pallets early.
 
 ## Running it
 
@@ -68,7 +68,7 @@ A robot holds one placement at a time, and `next` repeats it until the robot rep
 | `pause CELL`, `resume CELL` | Stop and start handing out placements. A robot that's already moving may still finish and report |
 | `clear CELL CARTON KIND` | Remove one alarm, after looking into it |
 | `end CELL` | End the pallet early. Its planned cartons stay due |
-| `withdraw CELL CARTON` | Take out a carton that's due. If the cell is paused or the pallet has ended, it may also be one that a broken robot holds. First make sure that it isn't on the pallet and never will be, since its spot is given to another |
+| `withdraw CELL CARTON` | Take out a carton that's due. If the cell is paused, or the pallet is full or has ended, it may also be one that's placed (see below), or one that a broken robot holds. First make sure that a held one isn't on the pallet and never will be, since its spot is given to another |
 
 After a lost reply, a console should look at the plan before it repeats a request. A late `end` could end the next pallet, and a late `due` could bring back a carton that was withdrawn while it was due. Other cartons that have gone get `duplicate`, since a cell remembers the last 10,000 that were handed out or rejected, and all that were handed out for its latest pallet.
 
@@ -87,6 +87,16 @@ A weighed carton's line ends with `weight=W bears=B`, and then with `load=N` if 
 
 src/refusal.stet explains the reasons for refusing a request. Two more are `unknown_cell`, and `internal`, which means a bug that's in the log. The server closes the connection after `bad_request`, `bad_token`, `too_long`, `timed_out`, `shutting_down`, and `replaced`, which means that the same robot has signed in on another.
 
+### Taking a carton off
+
+To take a damaged carton off the latest pallet, send `withdraw`, and **lift it off only once the reply is `ok`**. Do that before you resume, and mind any robot that still holds a carton, since it may be moving. The reply is `err placed`, and nothing changes, in two cases:
+- The cell is running and its pallet is still being built. Pause it first.
+- A placed or held carton is over some part of this one, in any higher layer, even if they don't touch. Withdraw those first, from the top down, or end the pallet. Withdrawn cartons can't be announced again. Cartons that are only planned are never in the way.
+
+The carton leaves the plan at once, and its weight stops counting. It's then like any carton that was withdrawn from a robot's hands: withdrawing it again gets `ok` and changes nothing, announcing it gets `err duplicate`, and a `placed` report raises a `stray` alarm. Any alarm or pause stays, and so does a pallet's being full or ended.
+
+On a pallet that's being built, the cartons that no robot has been handed are replanned, and one may get the freed spot. The spot stays empty while a higher layer has a placed or held carton. If the cartons that are due then fit neither in the layer nor on it, the pallet is full for good, so announce any replacement before you withdraw.
+
 ### Weights
 
 A carton's *load* is what it carries. Each carton above the deck passes on its weight plus its load to those that it rests on. They share it by their areas of contact, and each share is rounded up to a whole gram. A load may equal B, and a pallet's total may equal G. Placed, held and planned cartons all count.
@@ -102,7 +112,7 @@ A report that contradicts the plan gets `ok`, and raises an alarm that names the
 | KIND | The report | The carton |
 |-|-|-|
 | `stray` | `placed`, from any of the cell's robots, for a carton that the cell remembers as rejected or withdrawn, even for an earlier pallet | Stays out of the plan, so take it off the pallet before you resume |
-| `bad` | `reject`, for a carton that another robot holds, or that any robot has placed on the latest pallet | Stays held or placed. One that's held counts as good once you clear the alarm and resume, unless you withdraw it |
+| `bad` | `reject`, for a carton that another robot holds, or that any robot has placed on the latest pallet | Stays held or placed. It counts as good once you clear the alarm and resume, unless you withdraw it |
 
 An alarm pauses its cell at once, and other requests work as in any pause. While it stands, another of the same kind for that carton adds nothing, and `resume` gets `err alarm`. Only `clear` removes it, and the cell then stays paused until `resume`.
 
@@ -123,6 +133,9 @@ These hold for each cell as the server records it, whatever the planner proposes
 - A cell remembers just the last 10,000 cartons to be handed out or rejected on its conveyor, and all that were handed out for its latest pallet. None of those is ever due. One that's withdrawn while it's due is forgotten at once.
 - Only a carton that's due is planned or handed out, with the size and weights that were announced. One that was placed, rejected or withdrawn never goes to a robot again, even for a later pallet, unless its barcode is forgotten and then announced again.
 - A placement that's been handed to one robot is never handed to another for that pallet. No replan moves a carton that's held or placed. Rejecting or withdrawing a held carton takes it out of the stack, and its spot may go to another carton.
+- A placed carton stays in the stack, just where it was put, until an operator withdraws it or opens the next pallet.
+- A cell accepts the withdrawal of a placed carton just if it's paused or its pallet is full or has ended, and no placed or held carton is over that one. The carton then leaves the stack, which still keeps all the rules above, and is remembered as withdrawn.
+- A withdrawal moves no other carton that's placed or held, and changes no other's state. It clears no alarm and lifts no pause, a pallet that's full or has ended stays so, and repeating it changes nothing.
 
 **Robots**
 - A robot holds at most one placement, and only its own report marks that carton as placed.
@@ -142,7 +155,7 @@ These hold for each cell as the server records it, whatever the planner proposes
 **Checked at run time.** The planner isn't proved. Each position that it proposes is checked against the rules on stacking and weight, and it's that check that's proved. If one failed it, the request would get `err internal`.
 
 **Only tested**
-- That a rejection or an announcement leads to a new plan.
+- That a rejection, a withdrawal or an announcement leads to a new plan, and that a freed spot is used again.
 - That the planner finds places for cartons, hands out the oldest first, puts the strong ones low and fills a pallet well, and when it calls one full.
 - Signing in: that a token gives the right identity, and that no reply or log line gives one away.
 - That a request which a cell accepts is accepted over the network too, and which reason a refusal gives.
@@ -152,4 +165,4 @@ These hold for each cell as the server records it, whatever the planner proposes
 - That a pallet of weighed cartons is planned about as quickly as one of unweighed ones.
 - That a request which panics gets `err internal`, and the server carries on.
 
-Generated runs compare a cell with a plain model, under any rules and on pallets of 200 to 1,400 mm, with and without weights and limits. Simulated robots reject cartons over a failing network, while a separate audit checks at every step what they're told and what a console is shown.
+Generated runs compare a cell with a plain model, under any rules and on pallets of 200 to 1,400 mm, with and without weights and limits, and take placed cartons off from any layer. Simulated robots reject cartons over a failing network, while a separate audit checks at every step what they're told and what a console is shown.
