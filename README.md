@@ -118,24 +118,24 @@ An alarm pauses its cell at once, and other requests work as in any pause. While
 
 ## What's proved
 
-These hold for each cell as the server records it, whatever the planner proposes. NOTES.md says what counts as a seam.
+These hold for each cell as the server records it, whatever the planner proposes. The server can't see the real pallet, so it doesn't know whether a withdrawn carton has been lifted off. The program isn't proved free of panics, so a request that should be accepted could still get `err internal`.
 
 **The stack**
 - Each pallet has the size and the limit that its `open` asked for, and is judged by the `--support` and `--offset` that the server was started with.
 - No two placed, held or planned cartons overlap, and none overhangs the pallet or stands above its height.
 - Each carton above the first layer has the configured share of its footprint on cartons that robots have reported as placed.
-- No seam is within the offset of a seam in the layer below. That covers every point of a gap that's too narrow for the cartons on either side, but only the sides of a wider one.
+- No seam is within the offset of a seam in the layer below. A gap between two cartons is all seam if neither would fit in it, and otherwise only its sides are. NOTES.md has the details.
 - No weighed carton's load is more than it bears, and no unweighed carton rests on a weighed one. Nothing stands on a carton that bears 0.
 - On a pallet that has a limit, every placed, held or planned carton is weighed, and together they weigh no more than the limit.
 
 **Cartons**
-- An announced carton is in just one state: due, held, placed or rejected. It stays due until a robot is handed it, or it's rejected or withdrawn.
+- An announced carton is in just one state: due, held, placed or rejected. It stays due, even while it's planned, until a robot is handed it, or it's rejected or withdrawn.
 - A cell remembers just the last 10,000 cartons to be handed out or rejected on its conveyor, and all that were handed out for its latest pallet. None of those is ever due. One that's withdrawn while it's due is forgotten at once.
 - Only a carton that's due is planned or handed out, with the size and weights that were announced. One that was placed, rejected or withdrawn never goes to a robot again, even for a later pallet, unless its barcode is forgotten and then announced again.
-- A placement that's been handed to one robot is never handed to another for that pallet. No replan moves a carton that's held or placed. Rejecting or withdrawing a held carton takes it out of the stack, and its spot may go to another carton.
+- A placement that's been handed to one robot is never handed to another for that pallet. No replan moves a carton that's held or placed. A held carton leaves the stack if it's withdrawn or its own robot rejects it, and its spot may then go to another carton.
 - A placed carton stays in the stack, just where it was put, until an operator withdraws it or opens the next pallet.
-- A cell accepts the withdrawal of a placed carton just if it's paused or its pallet is full or has ended, and no placed or held carton is over that one. The carton then leaves the stack, which still keeps all the rules above, and is remembered as withdrawn.
-- A withdrawal moves no other carton that's placed or held, and changes no other's state. It clears no alarm and lifts no pause, a pallet that's full or has ended stays so, and repeating it changes nothing.
+- Withdrawing a placed carton is refused in just two cases: the cell is running and its pallet is still being built, or a placed or held carton is over that one. Otherwise the carton leaves the stack and is remembered as withdrawn, and the stack still keeps all the rules above.
+- A withdrawal moves no other carton that's placed or held, and changes no other's state. It clears no alarm and lifts no pause, and repeating it changes nothing. A pallet that's full or has ended stays so, but one that's being built may become full.
 
 **Robots**
 - A robot holds at most one placement, and only its own report marks that carton as placed.
@@ -150,13 +150,14 @@ These hold for each cell as the server records it, whatever the planner proposes
 **Requests**
 - A refused request changes nothing, even if it's refused with `internal`. A request changes only its own cell.
 - A connection that's recorded as a robot's makes requests only in that robot's name and cell, and only an operator's makes the others.
-- A cell accepts each request that the protocol allows, never refuses `next` or `pause`, and refuses `resume` only while an alarm stands. A panic could still turn one into `err internal`, since the program isn't proved free of those.
+- A cell accepts each request that the protocol allows, never refuses `next` or `pause`, and refuses `resume` only while an alarm stands.
 
 **Checked at run time.** The planner isn't proved. Each position that it proposes is checked against the rules on stacking and weight, and it's that check that's proved. If one failed it, the request would get `err internal`.
 
 **Only tested**
 - That a rejection, a withdrawal or an announcement leads to a new plan, and that a freed spot is used again.
-- That the planner finds places for cartons, hands out the oldest first, puts the strong ones low and fills a pallet well, and when it calls one full.
+- That the planner finds places for cartons, hands out the oldest first, puts the strong ones low and fills a pallet well.
+- When a pallet is called full, and that only `end` ends one early. The planner can miss a place, so a full pallet may still have room.
 - Signing in: that a token gives the right identity, and that no reply or log line gives one away.
 - That a request which a cell accepts is accepted over the network too, and which reason a refusal gives.
 - Reading the words and numbers of a request, including its weights and limit, the text of a plan with its alarms and loads, pushing plans to watchers, and that the owner task's replies reach the right sockets in order.
