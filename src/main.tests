@@ -618,6 +618,53 @@ test "however a rejection races with the robot that takes that carton, it's neve
   })
 }
 
+test "placing a carton that's only due stops the cell, whether or not it's planned" with scenarios {
+  with_server(() => {
+    order("due east 600 800 200 a b c d")
+    order("open east 1200 800 1500")
+    expect send("r1", "placed zz\n") == "err not_yours\n"
+    expect east_plan().starts_with("plan east running\npallet ")
+
+    expect send("r1", "placed a\nplaced d\n") == "ok\nok\n"
+    expect east_plan() == """
+      plan east paused
+      alarm a stray r1
+      alarm d stray r1
+      pallet 1200 800 1500 building
+      layer 1
+      planned a 600 800 200 0 0 0 0
+      planned b 600 800 200 600 0 0 0
+      due c 600 800 200
+      due d 600 800 200
+      done
+
+      """
+    expect send("r2", "next\n") == "wait paused\n" and send("ann", "resume east\n") == "err alarm\n"
+  })
+}
+
+test "placing a carton that another robot holds or has placed stops the cell" with scenarios {
+  with_carton_held(() => {
+    expect send("r2", "placed a\n") == "ok\n"
+    expect east_plan().starts_with("plan east paused\nalarm a stray r2\npallet ")
+    expect east_plan().contains("\nheld a 600 800 200 0 0 0 0 r1\n")
+
+    expect send("ann", "clear east a stray\nresume east\n") == "ok\nok\n"
+    expect send("r1", "next\nplaced a\nplaced a\n") == "place a 0 0 0 0\nok\nok\n"
+    expect east_plan().starts_with("plan east running\npallet ")
+
+    expect send("r2", "placed a\n") == "ok\n"
+    expect east_plan().starts_with("plan east paused\nalarm a stray r2\npallet ")
+    expect east_plan().contains("\nplaced a 600 800 200 0 0 0 0 r1\n")
+
+    // Once it has gone with its pallet, the report says nothing about this one.
+    order("clear east a stray")
+    expect send("ann", "end east\nopen east 1200 800 1500\nresume east\n") == "ok\nok\nok\n"
+    expect send("r2", "placed a\n") == "err not_yours\n"
+    expect east_plan().starts_with("plan east running\npallet ")
+  })
+}
+
 // ## Weights
 
 const slab = "1200 800 200"
