@@ -438,6 +438,14 @@ pub fn Cell.confirm(edit self, id: Name, robot: Name) {
 
   claim has_same_handouts(old self, self, but: id)
 
+  // No report on a carton that's due or was handed out for this pallet is lost. Either the plan
+  // shows that this robot placed it, or the cell has stopped with an alarm.
+  claim if (old self).handout(id) is not none or any carton in old @due { carton.id == id } {
+    succeeds
+      and ((@handout(id)?.progress == :placed and @handout(id)?.robot == robot)
+        or (@is_paused and @has_alarm(id, :stray)))
+  }
+
   if @is_thrown_out(id) { return @raise(Alarm { carton: id, kind: :stray, robot }) }
 
   edit pallet = @pallet else fail Refusal.not_yours
