@@ -21,6 +21,7 @@ None.
 15. Rules 13 and 14 are judged by the weights and the limit that the operator sent. Placed, held and planned cartons all count, even with a `bad` alarm, and one that's rejected or withdrawn stops counting at once.
 16. Withdrawing a carton moves no other carton that's placed or held, and changes no other's state.
 17. No placed carton leaves the plan unless an operator withdraws it or opens the next pallet.
+18. A `placed` for a carton that's due, or that another robot holds or has placed on the latest pallet, always leaves the cell stopped with an alarm.
 
 ## Other rules
 - Where two cartons of a layer face each other, the whole gap between them is a seam. If either of them would fit in that gap, it's an empty spot, and only its two sides are seams. A seam may lie over or under an empty spot.
@@ -44,7 +45,7 @@ None.
 - A cell that has run for weeks answers as quickly as a new one.
 - At most 10,000 cartons are due in a cell or were handed out for its latest pallet. Others that it remembers don't count.
 - An alarm outlasts its pallet, and the cell's memory of its carton. A report that's repeated after its alarm was cleared raises it again.
-- Some wrong reports raise no alarm. A `reject` for a carton that went with an earlier pallet gets `unknown_carton`, and a `placed` for one that's due, was withdrawn while it was due, or is another robot's gets `not_yours`.
+- Some wrong reports raise no alarm. A `reject` for a carton that went with an earlier pallet gets `unknown_carton`, and a `placed` for one that was placed on an earlier pallet, was withdrawn while it was due, or was never announced gets `not_yours`.
 - A placed carton stays in the plan, and counts as support, even after a `bad` alarm, until it's withdrawn.
 - A placed carton can be withdrawn from any layer, if the cell is paused or the pallet is full or has ended. It's refused while a placed or held carton is over any part of it, even one that doesn't touch it. Planned cartons don't count.
 - The spot of a withdrawn carton stays empty while a higher layer has a carton that's placed or held.

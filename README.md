@@ -50,7 +50,7 @@ Sizes are whole millimetres from 1 to 10,000, and weights are whole grams. A car
 | A robot sends | To |
 |-|-|
 | `next` | Get `place CARTON X Y Z TURN`, or `wait REASON`, after which it asks again in a moment. The reasons are `paused`, `no_pallet`, `no_cartons` and `layer_busy` |
-| `placed CARTON` | Report that the carton it holds is on the pallet. One that was rejected or withdrawn raises an alarm |
+| `placed CARTON` | Report that the carton it holds is on the pallet. One that's due, rejected, withdrawn or another robot's raises an alarm |
 | `reject CARTON` | Report that the camera rejected the carton it holds, or one that's still on the conveyor. One that's placed, or that another robot holds, raises an alarm |
 
 X runs along the pallet's length from one corner of its deck, Y along its width, and Z upward. They locate the carton's corner that's nearest that origin, once it's turned. TURN is 0 if the carton's length runs along X, and 90 if it runs along Y.
@@ -112,9 +112,15 @@ A report that contradicts the plan gets `ok`, and raises an alarm that names the
 | KIND | The report | The carton |
 |-|-|-|
 | `stray` | `placed`, from any of the cell's robots, for a carton that the cell remembers as rejected or withdrawn, even for an earlier pallet | Stays out of the plan, so take it off the pallet before you resume |
+| `stray` | `placed`, for a carton that's due, planned or not, or that was handed to another robot for the latest pallet | Stays due, planned, held or placed, just as it was |
 | `bad` | `reject`, for a carton that another robot holds, or that any robot has placed on the latest pallet | Stays held or placed. It counts as good once you clear the alarm and resume, unless you withdraw it |
 
 An alarm pauses its cell at once, and other requests work as in any pause. While it stands, another of the same kind for that carton adds nothing, and `resume` gets `err alarm`. Only `clear` removes it, and the cell then stays paused until `resume`.
+
+**Before you clear a `stray` alarm, check that the pallet matches the plan,** since the server has recorded nothing of what that robot put down.
+- Find the carton that the alarm names. If it's on the pallet and the plan doesn't show it as placed there, lift it off. Then put it back on the conveyor if it's due, give it back to its robot if it's held, or withdraw it.
+- See that each placed carton is where the plan says, and that each held or planned spot is empty, unless its own robot has just filled it.
+- See what each robot really holds, since the one that reported may have taken or misread another carton. After `resume`, a robot is sent again to the spot that the plan shows for it, so withdraw a held carton that it no longer has.
 
 ## What's proved
 
@@ -143,7 +149,7 @@ These hold for each cell as the server records it, whatever the planner proposes
 - A paused cell hands out nothing, and only `resume` lifts a pause. A pallet that's full or ended gets no new handouts. The next pallet can't be opened while a robot holds a carton for the last.
 
 **Alarms**
-- Each report in the table above raises its alarm, unless one of that kind already stands for that carton, and no other request raises any. After a `reject`, that carton is no longer due, held or placed, or else it has a `bad` alarm.
+- Each report in the table above raises its alarm, unless one of that kind already stands for that carton, and no other request raises any. After a `reject`, that carton is no longer due, held or placed, or else it has a `bad` alarm. After a `placed` for a carton that's due or was handed out for the latest pallet, it's recorded as placed by that robot, or else it has a `stray` alarm.
 - A cell is paused while any alarm stands. Only `clear` removes one, and just the one that it names. So no robot is sent anywhere in that cell until an operator has cleared them all and resumed.
 - Raising or clearing an alarm moves no carton and changes no carton's state.
 

@@ -2,7 +2,7 @@
 import ./cartons { Name }
 
 pub type AlarmKind =
-  | stray  // A carton that was rejected or withdrawn has been placed.
+  | stray  // A robot has placed a carton that's due, rejected, withdrawn or another robot's.
   | bad    // A camera has rejected a carton that's placed, or that another robot holds.
 
 pub data Alarm { carton: Name, kind: AlarmKind, robot: Name }

@@ -207,6 +207,13 @@ pub spec fn has_same_cartons(before: Cell, after: Cell) -> Bool {
     and identical(after.departures, before.departures)
 }
 
+// The robot shouldn't have placed this carton, which is thrown out, due or another robot's.
+pub spec fn Cell.is_stray(self, id: Name, robot: Name) -> Bool {
+  @is_thrown_out(id)
+    or (any carton in @due { carton.id == id })
+    or (@handout(id) is some(handout) and handout.robot != robot)
+}
+
 pub spec fn Cell.is_out_of_reach(self, id: Name, robot: Name) -> Bool {
   handout = @handout(id) else return false
   match handout.progress {
@@ -429,8 +436,8 @@ pub fn Cell.next(edit self, robot: Name) -> Instruction {
 pub fn Cell.confirm(edit self, id: Name, robot: Name) {
   // Any robot can report a stray. Otherwise only the one that was handed a carton can report it as
   // placed, and that marks no other.
-  claim succeeds == ((old self).is_thrown_out(id) or (old self).handout(id)?.robot == robot)
-  claim if (old self).is_thrown_out(id) {
+  claim succeeds == ((old self).is_stray(id, robot) or (old self).handout(id)?.robot == robot)
+  claim if (old self).is_stray(id, robot) {
     has_raised(old self, self, Alarm { carton: id, kind: :stray, robot })
   } else if succeeds {
     @handout(id)?.progress == :placed and @alarms == old @alarms
@@ -446,7 +453,12 @@ pub fn Cell.confirm(edit self, id: Name, robot: Name) {
         or (@is_paused and @has_alarm(id, :stray)))
   }
 
-  if @is_thrown_out(id) { return @raise(Alarm { carton: id, kind: :stray, robot }) }
+  is_stray = match @pallet?.handouts.get(id) {
+    some(handout) => handout.progress is :rejected or handout.robot != robot
+    none => @departures.is_thrown_out(id) or @due.any(carton => carton.id == id)
+  }
+
+  if is_stray { return @raise(Alarm { carton: id, kind: :stray, robot }) }
 
   edit pallet = @pallet else fail Refusal.not_yours
   was_under_way = pallet.is_layer_under_way()

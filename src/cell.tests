@@ -191,7 +191,8 @@ fn Witness.ask(edit self, arm: Arm) {
 }
 
 fn Witness.confirm(edit self, id: Name, arm: Arm) {
-  if @remembers(id) and @thrown_out.has(id) {
+  is_anothers = @trips.get(id) is some(trip) and trip.arm != arm
+  if @is_waiting(id) or is_anothers or (@remembers(id) and @thrown_out.has(id)) {
     return @expect_alarm(id, :stray, arm, (edit cell) => cell.confirm(id, arm.name))
   }
 

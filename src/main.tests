@@ -135,7 +135,7 @@ test "two robots build a pallet, layer by layer" with scenarios {
     expect send("ann", "due east 600 800 200 a b c d\n") == "ok\n"
 
     expect send("r1", "next\n") == "place a 0 0 0 0\n"
-    expect send("r2", "next\nplaced a\nplaced b\nnext\n")
+    expect send("r2", "next\nplaced z\nplaced b\nnext\n")
       == "place b 600 0 0 0\nerr not_yours\nok\nwait layer_busy\n"
     expect send("r3", "next\nplaced a\n") == "wait no_pallet\nerr not_yours\n"
     expect send("r1", "placed a\nnext\n") == "ok\nplace c 31 0 200 0\n"
@@ -517,8 +517,8 @@ test "a carton that's rejected on the conveyor is remembered, but not one that's
   with_carton_held(() => {
     expect send("r2", "reject c\n") == "ok\n"
     expect send("ann", "withdraw east d\n") == "ok\n"
+    expect send("r2", "placed d\nreject c\n") == "err not_yours\nerr unknown_carton\n"
     expect send("ann", "due east 600 800 200 c\ndue east 400 300 200 d\n") == "err duplicate\nok\n"
-    expect send("r2", "placed a\nreject c\n") == "err not_yours\nerr unknown_carton\n"
     expect send("ann", "plan east\n").starts_with("plan east running\npallet ")
   })
 }

@@ -130,7 +130,7 @@ spec fn is_answered(before: Cell, after: Cell, command: Command, reply: Reply) -
 // The alarm that a report raises, if it contradicts the plan.
 spec fn alarm_for(cell: Cell, command: Command) -> Alarm? {
   match command {
-    :placed(id, robot) if cell.is_thrown_out(id) => Alarm { carton: id, kind: :stray, robot }
+    :placed(id, robot) if cell.is_stray(id, robot) => Alarm { carton: id, kind: :stray, robot }
     :reject(id, robot) if cell.is_out_of_reach(id, robot) => Alarm { carton: id, kind: :bad, robot }
     else => none
   }
