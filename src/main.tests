@@ -1100,3 +1100,53 @@ test "a repeated withdrawal doesn't move the planned cartons" with scenarios {
     expect east_plan() == plan
   })
 }
+
+// ## Becoming full in a pause
+
+// Starts in a pause, once one of the two cartons that a slab was planned on has been taken off.
+fn with_support_withdrawn(scenario: fn()) {
+  with_server(() => {
+    order("due east 600 800 200 a b")
+    order("open east 1200 800 1500")
+    expect place_all() == 2
+    for request in ["due east {slab} c", "pause east", "withdraw east a"] { order(request) }
+    expect east_plan().contains("\npallet 1200 800 1500 building\n")
+    expect east_plan().ends_with("\ndue c {slab}\ndone\n")
+    scenario()
+  })
+}
+
+test "a carton that's taken off can be replaced later in the same pause" with scenarios {
+  with_support_withdrawn(() => {
+    order("due east 600 800 200 d")
+    order("resume east")
+    expect send("r1", "next\nplaced d\nnext\n") == "place d 0 0 0 0\nok\nplace c 0 0 200 0\n"
+  })
+}
+
+test "if it isn't replaced, the pallet is full on resuming, and watchers see that" with scenarios {
+  with_support_withdrawn(() => {
+    expect send("bob", "watch east\n").contains(" building\n")
+    order("resume east")
+    expect send("bob", "").starts_with("plan east running\npallet 1200 800 1500 full\n")
+    expect send("r1", "next\n") == "wait no_pallet\n"
+  })
+}
+
+test "a pallet whose last carton is placed in a pause is full on resuming, and stays so"
+    with scenarios {
+  with_server(() => {
+    order("due east {slab} a b")
+    order("open east {slab}")
+    expect send("r1", "next\n") == "place a 0 0 0 0\n"
+    order("pause east")
+    expect send("r1", "placed a\n") == "ok\n"
+    expect east_plan().contains("\npallet {slab} building\n")
+    expect send("ann", "open east {slab}\n") == "err in_use\n"
+
+    for request in ["resume east", "pause east"] {
+      order(request)
+      expect east_plan().contains("\npallet {slab} full\n")
+    }
+  })
+}
