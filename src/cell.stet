@@ -123,6 +123,11 @@ pub type Cell {
     }
   }
 
+  // A pallet never becomes full while its cell is paused, so an operator has time to put it right.
+  claim every method {
+    if @is_paused and @pallet?.status == :full { (old @pallet)?.status == :full }
+  }
+
   // A request that's refused changes nothing.
   claim every method {
     if fails { identical(self, old self) }
@@ -288,12 +293,13 @@ pub fn Cell.announce(edit self, cartons: [Carton]) {
 }
 
 pub fn Cell.open_pallet(edit self, space: Dimensions, limit: Limit? = none) {
-  // The new pallet has the size and limit that were asked for, and nothing on it has been handed
-  // out.
+  // The new pallet has the size and limit that were asked for, isn't full, and nothing on it has
+  // been handed out.
   claim if succeeds {
     @pallet is some(opened)
       and opened.stack.top.space == space
       and opened.stack.limit == limit
+      and opened.status is :building
       and opened.handouts.is_empty()
   }
 
