@@ -22,6 +22,7 @@ None.
 16. Withdrawing a carton moves no other carton that's placed or held, and changes no other's state.
 17. No placed carton leaves the plan unless an operator withdraws it or opens the next pallet.
 18. A `placed` for a carton that's due, or that another robot holds or has placed on the latest pallet, always leaves the cell stopped with an alarm.
+19. A pallet never becomes full while its cell is paused.
 
 ## Other rules
 - Where two cartons of a layer face each other, the whole gap between them is a seam. If either of them would fit in that gap, it's an empty spot, and only its two sides are seams. A seam may lie over or under an empty spot.
@@ -38,7 +39,7 @@ None.
 - Among cartons of one size that are equally strong, or in the pallet's topmost layer, the oldest go first. So a weak carton can wait for a later pallet while stronger ones keep coming. A lighter carton may go before a stronger one that would leave too little for the layers above.
 - A gap in a layer may be left empty if the only cartons that fit it are too weak for what's due.
 - Planned cartons are handed out oldest first, and stay upright.
-- A pallet is full, for good, when its layer is complete and the planner finds no place that keeps the rules for any carton that's due. A carton that the empty pallet couldn't take, because it's too large, over the limit or unweighed, doesn't count, and stays due until it's withdrawn. If no cartons are due, the pallet stays open.
+- A pallet is full, for good, when its layer is complete and the planner finds no place that keeps the rules for any carton that's due. A carton that the empty pallet couldn't take, because it's too large, over the limit or unweighed, doesn't count, and stays due until it's withdrawn. If no cartons are due, the pallet stays open. In a paused cell, all this is judged at `resume`, by the cartons that are then due.
 - The planner looks at the 100 oldest sizes that are due, and its search is bounded, so it can miss a place.
 - A placement stays with its robot through a disconnection or the end of the pallet, with no time limit.
 - A barcode can't be announced while it's due in that cell, or remembered there. A cell remembers the last 10,000 cartons to leave its conveyor by being handed out or rejected, and all that were handed out for its latest pallet. One that's withdrawn while it's due is forgotten at once. Two cells may know the same barcode.

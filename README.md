@@ -65,7 +65,7 @@ A robot holds one placement at a time, and `next` repeats it until the robot rep
 | `open CELL LENGTH WIDTH HEIGHT limit=G` | The same, and its cartons may weigh G in all, from 1 to 10,000,000 |
 | `plan CELL` | Get the plan |
 | `watch CELL` | Get `ok`, and then the plan now and after each change, between other replies. A slow reader skips to the latest |
-| `pause CELL`, `resume CELL` | Stop and start handing out placements. A robot that's already moving may still finish and report |
+| `pause CELL`, `resume CELL` | Stop and start handing out placements. A robot that's already moving may still finish and report. A pallet doesn't become full in a pause, and is judged at `resume` by the cartons that are then due |
 | `clear CELL CARTON KIND` | Remove one alarm, after looking into it |
 | `end CELL` | End the pallet early. Its planned cartons stay due |
 | `withdraw CELL CARTON` | Take out a carton that's due. If the cell is paused, or the pallet is full or has ended, it may also be one that's placed (see below), or one that a broken robot holds. First make sure that a held one isn't on the pallet and never will be, since its spot is given to another |
@@ -95,7 +95,7 @@ To take a damaged carton off the latest pallet, send `withdraw`, and **lift it o
 
 The carton leaves the plan at once, and its weight stops counting. It's then like any carton that was withdrawn from a robot's hands: withdrawing it again gets `ok` and changes nothing, announcing it gets `err duplicate`, and a `placed` report raises a `stray` alarm. Any alarm or pause stays, and so does a pallet's being full or ended.
 
-On a pallet that's being built, the cartons that no robot has been handed are replanned, and one may get the freed spot. The spot stays empty while a higher layer has a placed or held carton. If the cartons that are due then fit neither in the layer nor on it, the pallet is full for good, so announce any replacement before you withdraw.
+On a pallet that's being built, the cartons that no robot has been handed are replanned, and one may get the freed spot. The spot stays empty while a higher layer has a placed or held carton. If the cartons that are due when you resume fit neither in the layer nor on it, the pallet is full for good, so announce any replacement before you resume.
 
 ### Weights
 
@@ -141,12 +141,12 @@ These hold for each cell as the server records it, whatever the planner proposes
 - A placement that's been handed to one robot is never handed to another for that pallet. No replan moves a carton that's held or placed. A held carton leaves the stack if it's withdrawn or its own robot rejects it, and its spot may then go to another carton.
 - A placed carton stays in the stack, just where it was put, until an operator withdraws it or opens the next pallet.
 - Withdrawing a placed carton is refused in just two cases: the cell is running and its pallet is still being built, or a placed or held carton is over that one. Otherwise the carton leaves the stack and is remembered as withdrawn, and the stack still keeps all the rules above.
-- A withdrawal moves no other carton that's placed or held, and changes no other's state. It clears no alarm and lifts no pause, and repeating it changes nothing. A pallet that's full or has ended stays so, but one that's being built may become full.
+- A withdrawal moves no other carton that's placed or held, and changes no other's state. It clears no alarm and lifts no pause, and repeating it changes nothing. A pallet that's full or has ended stays so.
 
 **Robots**
 - A robot holds at most one placement, and only its own report marks that carton as placed.
 - A `place` line has the barcode, position and turn that are recorded for the robot that asked. In a running cell, a robot isn't told to wait if it holds a placement or one is planned.
-- A paused cell hands out nothing, and only `resume` lifts a pause. A pallet that's full or ended gets no new handouts. The next pallet can't be opened while a robot holds a carton for the last.
+- A paused cell hands out nothing, its pallet never becomes full, and only `resume` lifts a pause. A pallet that's full or ended gets no new handouts. The next pallet can't be opened while a robot holds a carton for the last.
 
 **Alarms**
 - Each report in the table above raises its alarm, unless one of that kind already stands for that carton, and no other request raises any. After a `reject`, that carton is no longer due, held or placed, or else it has a `bad` alarm. After a `placed` for a carton that's due or was handed out for the latest pallet, it's recorded as placed by that robot, or else it has a `stray` alarm.

@@ -212,6 +212,19 @@ pub spec fn has_same_cartons(before: Cell, after: Cell) -> Bool {
     and identical(after.departures, before.departures)
 }
 
+// A pallet that had no planned or held cartons is now full, and nothing else has changed about it.
+pub spec fn has_become_full(before: Cell, after: Cell) -> Bool {
+  was = before.pallet else return false
+  now = after.pallet else return false
+  was.status is :building
+    and not was.is_layer_under_way()
+    and now.status is :full
+    and identical(now.stack, was.stack)
+    and identical(now.handouts, was.handouts)
+    and after.due == before.due
+    and identical(after.departures, before.departures)
+}
+
 // The robot shouldn't have placed this carton, which is thrown out, due or another robot's.
 pub spec fn Cell.is_stray(self, id: Name, robot: Name) -> Bool {
   @is_thrown_out(id)
@@ -289,7 +302,7 @@ pub fn Cell.announce(edit self, cartons: [Carton]) {
 
   if known > max_cartons { fail Refusal.too_many }
   @due.extend(cartons)
-  replan(edit @pallet, @due)
+  replan(edit @pallet, @due, @is_paused)
 }
 
 pub fn Cell.open_pallet(edit self, space: Dimensions, limit: Limit? = none) {
@@ -317,7 +330,7 @@ pub fn Cell.open_pallet(edit self, space: Dimensions, limit: Limit? = none) {
   }
 
   @pallet = Pallet.new(space, @rules, limit)
-  replan(edit @pallet, @due)
+  replan(edit @pallet, @due, @is_paused)
 }
 
 pub fn Cell.end_pallet(edit self) {
@@ -330,9 +343,11 @@ pub fn Cell.end_pallet(edit self) {
 pub fn Cell.set_paused(edit self, is_paused: Bool) {
   claim succeeds == (is_paused or @alarms.is_empty())
   claim if succeeds { @is_paused == is_paused }
+  claim has_same_cartons(old self, self) or (not is_paused and has_become_full(old self, self))
 
   if not is_paused and not @alarms.is_empty() { fail Refusal.alarm }
   @is_paused = is_paused
+  if not is_paused and edit @pallet is some(pallet) { pallet.close_if_full(@due) }
 }
 
 // Removes one alarm. The cell stays paused.
@@ -394,7 +409,7 @@ pub fn Cell.withdraw(edit self, id: Name) {
     @departures.throw_out(id)
   } else {
     remove_from_conveyor(edit @due, id)
-    replan(edit @pallet, @due)
+    replan(edit @pallet, @due, @is_paused)
   }
 }
 
@@ -469,7 +484,7 @@ pub fn Cell.confirm(edit self, id: Name, robot: Name) {
   edit pallet = @pallet else fail Refusal.not_yours
   was_under_way = pallet.is_layer_under_way()
   pallet.confirm(id, robot)
-  if was_under_way and not pallet.is_layer_under_way() { replan(edit @pallet, @due) }
+  if was_under_way and not pallet.is_layer_under_way() { replan(edit @pallet, @due, @is_paused) }
 }
 
 // A robot can throw out the carton that it holds, or any that's still on the conveyor. One that's
@@ -505,7 +520,7 @@ pub fn Cell.reject(edit self, id: Name, robot: Name) {
   }
 
   @departures.throw_out(id)
-  replan(edit @pallet, @due)
+  replan(edit @pallet, @due, @is_paused)
 }
 
 // There's no replan, so the operator is shown the plan that the report contradicts.
@@ -524,9 +539,12 @@ fn remove_from_conveyor(edit due: List<Carton>, id: Name) {
   _ = due.remove(index)
 }
 
-fn replan(edit latest: Pallet?, due: [Carton]) {
+// In a pause, it's left to `resume` to judge whether the pallet is full.
+fn replan(edit latest: Pallet?, due: [Carton], is_paused: Bool) {
   proved require have_distinct_ids(due)
   proved require if latest is some(pallet) { pallet.has_handed_out_none_of(due) }
 
-  if edit latest is some(pallet) { pallet.replan(due) }
+  edit pallet = latest else return
+  pallet.replan(due)
+  if not is_paused { pallet.close_if_full(due) }
 }

@@ -4,8 +4,8 @@ import server/mailbox
 import ./alarms { Alarm }
 import ./cartons { Name }
 import ./cell {
-  Cell, has_cleared, has_raised, has_same_cartons, has_same_departures, has_same_handouts,
-  has_thrown_out, keeps_placed_cartons, records_departure, records_thrown_out,
+  Cell, has_become_full, has_cleared, has_raised, has_same_cartons, has_same_departures,
+  has_same_handouts, has_thrown_out, keeps_placed_cartons, records_departure, records_thrown_out,
 }
 import ./pallet { Progress }
 import ./protocol { Command, Request }
@@ -192,7 +192,8 @@ spec fn is_carried_out(before: Cell, after: Cell, command: Command) -> Bool {
       and after.pallet?.status != :building
       and has_same_handouts(before, after, but: none)
     :clear(id, kind) => has_cleared(before, after, id, kind)
-    :pause | :resume => has_same_cartons(before, after)
+    :pause => has_same_cartons(before, after)
+    :resume => has_same_cartons(before, after) or has_become_full(before, after)
     :plan | :watch => identical(after, before)
   }
 }

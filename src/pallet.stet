@@ -268,10 +268,10 @@ pub fn Pallet.end(edit self) {
 }
 
 // Plans the rest of the top layer with the cartons that are due, around those that have been handed
-// out. If that layer is complete, it plans the next, and if nothing fits there the pallet is full.
+// out. If that layer is complete, it plans the next.
 pub fn Pallet.replan(edit self, due: [Carton]) {
   proved require have_distinct_ids(due) and @has_handed_out_none_of(due)
-  claim @plans_only(due)
+  claim @plans_only(due) and @status == old @status
 
   if @status is not :building { return }
 
@@ -290,10 +290,16 @@ fn Pallet.plan_afresh(edit self, due: [Carton], earlier_plan: [Placement]) {
 
   @stack.begin_layer()
   @plan_top_layer(due, earlier_plan)
-  if not @stack.top.placements.is_empty() { return }
+  @stack.drop_empty_layer()
+}
+
+// The pallet is full if its layer is complete, and the last replan found no place for any of `due`.
+pub fn Pallet.close_if_full(edit self, due: [Carton]) {
+  if @status is not :building or @is_layer_under_way() or @stack.top.placements.is_empty() {
+    return
+  }
 
   // A carton that the empty pallet couldn't take says nothing about whether this one is full.
-  @stack.drop_empty_layer()
   bare_deck = Layer.first(@stack.top.space, @stack.top.rules)
   if due.any(carton => bare_deck.has_space_for(carton.size) and carton.is_allowed(@stack.limit)) {
     @status = :full

@@ -42,6 +42,7 @@ test "cartons are handed out in the conveyor's order, until the pallet is full" 
   var bench = Bench {}
   bench.supply(30)
   placed = bench.build()
+  bench.pallet.close_if_full(bench.due)
   expect placed.size >= 20 and bench.pallet.status is :full
   expect placed.map(it => it.carton.id) == List.filled_by(placed.size, index => "c{index + 1}")
   expect audit.fault(placed, space, usual_rules) == ""
@@ -52,7 +53,9 @@ test "a pallet that runs out of cartons waits, and later ones go on with the sam
   bench.supply(1, length: 1300)
   for _ in 0..6 {
     bench.supply(1)
-    expect bench.build().map(it => it.z) == [0] and bench.pallet.status is :building
+    expect bench.build().map(it => it.z) == [0]
+    bench.pallet.close_if_full(bench.due)
+    expect bench.pallet.status is :building
   }
 }
 
