@@ -1150,3 +1150,33 @@ test "a pallet whose last carton is placed in a pause is full on resuming, and s
     }
   })
 }
+
+// ## How full a pallet gets, and with which cartons
+
+// Barcodes such as "a1 a2 a3".
+fn numbered(prefix: Str, count: Size) -> Text {
+  List.filled_by(count, index => "{prefix}{index + 1}").join(" ")
+}
+
+fn volume_placed() -> Int {
+  var volume = 0
+  for line in east_plan().lines() {
+    words = line.words().list()
+    if words[0] != "placed" { continue }
+    size = words[2..5].filter_map(word => word.to_int())
+    volume += size[0] * size[1] * size[2]
+  }
+
+  volume
+}
+
+test "ten weak cartons don't keep strong ones from filling two-thirds of a pallet" with scenarios {
+  weak = each("400 400 250", "400 300 300", "600 400 300", "300 300 150", "250 200 200")
+  with_server(() => {
+    order("due east {weak} weight=2000 bears=0 {numbered("weak", 10)}")
+    order("due east 600 400 200 weight=5000 bears=300000 {numbered("strong", 60)}")
+    order("open east 1200 800 1600")
+    _ = place_all()
+    expect 3 * volume_placed() >= 2 * (1200 * 800 * 1600)
+  })
+}
