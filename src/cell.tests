@@ -511,3 +511,47 @@ test "a rejection in the first layer doesn't leave the load standing as two colu
   expect placed.size == 10
   for at in 300..=900 { expect spans.any(span => span.from < at < span.to) }
 }
+
+// ## How full a pallet gets, and with which cartons
+
+const tall_pallet: Dimensions = Dimensions { ..euro_pallet, height: 1600 }
+
+fn cartons_of(prefix: Str, count: Size, size: Dimensions, weighing: Weighing?) -> List<Carton> {
+  List.filled_by(count, index => Carton { id: "{prefix}{index}", size, weighing })
+}
+
+// Has one robot place all that it's handed on a tall pallet.
+fn build_pallet(cartons: [Carton]) -> List<Placement> {
+  var cell = Cell.new(usual_rules), placed = List<Placement>()
+  cell.announce(cartons)
+  cell.open_pallet(tall_pallet)
+  while cell.next("r1") is :place(placement) {
+    cell.confirm(placement.carton.id, "r1")
+    placed.push(placement)
+  }
+
+  placed
+}
+
+// None of these can be the pallet's last carton if it stands at 1,000 mm or lower.
+type Side = Int where 50 <= it <= 800
+type Rise = Int where 50 <= it <= 400
+data Parcel { length: Side, width: Side, height: Rise }
+
+test "weak cartons of any sizes cost nothing to the layers that they stay out of" (
+  parcels: [Parcel; 2],
+  are_weak_first: Bool,
+) {
+  kind = each(Kind.large, :medium)
+  strong = cartons_of("strong", 60, kind.size(), Weighing { weight: 5000, bears: 300_000 })
+  var weak = List<Carton>()
+  for index, it in parcels {
+    size = Dimensions { length: it.length, width: it.width, height: it.height }
+    weak.extend(cartons_of("weak{index}-", 5, size, Weighing { weight: 2000, bears: 0 }))
+  }
+
+  mixed = build_pallet(if are_weak_first { weak + strong } else { strong + weak })
+  level = min(mixed.first_where(it => weak.has(it.carton))?.z else 1000, 1000)
+  expect mixed.count(it => it.z <= level and strong.has(it.carton))
+    >= build_pallet(strong).count(it => it.z <= level)
+}
