@@ -37,6 +37,7 @@ None.
 - Each carton above the deck passes on its weight plus its load to those that it rests on, in proportion to their areas of contact, and each share is rounded up to a whole gram. An unweighed carton bears anything.
 - Of the cartons that are due, the strong ones go low and the weak ones are kept for the top. Cartons of one size that differ in weight don't make a pallet emptier for that alone.
 - Among cartons of one size that are equally strong, or in the pallet's topmost layer, the oldest go first. So a weak carton can wait for a later pallet while stronger ones keep coming. A lighter carton may go before a stronger one that would leave too little for the layers above.
+- While there are enough strong cartons to fill three quarters of the space that's left, a layer is planned without those that could carry less than half as much of what's to come. They're only tried in its gaps, once the strong ones are placed.
 - A gap in a layer may be left empty if the only cartons that fit it are too weak for what's due.
 - Planned cartons are handed out oldest first, and stay upright.
 - A pallet is full, for good, when its layer is complete and the planner finds no place that keeps the rules for any carton that's due. A carton that the empty pallet couldn't take, because it's too large, over the limit or unweighed, doesn't count, and stays due until it's withdrawn. If no cartons are due, the pallet stays open. In a paused cell, all this is judged at `resume`, by the cartons that are then due.

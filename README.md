@@ -105,6 +105,8 @@ An unweighed carton could weigh anything, and is taken to bear anything. It rest
 
 Among the cartons that are due, the planner puts the strong ones low and keeps the weak ones for the top, whatever order they came in. **It doesn't find the best pallet, or wait for cartons that haven't been announced.** If only weak cartons are due, they go at the bottom, and the pallet is soon full. So announce the strong ones before the robots start on it.
 
+While there are enough strong cartons to fill the pallet, its lower layers are laid out for those alone, and weak ones only get their gaps. Even so, **other cartons that are due can still change how full a pallet gets,** for better or worse, and even if none of them goes on it.
+
 ### Alarms
 
 A report that contradicts the plan gets `ok`, and raises an alarm that names the robot that reported.

@@ -54,6 +54,20 @@ pub fn Backlog.fitness(self, carton: Carton) -> F64 {
   @bulk.carried_share(min(F64(weighing.bears), room_below), needed_per_area * area)
 }
 
+// Leaves out the cartons that are less than half as fit as the fittest. One that's fitter than that
+// is often worth using for its shape.
+pub fn Backlog.without_weak(self, cartons: [Carton]) -> List<Carton> {
+  best = cartons.map(carton => @fitness(carton)).max() else 0.0
+  cartons.filter(carton => best > 0.0 and @fitness(carton) >= best / 2.0)
+}
+
+// Whether there are enough of these cartons for this layer and all above it. Interlocked layers
+// take up about three quarters of their space.
+pub fn Backlog.could_fill_pallet(self, cartons: [Carton]) -> Bool {
+  space_left = @space.length * @space.width * (@space.height - @floor)
+  4 * Bulk.of(cartons).volume >= 3 * space_left
+}
+
 // How much of what could be stacked from this layer up the weights still allow, from 0 to 1.
 // `added` are the cartons that `layer` took from the backlog.
 pub fn Backlog.outlook(self, layer: Layer, added: [Placement], footing: Footing) -> F64 {

@@ -36,8 +36,26 @@ pub fn plan(stack: Stack, due: [Carton], patterns: [List<Placement>]) -> List<Pl
       and (carton.is_weighed() or takes_unweighed)
   )
 
+  // The search is short, and drafts with weak cartons would crowd the best layouts out of it. So
+  // while the pallet doesn't need them, they only get the places that the others leave.
   backlog = Backlog.new(usable, layer, footing)
-  batches = packing.batches_of(usable, backlog)
+  strong = backlog.without_weak(usable)
+  if strong.size < usable.size and backlog.could_fill_pallet(strong) {
+    placements = plan_with(strong, layer, footing, patterns)
+    if not placements.is_empty() { return placements }
+  }
+
+  plan_with(usable, layer, footing, patterns)
+}
+
+fn plan_with(
+  cartons: [Carton],
+  layer: Layer,
+  footing: Footing,
+  patterns: [List<Placement>],
+) -> List<Placement> {
+  backlog = Backlog.new(cartons, layer, footing)
+  batches = packing.batches_of(cartons, backlog)
   var search = Search { batches, backlog, rng: random.new(0), budget: Budget { left: comparisons } }
   start = Draft.new(layer, footing, batches)
 
