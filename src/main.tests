@@ -1180,3 +1180,39 @@ test "ten weak cartons don't keep strong ones from filling two-thirds of a palle
     expect 3 * volume_placed() >= 2 * (1200 * 800 * 1600)
   })
 }
+
+// The position and turn of each carton in the plan.
+fn spots_in_plan() -> Set<Text> {
+  var spots = Set<Text>()
+  for line in east_plan().lines() {
+    words = line.words().list()
+    if words[0] is "placed" | "held" | "planned" { spots.add(words[5..9].join(" ")) }
+  }
+
+  spots
+}
+
+test "a rejection keeps the layer's spots, even if it's repeated, and the pallet still fills"
+    with scenarios {
+  is_weighed = each(false, true)
+  with_server(() => {
+    for index in 0..60 {
+      weights = if is_weighed { " weight={5000 + index} bears=300000" } else { "" }
+      order("due east 600 400 200{weights} c{index}")
+    }
+
+    order("open east 1200 800 1600")
+    for index in 0..6 {
+      expect send("r1", "next\nplaced c{index}\n").ends_with("\nok\n")
+    }
+
+    expect send("r1", "next\n") == "place c6 400 200 200 90\n"
+    spots = spots_in_plan()
+    for _ in 0..2 {
+      expect send("r1", "reject c6\n") == "ok\n"
+      expect spots_in_plan() == spots
+    }
+
+    expect 6 + place_all() >= 25
+  })
+}
