@@ -1,6 +1,6 @@
 // A slow, plain check of a whole pallet, written from SPEC.md. It calls none of the program's code,
 // and works out the layers and their seams for itself.
-import ./cartons { Dimensions }
+import ./cartons { Carton, Dimensions }
 import ./geometry { Placement }
 import ./rules { Rules }
 
@@ -78,7 +78,16 @@ pub fn loads(placements: [Placement]) -> List<Int> {
   carried
 }
 
-fn weight_fault(placements: [Placement]) -> Str {
+pub fn are_alike(a: Carton, b: Carton) -> Bool {
+  a.size == b.size and match (a.weighing, b.weighing) {
+    (some(x), some(y)) =>
+      x.bears == y.bears and 20 * (x.weight - y.weight).abs() <= min(x.weight, y.weight)
+    (none, none) => true
+    else => false
+  }
+}
+
+pub fn weight_fault(placements: [Placement]) -> Str {
   for index, load in loads(placements) {
     lower = placements[index]
     weighing = lower.carton.weighing else continue

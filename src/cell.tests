@@ -1,5 +1,6 @@
 import ./audit
 import ./cartons { Length, Weighing }
+import ./geometry { Turn }
 import ./loads
 import ./pallet { Progress }
 
@@ -151,6 +152,28 @@ fn Witness.fits_empty_pallet(self, carton: Carton) -> Bool {
       or (size.width <= @space.length and size.length <= @space.width))
 }
 
+fn Witness.whole_plan(self) -> List<Placement> {
+  stack = @cell.pallet?.stack else panic("a pallet was opened first")
+  (stack.lower + [stack.top]).flat_map(layer => layer.placements)
+}
+
+// The cartons that are due and have no place yet, oldest first.
+fn Witness.unplanned(self) -> List<Carton> {
+  plan = @whole_plan()
+  @waiting.filter(carton => plan.all(placement => placement.carton != carton))
+}
+
+// Whether this carton is like the one in that spot, and the weight rules would allow it there.
+fn Witness.could_stand_in(self, carton: Carton, spot: Placement) -> Bool {
+  if not audit.are_alike(carton, spot.carton) { return false }
+  plan = @whole_plan().filter(it => it != spot) + [Placement { ..spot, carton }]
+  audit.weight_fault(plan) == "" and @is_within_limit(plan.map(it => it.carton))
+}
+
+fn spots_of(plan: [Placement]) -> Set<(Dimensions, Int, Int, Int, Turn)> {
+  Set.of(plan.map(it => (it.carton.size, Int(it.x), Int(it.y), Int(it.z), it.turn)))
+}
+
 fn Witness.announce(edit self, cartons: [Carton]) {
   is_known = cartons.any(carton => @is_waiting(carton.id) or @remembers(carton.id))
   expected: Refusal? = if is_known { :duplicate } else { none }
@@ -212,7 +235,15 @@ fn Witness.reject(edit self, id: Name, arm: Arm) {
     none => if @is_waiting(id) { none } else { :unknown_carton }
   }
 
+  plan = @whole_plan()
+  keeps_spots = @is_building()
+    and plan.first_where(it => it.carton.id == id) is some(freed)
+    and @unplanned().any(carton => @could_stand_in(carton, freed))
+  is_repeat = @trips.get(id)?.progress == :rejected
+
   expect refusal_of(() => @cell.reject(id, arm.name)) == expected
+  if keeps_spots { expect spots_of(@whole_plan()) == spots_of(plan) }
+  if is_repeat { expect @whole_plan() == plan }
   if expected is not none { return }
   if @is_waiting(id) { @gone.push(id) }
   @throw_out(id)
@@ -286,7 +317,7 @@ fn Witness.throw_out(edit self, id: Name) {
 fn Witness.check(self) {
   pallet = @cell.pallet else panic("a pallet was opened first")
   out = @placements(:placed) + @placements(:held)
-  whole_plan = (pallet.stack.lower + [pallet.stack.top]).flat_map(layer => layer.placements)
+  whole_plan = @whole_plan()
 
   expect audit.fault(@placements(:placed), @space, @rules) == ""
   expect audit.fault(whole_plan, @space, @rules) == ""
@@ -418,6 +449,45 @@ test "that also holds when placed cartons are taken off" (
   })
 
   check_run(usual_rules, Dimensions { ..euro_pallet, height: 1000 }, steps)
+}
+
+// Weights from a checkweigher, of which most pairs are alike and some just aren't.
+type Reading = Int where 100 <= it <= 107
+type Tonnage = Int where 300 <= it <= 2000
+
+// Nor do they often leave a carton waiting that's like one in the plan, but for a few grams.
+test "that also holds when alike cartons queue up, and some are rejected" (
+  readings: [(Bool, Reading); 30],
+  toughness: Toughness,
+  limit: Tonnage?,
+  rounds: [(Action, u8); 8],
+) {
+  var witness = Witness { cell: Cell.new(usual_rules), rules: usual_rules, space: tall_pallet }
+  for index, (is_large, weight) in readings {
+    kind: Kind = if is_large { :large } else { :medium }
+    weighing = Weighing { weight, bears: 100 + 5 * toughness }
+    witness.announced.push("c{index}")
+    witness.announce([Carton { id: "c{index}", size: kind.size(), weighing }])
+  }
+
+  witness.has_ended = true  // No pallet is in use yet.
+  witness.open(tall_pallet, limit)
+  for (action, index) in rounds {
+    round: List<Action> = [
+      :ask(:left),
+      action,
+      :reject(if index % 2 == 0 { :held_by(:left) } else { :due(index % 8 / 2) }, :left),
+      :put_down(:left),
+      :clear_all,
+      :pause(false),
+      :ask(:right),
+      :put_down(:right),
+    ]
+    for step in round {
+      witness.act(step)
+      witness.check()
+    }
+  }
 }
 
 test "a pallet can be taken apart in any order that its cartons allow" (
