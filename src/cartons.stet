@@ -22,6 +22,15 @@ pub fn Carton.is_weighed(self) -> Bool { @weighing is not none }
 // This is 0 for an unweighed carton, so the rules keep those away from whatever counts weight.
 pub fn Carton.known_weight(self) -> Int { @weighing?.weight else 0 }
 
+// Alike cartons have the same size. Either both are unweighed, or they bear the same and the
+// heavier weighs at most 5% more. Two that are each like a third needn't be alike.
+pub fn Carton.is_like(self, other: Carton) -> Bool {
+  (mine, theirs) = (@known_weight(), other.known_weight())
+  @size == other.size
+    and @weighing?.bears == other.weighing?.bears
+    and 100 * max(mine, theirs) <= 105 * min(mine, theirs)
+}
+
 // Whether a pallet that may take `allowance` more grams can take this carton.
 pub fn Carton.is_allowed(self, allowance: Int?) -> Bool {
   most = allowance else return true

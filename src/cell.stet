@@ -508,19 +508,22 @@ pub fn Cell.reject(edit self, id: Name, robot: Name) {
     or ((every carton in @due { carton.id != id })
       and (@handout(id) is none or @handout(id)?.progress == :rejected))
 
+  spot = copy @pallet?.stack.top.placements.first_where(it => it.carton.id == id)
   if edit @pallet is some(pallet) and pallet.handouts.get(id) is some(handout) {
     if handout.progress is :placed or (handout.progress is :held and handout.robot != robot) {
       return @raise(Alarm { carton: id, kind: :bad, robot })
     }
 
+    is_repeat = handout.progress is :rejected
     pallet.reject(id, robot)
+    if is_repeat { return }  // Another replan could give up the spots that the first one kept.
   } else {
     remove_from_conveyor(edit @due, id)
     @departures.add(id)
   }
 
   @departures.throw_out(id)
-  replan(edit @pallet, @due, @is_paused)
+  replan(edit @pallet, @due, @is_paused, rejected: spot)
 }
 
 // There's no replan, so the operator is shown the plan that the report contradicts.
@@ -540,11 +543,11 @@ fn remove_from_conveyor(edit due: List<Carton>, id: Name) {
 }
 
 // In a pause, it's left to `resume` to judge whether the pallet is full.
-fn replan(edit latest: Pallet?, due: [Carton], is_paused: Bool) {
+fn replan(edit latest: Pallet?, due: [Carton], is_paused: Bool, rejected: Placement? = none) {
   proved require have_distinct_ids(due)
   proved require if latest is some(pallet) { pallet.has_handed_out_none_of(due) }
 
   edit pallet = latest else return
-  pallet.replan(due)
+  pallet.replan(due, rejected)
   if not is_paused { pallet.close_if_full(due) }
 }

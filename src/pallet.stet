@@ -2,6 +2,7 @@
 import ./cartons { Carton, Dimensions, Limit, Name, have_distinct_ids }
 import ./geometry { Placement }
 import ./layer { Layer }
+import ./lineup
 import ./planner
 import ./refusal { Refusal }
 import ./rules { Rules }
@@ -268,15 +269,22 @@ pub fn Pallet.end(edit self) {
 }
 
 // Plans the rest of the top layer with the cartons that are due, around those that have been handed
-// out. If that layer is complete, it plans the next.
-pub fn Pallet.replan(edit self, due: [Carton]) {
+// out. If that layer is complete, it plans the next. `rejected` is where a carton that's just been
+// rejected was to go. The layout is kept if an alike one can make up for it, since another search
+// might not find one that's as good to build on.
+pub fn Pallet.replan(edit self, due: [Carton], rejected: Placement? = none) {
   proved require have_distinct_ids(due) and @has_handed_out_none_of(due)
   claim @plans_only(due) and @status == old @status
 
   if @status is not :building { return }
 
   earlier_plan = @planned()
-  @clear_plan()
+  @remove_planned()
+  if rejected is some(spot) and lineup.refill(@stack, earlier_plan, spot, due) is some(chosen) {
+    return @add_to_plan(chosen, due)
+  }
+
+  @stack.drop_empty_layer()
   @plan_afresh(due, earlier_plan)
 }
 
@@ -310,6 +318,13 @@ pub fn Pallet.close_if_full(edit self, due: [Carton]) {
 fn Pallet.clear_plan(edit self) {
   claim @plans_only([])
 
+  @remove_planned()
+  @stack.drop_empty_layer()
+}
+
+fn Pallet.remove_planned(edit self) {
+  claim @plans_only([])
+
   planned = @planned()
   for done, placement in planned {
     invariant every left in @stack.top.placements {
@@ -318,8 +333,6 @@ fn Pallet.clear_plan(edit self) {
 
     @stack.remove(placement.carton.id)
   }
-
-  @stack.drop_empty_layer()
 }
 
 fn Pallet.plan_top_layer(edit self, due: [Carton], earlier_plan: [Placement]) {
@@ -332,8 +345,15 @@ fn Pallet.plan_top_layer(edit self, due: [Carton], earlier_plan: [Placement]) {
   ]
   if @stack.lower.last() is some(below) { patterns.push(below.below) }
 
-  placements = in_conveyor_order(planner.plan(@stack, due, patterns), due)
-  if not @stack.add(placements) {
+  @add_to_plan(planner.plan(@stack, due, patterns), due)
+}
+
+fn Pallet.add_to_plan(edit self, chosen: [Placement], due: [Carton]) {
+  proved require @status is :building and @plans_only([])
+  proved require have_distinct_ids(due) and @has_handed_out_none_of(due)
+  claim @plans_only(due)
+
+  if not @stack.add(in_conveyor_order(chosen, due)) {
     panic("a layer that keeps the rules can be built in any order")
   }
 }
