@@ -35,7 +35,7 @@ None.
 - A cell builds one pallet at a time. Only one layer is planned ahead, and the next starts once all of this one is reported as placed.
 - Announcing, rejecting or withdrawing a carton replans the cartons that no robot has been handed, so those may move or go back to being due. Repeating a rejection or a withdrawal changes nothing.
 - Two cartons are *alike* if they have the same size, and either both are unweighed, or they bear the same and the heavier weighs at most 5% more.
-- When a held or planned carton is rejected, and an alike one that's due has no place yet, the layer keeps all of its spots, the freed one included, if the weight rules allow. Which carton gets which planned spot may change.
+- When a held or planned carton is rejected, and an alike one that's due has no place yet, the layer keeps all of its spots, the freed one included, if the weight rules allow. Which carton gets which planned spot may change. To make the weights fit, the planner tries the lightest alike cartons, and moving one planned carton to the freed spot, but not every arrangement.
 - Each carton above the deck passes on its weight plus its load to those that it rests on, in proportion to their areas of contact, and each share is rounded up to a whole gram. An unweighed carton bears anything.
 - Of the cartons that are due, the strong ones go low and the weak ones are kept for the top. Cartons of one size that differ in weight don't make a pallet emptier for that alone.
 - Among cartons of one size that are equally strong, or in the pallet's topmost layer, the oldest go first. So a weak carton can wait for a later pallet while stronger ones keep coming. A lighter carton may go before a stronger one that would leave too little for the layers above.

@@ -103,6 +103,17 @@ pub fn Footing.add(edit self, layer: Layer, placement: Placement) {
   if not @is_firm() { @carry(layer, placement) }
 }
 
+// Undoes `add`.
+pub fn Footing.remove(edit self, layer: Layer, placement: Placement) {
+  weight = placement.carton.known_weight()
+  @allowance = @allowance.map(left => left + weight)
+  if @is_firm() { return }
+
+  var shares = List.filled(@carried.size, 0)
+  pass_on(weight, layer.contacts(placement.footprint()), edit shares)
+  for index, part in shares { @carried[index] -= part }
+}
+
 fn Footing.carry(edit self, layer: Layer, placement: Placement) {
   pass_on(placement.carton.known_weight(), layer.contacts(placement.footprint()), edit @carried)
 }

@@ -20,22 +20,34 @@ pub fn refill(
 ) -> List<Placement>? {
   var lineup = Lineup.new(stack, planned.filter(it => it.carton.id != rejected.carton.id))
   spares = due.filter(carton => carton.is_like(rejected.carton) and not lineup.has(carton))
-  carton = try lineup.first_to_fit(spares, rejected)
-  lineup.add(Placement { ..rejected, carton })
+  if lineup.first_to_fit(spares, rejected) is some(carton) {
+    lineup.add(carton, rejected)
+  } else {
+    lightest = try spares.min_by(carton => carton.known_weight())
+    lineup.lighten(due.filter(carton => carton.id != lightest.id))
+    if not lineup.squeeze_in(lightest, rejected) { return none }
+  }
+
   lineup.by_carton.values()
 }
 
 fn Lineup.new(stack: Stack, placements: [Placement]) -> Lineup {
   var lineup = Lineup { layer: stack.top, footing: Footing.under_top_of(stack) }
-  for placement in placements { lineup.add(placement) }
+  for placement in placements { lineup.add(placement.carton, placement) }
   lineup
 }
 
 fn Lineup.has(self, carton: Carton) -> Bool { @by_carton.has(carton.id) }
 
-fn Lineup.add(edit self, placement: Placement) {
+fn Lineup.add(edit self, carton: Carton, spot: Placement) {
+  placement = Placement { ..spot, carton }
   @footing.add(@layer, placement)
-  @by_carton[placement.carton.id] = placement
+  @by_carton[carton.id] = placement
+}
+
+fn Lineup.remove(edit self, carton: Carton) {
+  placement = @by_carton.swap_remove(carton.id) else panic("that carton was added")
+  @footing.remove(@layer, placement)
 }
 
 // Whether the weight rules allow this carton in a spot that's empty.
@@ -51,4 +63,42 @@ fn Lineup.first_to_fit(self, cartons: [Carton], spot: Placement) -> Carton? {
   by_weight = cartons.sorted_by(carton => carton.known_weight())
   heaviest = try by_weight[..by_weight.partition_point(carton => @takes(carton, spot))].last()
   cartons.first_where(carton => carton.known_weight() <= heaviest.known_weight())
+}
+
+// Gives each spot the lightest carton that's like its own and has no other place.
+fn Lineup.lighten(edit self, due: [Carton]) {
+  for spot in @by_carton.values() {
+    lighter = due.filter(
+      it => it.known_weight() < spot.carton.known_weight()
+        and it.is_like(spot.carton)
+        and not @has(it)
+    )
+    lightest = lighter.min_by(it => it.known_weight()) else continue
+    @remove(spot.carton)
+    @add(lightest, spot)
+  }
+}
+
+// Adds a weighed carton in the empty spot, or else in that of another which can move there.
+fn Lineup.squeeze_in(edit self, carton: Carton, empty: Placement) -> Bool {
+  if @takes(carton, empty) {
+    @add(carton, empty)
+    return true
+  }
+
+  for spot in @by_carton.values() {
+    other = spot.carton
+    if other.size != carton.size or not other.is_weighed() { continue }
+    @remove(other)
+    @add(other, empty)
+    if @takes(carton, spot) {
+      @add(carton, spot)
+      return true
+    }
+
+    @remove(other)
+    @add(other, spot)
+  }
+
+  false
 }
