@@ -1216,3 +1216,16 @@ test "a rejection keeps the layer's spots, even if it's repeated, and the pallet
     expect 6 + place_all() >= 25
   })
 }
+
+test "a gram's difference doesn't put newer cartons before older ones" with scenarios {
+  (weight, count) = each((5001, 9), (4999, 7))
+  with_server(() => {
+    order("due east 600 400 200 weight=5000 bears=10000 {numbered("a", 9)}")
+    order("due east 600 400 200 weight={weight} bears=10000 {numbered("b", 4)}")
+    order("open east 1200 800 1600")
+    for number in 1..=count {
+      expect send("r1", "next\n").starts_with("place a{number} ")
+      expect send("r1", "placed a{number}\n") == "ok\n"
+    }
+  })
+}
