@@ -327,6 +327,12 @@ fn Witness.check(self) {
   expect pallet.planned().all(placement => @waiting.has(placement.carton))
   expect @cell.due == @waiting and @cell.is_paused == @is_paused and @cell.alarms == @alarms
   expect not @cell.due.any(carton => @remembers(carton.id))
+
+  // A carton is passed over for a newer, alike one only where a weight rule keeps it from the spot.
+  for older in @unplanned() {
+    newer = @waiting[(@waiting.find(older) else panic("it's due"))..]
+    expect not pallet.planned().any(spot => newer.has(spot.carton) and @could_stand_in(older, spot))
+  }
 }
 
 fn check_run(rules: Rules, space: Dimensions, actions: [Action]) {
