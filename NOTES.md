@@ -38,7 +38,8 @@ None.
 - When a held or planned carton is rejected, and an alike one that's due has no place yet, the layer keeps all of its spots, the freed one included, if the weight rules allow. Which carton gets which planned spot may change. To make the weights fit, the planner tries the lightest alike cartons, and moving one planned carton to the freed spot, but not every arrangement.
 - Each carton above the deck passes on its weight plus its load to those that it rests on, in proportion to their areas of contact, and each share is rounded up to a whole gram. An unweighed carton bears anything.
 - Of the cartons that are due, the strong ones go low and the weak ones are kept for the top. Cartons of one size that differ in weight don't make a pallet emptier for that alone.
-- Among cartons of one size that are equally strong, or in the pallet's topmost layer, the oldest go first. So a weak carton can wait for a later pallet while stronger ones keep coming. A lighter carton may go before a stronger one that would leave too little for the layers above.
+- A carton is passed over for a newer, alike one only where a weight rule keeps it from that spot, counting the other planned cartons.
+- Cartons of one size that aren't alike go by how well they suit the layer, and by age if they tie, as they do in the pallet's topmost layer. So a weak carton can wait for a later pallet while stronger ones keep coming. A lighter carton may go before a stronger one that would leave too little for the layers above.
 - While there are enough strong cartons to fill three quarters of the space that's left, a layer is planned without those that could carry less than half as much of what's to come. They're only tried in its gaps, once the strong ones are placed.
 - A gap in a layer may be left empty if the only cartons that fit it are too weak for what's due.
 - Planned cartons are handed out oldest first, and stay upright.

@@ -31,6 +31,16 @@ pub fn refill(
   lineup.by_carton.values()
 }
 
+// Returns the same spots, in which no carton is passed over for a newer, alike one unless a weight
+// rule keeps it from that spot.
+pub fn oldest_first(stack: Stack, planned: [Placement], due: [Carton]) -> List<Placement> {
+  var lineup = Lineup.new(stack, planned)
+
+  // A carton that comes in may be like still older ones, or leave room for a heavier one elsewhere.
+  while lineup.bring_in_older(due) {}
+  lineup.by_carton.values()
+}
+
 fn Lineup.new(stack: Stack, placements: [Placement]) -> Lineup {
   var lineup = Lineup { layer: stack.top, footing: Footing.under_top_of(stack) }
   for placement in placements { lineup.add(placement.carton, placement) }
@@ -63,6 +73,31 @@ fn Lineup.first_to_fit(self, cartons: [Carton], spot: Placement) -> Carton? {
   by_weight = cartons.sorted_by(carton => carton.known_weight())
   heaviest = try by_weight[..by_weight.partition_point(carton => @takes(carton, spot))].last()
   cartons.first_where(carton => carton.known_weight() <= heaviest.known_weight())
+}
+
+// Gives each spot to the oldest alike carton that has no place, and says whether any changed.
+fn Lineup.bring_in_older(edit self, due: [Carton]) -> Bool {
+  var passed_over = List<Size>(), has_changed = false
+  for index, carton in due {
+    if not @has(carton) {
+      passed_over.push(index)
+      continue
+    }
+
+    older = passed_over.filter(at => due[at].is_like(carton) and not @has(due[at]))
+    if older.is_empty() { continue }
+
+    spot = @by_carton[carton.id]
+    @remove(carton)
+    chosen = @first_to_fit(older.map(at => due[at]), spot) else carton
+    @add(chosen, spot)
+    if chosen != carton {
+      passed_over.push(index)
+      has_changed = true
+    }
+  }
+
+  has_changed
 }
 
 // Gives each spot the lightest carton that's like its own and has no other place.

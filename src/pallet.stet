@@ -353,7 +353,8 @@ fn Pallet.add_to_plan(edit self, chosen: [Placement], due: [Carton]) {
   proved require have_distinct_ids(due) and @has_handed_out_none_of(due)
   claim @plans_only(due)
 
-  if not @stack.add(in_conveyor_order(chosen, due)) {
+  placements = in_conveyor_order(lineup.oldest_first(@stack, chosen, due), due)
+  if not @stack.add(placements) {
     panic("a layer that keeps the rules can be built in any order")
   }
 }
