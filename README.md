@@ -1,6 +1,6 @@
 # Robot cell placement server
 
-A TCP server that tells stacking robots which carton to take, where to put it and which way round. It plans a pallet one layer at a time, with each layer's seams offset from those below, and with no more weight on a carton than it bears. When a camera rejects a carton, it replans the rest of the layer with the cartons that are still due. A report that contradicts the plan stops the cell with an alarm. Operators announce cartons, open pallets, watch their plans, pause cells, clear alarms, take damaged cartons off and end pallets early.
+A TCP server that tells stacking robots which carton to take, where to put it and which way round. It plans a pallet one layer at a time, with each layer's seams offset from those below, and with no more weight on a carton than it bears. When a camera rejects a carton, another like it takes its spot, or else the rest of the layer is replanned with the cartons that are still due. A report that contradicts the plan stops the cell with an alarm. Operators announce cartons, open pallets, watch their plans, pause cells, clear alarms, take damaged cartons off and end pallets early.
 
 ## Running it
 
@@ -97,6 +97,12 @@ The carton leaves the plan at once, and its weight stops counting. It's then lik
 
 On a pallet that's being built, the cartons that no robot has been handed are replanned, and one may get the freed spot. The spot stays empty while a higher layer has a placed or held carton. If the cartons that are due when you resume fit neither in the layer nor on it, the pallet is full for good, so announce any replacement before you resume.
 
+### Alike cartons
+
+Two cartons are *alike* if they have the same size, and either both are unweighed, or they bear the same and the heavier weighs at most 5% more. The oldest go first: a carton is passed over for a newer, alike one only where a weight rule keeps it from that spot.
+
+When a held or planned carton is rejected, and an alike one that's due has no place yet, the layer keeps all of its spots, the freed one included, if the weight rules allow. Which carton gets which planned spot may change. After any other rejection, and after an announcement or a withdrawal, the cartons that no robot has been handed are replanned, and the layout may change.
+
 ### Weights
 
 A carton's *load* is what it carries. Each carton above the deck passes on its weight plus its load to those that it rests on. They share it by their areas of contact, and each share is rounded up to a whole gram. A load may equal B, and a pallet's total may equal G. Placed, held and planned cartons all count.
@@ -163,9 +169,9 @@ These hold for each cell as the server records it, whatever the planner proposes
 **Checked at run time.** The planner isn't proved. Each position that it proposes is checked against the rules on stacking and weight, and it's that check that's proved. If one failed it, the request would get `err internal`.
 
 **Only tested**
-- That a rejection, a withdrawal or an announcement leads to a new plan, and that a freed spot is used again.
-- That the planner finds places for cartons, hands out the oldest first, puts the strong ones low and fills a pallet well.
-- When a pallet is called full, and that only `end` ends one early. The planner can miss a place, so a full pallet may still have room.
+- That a rejection, a withdrawal or an announcement leads to a new plan, that a freed spot is used again, and that a rejection keeps the layer's spots.
+- That the planner finds places for cartons, takes the oldest of alike cartons and hands out the oldest first, puts the strong ones low and fills a pallet well.
+- When a running cell's pallet is called full, including at `resume`, and that only `end` ends one early. The planner can miss a place, so a full pallet may still have room.
 - Signing in: that a token gives the right identity, and that no reply or log line gives one away.
 - That a request which a cell accepts is accepted over the network too, and which reason a refusal gives.
 - Reading the words and numbers of a request, including its weights and limit, the text of a plan with its alarms and loads, pushing plans to watchers, and that the owner task's replies reach the right sockets in order.
@@ -174,4 +180,4 @@ These hold for each cell as the server records it, whatever the planner proposes
 - That a pallet of weighed cartons is planned about as quickly as one of unweighed ones.
 - That a request which panics gets `err internal`, and the server carries on.
 
-Generated runs compare a cell with a plain model, under any rules and on pallets of 200 to 1,400 mm, with and without weights and limits, and take placed cartons off from any layer. Simulated robots reject cartons over a failing network, while a separate audit checks at every step what they're told and what a console is shown.
+Generated runs compare a cell with a plain model, under any rules and on pallets of 200 to 1,400 mm, with and without weights and limits, and take placed cartons off from any layer. They also check that a rejection keeps the spots that it can, and that no alike carton is passed over without cause. Simulated robots reject cartons over a failing network, while a separate audit checks at every step what they're told and what a console is shown.
