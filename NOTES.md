@@ -1,8 +1,5 @@
 # Notes
 
-## Open questions about the spec
-- Should withdrawing a held or planned carton keep the layer's spots, as rejecting it does? For now the layer is replanned, which can leave the pallet emptier.
-
 ## Rules that must always hold
 1. No two cartons on a pallet overlap, whether placed or planned, and none overhangs its edge.
 2. Every carton above the first layer rests on at least the configured share of its footprint, on cartons that are really there.
@@ -29,7 +26,7 @@
 - Two seams clash if they're parallel, run beside each other for at least 1 mm, and are the offset apart or less. Seams that cross are allowed.
 - A robot may take any carton that's due, as from an accumulating conveyor.
 - A layer may mix heights. The next layer starts at the top of the tallest carton, and only cartons of that height count as support.
-- The load as a whole needn't be stable, so towers are allowed. One is built when cartons are too small for the offset, such as 50 mm cubes with an offset of 30.
+- The load as a whole needn't be stable, so towers are allowed. Cartons that are too small for the offset may be built into one, or may leave the pallet full after one layer.
 - Nothing outlasts a restart. After one, no pallet is open, and robots wait until an operator has emptied the cell and opened one.
 - Planning may delay any request, in any cell, with no time limit.
 - A cell builds one pallet at a time. Only one layer is planned ahead, and the next starts once all of this one is reported as placed.
@@ -37,7 +34,7 @@
 - Two cartons are *alike* if they have the same size, and either both are unweighed, or they bear the same and the heavier weighs at most 5% more.
 - When a held or planned carton is rejected, and an alike one that's due has no place yet, the layer keeps all of its spots, the freed one included, if the weight rules allow. Which carton gets which planned spot may change. To make the weights fit, the planner tries the lightest alike cartons, and moving one planned carton to the freed spot, but not every arrangement.
 - Each carton above the deck passes on its weight plus its load to those that it rests on, in proportion to their areas of contact, and each share is rounded up to a whole gram. An unweighed carton bears anything.
-- Of the cartons that are due, the strong ones go low and the weak ones are kept for the top. Cartons of one size that differ in weight don't make a pallet emptier for that alone, except where an older, alike carton has to go before a lighter one.
+- Of the cartons that are due, the strong ones go low and the weak ones are kept for the top. Cartons of one size that differ in weight, even by a gram, can leave a pallet emptier than either weight would alone.
 - A carton is passed over for a newer, alike one only where a weight rule keeps it from that spot, counting the other planned cartons.
 - Cartons of one size that aren't alike go by how well they suit the layer, and by age if they tie, as they do in the pallet's topmost layer. So a weak carton can wait for a later pallet while stronger ones keep coming. A lighter carton may go before a stronger one that would leave too little for the layers above.
 - While there are enough strong cartons to fill three quarters of the space that's left, a layer is planned without those that could carry less than half as much of what's to come. They're only tried in its gaps, once the strong ones are placed.

@@ -101,7 +101,7 @@ On a pallet that's being built, the cartons that no robot has been handed are re
 
 Two cartons are *alike* if they have the same size, and either both are unweighed, or they bear the same and the heavier weighs at most 5% more. The oldest go first: a carton is passed over for a newer, alike one only where a weight rule keeps it from that spot.
 
-When a held or planned carton is rejected, and an alike one that's due has no place yet, the layer keeps all of its spots, the freed one included, if the weight rules allow. Which carton gets which planned spot may change. After any other rejection, and after an announcement or a withdrawal, the cartons that no robot has been handed are replanned, and the layout may change.
+When a held or planned carton is rejected, and an alike one that's due has no place yet, the layer keeps all of its spots, the freed one included, if the weight rules allow. Which carton gets which planned spot may change. After any other rejection, and after an announcement or a withdrawal, the cartons that no robot has been handed are replanned, and the layout may change. So withdrawing a held or planned carton can leave a pallet emptier than rejecting it would.
 
 ### Weights
 
