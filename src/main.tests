@@ -39,6 +39,30 @@ test "a carton is announced once, and a refused line adds none of its cartons" w
   })
 }
 
+test "a line that names a carton twice adds none of its cartons" with scenarios {
+  with_server(() => {
+    expect send("ann", "due east 600 800 200 a b a\n") == "err duplicate\n"
+    expect east_plan() == "plan east running\ndone\n"
+  })
+}
+
+test "a barcode may have 64 letters, and no more" with scenarios {
+  with_server(() => {
+    order("due east 600 800 200 {"a".repeat(64)}")
+    reply = write_bytes("ann", "due east 600 800 200 {"b".repeat(65)}\n", 1s)
+    expect reply.bytes() == "err bad_request\n" and reply.is_closed()
+  })
+}
+
+test "a line may have 4,096 bytes, and a longer one isn't carried out" with scenarios {
+  with_server(() => {
+    order("pause east".pad_end(4096))
+    reply = write_bytes("ann", "{"resume east".pad_end(4097)}\n", 1s)
+    expect reply.bytes() == "err too_long\n" and reply.is_closed()
+    expect send("r1", "next\n") == "wait paused\n"
+  })
+}
+
 test "a line may arrive in parts" with scenarios {
   with_server(() => {
     expect send("ann", "due east 400 3") == ""
@@ -124,6 +148,31 @@ test "the server doesn't start with a robot that has no cell, or an operator's t
     since = checkpoint()
     _ = scenarios.start([])
     expect since.exit_codes() == [2]
+  })
+}
+
+test "the server doesn't start with a --support or an --offset that's out of range" with scenarios {
+  (flag, value) =
+    each(("--support", "0"), ("--support", "101"), ("--offset", "-1"), ("--offset", "10001"))
+  settings = [
+    flag,
+    value,
+    "--listen",
+    "127.0.0.1:8090",
+    "ROBOT_TOKENS={robot_tokens}",
+    "OPERATOR_TOKENS={operator_tokens}",
+  ]
+  scenarios.run(main, autostart: false, settings: settings.map(it => it[..]), () => {
+    since = checkpoint()
+    _ = scenarios.start([])
+    expect since.exit_codes() == [2] and not since.output().contains("listening")
+  })
+}
+
+test "the server starts with --support and --offset at the ends of their ranges" with scenarios {
+  (support, offset) = each(("1", "0"), ("100", "10000"))
+  with_server(["--support", support, "--offset", offset], () => {
+    expect east_plan() == "plan east running\ndone\n"
   })
 }
 
@@ -214,6 +263,27 @@ test "a rejected carton's spot goes to another, and its barcode can't come back"
   })
 }
 
+test "a planned carton's spot goes to an alike one, and the oldest is still handed out first"
+    with scenarios {
+  with_server(() => {
+    order("due east 600 800 200 a b c d")
+    order("open east 1200 800 1500")
+    expect send("r2", "reject a\n") == "ok\n"
+    expect east_plan() == """
+      plan east running
+      pallet 1200 800 1500 building
+      layer 1
+      planned b 600 800 200 600 0 0 0
+      planned c 600 800 200 0 0 0 0
+      due d 600 800 200
+      done
+
+      """
+    expect send("r1", "next\n") == "place b 600 0 0 0\n"
+    expect send("r2", "next\n") == "place c 0 0 0 0\n"
+  })
+}
+
 test "a carton that's rejected on the conveyor is replaced by smaller ones" with scenarios {
   with_server(() => {
     expect send("ann", "due east 600 800 200 a b\nopen east 1200 800 200\n") == "ok\nok\n"
@@ -276,6 +346,26 @@ test "a pallet that's ended early waits for held cartons, and the rest go to the
   })
 }
 
+test "a pallet that's ending has ended once its held carton is rejected, and isn't replanned"
+    with scenarios {
+  with_carton_held(() => {
+    order("end east")
+    expect east_plan().contains("\npallet 1200 800 1500 ending\n")
+    expect send("r1", "reject a\n") == "ok\n"
+    expect east_plan() == """
+      plan east running
+      pallet 1200 800 1500 ended
+      due b 600 800 200
+      due c 600 800 200
+      due d 600 800 200
+      done
+
+      """
+    order("open east 1200 800 1500")
+    expect send("r1", "next\n") == "place b 0 0 0 0\n"
+  })
+}
+
 test "a broken robot's carton can be withdrawn, but not while the cell runs" with scenarios {
   with_server(() => {
     expect send("ann", "due east 1200 800 200 a b c\nopen east 1200 800 400\n") == "ok\nok\n"
@@ -302,6 +392,18 @@ test "a watcher gets the plan at once, and again whenever its cell changes" with
     expect send("bob", "").contains("planned a 600 800 200 0 0 0 0\n")
     expect send("r1", "next\n") == "place a 0 0 0 0\n"
     expect send("bob", "") == send("ann", "plan east\n")
+  })
+}
+
+test "a console that watches two cells, one of them twice, gets one plan for each change"
+    with scenarios {
+  with_server(() => {
+    for cell in ["east", "west", "east"] {
+      expect send("bob", "watch {cell}\n") == "ok\nplan {cell} running\ndone\n"
+    }
+
+    for cell in ["east", "west"] { order("pause {cell}") }
+    expect send("bob", "") == "plan east paused\ndone\nplan west paused\ndone\n"
   })
 }
 
@@ -1147,6 +1249,39 @@ test "a pallet whose last carton is placed in a pause is full on resuming, and s
     for request in ["resume east", "pause east"] {
       order(request)
       expect east_plan().contains("\npallet {slab} full\n")
+    }
+  })
+}
+
+// Starts once the pallet's only carton has been placed during an alarm, which is now cleared.
+fn with_last_carton_placed_in_alarm(scenario: fn()) {
+  with_server(() => {
+    order("due east {slab} a b")
+    order("open east {slab}")
+    expect send("r1", "next\n") == "place a 0 0 0 0\n"
+    expect send("r2", "placed b\n") == "ok\n" and send("r1", "placed a\n") == "ok\n"
+    expect send("ann", "resume east\n") == "err alarm\n"
+    order("clear east b stray")
+    expect east_plan().contains("\npallet {slab} building\n")
+    scenario()
+  })
+}
+
+test "only a resume that's accepted makes a pallet full, and ending it leaves it so"
+    with scenarios {
+  with_last_carton_placed_in_alarm(() => {
+    for request in ["resume east", "end east"] {
+      order(request)
+      expect east_plan().contains("\npallet {slab} full\n")
+    }
+  })
+}
+
+test "a pallet that's ended in a pause doesn't become full on resuming" with scenarios {
+  with_last_carton_placed_in_alarm(() => {
+    for request in ["end east", "resume east"] {
+      order(request)
+      expect east_plan().contains("\npallet {slab} ended\n")
     }
   })
 }
