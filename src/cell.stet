@@ -101,7 +101,7 @@ pub type Cell {
   }
 
   // A pause lasts until it's lifted, and nothing is handed out meanwhile.
-  claim every method except [set_paused] {
+  claim every method except [pause, resume] {
     @is_paused == (old @is_paused or not @alarms.is_empty())
   }
   claim every method {
@@ -340,14 +340,21 @@ pub fn Cell.end_pallet(edit self) {
   pallet.end()
 }
 
-pub fn Cell.set_paused(edit self, is_paused: Bool) {
-  claim succeeds == (is_paused or @alarms.is_empty())
-  claim if succeeds { @is_paused == is_paused }
-  claim has_same_cartons(old self, self) or (not is_paused and has_become_full(old self, self))
+pub fn Cell.pause(edit self) {
+  claim @is_paused and has_same_cartons(old self, self)
 
-  if not is_paused and not @alarms.is_empty() { fail Refusal.alarm }
-  @is_paused = is_paused
-  if not is_paused and edit @pallet is some(pallet) { pallet.close_if_full(@due) }
+  @is_paused = true
+}
+
+// Lifts a pause, and then judges whether the pallet is full, which nothing did during the pause.
+pub fn Cell.resume(edit self) {
+  claim succeeds == @alarms.is_empty()
+  claim if succeeds { not @is_paused }
+  claim has_same_cartons(old self, self) or has_become_full(old self, self)
+
+  if not @alarms.is_empty() { fail Refusal.alarm }
+  @is_paused = false
+  if edit @pallet is some(pallet) { pallet.close_if_full(@due) }
 }
 
 // Removes one alarm. The cell stays paused.

@@ -43,7 +43,8 @@ type Action =
   | confirm(Target, Arm)
   | reject(Target, Arm)
   | withdraw(Target)
-  | pause(Bool)
+  | pause
+  | resume
   | clear(Target, AlarmKind)
   | clear_all
   | end
@@ -96,7 +97,11 @@ fn Witness.act(edit self, action: Action) {
     :confirm(target, arm) => @confirm(@id_of(target), arm)
     :reject(target, arm) => @reject(@id_of(target), arm)
     :withdraw(target) => @withdraw(@id_of(target))
-    :pause(is_paused) => @set_paused(is_paused)
+    :pause => {
+      @cell.pause()
+      @is_paused = true
+    }
+    :resume => @resume()
     :clear(target, kind) => @clear(@id_of(target), kind)
     :clear_all => while @alarms.last() is some(alarm) { @clear(alarm.carton, alarm.kind) }
     :end => {
@@ -302,10 +307,10 @@ fn Witness.clear(edit self, id: Name, kind: AlarmKind) {
   if index is some(at) { _ = @alarms.remove(at) }
 }
 
-fn Witness.set_paused(edit self, is_paused: Bool) {
-  expected: Refusal? = if is_paused or @alarms.is_empty() { none } else { :alarm }
-  expect refusal_of(() => @cell.set_paused(is_paused)) == expected
-  if expected is none { @is_paused = is_paused }
+fn Witness.resume(edit self) {
+  expected: Refusal? = if @alarms.is_empty() { none } else { :alarm }
+  expect refusal_of(() => @cell.resume()) == expected
+  if expected is none { @is_paused = false }
 }
 
 fn Witness.throw_out(edit self, id: Name) {
@@ -378,7 +383,7 @@ test "that also holds in the upper layers, and from one pallet to the next" (
         second,
         :put_down(:left),
         :clear_all,
-        :pause(false),
+        :resume,
       ]
       round
     }),
@@ -399,7 +404,7 @@ test "that also holds by weight, on pallets with and without a limit" (
       second,
       :put_down(:left),
       :clear_all,
-      :pause(false),
+      :resume,
     ]
     round
   })
@@ -415,7 +420,7 @@ test "that also holds for reports on cartons that are held, placed or thrown out
     round: List<Action> = [
       :supply(:large),
       :clear_all,
-      :pause(false),
+      :resume,
       :ask(:left),
       :ask(:right),
       :put_down(:right),
@@ -443,13 +448,13 @@ test "that also holds when placed cartons are taken off" (
       if is_weighed { :supply_weighed(kind, label) } else { :supply(kind) },
       :place_several(:right),
       :ask(:left),
-      :pause(true),
+      :pause,
       action,
       :withdraw(:gone(recent % 4)),
       :withdraw(:gone(any_one)),
       :put_down(:left),
       :clear_all,
-      :pause(false),
+      :resume,
     ]
     round
   })
@@ -485,7 +490,7 @@ test "that also holds when alike cartons queue up, and some are rejected" (
       :reject(if index % 2 == 0 { :held_by(:left) } else { :due(index % 8 / 2) }, :left),
       :put_down(:left),
       :clear_all,
-      :pause(false),
+      :resume,
       :ask(:right),
       :put_down(:right),
     ]
@@ -503,7 +508,7 @@ test "a pallet can be taken apart in any order that its cartons allow" (
 ) {
   var steps = kinds[..].map(kind => Action.supply(kind))
   steps.extend(List<Action>.filled(4, :place_several(:right)))
-  steps.extend([Action.ask(:left), if has_ended { :end } else { :pause(true) }])
+  steps.extend([Action.ask(:left), if has_ended { :end } else { :pause }])
   steps.extend(picks.map(pick => Action.withdraw(:gone(pick))))
   steps.extend(List.filled_by(17, index => Action.withdraw(:gone(u8(index)))))
   check_run(usual_rules, euro_pallet, steps)

@@ -105,8 +105,8 @@ fn run(edit cell: Cell, request: Request) -> Text {
     :withdraw(id) => cell.withdraw(id)
     :clear(id, kind) => cell.clear(id, kind)
     :end => cell.end_pallet()
-    :pause => cell.set_paused(true)
-    :resume => cell.set_paused(false)
+    :pause => cell.pause()
+    :resume => cell.resume()
     :plan => return replies.plan(request.cell, cell)
     :watch => {}  // The cell exists, and clients.stet does the rest.
   }
