@@ -146,7 +146,7 @@ pub type Cell {
   // Only a rejection or a withdrawal takes a carton away from its robot.
   claim every method except [reject, withdraw] {
     every id: Name {
-      if @handout(id)?.progress == :rejected { (old self).handout(id)?.progress == :rejected }
+      if @handout(id)?.progress == :thrown_out { (old self).handout(id)?.progress == :thrown_out }
     }
   }
 
@@ -200,7 +200,7 @@ pub spec fn keeps_placed_cartons(before: Cell, after: Cell, but: Name?) -> Bool 
 // That carton is no longer due, held or placed, and every other is as it was.
 pub spec fn has_thrown_out(before: Cell, after: Cell, id: Name) -> Bool {
   after.due == before.due.filter(carton => carton.id != id)
-    and (after.handout(id) is none or after.handout(id)?.progress == :rejected)
+    and (after.handout(id) is none or after.handout(id)?.progress == :thrown_out)
     and has_same_handouts(before, after, but: id)
     and records_thrown_out(before, after, newly: id)
 }
@@ -237,7 +237,7 @@ pub spec fn Cell.is_out_of_reach(self, id: Name, robot: Name) -> Bool {
   match handout.progress {
     :held => handout.robot != robot
     :placed => true
-    :rejected => false
+    :thrown_out => false
   }
 }
 
@@ -275,7 +275,7 @@ pub fn Cell.looks_like(self, other: Cell) -> Bool {
 // Whether the cell remembers that this carton was rejected or withdrawn.
 pub fn Cell.is_thrown_out(self, id: Name) -> Bool {
   handout = @pallet?.handouts.get(id) else return @departures.is_thrown_out(id)
-  handout.progress is :rejected
+  handout.progress is :thrown_out
 }
 
 // ## What operators do
@@ -376,7 +376,7 @@ pub fn Cell.withdraw(edit self, id: Name) {
       match was.progress {
         :held => is_stopped
         :placed => is_stopped and (old @pallet)?.covers(was.placement) == false
-        :rejected => true
+        :thrown_out => true
       }
     } else {
       any carton in old @due { carton.id == id }
@@ -394,7 +394,7 @@ pub fn Cell.withdraw(edit self, id: Name) {
   // Nobody is told to pull a carton out from under one that rests on it, or is about to.
   claim if succeeds and (old self).handout(id) is some(was) and was.progress is :placed {
     every other: Name {
-      if (old self).handout(other) is some(it) and it.progress is not :rejected {
+      if (old self).handout(other) is some(it) and it.progress is not :thrown_out {
         rules.contact_area(it.placement, was.placement) == 0
       }
     }
@@ -403,7 +403,7 @@ pub fn Cell.withdraw(edit self, id: Name) {
   if edit @pallet is some(pallet) and pallet.handouts.get(id) is some(handout) {
     is_running = pallet.status is :building and not @is_paused
     match handout.progress {
-      :rejected => return  // Another replan could move the planned cartons.
+      :thrown_out => return  // Another replan could move the planned cartons.
       :held if is_running => fail Refusal.held
       :placed if is_running => fail Refusal.placed
       :placed => pallet.take_off(id, @due)
@@ -482,7 +482,7 @@ pub fn Cell.confirm(edit self, id: Name, robot: Name) {
   }
 
   is_stray = match @pallet?.handouts.get(id) {
-    some(handout) => handout.progress is :rejected or handout.robot != robot
+    some(handout) => handout.progress is :thrown_out or handout.robot != robot
     none => @departures.is_thrown_out(id) or @due.any(carton => carton.id == id)
   }
 
@@ -499,7 +499,7 @@ pub fn Cell.confirm(edit self, id: Name, robot: Name) {
 pub fn Cell.reject(edit self, id: Name, robot: Name) {
   claim succeeds
     == if (old self).handout(id) is some(was) {
-      was.robot == robot or was.progress is not :rejected
+      was.robot == robot or was.progress is not :thrown_out
     } else {
       any carton in old @due { carton.id == id }
     }
@@ -513,7 +513,7 @@ pub fn Cell.reject(edit self, id: Name, robot: Name) {
   // No rejection is lost: while the carton is due, held or placed, an alarm says that it's bad.
   claim @has_alarm(id, :bad)
     or ((every carton in @due { carton.id != id })
-      and (@handout(id) is none or @handout(id)?.progress == :rejected))
+      and (@handout(id) is none or @handout(id)?.progress == :thrown_out))
 
   spot = copy @pallet?.stack.top.placements.first_where(it => it.carton.id == id)
   if edit @pallet is some(pallet) and pallet.handouts.get(id) is some(handout) {
@@ -521,7 +521,7 @@ pub fn Cell.reject(edit self, id: Name, robot: Name) {
       return @raise(Alarm { carton: id, kind: :bad, robot })
     }
 
-    is_repeat = handout.progress is :rejected
+    is_repeat = handout.progress is :thrown_out
     pallet.reject(id, robot)
     if is_repeat { return }  // Another replan could give up the spots that the first one kept.
   } else {

@@ -244,7 +244,7 @@ fn Witness.reject(edit self, id: Name, arm: Arm) {
   keeps_spots = @is_building()
     and plan.first_where(it => it.carton.id == id) is some(freed)
     and @unplanned().any(carton => @could_stand_in(carton, freed))
-  is_repeat = @trips.get(id)?.progress == :rejected
+  is_repeat = @trips.get(id)?.progress == :thrown_out
 
   expect refusal_of(() => @cell.reject(id, arm.name)) == expected
   if keeps_spots { expect spots_of(@whole_plan()) == spots_of(plan) }
@@ -264,13 +264,13 @@ fn Witness.withdraw(edit self, id: Name) {
     } else {
       none
     }
-    some(:rejected) => none
+    some(:thrown_out) => none
     none => if @is_waiting(id) { none } else { :unknown_carton }
   }
 
   before = copy @cell
   expect refusal_of(() => @cell.withdraw(id)) == expected
-  if expected is none and @trips.get(id)?.progress != :rejected {
+  if expected is none and @trips.get(id)?.progress != :thrown_out {
     @throw_out(id)
   } else {
     expect @cell.looks_like(before)
@@ -316,7 +316,7 @@ fn Witness.resume(edit self) {
 fn Witness.throw_out(edit self, id: Name) {
   if @remembers(id) { @thrown_out.add(id) }
   @waiting.retain(carton => carton.id != id)
-  if edit @trips.get(id) is some(trip) { trip.progress = :rejected }
+  if edit @trips.get(id) is some(trip) { trip.progress = :thrown_out }
 }
 
 fn Witness.check(self) {

@@ -8,7 +8,9 @@ import ./refusal { Refusal }
 import ./rules { Rules }
 import ./stack { Stack }
 
-pub type Progress = held | placed | rejected  // A carton that's withdrawn counts as rejected.
+// A carton is thrown out when a robot rejects it or an operator withdraws it.
+pub type Progress = held | placed | thrown_out
+
 pub data Handout { placement: Placement, robot: Name, progress: Progress = :held }
 
 pub type Status = building | full | ended
@@ -19,11 +21,11 @@ pub type Pallet {
   pub readonly handouts: Map<Name, Handout> = Map(),  // By carton.
   pub readonly status: Status = :building,
 }
-  // Unless it's rejected, a carton that was handed out stays just where its robot was told to put
+  // Unless it's thrown out, a carton that was handed out stays just where its robot was told to put
   // it.
   claim every id, handout in @handouts {
     handout.placement.carton.id == id
-      and (handout.progress is :rejected or @stack.has(handout.placement))
+      and (handout.progress is :thrown_out or @stack.has(handout.placement))
   }
 
   // Whatever carries a layer has really been placed, and just there.
@@ -37,7 +39,7 @@ pub type Pallet {
   claim @stack.top.placements.all_distinct(placement => placement.carton.id)
   claim every placement in @stack.top.placements {
     match @handouts.get(placement.carton.id) {
-      some(handout) => handout.placement == placement and handout.progress is not :rejected
+      some(handout) => handout.placement == placement and handout.progress is not :thrown_out
       none => @status is :building
     }
   }
@@ -80,7 +82,7 @@ pub spec fn keeps_handouts(before: Map<Name, Handout>, after: Map<Name, Handout>
     after.get(id) is some(now)
       and now.placement == was.placement
       and now.robot == was.robot
-      and (was.progress is :held or now.progress == was.progress or now.progress is :rejected)
+      and (was.progress is :held or now.progress == was.progress or now.progress is :thrown_out)
   }
 }
 
@@ -92,8 +94,8 @@ pub spec fn keeps_placed(before: Map<Name, Handout>, after: Map<Name, Handout>) 
 pub proof fn robots_never_share_a_spot(pallet: Pallet, a: Name, b: Name) {
   require a != b
   claim if pallet.handouts.get(a) is some(first) and pallet.handouts.get(b) is some(second) {
-    first.progress is :rejected
-      or second.progress is :rejected
+    first.progress is :thrown_out
+      or second.progress is :thrown_out
       or not rules.overlap(first.placement, second.placement)
   }
 }
@@ -112,7 +114,7 @@ pub spec fn Pallet.has_handed_out_none_of(self, due: [Carton]) -> Bool {
 // Some carton that's placed or held is above this one.
 pub spec fn Pallet.covers(self, placement: Placement) -> Bool {
   any _, handout in @handouts {
-    handout.progress is not :rejected and rules.is_above(handout.placement, placement)
+    handout.progress is not :thrown_out and rules.is_above(handout.placement, placement)
   }
 }
 
@@ -182,7 +184,7 @@ pub fn Pallet.hand_out(edit self, robot: Name) -> Placement? {
 // Records that the robot has put its carton down. Saying so again does no harm.
 pub fn Pallet.confirm(edit self, id: Name, robot: Name) {
   edit handout = @handouts.get(id) else fail Refusal.not_yours
-  if handout.robot != robot or handout.progress is :rejected { fail Refusal.not_yours }
+  if handout.robot != robot or handout.progress is :thrown_out { fail Refusal.not_yours }
   handout.progress = :placed
 }
 
@@ -197,7 +199,7 @@ pub fn Pallet.reject(edit self, id: Name, robot: Name) {
   edit handout = @handouts.get(id) else fail Refusal.not_yours
   if handout.robot != robot { fail Refusal.not_yours }
   if handout.progress is :placed { fail Refusal.placed }
-  handout.progress = :rejected
+  handout.progress = :thrown_out
   @stack.remove(id)
 }
 
@@ -208,7 +210,7 @@ pub fn Pallet.take_off(edit self, id: Name, due: [Carton]) {
   claim succeeds == not (old self).covers((old @handouts)[id].placement)
   claim if fails { identical(self, old self) }
   claim if succeeds {
-    @handouts.get(id)?.progress == :rejected and @plans_only(due)
+    @handouts.get(id)?.progress == :thrown_out and @plans_only(due)
   }
 
   claim every other: Name {
@@ -216,7 +218,7 @@ pub fn Pallet.take_off(edit self, id: Name, due: [Carton]) {
   }
 
   placement = @handouts[id].placement
-  if @handouts.any((_, it) => it.progress is not :rejected and it.placement.is_over(placement)) {
+  if @handouts.any((_, it) => it.progress is not :thrown_out and it.placement.is_over(placement)) {
     fail Refusal.placed
   }
 
@@ -231,7 +233,7 @@ pub fn Pallet.take_off(edit self, id: Name, due: [Carton]) {
 fn Pallet.unstack(edit self, id: Name) {
   proved require @handouts.get(id)?.progress == :placed
   proved require @plans_only([]) and not @covers(@handouts[id].placement)
-  claim @handouts.get(id)?.progress == :rejected and @plans_only([]) and @status == old @status
+  claim @handouts.get(id)?.progress == :thrown_out and @plans_only([]) and @status == old @status
   claim every other: Name {
     other == id or @handouts.get(other) == (old @handouts).get(other)
   }
@@ -240,7 +242,7 @@ fn Pallet.unstack(edit self, id: Name) {
     if @stack.has(it) {
       @handouts.get(it.carton.id) is some(handout)
         and handout.placement == it
-        and handout.progress is not :rejected
+        and handout.progress is not :thrown_out
     }
   }
 
@@ -248,7 +250,7 @@ fn Pallet.unstack(edit self, id: Name) {
     if @stack.has(it) { rules.contact_area(it, @handouts[id].placement) == 0 }
   }
 
-  @handouts[id].progress = :rejected
+  @handouts[id].progress = :thrown_out
   @stack.take_out(id)
   prove every layer in @stack.lower {
     every it in layer.placements {
