@@ -1,5 +1,5 @@
 // One layer of cartons. It only accepts a carton that keeps the stacking rules.
-import ./cartons { Dimensions, Name }
+import ./cartons { Dimensions }
 import ./geometry { Axis, Coordinate, Placement, Rectangle, Seam }
 import ./rules { Rules, is_offset, is_supported, is_within, overlap, spares_weighed }
 import ./weight_rules { total_weight }
@@ -16,6 +16,9 @@ pub type Layer {
   claim every i in 0..@placements.size {
     every j in 0..i { not overlap(@placements[i], @placements[j]) }
   }
+
+  // The cartons below don't reach into this layer.
+  claim every lower in @below { rules.top(lower) <= @floor }
 
   // Above the deck, every carton has its share of support.
   claim every placement in @placements {
@@ -44,6 +47,9 @@ pub proof fn cracks_never_line_up(
       or not rules.is_in_crack(lower.0, lower.1, across, under, along)
       or (at - under).abs() > layer.rules.seam_offset
   }
+
+  // The rule on seams covers these four cartons.
+  prove not rules.seams_clash(upper.0, upper.1, lower.0, lower.1, across, layer.rules.seam_offset)
 }
 
 pub fn Layer.first(space: Dimensions, rules: Rules) -> Layer { Layer { space, rules } }
@@ -112,45 +118,43 @@ pub fn Layer.add(edit self, placement: Placement) -> Bool {
   fits
 }
 
-// Taking a carton out only takes seams away, so the others still keep the rules.
-pub fn Layer.remove(edit self, id: Name) {
-  @placements.retain(placement => placement.carton.id != id)
-}
+// Takes a carton out of this layer, or out of the one below. That only takes seams away, and
+// nothing here rests on it, so the others still keep the rules.
+pub fn Layer.remove(edit self, gone: Placement) {
+  proved require not @rests_on(gone)
+  claim @is_without(old self, gone)
+  claim total_weight(@placements) <= total_weight(old @placements)
 
-pub spec fn Layer.rests_on(self, id: Name) -> Bool {
-  any upper in @placements {
-    any lower in @below {
-      lower.carton.id == id and rules.contact_area(upper, lower) > 0
+  if gone.z == @floor {
+    @placements.retain(it => it != gone)
+  } else {
+    prove every upper in @placements {
+      @floor == 0 or is_supported(upper, @below.filter(it => it != gone), @rules.support_percent)
+    } by {
+      keeps_its_support(self, upper, gone)
     }
+
+    @below.retain(it => it != gone)
   }
 }
 
-pub proof fn keeps_its_support(layer: Layer, upper: Placement, id: Name) {
-  require layer.placements.has(upper), not layer.rests_on(id)
-  claim layer.below.filter(it => it.carton.id != id).sum(it => rules.contact_area(upper, it))
+pub spec fn Layer.rests_on(self, lower: Placement) -> Bool {
+  @below.has(lower) and any upper in @placements { rules.contact_area(upper, lower) > 0 }
+}
+
+// This is `before`, except that the carton is neither in it nor below it.
+pub spec fn Layer.is_without(self, before: Layer, gone: Placement) -> Bool {
+  @space == before.space
+    and @rules == before.rules
+    and @floor == before.floor
+    and @below == before.below.filter(it => it != gone)
+    and @placements == before.placements.filter(it => it != gone)
+}
+
+pub proof fn keeps_its_support(layer: Layer, upper: Placement, gone: Placement) {
+  require layer.placements.has(upper), not layer.rests_on(gone)
+  claim layer.below.filter(it => it != gone).sum(it => rules.contact_area(upper, it))
     == layer.below.sum(it => rules.contact_area(upper, it))
-}
-
-// This layer, once a carton has been taken out of it or out of the one below.
-pub fn Layer.without(self, id: Name) -> Layer {
-  proved require not @rests_on(id)
-  claim result.space == @space and result.rules == @rules and result.floor == @floor
-  claim result.below == @below.filter(it => it.carton.id != id)
-  claim result.placements == @placements.filter(it => it.carton.id != id)
-  claim total_weight(result.placements) <= total_weight(@placements)
-
-  prove every upper in @placements {
-    @floor == 0
-      or is_supported(upper, @below.filter(it => it.carton.id != id), @rules.support_percent)
-  } by {
-    keeps_its_support(self, upper, id)
-  }
-
-  Layer {
-    ..self,
-    below: @below.filter(placement => placement.carton.id != id),
-    placements: @placements.filter(placement => placement.carton.id != id),
-  }
 }
 
 // The footprint of a carton that's in the way of this one.

@@ -199,8 +199,9 @@ pub fn Pallet.reject(edit self, id: Name, robot: Name) {
   edit handout = @handouts.get(id) else fail Refusal.not_yours
   if handout.robot != robot { fail Refusal.not_yours }
   if handout.progress is :placed { fail Refusal.placed }
+  if handout.progress is :thrown_out { return }
   handout.progress = :thrown_out
-  @stack.remove(id)
+  @stack.remove(handout.placement)
 }
 
 // Takes a placed carton out of the stack and replans, unless one that's placed or held is over it.
@@ -251,7 +252,7 @@ fn Pallet.unstack(edit self, id: Name) {
   }
 
   @handouts[id].progress = :thrown_out
-  @stack.take_out(id)
+  @stack.remove(@handouts[id].placement)
   prove every layer in @stack.lower {
     every it in layer.placements {
       @stack.is_buried(it)
@@ -333,7 +334,7 @@ fn Pallet.remove_planned(edit self) {
       @handouts.has(left.carton.id) or planned[done..].has(left)
     }
 
-    @stack.remove(placement.carton.id)
+    @stack.remove(placement)
   }
 }
 

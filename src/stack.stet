@@ -1,5 +1,5 @@
 // The layers on one pallet, each lying on the one before. Only the top layer ever gains a carton.
-import ./cartons { Dimensions, Limit, Name }
+import ./cartons { Dimensions, Limit }
 import ./geometry { Placement }
 import ./layer { Layer }
 import ./loads
@@ -133,45 +133,37 @@ pub fn Stack.add(edit self, placements: [Placement]) -> Bool {
   true
 }
 
-// Takes a carton out of the top layer, if it's there.
-pub fn Stack.remove(edit self, id: Name) {
-  @top.remove(id)
-  proof weight_rules.removal_crushes_nothing(@lower, old @top, @top, id)
-}
-
 // Takes a carton that carries nothing out of whichever layer it's in.
-pub fn Stack.take_out(edit self, id: Name) {
-  proved require every upper: Placement, lower: Placement {
-    not (@has(upper) and @has(lower) and lower.carton.id == id)
-      or rules.contact_area(upper, lower) == 0
-  }
-
-  claim @top.placements == (old @top.placements).filter(it => it.carton.id != id)
-  claim every it: Placement {
-    @is_buried(it) == ((old self).is_buried(it) and it.carton.id != id)
-  }
-
+pub fn Stack.remove(edit self, gone: Placement) {
+  proved require every upper: Placement { not @has(upper) or rules.contact_area(upper, gone) == 0 }
+  claim @top.placements == (old @top.placements).filter(it => it != gone)
+  claim every it: Placement { @is_buried(it) == ((old self).is_buried(it) and it != gone) }
   claim @top.space == old @top.space and @top.rules == old @top.rules and @limit == old @limit
 
-  prove every level in 0..@lower.size { not @lower[level].rests_on(id) }
-  prove not @top.rests_on(id)
-  @lower = @lower.map(layer => layer.without(id))
-  @top = @top.without(id)
-  prove every level in 0..@lower.size {
-    @lower[level].placements == (old @lower)[level].placements.filter(it => it.carton.id != id)
+  prove every level in 0..@lower.size { not @lower[level].rests_on(gone) }
+  prove not @top.rests_on(gone)
+
+  // A replan takes out every planned carton, so those mustn't each cost a pass over the stack.
+  if gone.z < @top.floor {
+    for level in 0..@lower.size {
+      invariant @lower.size == (old @lower).size
+      invariant every done in 0..level { @lower[done].is_without((old @lower)[done], gone) }
+      invariant every left in level..@lower.size { identical(@lower[left], (old @lower)[left]) }
+
+      @lower[level].remove(gone)
+    }
   }
 
-  prove every it: Placement {
-    @is_buried(it) == ((old self).is_buried(it) and it.carton.id != id)
-  }
-
+  @top.remove(gone)
+  prove every level in 0..@lower.size { @lower[level].is_without((old @lower)[level], gone) }
+  prove every it: Placement { @is_buried(it) == ((old self).is_buried(it) and it != gone) }
   prove if @limit is not none { weight_rules.are_weighed(@top.placements) }
   prove if @limit is not none {
     every layer in @lower { weight_rules.are_weighed(layer.placements) }
   }
 
   proof weight_rules.lighter_layers_weigh_less(old @lower, @lower)
-  proof weight_rules.taking_out_crushes_nothing(old @lower + [old @top], @lower + [@top], id)
+  proof weight_rules.removal_crushes_nothing(old @lower + [old @top], @lower + [@top], gone)
 }
 
 pub fn Stack.begin_layer(edit self) {

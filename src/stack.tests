@@ -1,4 +1,4 @@
-import ./cartons { Carton, Weighing }
+import ./cartons { Carton, Name, Weighing }
 import ./geometry { Coordinate }
 
 fn box_at(id: Name, x: Coordinate, z: Coordinate) -> Placement {
@@ -17,7 +17,7 @@ test "a layer lies on the one before, which is open again once the top one is em
   stack.drop_empty_layer()
   expect stack.lower.size == 1
 
-  stack.remove("b")
+  stack.remove(box_at("b", 0, 200))
   stack.drop_empty_layer()
   expect stack.add([box_at("b", 400, 0)])
 }
@@ -70,9 +70,9 @@ test "a carton that's taken out of a lower layer stops counting, as weight and a
   stack.begin_layer()
   expect stack.add([c])
 
-  stack.take_out("b")
+  stack.remove(b)
   expect stack.lower[0].placements == [a] and stack.top.placements == [c]
   expect stack.allowance() == 10
-  stack.remove("c")
+  stack.remove(c)
   expect not stack.add([weighed(box_at("c", 400, 200), light)]) and stack.add([c])
 }

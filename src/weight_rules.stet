@@ -1,6 +1,5 @@
 // The rules on weight, in the owner's words. Only claims use these functions, so keep them apart
 // from loads.stet. `layers` are those of one stack, from the deck up.
-import ./cartons { Name }
 import ./geometry { Placement }
 import ./layer { Layer }
 import ./rules { contact_area }
@@ -90,80 +89,32 @@ proof fn empty_layer_adds_no_load(layers: [Layer], empty: Layer, level: Int, low
   }
 }
 
-pub spec fn is_without(after: Layer, before: Layer, id: Name) -> Bool {
-  after.below == before.below
-    and after.placements == before.placements.filter(it => it.carton.id != id)
-}
-
-pub proof fn removal_crushes_nothing(under: [Layer], before: Layer, after: Layer, id: Name) {
-  require is_without(after, before, id), crushes_nothing(under + [before])
-  claim crushes_nothing(under + [after])
-
-  prove every level in 0..under.size {
-    every it in under[level].placements {
-      load(under + [after], level, it) <= load(under + [before], level, it)
-    }
-  } by {
-    removal_adds_no_load(under, before, after, id, level, it)
-  }
-}
-
-proof fn removal_adds_no_load(
-  under: [Layer],
-  before: Layer,
-  after: Layer,
-  id: Name,
-  level: Int,
-  lower: Placement,
-) {
-  require is_without(after, before, id), 0 <= level < under.size
-  decreases under.size - level
-  claim load(under + [after], level, lower) <= load(under + [before], level, lower)
-
-  if level + 1 < under.size {
-    above = under[level + 1]
-    prove every upper in above.placements {
-      passed_on(above, upper, load(under + [after], level + 1, upper), lower)
-        <= passed_on(above, upper, load(under + [before], level + 1, upper), lower)
-    } by {
-      removal_adds_no_load(under, before, after, id, level + 1, upper)
-    }
-  } else {
-    prove load(under + [before], level, lower)
-      == before.placements.sum(upper => passed_on(before, upper, 0, lower))
-    prove load(under + [after], level, lower)
-      == after.placements.sum(upper => passed_on(before, upper, 0, lower))
-  }
-}
-
 // A carton that carries nothing has been taken out of these layers.
-pub spec fn are_without(after: [Layer], before: [Layer], id: Name) -> Bool {
+pub spec fn are_without(after: [Layer], before: [Layer], gone: Placement) -> Bool {
   after.size == before.size and every level in 0..before.size {
-    not before[level].rests_on(id)
-      and after[level].below == before[level].below.filter(it => it.carton.id != id)
-      and after[level].placements == before[level].placements.filter(it => it.carton.id != id)
+    not before[level].rests_on(gone) and after[level].is_without(before[level], gone)
   }
 }
 
-pub proof fn taking_out_crushes_nothing(before: [Layer], after: [Layer], id: Name) {
-  require are_without(after, before, id), crushes_nothing(before)
+pub proof fn removal_crushes_nothing(before: [Layer], after: [Layer], gone: Placement) {
+  require are_without(after, before, gone), crushes_nothing(before)
   claim crushes_nothing(after)
 
   prove every level in 0..after.size {
     every it in after[level].placements { load(after, level, it) <= load(before, level, it) }
   } by {
-    taking_out_adds_no_load(before, after, id, level, it)
+    removal_adds_no_load(before, after, gone, level, it)
   }
 }
 
-proof fn taking_out_adds_no_load(
+proof fn removal_adds_no_load(
   before: [Layer],
   after: [Layer],
-  id: Name,
+  gone: Placement,
   level: Int,
   lower: Placement,
 ) {
-  require are_without(after, before, id), 0 <= level < before.size
+  require are_without(after, before, gone), 0 <= level < before.size
   decreases before.size - level
   claim load(after, level, lower) <= load(before, level, lower)
 
@@ -173,8 +124,8 @@ proof fn taking_out_adds_no_load(
       passed_on(now, upper, load(after, level + 1, upper), lower)
         <= passed_on(was, upper, load(before, level + 1, upper), lower)
     } by {
-      taking_out_adds_no_load(before, after, id, level + 1, upper)
-      layer.keeps_its_support(was, upper, id)
+      removal_adds_no_load(before, after, gone, level + 1, upper)
+      layer.keeps_its_support(was, upper, gone)
     }
 
     sum_le(
@@ -184,7 +135,7 @@ proof fn taking_out_adds_no_load(
     )
     filter_sum(
       was.placements,
-      it => it.carton.id != id,
+      it => it != gone,
       upper => passed_on(was, upper, load(before, level + 1, upper), lower),
     )
   }
