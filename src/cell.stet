@@ -1,5 +1,16 @@
 // One palletising cell: the cartons on its conveyor, and the pallet that they go to. Nothing here
 // waits.
+//
+// These requests replan, or judge whether the pallet is full. The others do neither, and nor does
+// one that's refused, raises an alarm or repeats a report or a withdrawal.
+//
+//   Request       Its plan                                               Judges fullness
+//   open_pallet   A first layout                                         No
+//   announce      A new layout                                           Unless paused
+//   withdraw      A new layout                                           Unless paused
+//   reject        The same layout if an alike carton fits, or a new one  Unless paused
+//   confirm       A new layout, if it completes the layer                Then, unless paused
+//   resume        The same plan                                          Yes
 import ./alarms { Alarm, AlarmKind }
 import ./cartons { Carton, Dimensions, Limit, Name, have_distinct_ids }
 import ./departures { Departures, has_added }
@@ -302,7 +313,8 @@ pub fn Cell.announce(edit self, cartons: [Carton]) {
 
   if known > max_cartons { fail Refusal.too_many }
   @due.extend(cartons)
-  replan(edit @pallet, @due, @is_paused)
+  if edit @pallet is some(pallet) { pallet.replan(@due) }
+  @judge_fullness()
 }
 
 pub fn Cell.open_pallet(edit self, space: Dimensions, limit: Limit? = none) {
@@ -329,8 +341,9 @@ pub fn Cell.open_pallet(edit self, space: Dimensions, limit: Limit? = none) {
     fail Refusal.in_use
   }
 
-  @pallet = Pallet.new(space, @rules, limit)
-  replan(edit @pallet, @due, @is_paused)
+  var opened = Pallet.new(space, @rules, limit)
+  opened.replan(@due)
+  @pallet = opened
 }
 
 pub fn Cell.end_pallet(edit self) {
@@ -354,7 +367,7 @@ pub fn Cell.resume(edit self) {
 
   if not @alarms.is_empty() { fail Refusal.alarm }
   @is_paused = false
-  if edit @pallet is some(pallet) { pallet.close_if_full(@due) }
+  @judge_fullness()
 }
 
 // Removes one alarm. The cell stays paused.
@@ -400,24 +413,21 @@ pub fn Cell.withdraw(edit self, id: Name) {
     }
   }
 
-  if edit @pallet is some(pallet) and pallet.handouts.get(id) is some(handout) {
+  if @pallet is some(pallet) and pallet.handouts.get(id) is some(handout) {
     is_running = pallet.status is :building and not @is_paused
     match handout.progress {
       :thrown_out => return  // Another replan could move the planned cartons.
-      :held if is_running => fail Refusal.held
-      :placed if is_running => fail Refusal.placed
-      :placed => pallet.take_off(id, @due)
-      :held => {
-        pallet.reject(id, handout.robot)
-        pallet.replan(@due)
-      }
+      :held => if is_running { fail Refusal.held }
+      :placed => if is_running or pallet.has_carton_over(handout.placement) { fail Refusal.placed }
     }
 
     @departures.throw_out(id)
   } else {
     remove_from_conveyor(edit @due, id)
-    replan(edit @pallet, @due, @is_paused)
   }
+
+  if edit @pallet is some(pallet) { pallet.withdraw(id, @due) }
+  @judge_fullness()
 }
 
 // ## What robots do
@@ -491,7 +501,10 @@ pub fn Cell.confirm(edit self, id: Name, robot: Name) {
   edit pallet = @pallet else fail Refusal.not_yours
   was_under_way = pallet.is_layer_under_way()
   pallet.confirm(id, robot)
-  if was_under_way and not pallet.is_layer_under_way() { replan(edit @pallet, @due, @is_paused) }
+  if was_under_way and not pallet.is_layer_under_way() {
+    pallet.replan(@due)
+    @judge_fullness()
+  }
 }
 
 // A robot can throw out the carton that it holds, or any that's still on the conveyor. One that's
@@ -515,22 +528,31 @@ pub fn Cell.reject(edit self, id: Name, robot: Name) {
     or ((every carton in @due { carton.id != id })
       and (@handout(id) is none or @handout(id)?.progress == :thrown_out))
 
-  spot = copy @pallet?.stack.top.placements.first_where(it => it.carton.id == id)
-  if edit @pallet is some(pallet) and pallet.handouts.get(id) is some(handout) {
-    if handout.progress is :placed or (handout.progress is :held and handout.robot != robot) {
-      return @raise(Alarm { carton: id, kind: :bad, robot })
+  if @pallet?.handouts.get(id) is some(handout) {
+    is_own = handout.robot == robot
+    match handout.progress {
+      :held if is_own => {}
+      :held | :placed => return @raise(Alarm { carton: id, kind: :bad, robot })
+      :thrown_out if is_own => return  // Another replan could give up the spots that were kept.
+      :thrown_out => fail Refusal.not_yours
     }
-
-    is_repeat = handout.progress is :thrown_out
-    pallet.reject(id, robot)
-    if is_repeat { return }  // Another replan could give up the spots that the first one kept.
   } else {
     remove_from_conveyor(edit @due, id)
     @departures.add(id)
   }
 
   @departures.throw_out(id)
-  replan(edit @pallet, @due, @is_paused, rejected: spot)
+  if edit @pallet is some(pallet) { pallet.reject(id, @due) }
+  @judge_fullness()
+}
+
+// ## Helpers
+
+// In a pause, this is left to `resume`, so that an operator has time to put the pallet right.
+fn Cell.judge_fullness(edit self) {
+  claim has_same_cartons(old self, self) or (not @is_paused and has_become_full(old self, self))
+
+  if not @is_paused and edit @pallet is some(pallet) { pallet.close_if_full(@due) }
 }
 
 // There's no replan, so the operator is shown the plan that the report contradicts.
@@ -541,20 +563,8 @@ fn Cell.raise(edit self, alarm: Alarm) {
   if not @alarms.any(other => other.is_for(alarm.carton, alarm.kind)) { @alarms.push(alarm) }
 }
 
-// ## Helpers
-// These aren't methods, since a cell's claims don't hold between a change to `due` and the replan.
-
+// This isn't a method, since a cell's claims don't hold between a change to `due` and the replan.
 fn remove_from_conveyor(edit due: List<Carton>, id: Name) {
   index = due.find_where(carton => carton.id == id) else fail Refusal.unknown_carton
   _ = due.remove(index)
-}
-
-// In a pause, it's left to `resume` to judge whether the pallet is full.
-fn replan(edit latest: Pallet?, due: [Carton], is_paused: Bool, rejected: Placement? = none) {
-  proved require have_distinct_ids(due)
-  proved require if latest is some(pallet) { pallet.has_handed_out_none_of(due) }
-
-  edit pallet = latest else return
-  pallet.replan(due, rejected)
-  if not is_paused { pallet.close_if_full(due) }
 }

@@ -54,14 +54,14 @@ pub type Pallet {
   }
 
   // Planning and ending leave the handouts alone.
-  claim every method except [hand_out, confirm, reject, take_off, unstack] {
+  claim every method except [hand_out, confirm, reject, withdraw, throw_out] {
     identical(@handouts, old @handouts)
   }
 
   // A handout is never forgotten, moved or passed to another robot, and its outcome is final unless
-  // a placed carton is taken off.
+  // a placed carton is withdrawn.
   claim every method { keeps_handouts(old @handouts, @handouts) }
-  claim every method except [take_off, unstack] { keeps_placed(old @handouts, @handouts) }
+  claim every method except [withdraw, throw_out] { keeps_placed(old @handouts, @handouts) }
 
   // The pallet is always judged by the size, the rules and the limit that it was opened with.
   claim every method {
@@ -118,6 +118,24 @@ pub spec fn Pallet.covers(self, placement: Placement) -> Bool {
   }
 }
 
+// The carton isn't thrown out already, and if it's placed, nothing is in the way of lifting it.
+pub spec fn Pallet.can_throw_out(self, id: Name) -> Bool {
+  handout = @handouts.get(id) else return true
+  handout.progress is :held or (handout.progress is :placed and not @covers(handout.placement))
+}
+
+// If that carton was handed out, it's now thrown out. Every other handout is as it was.
+pub spec fn Pallet.has_thrown_out_only(self, before: Pallet, id: Name) -> Bool {
+  (if before.handouts.has(id) {
+    @handouts.get(id)?.progress == :thrown_out
+  } else {
+    not @handouts.has(id)
+  })
+    and every other: Name {
+      other == id or @handouts.get(other) == before.handouts.get(other)
+    }
+}
+
 fn is_placed(handouts: Map<Name, Handout>, placement: Placement) -> Bool {
   claim result == (handouts.get(placement.carton.id)?.progress == :placed)
 
@@ -148,6 +166,13 @@ pub fn Pallet.has_held_cartons(self) -> Bool {
   @handouts.any((_, handout) => handout.progress is :held)
 }
 
+// Whether a carton that's placed or held would be in the way of lifting this one.
+pub fn Pallet.has_carton_over(self, placement: Placement) -> Bool {
+  claim result == @covers(placement)
+
+  @handouts.any((_, it) => it.progress is not :thrown_out and it.placement.is_over(placement))
+}
+
 // The robot holds no placement.
 pub spec fn Pallet.is_idle(self, robot: Name) -> Bool {
   every _, handout in @handouts { handout.progress is not :held or handout.robot != robot }
@@ -166,6 +191,8 @@ pub fn Pallet.held_by(self, robot: Name) -> Placement? {
 
   none
 }
+
+// ## Handing out and finishing
 
 // Hands the robot a placement, if any is planned. They're planned in the conveyor's order.
 pub fn Pallet.hand_out(edit self, robot: Name) -> Placement? {
@@ -188,57 +215,108 @@ pub fn Pallet.confirm(edit self, id: Name, robot: Name) {
   handout.progress = :placed
 }
 
-// Records that the robot's carton will never be placed, which frees its spot for the next replan.
-// Saying so again does no harm.
-pub fn Pallet.reject(edit self, id: Name, robot: Name) {
-  // The carton leaves the stack, so it can't count as support.
-  claim if succeeds {
-    every placement: Placement { placement.carton.id != id or not @stack.has(placement) }
-  }
+// Gives up the planned cartons. Those that robots hold are still placed or rejected.
+pub fn Pallet.end(edit self) {
+  claim @status is not :building
 
-  edit handout = @handouts.get(id) else fail Refusal.not_yours
-  if handout.robot != robot { fail Refusal.not_yours }
-  if handout.progress is :placed { fail Refusal.placed }
-  if handout.progress is :thrown_out { return }
-  handout.progress = :thrown_out
-  @stack.remove(handout.placement)
+  if @status is not :building { return }
+  _ = @remove_planned()
+  @stack.drop_empty_layers()
+  @status = :ended
 }
 
-// Takes a placed carton out of the stack and replans, unless one that's placed or held is over it.
-pub fn Pallet.take_off(edit self, id: Name, due: [Carton]) {
-  proved require @handouts.get(id)?.progress == :placed
+// The pallet is full if its layer is complete, and the last replan found no place for any of `due`.
+pub fn Pallet.close_if_full(edit self, due: [Carton]) {
+  if @status is not :building or @is_layer_under_way() or @stack.top.placements.is_empty() {
+    return
+  }
+
+  // A carton that the empty pallet couldn't take says nothing about whether this one is full.
+  bare_deck = Layer.first(@stack.top.space, @stack.top.rules)
+  if due.any(carton => bare_deck.has_space_for(carton.size) and carton.is_allowed(@stack.limit)) {
+    @status = :full
+  }
+}
+
+// ## Replanning
+// Each of these three gives up the planned cartons, and plans with those that are now due, around
+// those that have been handed out. None plans for a pallet that's full or has ended, or judges
+// whether it's full.
+
+// Searches for a new layout.
+pub fn Pallet.replan(edit self, due: [Carton]) {
   proved require have_distinct_ids(due) and @has_handed_out_none_of(due)
-  claim succeeds == not (old self).covers((old @handouts)[id].placement)
-  claim if fails { identical(self, old self) }
-  claim if succeeds {
-    @handouts.get(id)?.progress == :thrown_out and @plans_only(due)
-  }
+  claim @plans_only(due) and @status == old @status
 
-  claim every other: Name {
-    other == id or @handouts.get(other) == (old @handouts).get(other)
-  }
-
-  placement = @handouts[id].placement
-  if @handouts.any((_, it) => it.progress is not :thrown_out and it.placement.is_over(placement)) {
-    fail Refusal.placed
-  }
-
-  // The planner tries the freed spot first, since the layer was laid out around it.
-  earlier_plan = [placement] + @planned()
-  @clear_plan()
-  @unstack(id)
-  @clear_plan()  // The carton's layer may now be empty.
-  if @status is :building { @plan_afresh(due, earlier_plan) }
+  if @status is not :building { return }
+  earlier_plan = @remove_planned()
+  @plan_top_layer_or_next(due, earlier_plan)
 }
 
-fn Pallet.unstack(edit self, id: Name) {
-  proved require @handouts.get(id)?.progress == :placed
-  proved require @plans_only([]) and not @covers(@handouts[id].placement)
-  claim @handouts.get(id)?.progress == :thrown_out and @plans_only([]) and @status == old @status
-  claim every other: Name {
-    other == id or @handouts.get(other) == (old @handouts).get(other)
+// Throws out a carton, wherever it was, and searches for a new layout.
+pub fn Pallet.withdraw(edit self, id: Name, due: [Carton]) {
+  proved require have_distinct_ids(due) and @has_handed_out_none_of(due)
+  proved require @can_throw_out(id)
+  claim @plans_only(due) and @status == old @status and @has_thrown_out_only(old self, id)
+
+  var earlier_plan = @remove_planned()
+
+  // The planner tries a placed carton's spot first, since the layer was laid out around it.
+  if @handouts.get(id) is some(handout) and handout.progress is :placed {
+    earlier_plan.insert(0, handout.placement)
   }
 
+  @throw_out(id)
+  if @status is :building { @plan_top_layer_or_next(due, earlier_plan) }
+}
+
+// Throws out a carton that isn't placed. The layout is kept if an alike carton can make up for it,
+// since another search might not find one that's as good to build on.
+pub fn Pallet.reject(edit self, id: Name, due: [Carton]) {
+  proved require have_distinct_ids(due) and @has_handed_out_none_of(due)
+  proved require @handouts.get(id) is none or @handouts[id].progress is :held
+  claim @plans_only(due) and @status == old @status and @has_thrown_out_only(old self, id)
+
+  spot = copy @stack.top.placements.first_where(it => it.carton.id == id)
+  earlier_plan = @remove_planned()
+  @throw_out(id)
+  if @status is not :building { return }
+
+  if spot is some(freed) and lineup.refill(@stack, earlier_plan, freed, due) is some(chosen) {
+    @add_to_plan(chosen, due)
+  } else {
+    @plan_top_layer_or_next(due, earlier_plan)
+  }
+}
+
+// ## The steps of a replan
+
+// Takes the planned cartons out of the stack, and returns where they were.
+fn Pallet.remove_planned(edit self) -> List<Placement> {
+  claim @plans_only([]) and @status == old @status
+
+  planned = @planned()
+  for done, placement in planned {
+    invariant every left in @stack.top.placements {
+      @handouts.has(left.carton.id) or planned[done..].has(left)
+    }
+
+    @stack.remove(placement)
+  }
+
+  planned
+}
+
+// Takes a held or placed carton out of the stack for good. One that was never handed out has
+// already left with the plan.
+fn Pallet.throw_out(edit self, id: Name) {
+  proved require @plans_only([]) and @can_throw_out(id)
+  claim @plans_only([]) and @status == old @status and @has_thrown_out_only(old self, id)
+
+  // The carton leaves the stack, so it can't count as support.
+  claim every placement: Placement { placement.carton.id != id or not @stack.has(placement) }
+
+  if not @handouts.has(id) { return }
   prove every it: Placement {
     if @stack.has(it) {
       @handouts.get(it.carton.id) is some(handout)
@@ -262,80 +340,20 @@ fn Pallet.unstack(edit self, id: Name) {
   }
 }
 
-// Gives up the planned cartons. Those that robots hold are still placed or rejected.
-pub fn Pallet.end(edit self) {
-  claim @status is not :building
-
-  if @status is not :building { return }
-  @clear_plan()
-  @status = :ended
-}
-
-// Plans the rest of the top layer with the cartons that are due, around those that have been handed
-// out. If that layer is complete, it plans the next. `rejected` is where a carton that's just been
-// rejected was to go. The layout is kept if an alike one can make up for it, since another search
-// might not find one that's as good to build on.
-pub fn Pallet.replan(edit self, due: [Carton], rejected: Placement? = none) {
-  proved require have_distinct_ids(due) and @has_handed_out_none_of(due)
-  claim @plans_only(due) and @status == old @status
-
-  if @status is not :building { return }
-
-  earlier_plan = @planned()
-  @remove_planned()
-  if rejected is some(spot) and lineup.refill(@stack, earlier_plan, spot, due) is some(chosen) {
-    return @add_to_plan(chosen, due)
-  }
-
-  @stack.drop_empty_layer()
-  @plan_afresh(due, earlier_plan)
-}
-
-fn Pallet.plan_afresh(edit self, due: [Carton], earlier_plan: [Placement]) {
+// Plans the rest of the top layer, or the next layer if that one is complete.
+fn Pallet.plan_top_layer_or_next(edit self, due: [Carton], earlier_plan: [Placement]) {
   proved require @status is :building and @plans_only([])
   proved require have_distinct_ids(due) and @has_handed_out_none_of(due)
   claim @plans_only(due)
 
+  // A layer that nobody has started on is given up, in case a new carton fills a gap under it.
+  @stack.drop_empty_layers()
   @plan_top_layer(due, earlier_plan)
   if @is_layer_under_way() or @stack.top.placements.is_empty() { return }
 
   @stack.begin_layer()
   @plan_top_layer(due, earlier_plan)
-  @stack.drop_empty_layer()
-}
-
-// The pallet is full if its layer is complete, and the last replan found no place for any of `due`.
-pub fn Pallet.close_if_full(edit self, due: [Carton]) {
-  if @status is not :building or @is_layer_under_way() or @stack.top.placements.is_empty() {
-    return
-  }
-
-  // A carton that the empty pallet couldn't take says nothing about whether this one is full.
-  bare_deck = Layer.first(@stack.top.space, @stack.top.rules)
-  if due.any(carton => bare_deck.has_space_for(carton.size) and carton.is_allowed(@stack.limit)) {
-    @status = :full
-  }
-}
-
-// A layer that nobody has started on is given up too, in case a new carton fills a gap under it.
-fn Pallet.clear_plan(edit self) {
-  claim @plans_only([])
-
-  @remove_planned()
-  @stack.drop_empty_layer()
-}
-
-fn Pallet.remove_planned(edit self) {
-  claim @plans_only([])
-
-  planned = @planned()
-  for done, placement in planned {
-    invariant every left in @stack.top.placements {
-      @handouts.has(left.carton.id) or planned[done..].has(left)
-    }
-
-    @stack.remove(placement)
-  }
+  @stack.drop_empty_layers()
 }
 
 fn Pallet.plan_top_layer(edit self, due: [Carton], earlier_plan: [Placement]) {

@@ -86,7 +86,7 @@ test "a carton of the same size gets the spot of one that's taken off, and the p
   }
 
   damaged = placed.pop() else panic("one was placed")
-  bench.pallet.take_off(damaged.carton.id, bench.due)
+  bench.pallet.withdraw(damaged.carton.id, bench.due)
   rest = bench.build()
   expect rest.any(it => it.z == damaged.z and it.footprint() == damaged.footprint())
   expect placed.size + rest.size == untouched.build().size
@@ -105,7 +105,7 @@ test "a rejection anywhere in the second layer keeps the interlock, and moves no
   }
 
   rejected = bench.hand_out("r1") else panic("two layers take 14 cartons")
-  bench.pallet.reject(rejected.carton.id, "r1")
+  bench.pallet.reject(rejected.carton.id, bench.due)
   bench.supply(6, length: 250)
   rest = bench.build()
   expect rest.count(it => it.z == 200) >= 14 - before_rejection

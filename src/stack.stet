@@ -174,11 +174,25 @@ pub fn Stack.begin_layer(edit self) {
   @lower.push(replace(edit @top, above))
 }
 
-// If the top layer is empty, the one under it becomes the top again.
-pub fn Stack.drop_empty_layer(edit self) {
-  if @top.placements.is_empty() and @lower.pop() is some(layer) {
-    prove @lower + [layer] == old @lower
-    proof weight_rules.empty_layer_crushes_nothing(old @lower, @top)
+// While the top layer is empty, the one under it becomes the top again.
+pub fn Stack.drop_empty_layers(edit self) {
+  claim @is_trimmed_from(old self)
+
+  while @top.placements.is_empty() and not @lower.is_empty() {
+    invariant @is_trimmed_from(old self)
+
+    spec before = @lower
+    layer = @lower.pop() else panic("there's a layer")
+    prove @lower + [layer] == before
+    proof weight_rules.empty_layer_crushes_nothing(before, @top)
     @top = layer
   }
+}
+
+// The stacks differ only in empty layers at the top of `before`.
+pub spec fn Stack.is_trimmed_from(self, before: Stack) -> Bool {
+  (every it: Placement { @has(it) == before.has(it) })
+    and (every layer in @lower { before.lower.has(layer) })
+    and (@top == before.top or before.lower.has(@top))
+    and @limit == before.limit
 }

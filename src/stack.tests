@@ -14,11 +14,11 @@ test "a layer lies on the one before, which is open again once the top one is em
   stack.begin_layer()
   expect not stack.add([box_at("b", 400, 0)]) and not stack.add([box_at("b", 400, 200)])
   expect stack.add([box_at("b", 0, 200)])
-  stack.drop_empty_layer()
+  stack.drop_empty_layers()
   expect stack.lower.size == 1
 
   stack.remove(box_at("b", 0, 200))
-  stack.drop_empty_layer()
+  stack.drop_empty_layers()
   expect stack.add([box_at("b", 400, 0)])
 }
 
