@@ -3,9 +3,7 @@ import ./cartons { Length, Weighing }
 import ./geometry { Turn }
 import ./loads
 import ./pallet { Progress }
-
-const euro_pallet: Dimensions = Dimensions { length: 1200, width: 800, height: 600 }
-const usual_rules: Rules = Rules { support_percent: 75, seam_offset: 30 }
+import ./samples { cartons_of, euro_pallet, usual_rules, weighed }
 
 table Kind | length: Length | width: Length | height: Length {
   large    | 600            | 400           | 200
@@ -353,7 +351,7 @@ fn check_run(rules: Rules, space: Dimensions, actions: [Action]) {
 test "whatever happens, the pallet is sound, no carton is lost and no robot waits in vain" (
   actions: [Action],
 ) {
-  check_run(usual_rules, euro_pallet, actions)
+  check_run(usual_rules, euro_pallet(600), actions)
 }
 
 test "that also holds for any rules, on pallets of other sizes" (
@@ -409,32 +407,36 @@ test "that also holds by weight, on pallets with and without a limit" (
     round
   })
 
-  check_run(usual_rules, Dimensions { ..euro_pallet, height: 1000 }, [Action.end] + steps)
+  check_run(usual_rules, euro_pallet(1000), [Action.end] + steps)
 }
 
 // They seldom name a carton that has left the conveyor either, so here that's what robots report.
 test "that also holds for reports on cartons that are held, placed or thrown out" (
   rounds: [(Action, Action, Arm, u8); 8],
 ) {
-  check_run(usual_rules, euro_pallet, rounds.flat_map(((first, second, arm, index)) => {
-    round: List<Action> = [
-      :supply(:large),
-      :clear_all,
-      :resume,
-      :ask(:left),
-      :ask(:right),
-      :put_down(:right),
-      first,
-      :reject(:gone(index % 4), arm),
-      :end,
-      :withdraw(:held_by(:left)),
-      :confirm(:gone(index), arm),
-      second,
-      :open(none),
-      :confirm(:gone(index / 2), arm),
-    ]
-    round
-  }))
+  check_run(
+    usual_rules,
+    euro_pallet(600),
+    rounds.flat_map(((first, second, arm, index)) => {
+      round: List<Action> = [
+        :supply(:large),
+        :clear_all,
+        :resume,
+        :ask(:left),
+        :ask(:right),
+        :put_down(:right),
+        first,
+        :reject(:gone(index % 4), arm),
+        :end,
+        :withdraw(:held_by(:left)),
+        :confirm(:gone(index), arm),
+        second,
+        :open(none),
+        :confirm(:gone(index / 2), arm),
+      ]
+      round
+    }),
+  )
 }
 
 // Nor do they often withdraw a placed carton, so here one is taken from any layer in each round.
@@ -459,7 +461,7 @@ test "that also holds when placed cartons are taken off" (
     round
   })
 
-  check_run(usual_rules, Dimensions { ..euro_pallet, height: 1000 }, steps)
+  check_run(usual_rules, euro_pallet(1000), steps)
 }
 
 // Weights from a checkweigher, of which most pairs are alike and some just aren't.
@@ -473,7 +475,12 @@ test "that also holds when alike cartons queue up, and some are rejected" (
   limit: Tonnage?,
   rounds: [(Action, u8); 8],
 ) {
-  var witness = Witness { cell: Cell.new(usual_rules), rules: usual_rules, space: tall_pallet }
+  var witness = Witness {
+    cell: Cell.new(usual_rules),
+    rules: usual_rules,
+    space: euro_pallet(1600),
+  }
+
   for index, (is_large, weight) in readings {
     kind: Kind = if is_large { :large } else { :medium }
     weighing = Weighing { weight, bears: 100 + 5 * toughness }
@@ -482,7 +489,7 @@ test "that also holds when alike cartons queue up, and some are rejected" (
   }
 
   witness.has_ended = true  // No pallet is in use yet.
-  witness.open(tall_pallet, limit)
+  witness.open(euro_pallet(1600), limit)
   for (action, index) in rounds {
     round: List<Action> = [
       :ask(:left),
@@ -511,7 +518,7 @@ test "a pallet can be taken apart in any order that its cartons allow" (
   steps.extend([Action.ask(:left), if has_ended { :end } else { :pause }])
   steps.extend(picks.map(pick => Action.withdraw(:gone(pick))))
   steps.extend(List.filled_by(17, index => Action.withdraw(:gone(u8(index)))))
-  check_run(usual_rules, euro_pallet, steps)
+  check_run(usual_rules, euro_pallet(600), steps)
 }
 
 test "a cell knows up to 10,000 cartons" {
@@ -545,21 +552,21 @@ test "a cell remembers the last 10,000 cartons to leave, which don't count towar
 test "a cell remembers what was handed out for its latest pallet, however many have left since" {
   var cell = Cell.new(usual_rules)
   cell.announce([Carton { id: "x", size: cube }])
-  cell.open_pallet(euro_pallet)
+  cell.open_pallet(euro_pallet(600))
   expect cell.next("r2") is :place(_)
   cell.confirm("x", "r2")
   cell.end_pallet()
   for index in 0..10_000 { announce_and_reject(edit cell, "c{index}") }
   expect cell.announce([Carton { id: "x", size: cube }]) fails :duplicate
 
-  cell.open_pallet(euro_pallet)
+  cell.open_pallet(euro_pallet(600))
   cell.announce([Carton { id: "x", size: cube }])
 }
 
 test "a stray raises an alarm for as long as it's remembered, and the alarm outlasts that" {
   var cell = Cell.new(usual_rules)
   cell.announce([Carton { id: "x", size: cube }])
-  cell.open_pallet(euro_pallet)
+  cell.open_pallet(euro_pallet(600))
   expect cell.next("r2") is :place(_)
   cell.end_pallet()
   for index in 0..10_000 { announce_and_reject(edit cell, "c{index}") }
@@ -567,7 +574,7 @@ test "a stray raises an alarm for as long as it's remembered, and the alarm outl
   cell.confirm("x", "r2")
   cell.confirm("c0", "r2")
 
-  cell.open_pallet(euro_pallet)
+  cell.open_pallet(euro_pallet(600))
   announce_and_reject(edit cell, "last")
   for id in ["x", "c0"] { expect cell.confirm(id, "r2") fails :not_yours }
   expect cell.alarms.map(alarm => alarm.carton) == ["x", "c0"]
@@ -577,7 +584,7 @@ test "a rejection in the first layer doesn't leave the load standing as two colu
   size = Dimensions { length: 700, width: 540, height: 300 }
   var cell = Cell.new(usual_rules), placed = List<Placement>()
   cell.announce(List.filled_by(40, index => Carton { id: "c{index}", size }))
-  cell.open_pallet(Dimensions { ..euro_pallet, height: 1600 })
+  cell.open_pallet(euro_pallet(1600))
   while cell.next("r1") is :place(placement) {
     if placement.carton.id == "c1" {
       cell.reject(placement.carton.id, "r1")
@@ -595,17 +602,11 @@ test "a rejection in the first layer doesn't leave the load standing as two colu
 
 // ## How full a pallet gets, and with which cartons
 
-const tall_pallet: Dimensions = Dimensions { ..euro_pallet, height: 1600 }
-
-fn cartons_of(prefix: Str, count: Size, size: Dimensions, weighing: Weighing?) -> List<Carton> {
-  List.filled_by(count, index => Carton { id: "{prefix}{index}", size, weighing })
-}
-
 // Has one robot place all that it's handed on a tall pallet.
 fn build_pallet(cartons: [Carton]) -> List<Placement> {
   var cell = Cell.new(usual_rules), placed = List<Placement>()
   cell.announce(cartons)
-  cell.open_pallet(tall_pallet)
+  cell.open_pallet(euro_pallet(1600))
   while cell.next("r1") is :place(placement) {
     cell.confirm(placement.carton.id, "r1")
     placed.push(placement)
@@ -624,11 +625,10 @@ test "weak cartons of any sizes cost nothing to the layers that they stay out of
   are_weak_first: Bool,
 ) {
   kind = each(Kind.large, :medium)
-  strong = cartons_of("strong", 60, kind.size(), Weighing { weight: 5000, bears: 300_000 })
+  strong = weighed(cartons_of(60, kind.length, kind.width, kind.height), 5000, 300_000)
   var weak = List<Carton>()
   for index, it in parcels {
-    size = Dimensions { length: it.length, width: it.width, height: it.height }
-    weak.extend(cartons_of("weak{index}-", 5, size, Weighing { weight: 2000, bears: 0 }))
+    weak.extend(weighed(cartons_of(5, it.length, it.width, it.height, "{index}-"), 2000, 0))
   }
 
   mixed = build_pallet(if are_weak_first { weak + strong } else { strong + weak })

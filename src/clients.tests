@@ -7,11 +7,10 @@ import ./audit
 import ./cartons { Carton, Dimensions }
 import ./geometry { Placement }
 import ./owner
-import ./rules { Rules }
+import ./samples { euro_pallet, usual_rules }
 
 const port = 7000
-const space: Dimensions = Dimensions { length: 1200, width: 800, height: 600 }
-const usual_rules: Rules = Rules { support_percent: 75, seam_offset: 30 }
+const space: Dimensions = euro_pallet(600)
 const robots: List<Text> = ["r1", "r2", "r3"]
 
 // Each carton's first letter gives its size. These are enough for three layers.

@@ -1,6 +1,5 @@
 import ./cartons { Carton, Length }
-
-const euro_pallet: Dimensions = Dimensions { length: 1200, width: 800, height: 1000 }
+import ./samples { euro_pallet, usual_rules }
 
 fn carton_at(
   x: Coordinate,
@@ -14,7 +13,7 @@ fn carton_at(
 }
 
 fn first_layer(placements: [Placement], support_percent: rules.Percent = 75) -> Layer {
-  var layer = Layer.first(euro_pallet, Rules { support_percent, seam_offset: 30 })
+  var layer = Layer.first(euro_pallet(1000), Rules { ..usual_rules, support_percent })
   for placement in placements { expect layer.add(placement) }
   layer
 }

@@ -1,7 +1,7 @@
 import ./cartons { Dimensions, Limit, Strength, Weighing, Weight }
 import ./rules { Rules }
+import ./samples { euro_pallet, usual_rules }
 
-const space: Dimensions = Dimensions { length: 1200, width: 800, height: 1600 }
 const half: Dimensions = Dimensions { length: 600, width: 800, height: 200 }
 
 fn carton(id: Name, weight: Weight, bears: Strength = 0) -> Carton {
@@ -18,7 +18,7 @@ fn pair(left: Carton, right: Carton, z: Int = 0) -> List<Placement> {
 
 // The seams don't matter here, since a lineup never moves a spot.
 fn stack_on(below: [Placement], limit: Limit? = none) -> Stack {
-  var stack = Stack.new(space, Rules { support_percent: 75, seam_offset: 0 }, limit)
+  var stack = Stack.new(euro_pallet(1600), Rules { ..usual_rules, seam_offset: 0 }, limit)
   expect stack.add(below)
   if not below.is_empty() { stack.begin_layer() }
   stack

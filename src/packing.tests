@@ -1,12 +1,9 @@
-import ./rules { Rules }
+import ./samples { euro_pallet, usual_rules }
 import ./stack { Stack }
 
 const size: Dimensions = Dimensions { length: 400, width: 300, height: 200 }
 
-fn empty_stack() -> Stack {
-  space = Dimensions { length: 1200, width: 800, height: 1000 }
-  Stack.new(space, Rules { support_percent: 75, seam_offset: 30 })
-}
+fn empty_stack() -> Stack { Stack.new(euro_pallet(1000), usual_rules) }
 
 fn batches_for_deck(cartons: [Carton]) -> List<Batch> {
   stack = empty_stack()

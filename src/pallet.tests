@@ -1,8 +1,8 @@
 import ./audit
 import ./cartons { Length }
+import ./samples { euro_pallet, usual_rules }
 
-const space: Dimensions = Dimensions { length: 1200, width: 800, height: 600 }
-const usual_rules: Rules = Rules { support_percent: 75, seam_offset: 30 }
+const space: Dimensions = euro_pallet(600)
 
 // A pallet, with the conveyor that feeds it.
 type Bench {

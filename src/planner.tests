@@ -1,26 +1,13 @@
 import ./audit
-import ./cartons { Dimensions, Limit, Strength, Weighing, Weight }
+import ./cartons { Dimensions, Limit, Weighing }
 import ./rules { Rules }
+import ./samples { cartons_of, euro_pallet, usual_rules, weighed }
 
-const euro_pallet: Dimensions = Dimensions { length: 1200, width: 800, height: 1600 }
-const usual_rules: Rules = Rules { support_percent: 75, seam_offset: 30 }
-
-fn cartons_of(count: Size, length: Length, width: Length, height: Length) -> List<Carton> {
-  size = Dimensions { length, width, height }
-  List.filled_by(count, index => Carton { id: "{length}x{width}x{height}-{index}", size })
-}
-
-fn weighed(cartons: [Carton], weight: Weight, bears: Strength) -> List<Carton> {
-  cartons.map(carton => Carton {
-    ..carton,
-    id: "{carton.id}-{weight}-{bears}",
-    weighing: Weighing { weight, bears },
-  })
-}
+const space: Dimensions = euro_pallet(1600)
 
 // Plans layer after layer, and returns all of their cartons.
 fn build(cartons: [Carton], rules: Rules = usual_rules) -> List<Placement> {
-  var stack = Stack.new(euro_pallet, rules), due = copy cartons, stacked = List<Placement>()
+  var stack = Stack.new(space, rules), due = copy cartons, stacked = List<Placement>()
   var two_below = List<Placement>()
   loop {
     planned = plan(stack, due, [two_below])
@@ -45,7 +32,7 @@ test "common cartons fill three quarters of a pallet, to its full height" {
     cartons_of(10, 600, 400, 300) + cartons_of(30, 400, 300, 200) + cartons_of(60, 300, 200, 100),
   )
   stacked = build(cartons)
-  expect audit.fault(stacked, euro_pallet, usual_rules) == ""
+  expect audit.fault(stacked, space, usual_rules) == ""
   expect percent_filled(stacked) >= 75 and stacked.any(placement => placement.top() == 1600)
 }
 
@@ -58,7 +45,7 @@ test "a few cartons of different heights go side by side, and not in a tower" {
 
 test "a tall carton joins a layer that has barely begun, but doesn't spoil one that's nearly full" {
   short_count = each(1, 7)
-  var stack = Stack.new(euro_pallet, usual_rules)
+  var stack = Stack.new(space, usual_rules)
   expect stack.add(plan(stack, cartons_of(8, 400, 300, 100), [])[..short_count])
   expect plan(stack, cartons_of(20, 400, 300, 200), []).is_empty() == (short_count == 7)
 }
@@ -73,38 +60,35 @@ test "a carton that's too large is left out, and one that only fits turned is tu
 
 test "the audit notices each kind of fault" {
   [first, second] = build(cartons_of(2, 600, 800, 200)) else panic("both fit")
-  expect audit.fault([first, Placement { ..second, x: 599 }], euro_pallet, usual_rules) == "overlap"
-  expect audit.fault([Placement { ..second, x: 601 }], euro_pallet, usual_rules) == "overhang"
-  expect audit.fault([first, Placement { ..second, z: 200 }], euro_pallet, usual_rules) == "support"
+  expect audit.fault([first, Placement { ..second, x: 599 }], space, usual_rules) == "overlap"
+  expect audit.fault([Placement { ..second, x: 601 }], space, usual_rules) == "overhang"
+  expect audit.fault([first, Placement { ..second, z: 200 }], space, usual_rules) == "support"
   columns = [first, second, Placement { ..first, z: 200 }, Placement { ..second, z: 200 }]
-  expect audit.fault(columns, euro_pallet, usual_rules) == "seam"
+  expect audit.fault(columns, space, usual_rules) == "seam"
 }
 
 test "any cartons are stacked by any rules" (sizes: [(Int, Int, Bool); 3], rules: Rules) {
   var cartons = List<Carton>()
   for index, (length, width, is_tall) in sizes {
-    batch = cartons_of(
-      5,
-      200 + length.floor_mod(600),
-      200 + width.floor_mod(600),
-      if is_tall { 300 } else { 200 },
+    height = if is_tall { 300 } else { 200 }
+    cartons.extend(
+      cartons_of(5, 200 + length.floor_mod(600), 200 + width.floor_mod(600), height, "{index}-")
     )
-    cartons.extend(batch.map(carton => Carton { ..carton, id: "{index}-{carton.id}" }))
   }
 
   stacked = build(cartons, rules)
-  expect audit.fault(stacked, euro_pallet, rules) == "" and not stacked.is_empty()
+  expect audit.fault(stacked, space, rules) == "" and not stacked.is_empty()
   expect Set.of(stacked.map(placement => placement.carton.id)).size == stacked.size
 }
 
 test "the audit notices a carton that's crushed, or that carries an unweighed one" {
   slabs = cartons_of(3, 1200, 800, 200)
   column = build(weighed(slabs, 10, 20))
-  expect audit.loads(column) == [20, 10, 0] and audit.fault(column, euro_pallet, usual_rules) == ""
+  expect audit.loads(column) == [20, 10, 0] and audit.fault(column, space, usual_rules) == ""
 
   (top, fault) = each((weighed(slabs, 11, 20)[2], "crushed"), (slabs[2], "unweighed"))
   changed = column[..2] + [Placement { ..column[2], carton: top }]
-  expect audit.fault(changed, euro_pallet, usual_rules) == fault
+  expect audit.fault(changed, space, usual_rules) == fault
 }
 
 test "weights that are well within what the cartons bear don't change the plan" {
@@ -133,8 +117,7 @@ test "cartons of any weights are stacked without crushing one" (
   var cartons = List<Carton>()
   unit = if is_in_grams { 1 } else { 997 }
   for index, (length, width, weighing) in kinds {
-    batch = cartons_of(8, 250 + length.floor_mod(400), 250 + width.floor_mod(400), 200)
-      .map(carton => Carton { ..carton, id: "{index}-{carton.id}" })
+    batch = cartons_of(8, 250 + length.floor_mod(400), 250 + width.floor_mod(400), 200, "{index}-")
     cartons.extend(match weighing {
       some((weight, bears)) => weighed(batch, unit * (1 + weight % 16), unit * (bears % 64))
       none => batch
@@ -142,13 +125,13 @@ test "cartons of any weights are stacked without crushing one" (
   }
 
   stacked = build(cartons)
-  expect audit.fault(stacked, euro_pallet, usual_rules) == "" and not stacked.is_empty()
+  expect audit.fault(stacked, space, usual_rules) == "" and not stacked.is_empty()
 }
 
 test "a lighter carton takes a place that older ones of its size are too heavy for" {
   limit: Limit? = each(none, 150)
   slab = cartons_of(1, 1200, 800, 200)
-  var stack = Stack.new(euro_pallet, usual_rules, limit)
+  var stack = Stack.new(space, usual_rules, limit)
   expect stack.add(plan(stack, weighed(slab, 100, if limit is none { 50 } else { 999 }), []))
   stack.begin_layer()
 
@@ -187,7 +170,7 @@ test "strong cartons go under weak ones of another size, and the pallet still fi
     (weighed(cartons_of(30, 400, 300, 200), 2000, 10_000), cartons_of(60, 400, 300, 100)),
   )
   stacked = build(weak + weighed(strong, 8000, 100_000))
-  expect audit.fault(stacked, euro_pallet, usual_rules) == "" and percent_filled(stacked) >= 70
+  expect audit.fault(stacked, space, usual_rules) == "" and percent_filled(stacked) >= 70
   expect strengths(stacked.filter(placement => placement.z < 600)).min() == 100_000
 }
 
@@ -217,7 +200,7 @@ test "a strong carton and a weak one go side by side, so that later ones still h
 }
 
 test "cartons that are too heavy don't use up the search for one that isn't" {
-  var stack = Stack.new(euro_pallet, usual_rules)
+  var stack = Stack.new(space, usual_rules)
   for level in 0..8 {
     small = weighed(cartons_of(40, 200, 150, 100), 100, 5000 + level)
     expect stack.add(plan(stack, small, [stack.lower.last()?.below else []]))
@@ -230,7 +213,7 @@ test "cartons that are too heavy don't use up the search for one that isn't" {
 }
 
 test "a carton may take more than an even share of what the stack can carry" {
-  var stack = Stack.new(euro_pallet, usual_rules)
+  var stack = Stack.new(space, usual_rules)
   expect stack.add(plan(stack, weighed(cartons_of(1, 1200, 800, 200), 1000, 5000), []))
   stack.begin_layer()
 
