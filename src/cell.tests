@@ -1,9 +1,13 @@
+// Generated runs compare a cell with a plain model. Keep the model apart from the code that it
+// checks.
 import ./audit
 import ./cartons { Length, Weighing }
 import ./geometry { Turn }
 import ./loads
 import ./pallet { Progress }
 import ./samples { cartons_of, euro_pallet, usual_rules, weighed }
+
+// ## What a run can do
 
 table Kind | length: Length | width: Length | height: Length {
   large    | 600            | 400           | 200
@@ -49,6 +53,16 @@ type Action =
   | open(Deck?)  // With none, it's the same size as the last.
   | open_limited(Rack)
 
+fn Kind.size(self) -> Dimensions {
+  Dimensions { length: @length, width: @width, height: @height }
+}
+
+fn Deck.space(self) -> Dimensions {
+  Dimensions { length: @length, width: @width, height: @height }
+}
+
+// ## The model
+
 data Trip { placement: Placement, arm: Arm, progress: Progress = :held }
 
 // A cell, and what its robots and operators know from its answers alone.
@@ -58,7 +72,7 @@ type Witness {
   space: Dimensions,
   limit: Limit? = none,
   is_paused: Bool = false,
-  has_ended: Bool = false,
+  is_open: Bool = false,  // A pallet has been opened, and no operator has ended it.
   announced: List<Name> = [],
   waiting: List<Carton> = [],
   trips: Map<Name, Trip> = Map(),  // For the latest pallet.
@@ -67,17 +81,30 @@ type Witness {
   alarms: List<Alarm> = [],
 }
 
-fn Kind.size(self) -> Dimensions {
-  Dimensions { length: @length, width: @width, height: @height }
-}
-
-fn Deck.space(self) -> Dimensions {
-  Dimensions { length: @length, width: @width, height: @height }
-}
-
 fn refusal_of(request: fn() fails Refusal) -> Refusal? {
   request() catch refusal { return refusal }
   none
+}
+
+// A new cell, whose first pallet is opened once the cartons of `queue` are due.
+fn Witness.new(
+  rules: Rules,
+  space: Dimensions,
+  queue: [Carton] = [],
+  limit: Limit? = none,
+) -> Witness {
+  announced = queue.map(carton => carton.id)
+  var witness = Witness { cell: Cell.new(rules), rules, space, announced }
+  witness.announce(queue)
+  witness.open(space, limit)
+  witness
+}
+
+fn Witness.run(edit self, actions: [Action]) {
+  for action in actions {
+    @act(action)
+    @check()
+  }
 }
 
 fn Witness.act(edit self, action: Action) {
@@ -104,7 +131,7 @@ fn Witness.act(edit self, action: Action) {
     :clear_all => while @alarms.last() is some(alarm) { @clear(alarm.carton, alarm.kind) }
     :end => {
       @cell.end_pallet()
-      @has_ended = true
+      @is_open = false
     }
     :open(deck) => @open(deck?.space() else @space, none)
     :open_limited(limit) => @open(@space, limit)
@@ -135,7 +162,7 @@ fn Witness.held_by(self, arm: Arm) -> Placement? {
 }
 
 // When a pallet is full is the planner's to say.
-fn Witness.is_building(self) -> Bool { not @has_ended and @cell.pallet?.status != :full }
+fn Witness.is_building(self) -> Bool { @is_open and @cell.pallet?.status != :full }
 
 fn Witness.is_waiting(self, id: Name) -> Bool { @waiting.any(carton => carton.id == id) }
 
@@ -189,7 +216,7 @@ fn Witness.open(edit self, space: Dimensions, limit: Limit?) {
   expected: Refusal? = if is_in_use { :in_use } else { none }
   expect refusal_of(() => @cell.open_pallet(space, limit)) == expected
   if expected is none {
-    (@space, @limit, @has_ended, @trips) = (space, limit, false, Map())
+    (@space, @limit, @is_open, @trips) = (space, limit, true, Map())
   }
 }
 
@@ -338,23 +365,23 @@ fn Witness.check(self) {
   }
 }
 
+// ## Generated runs
+// After each action, the pallet is sound, no carton is lost and no robot has waited in vain.
+// Actions that are drawn freely seldom reach some states, so most of these tests script the way
+// there.
+
+// Starts with an empty pallet and a few cartons of two sizes.
 fn check_run(rules: Rules, space: Dimensions, actions: [Action]) {
-  var witness = Witness { cell: Cell.new(rules), rules, space }
-  witness.cell.open_pallet(space)
-  opening: List<Action> = [:supply(:large), :supply(:medium)]
-  for action in opening + actions {
-    witness.act(action)
-    witness.check()
-  }
+  var witness = Witness.new(rules, space)
+  witness.run([:supply(:large), :supply(:medium)])
+  witness.run(actions)
 }
 
-test "whatever happens, the pallet is sound, no carton is lost and no robot waits in vain" (
-  actions: [Action],
-) {
+test "a cell agrees with the model, whatever happens" (actions: [Action]) {
   check_run(usual_rules, euro_pallet(600), actions)
 }
 
-test "that also holds for any rules, on pallets of other sizes" (
+test "a cell agrees with the model for any rules, on pallets of other sizes" (
   rules: Rules,
   deck: Deck,
   actions: [Action],
@@ -362,34 +389,32 @@ test "that also holds for any rules, on pallets of other sizes" (
   check_run(rules, deck.space(), actions)
 }
 
-// Generated actions seldom get a pallet past its first layer, so here the robots work between them.
-test "that also holds in the upper layers, and from one pallet to the next" (
+// The robots work between the generated actions, to get the pallet past its first layer.
+test "a cell agrees with the model in the upper layers, and from one pallet to the next" (
   rules: Rules,
   deck: Deck,
   rounds: [(Kind, Action, Action); 10],
 ) {
-  check_run(
-    rules,
-    deck.space(),
-    rounds.flat_map(((kind, first, second)) => {
-      round: List<Action> = [
-        :open(none),
-        :supply(kind),
-        :ask(:left),
-        first,
-        :place_several(:right),
-        second,
-        :put_down(:left),
-        :clear_all,
-        :resume,
-      ]
-      round
-    }),
-  )
+  steps = rounds.flat_map(((kind, first, second)) => {
+    round: List<Action> = [
+      :open(none),
+      :supply(kind),
+      :ask(:left),
+      first,
+      :place_several(:right),
+      second,
+      :put_down(:left),
+      :clear_all,
+      :resume,
+    ]
+    round
+  })
+
+  check_run(rules, deck.space(), steps)
 }
 
-// Nor do they often stack weighed cartons, or open a pallet with a limit.
-test "that also holds by weight, on pallets with and without a limit" (
+// Each round announces weighed cartons, and tries to open a pallet that may have a limit.
+test "a cell agrees with the model by weight, on pallets with and without a limit" (
   rounds: [(Rack?, Kind, Label, Action, Action); 10],
 ) {
   steps = rounds.flat_map(((limit, kind, label, first, second)) => {
@@ -410,37 +435,35 @@ test "that also holds by weight, on pallets with and without a limit" (
   check_run(usual_rules, euro_pallet(1000), [Action.end] + steps)
 }
 
-// They seldom name a carton that has left the conveyor either, so here that's what robots report.
-test "that also holds for reports on cartons that are held, placed or thrown out" (
+// Each round has robots report on cartons that have left the conveyor.
+test "a cell agrees with the model for reports on cartons that are held, placed or thrown out" (
   rounds: [(Action, Action, Arm, u8); 8],
 ) {
-  check_run(
-    usual_rules,
-    euro_pallet(600),
-    rounds.flat_map(((first, second, arm, index)) => {
-      round: List<Action> = [
-        :supply(:large),
-        :clear_all,
-        :resume,
-        :ask(:left),
-        :ask(:right),
-        :put_down(:right),
-        first,
-        :reject(:gone(index % 4), arm),
-        :end,
-        :withdraw(:held_by(:left)),
-        :confirm(:gone(index), arm),
-        second,
-        :open(none),
-        :confirm(:gone(index / 2), arm),
-      ]
-      round
-    }),
-  )
+  steps = rounds.flat_map(((first, second, arm, index)) => {
+    round: List<Action> = [
+      :supply(:large),
+      :clear_all,
+      :resume,
+      :ask(:left),
+      :ask(:right),
+      :put_down(:right),
+      first,
+      :reject(:gone(index % 4), arm),
+      :end,
+      :withdraw(:held_by(:left)),
+      :confirm(:gone(index), arm),
+      second,
+      :open(none),
+      :confirm(:gone(index / 2), arm),
+    ]
+    round
+  })
+
+  check_run(usual_rules, euro_pallet(600), steps)
 }
 
-// Nor do they often withdraw a placed carton, so here one is taken from any layer in each round.
-test "that also holds when placed cartons are taken off" (
+// Each round withdraws a recent carton, and one from any layer.
+test "a cell agrees with the model when placed cartons are taken off" (
   is_weighed: Bool,
   rounds: [(Kind, Label, Action, u8, u8); 10],
 ) {
@@ -468,28 +491,21 @@ test "that also holds when placed cartons are taken off" (
 type Reading = Int where 100 <= it <= 107
 type Tonnage = Int where 300 <= it <= 2000
 
-// Nor do they often leave a carton waiting that's like one in the plan, but for a few grams.
-test "that also holds when alike cartons queue up, and some are rejected" (
+// The queue leaves cartons waiting that are like those in the plan, but for a few grams.
+test "a cell agrees with the model when alike cartons queue up, and some are rejected" (
   readings: [(Bool, Reading); 30],
   toughness: Toughness,
   limit: Tonnage?,
   rounds: [(Action, u8); 8],
 ) {
-  var witness = Witness {
-    cell: Cell.new(usual_rules),
-    rules: usual_rules,
-    space: euro_pallet(1600),
-  }
-
+  var queue = List<Carton>()
   for index, (is_large, weight) in readings {
     kind: Kind = if is_large { :large } else { :medium }
     weighing = Weighing { weight, bears: 100 + 5 * toughness }
-    witness.announced.push("c{index}")
-    witness.announce([Carton { id: "c{index}", size: kind.size(), weighing }])
+    queue.push(Carton { id: "c{index}", size: kind.size(), weighing })
   }
 
-  witness.has_ended = true  // No pallet is in use yet.
-  witness.open(euro_pallet(1600), limit)
+  var witness = Witness.new(usual_rules, euro_pallet(1600), queue, limit)
   for (action, index) in rounds {
     round: List<Action> = [
       :ask(:left),
@@ -501,10 +517,7 @@ test "that also holds when alike cartons queue up, and some are rejected" (
       :ask(:right),
       :put_down(:right),
     ]
-    for step in round {
-      witness.act(step)
-      witness.check()
-    }
+    witness.run(round)
   }
 }
 
@@ -521,6 +534,15 @@ test "a pallet can be taken apart in any order that its cartons allow" (
   check_run(usual_rules, euro_pallet(600), steps)
 }
 
+// ## What a cell knows and remembers
+
+const cube: Dimensions = Dimensions { length: 100, width: 100, height: 100 }
+
+fn announce_and_reject(edit cell: Cell, id: Name) {
+  cell.announce([Carton { id, size: cube }])
+  cell.reject(id, "r1")
+}
+
 test "a cell knows up to 10,000 cartons" {
   size = Dimensions { length: 1, width: 1, height: 1 }
   var cell = Cell.new(usual_rules)
@@ -528,13 +550,6 @@ test "a cell knows up to 10,000 cartons" {
   expect cell.announce([Carton { id: "extra", size }]) fails :too_many
   cell.withdraw("c0")
   cell.announce([Carton { id: "extra", size }])
-}
-
-const cube: Dimensions = Dimensions { length: 100, width: 100, height: 100 }
-
-fn announce_and_reject(edit cell: Cell, id: Name) {
-  cell.announce([Carton { id, size: cube }])
-  cell.reject(id, "r1")
 }
 
 test "a cell remembers the last 10,000 cartons to leave, which don't count toward its limit" {
@@ -580,6 +595,21 @@ test "a stray raises an alarm for as long as it's remembered, and the alarm outl
   expect cell.alarms.map(alarm => alarm.carton) == ["x", "c0"]
 }
 
+// ## How full a pallet gets, and with which cartons
+
+// Has one robot place all that it's handed on a tall pallet.
+fn build_pallet(cartons: [Carton]) -> List<Placement> {
+  var cell = Cell.new(usual_rules), placed = List<Placement>()
+  cell.announce(cartons)
+  cell.open_pallet(euro_pallet(1600))
+  while cell.next("r1") is :place(placement) {
+    cell.confirm(placement.carton.id, "r1")
+    placed.push(placement)
+  }
+
+  placed
+}
+
 test "a rejection in the first layer doesn't leave the load standing as two columns" {
   size = Dimensions { length: 700, width: 540, height: 300 }
   var cell = Cell.new(usual_rules), placed = List<Placement>()
@@ -598,21 +628,6 @@ test "a rejection in the first layer doesn't leave the load standing as two colu
   spans = placed.map(placement => placement.footprint().x)
   expect placed.size == 10
   for at in 300..=900 { expect spans.any(span => span.from < at < span.to) }
-}
-
-// ## How full a pallet gets, and with which cartons
-
-// Has one robot place all that it's handed on a tall pallet.
-fn build_pallet(cartons: [Carton]) -> List<Placement> {
-  var cell = Cell.new(usual_rules), placed = List<Placement>()
-  cell.announce(cartons)
-  cell.open_pallet(euro_pallet(1600))
-  while cell.next("r1") is :place(placement) {
-    cell.confirm(placement.carton.id, "r1")
-    placed.push(placement)
-  }
-
-  placed
 }
 
 // None of these can be the pallet's last carton if it stands at 1,000 mm or lower.

@@ -258,7 +258,7 @@ test "a robot that signs in over and over doesn't keep another out" {
   expect answer_after_flood(["login token-of-robot-r2\n"]) == "ok\n"
 }
 
-test "nor do connections that are closed after signing in, for any reason, or a mix of all kinds" {
+test "connections that are closed after signing in, alone or among others, don't keep a robot out" {
   signed_in: List<Text> = [
     "login token-of-robot-r2\n",
     "login token-of-robot-r3\nhello\n",
