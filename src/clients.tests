@@ -7,22 +7,21 @@ import ./audit
 import ./cartons { Carton, Dimensions }
 import ./geometry { Placement }
 import ./owner
+import ./plan_text
 import ./samples { euro_pallet, usual_rules }
 
 const port = 7000
 const space: Dimensions = euro_pallet(600)
 const robots: List<Text> = ["r1", "r2", "r3"]
 
-// Each carton's first letter gives its size. These are enough for three layers.
+// These are enough for three layers.
 const large_order =
   "due east 600 400 200 a1 a2 a3 a4 a5 a6 a7\ndue east 400 300 200 b1 b2 b3 b4 b5 b6 b7 b8\n"
 
-fn placement_of(id: Str, position: [Str]) -> Placement {
-  [x, y, z, degrees] = position.map(word => word.to_int() else panic("{word} isn't a number"))
-    else panic("a position has four numbers")
+// Each carton's first letter gives its size.
+fn carton_named(id: Str) -> Carton {
   (length, width) = if id.starts_with("a") { (600, 400) } else { (400, 300) }
-  carton = Carton { id, size: Dimensions { length, width, height: 200 } }
-  Placement { carton, x, y, z, turn: if degrees == 0 { :lengthwise } else { :crosswise } }
+  Carton { id, size: Dimensions { length, width, height: 200 } }
 }
 
 // ## What can be seen from outside the server
@@ -54,6 +53,7 @@ fn is_floor_safe() -> Bool {
   not audit.has_overlap(placed_or_held)
     and cartons_told.size == sights.told.size
     and audit.fault(sights.placed, space, usual_rules) == ""
+    and sights.shown.all(it => it.carton == carton_named(it.carton.id))
     and audit.fault(sights.shown, space, usual_rules) == ""
 }
 
@@ -107,7 +107,7 @@ fn Robot.hear(edit self, name: Str, line: Str, bad_turns: [Int]) -> Bool {
   words = line.words().list()
   match words {
     ["place", id, ..] => {
-      placement = placement_of(id, words[2..])
+      placement = plan_text.placement_at(carton_named(id), words[2..])
       Floor.tell(name, placement)
       if bad_turns.has(Floor.sights().told.size) {
         Floor.throw_out(placement)
@@ -144,12 +144,8 @@ fn Crew.hear_at_console(
 
   while test_peers.read_line(edit received) is some(bytes) {
     line = bytes.utf8_lossy()
-    words = line.words().list()
-    match words {
-      ["placed" | "held" | "planned", id, ..] => @plan_so_far.push(placement_of(id, words[5..9]))
-      ["done"] => Floor.show(replace(edit @plan_so_far, []))
-      else => {}
-    }
+    if plan_text.entry_of(line) is some(entry) { @plan_so_far.push(entry.placement) }
+    if line == "done" { Floor.show(replace(edit @plan_so_far, [])) }
   }
 
   []

@@ -5,7 +5,9 @@ import streams
 import tasks
 import server/scenarios { checkpoint, send_sigterm, wait, write_bytes }
 import ./cell { Cell }
+import ./geometry { Turn }
 import ./owner { Probe }
+import ./plan_text { entries_of }
 
 const robot_tokens = "east/r1:token-of-robot-r1,east/r2:token-of-robot-r2,west/r3:token-of-robot-r3"
 const operator_tokens = "ann:token-of-operator"
@@ -991,11 +993,11 @@ test "crisps that were announced before the cans go on top, and the pallet still
     order("open east 1200 800 1600")
     count = place_all()
 
-    lines = east_plan().lines().filter(line => line.starts_with("placed ")).map(line => Text(line))
-    expect count >= 50 and lines.size == count
-    for line in lines {
-      load = line.cut_last('=').1?.to_int() else panic("each line ends with a load")
-      expect load <= if line.starts_with("placed crisps") { 10_000 } else { 100_000 }
+    placed = entries_of(east_plan()).filter(entry => entry.state is :placed)
+    expect count >= 50 and placed.size == count
+    for entry in placed {
+      bears = if entry.placement.carton.id.starts_with("crisps") { 10_000 } else { 100_000 }
+      expect entry.load is some(load) and load <= bears
     }
   })
 }
@@ -1294,15 +1296,10 @@ fn numbered(prefix: Str, count: Size) -> Text {
 }
 
 fn volume_placed() -> Int {
-  var volume = 0
-  for line in east_plan().lines() {
-    words = line.words().list()
-    if words[0] != "placed" { continue }
-    size = words[2..5].filter_map(word => word.to_int())
-    volume += size[0] * size[1] * size[2]
-  }
-
-  volume
+  entries_of(east_plan())
+    .filter(entry => entry.state is :placed)
+    .map(entry => entry.placement.carton.size)
+    .sum(size => size.length * size.width * size.height)
 }
 
 test "ten weak cartons don't keep strong ones from filling two-thirds of a pallet" with scenarios {
@@ -1317,14 +1314,9 @@ test "ten weak cartons don't keep strong ones from filling two-thirds of a palle
 }
 
 // The position and turn of each carton in the plan.
-fn spots_in_plan() -> Set<Text> {
-  var spots = Set<Text>()
-  for line in east_plan().lines() {
-    words = line.words().list()
-    if words[0] is "placed" | "held" | "planned" { spots.add(words[5..9].join(" ")) }
-  }
-
-  spots
+fn spots_in_plan() -> Set<(Coordinate, Coordinate, Coordinate, Turn)> {
+  placements = entries_of(east_plan()).map(entry => entry.placement)
+  Set.of(placements.map(it => (it.x, it.y, it.z, it.turn)))
 }
 
 test "a rejection keeps the layer's spots, even if it's repeated, and the pallet still fills"

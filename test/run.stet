@@ -69,44 +69,49 @@ fn work_as_robot(port: net.Port, number: Int) -> List<Text> {
   }
 }
 
-fn placed_in_plan(edit console: Client) -> List<Text> {
-  var placed = List<Text>(), line = console.ask("plan east")
+// A placed carton's line in a plan. `grams` has its weight, bears and load, if it's weighed.
+data Placed { id: Text, grams: Map<Text, Int> }
+
+fn placed_in_plan(edit console: Client, cell: Str) -> List<Placed> {
+  var placed = List<Placed>(), line = console.ask("plan {cell}")
   while line != "done" {
-    if line.words().list() is ["placed", id, ..] { placed.push(id) }
+    words = line.words().list()
+    if words is ["placed", id, ..] {
+      placed.push(Placed { id, grams: Map.of(words[10..], word => labeled_grams(word)) })
+    }
+
     line = console.read_line()
   }
 
   placed
 }
 
+fn labeled_grams(word: Str) -> (Text, Int) {
+  (label, grams) = word.cut('=')
+  (label, grams?.to_int() else panic("{word} isn't a weight"))
+}
+
 // Takes every carton off the full pallet, from the top down.
 fn take_apart(edit console: Client) {
-  placed = placed_in_plan(edit console)
+  placed = placed_in_plan(edit console, "east").map(carton => carton.id)
   if console.ask("withdraw east {placed[0]}") != "err placed" {
     panic("a carton was taken from under the load")
   }
 
   for id in reverse placed { console.order("withdraw east {id}") }
-  if not placed_in_plan(edit console).is_empty() { panic("a withdrawn carton is in the plan") }
-}
-
-fn grams(word: Str) -> Int {
-  word.cut('=').1?.to_int() else panic("{word} isn't a weight")
+  if not placed_in_plan(edit console, "east").is_empty() {
+    panic("a withdrawn carton is in the plan")
+  }
 }
 
 fn check_weights(edit console: Client) {
-  var total = 0, count = 0, line = console.ask("plan weighed")
-  while line != "done" {
-    if line.words().list() is ["placed", _, _, _, _, _, _, _, _, _, weight, bears, load] {
-      if grams(load) > grams(bears) { panic("a carton is crushed: {line}") }
-      total += grams(weight)
-      count += 1
-    }
-
-    line = console.read_line()
+  placed = placed_in_plan(edit console, "weighed")
+  for carton in placed {
+    if carton.grams["load"] > carton.grams["bears"] { panic("{carton.id} is crushed") }
   }
 
-  if count < 80 or total > 1_000_000 { panic("{count} cartons weigh {total} g") }
+  total = placed.sum(carton => carton.grams["weight"])
+  if placed.size < 80 or total > 1_000_000 { panic("{placed.size} cartons weigh {total} g") }
 }
 
 // The cells take turns to build a pallet, and the best times count.
@@ -195,7 +200,7 @@ fn main() {
   console.order("open east 1200 1000 2000")
   placed = tasks.map_index(3, number => work_as_robot(port, number)).flat_map(ids => ids)
   if placed.size < 80 { panic("the pallet has only {placed.size} cartons") }
-  if placed.sorted() != placed_in_plan(edit console).sorted() {
+  if placed.sorted() != placed_in_plan(edit console, "east").map(carton => carton.id).sorted() {
     panic("the plan isn't what was built")
   }
 
