@@ -9,20 +9,33 @@ import ./geometry { Turn }
 import ./owner { Probe }
 import ./plan_text { entries_of }
 
-const robot_tokens = "east/r1:token-of-robot-r1,east/r2:token-of-robot-r2,west/r3:token-of-robot-r3"
-const operator_tokens = "ann:token-of-operator"
+// ## Helpers
+
+const usual_settings: List<Text> = [
+  "--listen",
+  "127.0.0.1:8090",
+  "ROBOT_TOKENS=east/r1:token-of-robot-r1,east/r2:token-of-robot-r2,west/r3:token-of-robot-r3",
+  "OPERATOR_TOKENS=ann:token-of-operator",
+]
+
+// The size of a carton that covers a whole pallet.
+const slab = "1200 800 200"
 
 // Starts the server, and signs in the consoles ann and bob and the robots r1, r2 and r3.
 fn with_server(flags: [Text] = [], scenario: fn()) {
-  settings = [
-    "--listen",
-    "127.0.0.1:8090",
-    "ROBOT_TOKENS={robot_tokens}",
-    "OPERATOR_TOKENS={operator_tokens}",
-  ]
-  scenarios.run(main, settings: (flags + settings).map(it => it[..]), () => {
+  scenarios.run(main, settings: (flags + usual_settings).map(it => it[..]), () => {
     for name in ["ann", "bob"] { expect send(name, "login token-of-operator\n") == "ok\n" }
     for name in ["r1", "r2", "r3"] { expect send(name, "login token-of-robot-{name}\n") == "ok\n" }
+    scenario()
+  })
+}
+
+// Starts the server with four cartons due in the east cell, of which r1 has been handed the first.
+fn with_carton_held(scenario: fn()) {
+  with_server(() => {
+    order("due east 600 800 200 a b c d")
+    order("open east 1200 800 1500")
+    expect send("r1", "next\n") == "place a 0 0 0 0\n"
     scenario()
   })
 }
@@ -31,6 +44,35 @@ fn with_server(flags: [Text] = [], scenario: fn()) {
 fn send(connection: Str, text: Str) -> Text {
   write_bytes(connection, text, 1s).bytes().utf8_lossy()
 }
+
+// Has ann make a request that has to be accepted.
+fn order(request: Str) { expect send("ann", "{request}\n") == "ok\n" }
+
+fn east_plan() -> Text { send("ann", "plan east\n") }
+
+// Announces a carton, which r1 is handed and places.
+fn stack_carton(details: Str, id: Str) {
+  order("due east {details} {id}")
+  expect send("r1", "next\n").starts_with("place {id} ") and send("r1", "placed {id}\n") == "ok\n"
+}
+
+// Has r1 place all that it's handed, and returns how many that was.
+fn place_all() -> Int {
+  var count = 0
+  while send("r1", "next\n").words().list() is ["place", id, ..] {
+    expect send("r1", "placed {id}\n") == "ok\n"
+    count += 1
+  }
+
+  count
+}
+
+// Barcodes such as "a1 a2 a3".
+fn numbered(prefix: Str, count: Size) -> Text {
+  List.filled_by(count, index => "{prefix}{index + 1}").join(" ")
+}
+
+// ## Tests
 
 test "a carton is announced once, and a refused line adds none of its cartons" with scenarios {
   with_server(() => {
@@ -97,7 +139,7 @@ test "a bad line closes the connection" with scenarios {
 
 test "a shutdown doesn't wait long for an idle client" with scenarios {
   with_server(() => {
-    expect send("ann", "due east 400 300 200 a\n") == "ok\n"
+    order("due east 400 300 200 a")
     since = checkpoint()
     send_sigterm()
     expect since.exit_codes() == [0]
@@ -119,7 +161,7 @@ test "nothing is done for a client without a token, or for a robot that acts as 
       expect reply.bytes() == answer and reply.is_closed()
     }
 
-    expect send("ann", "due east 1 1 1 a\n") == "ok\n"
+    order("due east 1 1 1 a")
   })
 }
 
@@ -129,7 +171,7 @@ test "a client has five seconds to sign in, and may then be silent" with scenari
     wait(5s)
     expect send("stranger", "") == "err timed_out\n"
     wait(1h)
-    expect send("ann", "due east 1 1 1 a\n") == "ok\n"
+    order("due east 1 1 1 a")
   })
 }
 
@@ -156,14 +198,7 @@ test "the server doesn't start with a robot that has no cell, or an operator's t
 test "the server doesn't start with a --support or an --offset that's out of range" with scenarios {
   (flag, value) =
     each(("--support", "0"), ("--support", "101"), ("--offset", "-1"), ("--offset", "10001"))
-  settings = [
-    flag,
-    value,
-    "--listen",
-    "127.0.0.1:8090",
-    "ROBOT_TOKENS={robot_tokens}",
-    "OPERATOR_TOKENS={operator_tokens}",
-  ]
+  settings = [Text(flag), Text(value)] + usual_settings
   scenarios.run(main, autostart: false, settings: settings.map(it => it[..]), () => {
     since = checkpoint()
     _ = scenarios.start([])
@@ -183,14 +218,14 @@ test "two robots build a pallet, layer by layer" with scenarios {
     expect send("r1", "next\n") == "wait no_pallet\n"
     expect send("ann", "open east 1200 800 400\nopen east 1200 800 400\n") == "ok\nerr in_use\n"
     expect send("r1", "next\n") == "wait no_cartons\n"
-    expect send("ann", "due east 600 800 200 a b c d\n") == "ok\n"
+    order("due east 600 800 200 a b c d")
 
     expect send("r1", "next\n") == "place a 0 0 0 0\n"
     expect send("r2", "next\nplaced z\nplaced b\nnext\n")
       == "place b 600 0 0 0\nerr not_yours\nok\nwait layer_busy\n"
     expect send("r3", "next\nplaced a\n") == "wait no_pallet\nerr not_yours\n"
     expect send("r1", "placed a\nnext\n") == "ok\nplace c 31 0 200 0\n"
-    expect send("bob", "plan east\n") == """
+    expect east_plan() == """
       plan east running
       pallet 1200 800 400 building
       layer 1
@@ -204,7 +239,7 @@ test "two robots build a pallet, layer by layer" with scenarios {
       """
 
     expect send("r1", "placed c\nnext\n") == "ok\nwait no_pallet\n"
-    expect send("bob", "plan east\n").contains("pallet 1200 800 400 full\n")
+    expect east_plan().contains("pallet 1200 800 400 full\n")
     expect send("ann", "due east 1 1 1 a\nopen east 600 800 400\n") == "err duplicate\nok\n"
     expect send("r2", "next\n") == "place d 0 0 0 0\n"
   })
@@ -212,7 +247,8 @@ test "two robots build a pallet, layer by layer" with scenarios {
 
 test "a robot that lost an answer can repeat its request" with scenarios {
   with_server(() => {
-    expect send("ann", "due east 600 800 200 a b\nopen east 1200 800 400\n") == "ok\nok\n"
+    order("due east 600 800 200 a b")
+    order("open east 1200 800 400")
     expect send("r1", "next\n") == "place a 0 0 0 0\n"
     scenarios.close("r1")
     expect send("r2", "next\n") == "place b 600 0 0 0\n"
@@ -223,7 +259,8 @@ test "a robot that lost an answer can repeat its request" with scenarios {
 
 test "of two robots that ask at once for the only carton, one gets it" with scenarios {
   with_server(() => {
-    expect send("ann", "due east 400 300 200 a\nopen east 1200 800 400\n") == "ok\nok\n"
+    order("due east 400 300 200 a")
+    order("open east 1200 800 400")
     replies = simulate(only: [], () => tasks.map(["r1", "r2"], robot => send(robot, "next\n")))
     expect replies.sorted() == ["place a 0 0 0 0\n", "wait layer_busy\n"]
   })
@@ -233,9 +270,10 @@ test "of two robots that ask at once for the only carton, one gets it" with scen
 test "--support sets how much of a carton has to be supported" with scenarios {
   (percent, answer) = each(("50", "place b 0 0 200 0\n"), ("51", "wait no_pallet\n"))
   with_server(["--support", percent], () => {
-    expect send("ann", "due east 600 600 200 a\nopen east 1200 600 400\n") == "ok\nok\n"
+    order("due east 600 600 200 a")
+    order("open east 1200 600 400")
     expect send("r1", "next\nplaced a\n") == "place a 0 0 0 0\nok\n"
-    expect send("ann", "due east 1200 600 200 b\n") == "ok\n"
+    order("due east 1200 600 200 b")
     expect send("r1", "next\n") == answer
   })
 }
@@ -244,22 +282,27 @@ test "--support sets how much of a carton has to be supported" with scenarios {
 test "--offset sets how far apart seams have to be" with scenarios {
   (offset, count) = each(("99", 2), ("100", 1))
   with_server(["--offset", offset], () => {
-    expect send("ann", "due east 600 100 200 a b\nopen east 1200 100 400\n") == "ok\nok\n"
+    order("due east 600 100 200 a b")
+    order("open east 1200 100 400")
     _ = send("r1", "next\nplaced a\nnext\nplaced b\n")
-    expect send("ann", "due east 500 100 200 c\ndue east 700 100 200 d\n") == "ok\nok\n"
-    expect send("ann", "plan east\n").count("planned") == count
+    order("due east 500 100 200 c")
+    order("due east 700 100 200 d")
+    expect east_plan().count("planned") == count
   })
 }
 
 test "a rejected carton's spot goes to another, and its barcode can't come back" with scenarios {
   with_server(() => {
-    expect send("ann", "due east 600 800 200 a b c\nopen east 1200 800 400\n") == "ok\nok\n"
+    order("due east 600 800 200 a b c")
+    order("open east 1200 800 400")
     expect send("r1", "next\nplaced a\nnext\n") == "place a 0 0 0 0\nok\nplace b 600 0 0 0\n"
     expect send("r2", "reject b\nreject z\n") == "ok\nerr unknown_carton\n"
     expect send("r1", "reject a\nreject b\nreject b\nplaced b\n") == "ok\nok\nok\nok\n"
     expect send("r2", "reject b\n") == "err not_yours\n"
-    expect send("ann", "clear east b bad\nclear east a bad\nclear east b stray\nresume east\n")
-      == "ok\nok\nok\nok\n"
+    order("clear east b bad")
+    order("clear east a bad")
+    order("clear east b stray")
+    order("resume east")
     expect send("ann", "due east 600 800 200 b\n") == "err duplicate\n"
     expect send("r2", "next\n") == "place c 600 0 0 0\n"
   })
@@ -288,13 +331,14 @@ test "a planned carton's spot goes to an alike one, and the oldest is still hand
 
 test "a carton that's rejected on the conveyor is replaced by smaller ones" with scenarios {
   with_server(() => {
-    expect send("ann", "due east 600 800 200 a b\nopen east 1200 800 200\n") == "ok\nok\n"
+    order("due east 600 800 200 a b")
+    order("open east 1200 800 200")
     expect send("r1", "next\nplaced a\n") == "place a 0 0 0 0\nok\n"
-    expect send("ann", "due east 600 400 200 c d\n") == "ok\n"
-    expect send("ann", "plan east\n").contains("planned b")
+    order("due east 600 400 200 c d")
+    expect east_plan().contains("planned b")
 
     expect send("r2", "reject b\n") == "ok\n"
-    expect send("ann", "plan east\n") == """
+    expect east_plan() == """
       plan east running
       pallet 1200 800 200 building
       layer 1
@@ -310,7 +354,8 @@ test "a carton that's rejected on the conveyor is replaced by smaller ones" with
 test "a paused cell sends no robot anywhere, but still takes reports" with scenarios {
   with_server(() => {
     for cell in ["east", "west"] {
-      expect send("ann", "due {cell} 600 800 200 a b\nopen {cell} 1200 800 400\n") == "ok\nok\n"
+      order("due {cell} 600 800 200 a b")
+      order("open {cell} 1200 800 400")
     }
 
     expect send("r1", "next\n") == "place a 0 0 0 0\n"
@@ -326,7 +371,8 @@ test "a pallet that's ended early waits for held cartons, and the rest go to the
     with scenarios {
   with_server(() => {
     expect send("ann", "end east\n") == "err no_pallet\n"
-    expect send("ann", "due east 600 800 200 a b\nopen east 1200 800 400\n") == "ok\nok\n"
+    order("due east 600 800 200 a b")
+    order("open east 1200 800 400")
     expect send("r1", "next\n") == "place a 0 0 0 0\n"
     expect send("ann", "end east\nopen east 1200 800 400\nplan east\n") == """
       ok
@@ -342,8 +388,8 @@ test "a pallet that's ended early waits for held cartons, and the rest go to the
 
     expect send("r2", "next\n") == "wait no_pallet\n"
     expect send("r1", "placed a\nnext\n") == "ok\nwait no_pallet\n"
-    expect send("ann", "plan east\n").contains("pallet 1200 800 400 ended\n")
-    expect send("ann", "open east 1200 800 400\n") == "ok\n"
+    expect east_plan().contains("pallet 1200 800 400 ended\n")
+    order("open east 1200 800 400")
     expect send("r2", "next\n") == "place b 0 0 0 0\n"
   })
 }
@@ -370,10 +416,13 @@ test "a pallet that's ending has ended once its held carton is rejected, and isn
 
 test "a broken robot's carton can be withdrawn, but not while the cell runs" with scenarios {
   with_server(() => {
-    expect send("ann", "due east 1200 800 200 a b c\nopen east 1200 800 400\n") == "ok\nok\n"
+    order("due east 1200 800 200 a b c")
+    order("open east 1200 800 400")
     expect send("r1", "next\n") == "place a 0 0 0 0\n"
     expect send("ann", "withdraw east a\nwithdraw east b\n") == "err held\nok\n"
-    expect send("ann", "pause east\nwithdraw east a\nresume east\n") == "ok\nok\nok\n"
+    order("pause east")
+    order("withdraw east a")
+    order("resume east")
     expect send("r2", "next\nplaced c\n") == "place c 0 0 0 0\nok\n"
     expect send("r1", "placed a\nnext\n") == "ok\nwait paused\n"
     expect send("ann", "withdraw east c\nwithdraw east b\n") == "ok\nerr unknown_carton\n"
@@ -388,12 +437,12 @@ test "a watcher gets the plan at once, and again whenever its cell changes" with
     expect send("r1", "next\n") == "wait no_pallet\n"
     expect send("bob", "") == ""
 
-    expect send("ann", "due east 600 800 200 a\n") == "ok\n"
+    order("due east 600 800 200 a")
     expect send("bob", "") == "plan east running\ndue a 600 800 200\ndone\n"
-    expect send("ann", "open east 1200 800 400\n") == "ok\n"
+    order("open east 1200 800 400")
     expect send("bob", "").contains("planned a 600 800 200 0 0 0 0\n")
     expect send("r1", "next\n") == "place a 0 0 0 0\n"
-    expect send("bob", "") == send("ann", "plan east\n")
+    expect send("bob", "") == east_plan()
   })
 }
 
@@ -413,7 +462,7 @@ test "a console that watches two cells, one of them twice, gets one plan for eac
 fn announce_a_long_plan() {
   for line in 0..10 {
     ids = List.filled_by(50, index => "{line}-{index}".pad_start(64, '0'))
-    expect send("ann", "due east 1 1 1 {ids.join(" ")}\n") == "ok\n"
+    order("due east 1 1 1 {ids.join(" ")}")
   }
 }
 
@@ -422,14 +471,15 @@ test "a watcher that stops reading holds nobody up, and skips to the latest plan
     announce_a_long_plan()
     expect send("bob", "watch east\n").count("done\n") == 1
     for _ in 0..15 {
-      expect send("ann", "pause east\nresume east\n") == "ok\nok\n"
+      order("pause east")
+      order("resume east")
     }
 
-    expect send("ann", "due east 1 1 1 last\n") == "ok\n"
+    order("due east 1 1 1 last")
 
     backlog = send("bob", "")
     expect backlog.count("plan east") == backlog.count("done\n") and backlog.count("done\n") < 10
-    expect backlog.ends_with(send("ann", "plan east\n"))
+    expect backlog.ends_with(east_plan())
   })
 }
 
@@ -439,7 +489,8 @@ fn watcher_that_is_behind() -> net.Conn {
   watcher = net.connect("127.0.0.1", 8090)
   watcher.add("login token-of-operator\nwatch east\n")
   for _ in 0..5 {
-    expect send("ann", "pause east\nresume east\n") == "ok\nok\n"
+    order("pause east")
+    order("resume east")
   }
 
   watcher
@@ -448,7 +499,7 @@ fn watcher_that_is_behind() -> net.Conn {
 test "a watcher that has fallen behind can still pause its cell" with scenarios {
   with_server(() => {
     watcher = watcher_that_is_behind()
-    expect send("ann", "open east 1 1 1\n") == "ok\n"
+    order("open east 1 1 1")
     watcher.add("pause east\n")
     wait(1s)
     expect send("r1", "next\n") == "wait paused\n"
@@ -474,7 +525,7 @@ test "however far behind a watcher is, its orders act at once, and are answered 
       }
     }
 
-    expect send("ann", "due east 1 1 1 last\n") == "ok\n"
+    order("due east 1 1 1 last")
     var lines = streams.LineReader.new(4096), replies = List<Text>()
     while watcher.next_line(edit lines) and lines.line() != "due last 1 1 1" {
       line = lines.line().utf8_lossy()
@@ -488,7 +539,7 @@ test "however far behind a watcher is, its orders act at once, and are answered 
 test "a client that leaves its replies unread has to wait, and then gets them all" with scenarios {
   with_server(() => {
     announce_a_long_plan()
-    plan = send("ann", "plan east\n")
+    plan = east_plan()
     console = net.connect("127.0.0.1", 8090)
     console.add("login token-of-operator\n{"plan east\n".repeat(10)}pause east\n")
     wait(1s)
@@ -508,7 +559,8 @@ test "a client that reads nothing for a minute is disconnected" with scenarios {
     announce_a_long_plan()
     expect send("bob", "watch east\n").count("done\n") == 1
     for _ in 0..3 {
-      expect send("ann", "pause east\nresume east\n") == "ok\nok\n"
+      order("pause east")
+      order("resume east")
     }
 
     wait(silence)
@@ -518,21 +570,22 @@ test "a client that reads nothing for a minute is disconnected" with scenarios {
 
 test "a line that's cut off isn't carried out, since it may name another carton" with scenarios {
   with_server(() => {
-    expect send("ann", "due east 400 300 200 a1 a12\n") == "ok\n"
+    order("due east 400 300 200 a1 a12")
     expect send("r1", "reject a1") == ""
     scenarios.close("r1")
     wait(1s)
-    expect send("ann", "plan east\n")
-      == "plan east running\ndue a1 400 300 200\ndue a12 400 300 200\ndone\n"
+    expect east_plan() == "plan east running\ndue a1 400 300 200\ndue a12 400 300 200\ndone\n"
   })
 }
 
 test "a pause and a held placement outlast their connections, a day and the pallet's end"
     with scenarios {
   with_server(() => {
-    expect send("ann", "due east 600 800 200 a b\nopen east 1200 800 400\n") == "ok\nok\n"
+    order("due east 600 800 200 a b")
+    order("open east 1200 800 400")
     expect send("r1", "next\n") == "place a 0 0 0 0\n"
-    expect send("ann", "pause east\nend east\n") == "ok\nok\n"
+    order("pause east")
+    order("end east")
     for name in ["ann", "r1"] { scenarios.close(name) }
     wait(24h)
 
@@ -568,15 +621,6 @@ test "a wrong token gets the same answer however near it is, and no token is log
   })
 }
 
-// Starts the server with four cartons due in the east cell, of which r1 has been handed the first.
-fn with_carton_held(scenario: fn()) {
-  with_server(() => {
-    expect send("ann", "due east 600 800 200 a b c d\nopen east 1200 800 1500\n") == "ok\nok\n"
-    expect send("r1", "next\n") == "place a 0 0 0 0\n"
-    scenario()
-  })
-}
-
 // Strikes once a request has taken r1's carton away from it.
 type PlantedBug {}
 
@@ -593,13 +637,13 @@ test "a request that panics part of the way through changes nothing, and the ser
   request = each("placed a\n", "reject a\n")
   sim.allow_panics(1)
   with_carton_held(() => {
-    plan = send("ann", "plan east\n")
+    plan = east_plan()
     expect send("bob", "watch east\n") == "ok\n{plan}"
     since = checkpoint()
 
     expect send("r1", request) == "err internal\n"
     expect since.was_logged("a request to cell east was stopped")
-    expect send("ann", "plan east\n") == plan and send("bob", "") == ""
+    expect east_plan() == plan and send("bob", "") == ""
     expect send("r1", "next\n") == "place a 0 0 0 0\n"
   })
 }
@@ -607,11 +651,12 @@ test "a request that panics part of the way through changes nothing, and the ser
 test "a carton that has gone with its pallet can't be announced again" with scenarios {
   with_carton_held(() => {
     expect send("r1", "placed a\n") == "ok\n"
-    expect send("ann", "end east\nopen east 1200 800 1500\n") == "ok\nok\n"
-    plan = send("ann", "plan east\n")
+    order("end east")
+    order("open east 1200 800 1500")
+    plan = east_plan()
     expect send("bob", "due east 600 800 200 a\ndue east 600 800 200 e a\n")
       == "err duplicate\nerr duplicate\n"
-    expect send("ann", "plan east\n") == plan
+    expect east_plan() == plan
     expect send("bob", "due west 600 800 200 a\n") == "ok\n"
   })
 }
@@ -620,40 +665,45 @@ test "a carton that's rejected on the conveyor is remembered, but not one that's
     with scenarios {
   with_carton_held(() => {
     expect send("r2", "reject c\n") == "ok\n"
-    expect send("ann", "withdraw east d\n") == "ok\n"
+    order("withdraw east d")
     expect send("r2", "placed d\nreject c\n") == "err not_yours\nerr unknown_carton\n"
     expect send("ann", "due east 600 800 200 c\ndue east 400 300 200 d\n") == "err duplicate\nok\n"
-    expect send("ann", "plan east\n").starts_with("plan east running\npallet ")
+    expect east_plan().starts_with("plan east running\npallet ")
   })
 }
 
 test "a withdrawn carton that's placed after all stops the cell" with scenarios {
   with_carton_held(() => {
-    expect send("ann", "pause east\nwithdraw east a\nresume east\n") == "ok\nok\nok\n"
+    order("pause east")
+    order("withdraw east a")
+    order("resume east")
     expect send("r1", "placed a\n") == "ok\n"
     expect send("r2", "next\n") == "wait paused\n"
-    plan = send("ann", "plan east\n")
+    plan = east_plan()
     expect plan.starts_with("plan east paused\nalarm a stray r1\npallet 1200 800 1500 building\n")
     expect plan.count(" a ") == 1
 
     expect send("ann", "resume east\nclear east a stray\n") == "err alarm\nok\n"
     expect send("r2", "next\n") == "wait paused\n"
-    expect send("ann", "resume east\n") == "ok\n"
+    order("resume east")
     expect send("r2", "next\n").starts_with("place ")
   })
 }
 
-test "it does so even once the next pallet has been opened" with scenarios {
+test "a withdrawn carton is still a stray once the next pallet has been opened" with scenarios {
   with_carton_held(() => {
-    expect send("ann", "end east\nwithdraw east a\nopen east 1200 800 1500\n") == "ok\nok\nok\n"
+    order("end east")
+    order("withdraw east a")
+    order("open east 1200 800 1500")
     expect send("r1", "placed a\n") == "ok\n"
-    expect send("ann", "plan east\n").starts_with("plan east paused\nalarm a stray r1\n")
+    expect east_plan().starts_with("plan east paused\nalarm a stray r1\n")
   })
 }
 
 test "a carton that was rejected on the conveyor is a stray, even with no pallet" with scenarios {
   with_server(() => {
-    expect send("ann", "due east 600 800 200 a b\nwithdraw east b\n") == "ok\nok\n"
+    order("due east 600 800 200 a b")
+    order("withdraw east b")
     expect send("r1", "reject a\nplaced b\n") == "ok\nerr not_yours\n"
     expect send("r3", "placed a\n") == "err not_yours\n"
     expect send("bob", "watch east\n") == "ok\nplan east running\ndone\n"
@@ -672,12 +722,13 @@ test "a carton that was rejected on the conveyor is a stray, even with no pallet
 test "rejecting a carton that another robot holds stops the cell" with scenarios {
   with_carton_held(() => {
     expect send("r2", "reject a\nreject a\n") == "ok\nok\n"
-    plan = send("ann", "plan east\n")
+    plan = east_plan()
     expect plan.starts_with("plan east paused\nalarm a bad r2\npallet ")
     expect plan.contains("\nheld a 600 800 200 0 0 0 0 r1\n")
     expect send("r1", "next\n") == "wait paused\n"
 
-    expect send("ann", "clear east a bad\nresume east\n") == "ok\nok\n"
+    order("clear east a bad")
+    order("resume east")
     expect send("r1", "next\n") == "place a 0 0 0 0\n"
   })
 }
@@ -685,10 +736,9 @@ test "rejecting a carton that another robot holds stops the cell" with scenarios
 test "a carton can have an alarm of each kind, and each has to be cleared" with scenarios {
   with_carton_held(() => {
     expect send("r2", "reject a\n") == "ok\n"
-    expect send("ann", "withdraw east a\n") == "ok\n"
+    order("withdraw east a")
     expect send("r1", "placed a\n") == "ok\n"
-    expect send("ann", "plan east\n")
-      .starts_with("plan east paused\nalarm a bad r2\nalarm a stray r1\npallet ")
+    expect east_plan().starts_with("plan east paused\nalarm a bad r2\nalarm a stray r1\npallet ")
     expect send("ann", "clear east a bad\nclear east a bad\nresume east\n")
       == "ok\nerr no_alarm\nerr alarm\n"
   })
@@ -697,28 +747,30 @@ test "a carton can have an alarm of each kind, and each has to be cleared" with 
 test "rejecting a placed carton raises an alarm, which outlasts the pallet" with scenarios {
   with_carton_held(() => {
     expect send("r1", "placed a\nreject a\n") == "ok\nok\n"
-    plan = send("ann", "plan east\n")
+    plan = east_plan()
     expect plan.starts_with("plan east paused\nalarm a bad r1\npallet ")
     expect plan.contains("\nplaced a 600 800 200 0 0 0 0 r1\n")
 
-    expect send("ann", "end east\nopen east 1200 800 1500\n") == "ok\nok\n"
-    next_plan = send("ann", "plan east\n")
+    order("end east")
+    order("open east 1200 800 1500")
+    next_plan = east_plan()
     expect next_plan.starts_with("plan east paused\nalarm a bad r1\npallet ")
     expect send("ann", "due east 600 800 200 e a\n") == "err duplicate\n"
     expect send("r2", "reject a\n") == "err unknown_carton\n"
-    expect send("ann", "plan east\n") == next_plan
+    expect east_plan() == next_plan
   })
 }
 
 test "however a rejection races with the robot that takes that carton, it's never lost"
     with scenarios {
   with_server(() => {
-    expect send("ann", "due east 600 800 200 a\nopen east 1200 800 400\n") == "ok\nok\n"
+    order("due east 600 800 200 a")
+    order("open east 1200 800 400")
     requests = [("r1", "next\nplaced a\n"), ("r2", "reject a\n")]
     replies = simulate(only: [], () => tasks.map(requests, ((robot, text)) => send(robot, text)))
     alarm = if replies[0].starts_with("place a") { "alarm a bad r2" } else { "alarm a stray r1" }
     expect replies[0].ends_with("\nok\n") and replies[1] == "ok\n"
-    expect send("ann", "plan east\n").starts_with("plan east paused\n{alarm}\npallet ")
+    expect east_plan().starts_with("plan east paused\n{alarm}\npallet ")
   })
 }
 
@@ -753,7 +805,8 @@ test "placing a carton that another robot holds or has placed stops the cell" wi
     expect east_plan().starts_with("plan east paused\nalarm a stray r2\npallet ")
     expect east_plan().contains("\nheld a 600 800 200 0 0 0 0 r1\n")
 
-    expect send("ann", "clear east a stray\nresume east\n") == "ok\nok\n"
+    order("clear east a stray")
+    order("resume east")
     expect send("r1", "next\nplaced a\nplaced a\n") == "place a 0 0 0 0\nok\nok\n"
     expect east_plan().starts_with("plan east running\npallet ")
 
@@ -763,25 +816,15 @@ test "placing a carton that another robot holds or has placed stops the cell" wi
 
     // Once it has gone with its pallet, the report says nothing about this one.
     order("clear east a stray")
-    expect send("ann", "end east\nopen east 1200 800 1500\nresume east\n") == "ok\nok\nok\n"
+    order("end east")
+    order("open east 1200 800 1500")
+    order("resume east")
     expect send("r2", "placed a\n") == "err not_yours\n"
     expect east_plan().starts_with("plan east running\npallet ")
   })
 }
 
 // ## Weights
-
-const slab = "1200 800 200"
-
-fn order(request: Str) { expect send("ann", "{request}\n") == "ok\n" }
-
-fn east_plan() -> Text { send("ann", "plan east\n") }
-
-// Announces a carton, which r1 is handed and places.
-fn stack_carton(details: Str, id: Str) {
-  order("due east {details} {id}")
-  expect send("r1", "next\n").starts_with("place {id} ") and send("r1", "placed {id}\n") == "ok\n"
-}
 
 test "any other use of the words for weights is a bad request, and changes nothing" with scenarios {
   with_server(() => {
@@ -952,17 +995,6 @@ test "two robots that ask at once can't take a pallet over its limit" with scena
   })
 }
 
-// Has r1 place all that it's handed, and returns how many that was.
-fn place_all() -> Int {
-  var count = 0
-  while send("r1", "next\n").words().list() is ["place", id, ..] {
-    expect send("r1", "placed {id}\n") == "ok\n"
-    count += 1
-  }
-
-  count
-}
-
 test "cartons that each have their own weight fill a pallet as well as any" with scenarios {
   with_server(() => {
     lines =
@@ -986,10 +1018,8 @@ test "a strong carton goes under a weak one that was announced before it" with s
 test "crisps that were announced before the cans go on top, and the pallet still fills"
     with scenarios {
   with_server(() => {
-    crisps = List.filled_by(30, index => "crisps{index}").join(" ")
-    cans = List.filled_by(30, index => "cans{index}").join(" ")
-    order("due east 400 300 200 weight=2000 bears=10000 {crisps}")
-    order("due east 400 300 200 weight=12000 bears=100000 {cans}")
+    order("due east 400 300 200 weight=2000 bears=10000 {numbered("crisps", 30)}")
+    order("due east 400 300 200 weight=12000 bears=100000 {numbered("cans", 30)}")
     order("open east 1200 800 1600")
     count = place_all()
 
@@ -1228,7 +1258,8 @@ test "a carton that's taken off can be replaced later in the same pause" with sc
   })
 }
 
-test "if it isn't replaced, the pallet is full on resuming, and watchers see that" with scenarios {
+test "a pallet whose missing carton isn't replaced is full on resuming, and watchers see that"
+    with scenarios {
   with_support_withdrawn(() => {
     expect send("bob", "watch east\n").contains(" building\n")
     order("resume east")
@@ -1289,11 +1320,6 @@ test "a pallet that's ended in a pause doesn't become full on resuming" with sce
 }
 
 // ## How full a pallet gets, and with which cartons
-
-// Barcodes such as "a1 a2 a3".
-fn numbered(prefix: Str, count: Size) -> Text {
-  List.filled_by(count, index => "{prefix}{index + 1}").join(" ")
-}
 
 fn volume_placed() -> Int {
   entries_of(east_plan())
