@@ -1,7 +1,5 @@
 // These tests run the real main on a simulated network and clock.
-import net
 import sim
-import streams
 import tasks
 import server/scenarios { checkpoint, send_sigterm, wait, write_bytes }
 import ./cell { Cell }
@@ -22,7 +20,7 @@ const usual_settings: List<Text> = [
 const slab = "1200 800 200"
 
 // Starts the server, and signs in the consoles ann and bob and the robots r1, r2 and r3.
-fn with_server(flags: [Text] = [], scenario: fn()) {
+pub fn with_server(flags: [Text] = [], scenario: fn()) {
   scenarios.run(main, settings: (flags + usual_settings).map(it => it[..]), () => {
     for name in ["ann", "bob"] { expect send(name, "login token-of-operator\n") == "ok\n" }
     for name in ["r1", "r2", "r3"] { expect send(name, "login token-of-robot-{name}\n") == "ok\n" }
@@ -41,14 +39,14 @@ fn with_carton_held(scenario: fn()) {
 }
 
 // Sends text on the named connection, which stays open, and returns what arrives within a second.
-fn send(connection: Str, text: Str) -> Text {
+pub fn send(connection: Str, text: Str) -> Text {
   write_bytes(connection, text, 1s).bytes().utf8_lossy()
 }
 
 // Has ann make a request that has to be accepted.
-fn order(request: Str) { expect send("ann", "{request}\n") == "ok\n" }
+pub fn order(request: Str) { expect send("ann", "{request}\n") == "ok\n" }
 
-fn east_plan() -> Text { send("ann", "plan east\n") }
+pub fn east_plan() -> Text { send("ann", "plan east\n") }
 
 // Announces a carton, which r1 is handed and places.
 fn stack_carton(details: Str, id: Str) {
@@ -90,53 +88,6 @@ test "a line that names a carton twice adds none of its cartons" with scenarios 
   })
 }
 
-test "a barcode may have 64 letters, and no more" with scenarios {
-  with_server(() => {
-    order("due east 600 800 200 {"a".repeat(64)}")
-    reply = write_bytes("ann", "due east 600 800 200 {"b".repeat(65)}\n", 1s)
-    expect reply.bytes() == "err bad_request\n" and reply.is_closed()
-  })
-}
-
-test "a line may have 4,096 bytes, and a longer one isn't carried out" with scenarios {
-  with_server(() => {
-    order("pause east".pad_end(4096))
-    reply = write_bytes("ann", "{"resume east".pad_end(4097)}\n", 1s)
-    expect reply.bytes() == "err too_long\n" and reply.is_closed()
-    expect send("r1", "next\n") == "wait paused\n"
-  })
-}
-
-test "a line may arrive in parts" with scenarios {
-  with_server(() => {
-    expect send("ann", "due east 400 3") == ""
-    expect send("ann", "00 200 a\n") == "ok\n"
-  })
-}
-
-test "a bad line closes the connection" with scenarios {
-  with_server(() => {
-    bad_lines = [
-      "",
-      "GET / HTTP/1.1",
-      "due east 400 300 200",
-      "due east 0 1 1 a",
-      "due east 1 1 10001 a",
-      "due east 1 1 1 a/b",
-      "clear east a",
-      "clear east a lost",
-    ]
-    for index, line in bad_lines {
-      expect send("console-{index}", "login token-of-operator\n") == "ok\n"
-      reply = write_bytes("console-{index}", "{line}\ndue east 1 1 1 a\n", 1s)
-      expect reply.bytes() == "err bad_request\n" and reply.is_closed()
-    }
-
-    reply = write_bytes("ann", "a".repeat(4097), 1s)
-    expect reply.bytes() == "err too_long\n" and reply.is_closed()
-  })
-}
-
 test "a shutdown doesn't wait long for an idle client" with scenarios {
   with_server(() => {
     order("due east 400 300 200 a")
@@ -144,43 +95,6 @@ test "a shutdown doesn't wait long for an idle client" with scenarios {
     send_sigterm()
     expect since.exit_codes() == [0]
     expect checkpoint().at - since.at < 2000
-  })
-}
-
-test "nothing is done for a client without a token, or for a robot that acts as an operator"
-    with scenarios {
-  with_server(() => {
-    attempts = [
-      ("stranger", "due east 1 1 1 a\n", "err bad_request\n"),
-      ("guesser", "login token\ndue east 1 1 1 a\n", "err bad_token\n"),
-      ("r1", "due east 1 1 1 a\n", "err bad_request\n"),
-      ("r2", "clear east a stray\n", "err bad_request\n"),
-    ]
-    for (name, text, answer) in attempts {
-      reply = write_bytes(name, text, 1s)
-      expect reply.bytes() == answer and reply.is_closed()
-    }
-
-    order("due east 1 1 1 a")
-  })
-}
-
-test "a client has five seconds to sign in, and may then be silent" with scenarios {
-  with_server(() => {
-    expect send("stranger", "log") == ""
-    wait(5s)
-    expect send("stranger", "") == "err timed_out\n"
-    wait(1h)
-    order("due east 1 1 1 a")
-  })
-}
-
-test "a robot that signs in again loses its old connection" with scenarios {
-  with_server(() => {
-    expect send("r1 again", "login token-of-robot-r1\n") == "ok\n"
-    reply = write_bytes("r1", "", 1s)
-    expect reply.bytes() == "err replaced\n" and reply.is_closed()
-    expect not write_bytes("r2", "", 1s).is_closed()
   })
 }
 
@@ -242,18 +156,6 @@ test "two robots build a pallet, layer by layer" with scenarios {
     expect east_plan().contains("pallet 1200 800 400 full\n")
     expect send("ann", "due east 1 1 1 a\nopen east 600 800 400\n") == "err duplicate\nok\n"
     expect send("r2", "next\n") == "place d 0 0 0 0\n"
-  })
-}
-
-test "a robot that lost an answer can repeat its request" with scenarios {
-  with_server(() => {
-    order("due east 600 800 200 a b")
-    order("open east 1200 800 400")
-    expect send("r1", "next\n") == "place a 0 0 0 0\n"
-    scenarios.close("r1")
-    expect send("r2", "next\n") == "place b 600 0 0 0\n"
-    expect send("r1", "login token-of-robot-r1\nnext\n") == "ok\nplace a 0 0 0 0\n"
-    expect send("r1", "placed a\nplaced a\n") == "ok\nok\n"
   })
 }
 
@@ -426,198 +328,6 @@ test "a broken robot's carton can be withdrawn, but not while the cell runs" wit
     expect send("r2", "next\nplaced c\n") == "place c 0 0 0 0\nok\n"
     expect send("r1", "placed a\nnext\n") == "ok\nwait paused\n"
     expect send("ann", "withdraw east c\nwithdraw east b\n") == "ok\nerr unknown_carton\n"
-  })
-}
-
-test "a watcher gets the plan at once, and again whenever its cell changes" with scenarios {
-  with_server(() => {
-    expect send("bob", "watch north\nwatch east\n")
-      == "err unknown_cell\nok\nplan east running\ndone\n"
-    expect send("ann", "pause west\nresume east\nend east\n") == "ok\nok\nerr no_pallet\n"
-    expect send("r1", "next\n") == "wait no_pallet\n"
-    expect send("bob", "") == ""
-
-    order("due east 600 800 200 a")
-    expect send("bob", "") == "plan east running\ndue a 600 800 200\ndone\n"
-    order("open east 1200 800 400")
-    expect send("bob", "").contains("planned a 600 800 200 0 0 0 0\n")
-    expect send("r1", "next\n") == "place a 0 0 0 0\n"
-    expect send("bob", "") == east_plan()
-  })
-}
-
-test "a console that watches two cells, one of them twice, gets one plan for each change"
-    with scenarios {
-  with_server(() => {
-    for cell in ["east", "west", "east"] {
-      expect send("bob", "watch {cell}\n") == "ok\nplan {cell} running\ndone\n"
-    }
-
-    for cell in ["east", "west"] { order("pause {cell}") }
-    expect send("bob", "") == "plan east paused\ndone\nplan west paused\ndone\n"
-  })
-}
-
-// Makes a plan of some 40 KB, so that a few fill the buffers on the way to a console.
-fn announce_a_long_plan() {
-  for line in 0..10 {
-    ids = List.filled_by(50, index => "{line}-{index}".pad_start(64, '0'))
-    order("due east 1 1 1 {ids.join(" ")}")
-  }
-}
-
-test "a watcher that stops reading holds nobody up, and skips to the latest plan" with scenarios {
-  with_server(() => {
-    announce_a_long_plan()
-    expect send("bob", "watch east\n").count("done\n") == 1
-    for _ in 0..15 {
-      order("pause east")
-      order("resume east")
-    }
-
-    order("due east 1 1 1 last")
-
-    backlog = send("bob", "")
-    expect backlog.count("plan east") == backlog.count("done\n") and backlog.count("done\n") < 10
-    expect backlog.ends_with(east_plan())
-  })
-}
-
-// Returns a console that watches the east cell, and has so many plans to read that no more fit.
-fn watcher_that_is_behind() -> net.Conn {
-  announce_a_long_plan()
-  watcher = net.connect("127.0.0.1", 8090)
-  watcher.add("login token-of-operator\nwatch east\n")
-  for _ in 0..5 {
-    order("pause east")
-    order("resume east")
-  }
-
-  watcher
-}
-
-test "a watcher that has fallen behind can still pause its cell" with scenarios {
-  with_server(() => {
-    watcher = watcher_that_is_behind()
-    order("open east 1 1 1")
-    watcher.add("pause east\n")
-    wait(1s)
-    expect send("r1", "next\n") == "wait paused\n"
-  })
-}
-
-// The server has no north cell.
-type Site = east | west | north
-
-test "however far behind a watcher is, its orders act at once, and are answered in turn" (
-  orders: [(Site, Bool); 6],
-) with scenarios {
-  with_server(() => {
-    watcher = watcher_that_is_behind()
-    var expected: List<Text> = ["ok", "ok"]
-    for (site, is_pause) in orders {
-      watcher.add("{if is_pause { "pause" } else { "resume" }} {site.name}\n")
-      expected.push(if site is :north { "err unknown_cell" } else { "ok" })
-      wait(10ms)
-      if site is not :north {
-        robot = if site is :east { "r1" } else { "r3" }
-        expect (send(robot, "next\n") == "wait paused\n") == is_pause
-      }
-    }
-
-    order("due east 1 1 1 last")
-    var lines = streams.LineReader.new(4096), replies = List<Text>()
-    while watcher.next_line(edit lines) and lines.line() != "due last 1 1 1" {
-      line = lines.line().utf8_lossy()
-      if line == "ok" or line.starts_with("err ") { replies.push(line) }
-    }
-
-    expect replies == expected
-  })
-}
-
-test "a client that leaves its replies unread has to wait, and then gets them all" with scenarios {
-  with_server(() => {
-    announce_a_long_plan()
-    plan = east_plan()
-    console = net.connect("127.0.0.1", 8090)
-    console.add("login token-of-operator\n{"plan east\n".repeat(10)}pause east\n")
-    wait(1s)
-    expect send("r1", "next\n") == "wait no_pallet\n"
-
-    expected = "ok\n{plan.repeat(10)}ok\n"
-    var received = List<u8>()
-    while received.size < expected.size and console.next() is some(bytes) { received.extend(bytes) }
-    expect received == expected.bytes
-    expect send("r1", "next\n") == "wait paused\n"
-  })
-}
-
-test "a client that reads nothing for a minute is disconnected" with scenarios {
-  (silence, is_dropped) = each((50s, false), (70s, true))
-  with_server(() => {
-    announce_a_long_plan()
-    expect send("bob", "watch east\n").count("done\n") == 1
-    for _ in 0..3 {
-      order("pause east")
-      order("resume east")
-    }
-
-    wait(silence)
-    expect write_bytes("bob", "", 1s).is_closed() == is_dropped
-  })
-}
-
-test "a line that's cut off isn't carried out, since it may name another carton" with scenarios {
-  with_server(() => {
-    order("due east 400 300 200 a1 a12")
-    expect send("r1", "reject a1") == ""
-    scenarios.close("r1")
-    wait(1s)
-    expect east_plan() == "plan east running\ndue a1 400 300 200\ndue a12 400 300 200\ndone\n"
-  })
-}
-
-test "a pause and a held placement outlast their connections, a day and the pallet's end"
-    with scenarios {
-  with_server(() => {
-    order("due east 600 800 200 a b")
-    order("open east 1200 800 400")
-    expect send("r1", "next\n") == "place a 0 0 0 0\n"
-    order("pause east")
-    order("end east")
-    for name in ["ann", "r1"] { scenarios.close(name) }
-    wait(24h)
-
-    expect send("r1", "login token-of-robot-r1\nnext\n") == "ok\nwait paused\n"
-    expect send("bob", "resume east\n") == "ok\n"
-    expect send("r2", "next\n") == "wait no_pallet\n"
-    expect send("r1", "next\n") == "place a 0 0 0 0\n"
-  })
-}
-
-test "a wrong token gets the same answer however near it is, and no token is logged"
-    with scenarios {
-  guesses = [
-    "nothing-like-any-of-them",
-    "token-of-robot-r",
-    "token-of-robot-r11",
-    "TOKEN-OF-ROBOT-R1",
-    "token-of-operato",
-    "east/r1",
-    "ann:token-of-operator",
-  ]
-  with_server(() => {
-    since = checkpoint()
-    for guess in guesses {
-      reply = write_bytes(guess, "login {guess}\n", 1s)
-      expect reply.bytes() == "err bad_token\n" and reply.is_closed()
-    }
-
-    expect send("typo", "logon token-of-robot-r1\n") == "err bad_request\n"
-    expect send("r1", "login token-of-robot-r1\n") == "err bad_request\n"
-    expect send("r2 again", "login token-of-robot-r2\n") == "ok\n"
-    expect not since.was_logged("token-of-") and since.output() == ""
   })
 }
 
