@@ -17,7 +17,7 @@ const usual_settings: List<Text> = [
 ]
 
 // The size of a carton that covers a whole pallet.
-const slab = "1200 800 200"
+pub const slab = "1200 800 200"
 
 // Starts the server, and signs in the consoles ann and bob and the robots r1, r2 and r3.
 pub fn with_server(flags: [Text] = [], scenario: fn()) {
@@ -29,7 +29,7 @@ pub fn with_server(flags: [Text] = [], scenario: fn()) {
 }
 
 // Starts the server with four cartons due in the east cell, of which r1 has been handed the first.
-fn with_carton_held(scenario: fn()) {
+pub fn with_carton_held(scenario: fn()) {
   with_server(() => {
     order("due east 600 800 200 a b c d")
     order("open east 1200 800 1500")
@@ -55,7 +55,7 @@ fn stack_carton(details: Str, id: Str) {
 }
 
 // Has r1 place all that it's handed, and returns how many that was.
-fn place_all() -> Int {
+pub fn place_all() -> Int {
   var count = 0
   while send("r1", "next\n").words().list() is ["place", id, ..] {
     expect send("r1", "placed {id}\n") == "ok\n"
@@ -71,22 +71,6 @@ fn numbered(prefix: Str, count: Size) -> Text {
 }
 
 // ## Tests
-
-test "a carton is announced once, and a refused line adds none of its cartons" with scenarios {
-  with_server(() => {
-    expect send("ann", "due east 400 300 200 a b\r\n") == "ok\n"
-    expect send("bob", "due east 400 300 200 c a\ndue east 400 300 200 c\n")
-      == "err duplicate\nok\n"
-    expect send("ann", "due north 400 300 200 d\n") == "err unknown_cell\n"
-  })
-}
-
-test "a line that names a carton twice adds none of its cartons" with scenarios {
-  with_server(() => {
-    expect send("ann", "due east 600 800 200 a b a\n") == "err duplicate\n"
-    expect east_plan() == "plan east running\ndone\n"
-  })
-}
 
 test "a shutdown doesn't wait long for an idle client" with scenarios {
   with_server(() => {
@@ -127,47 +111,6 @@ test "the server starts with --support and --offset at the ends of their ranges"
   })
 }
 
-test "two robots build a pallet, layer by layer" with scenarios {
-  with_server(() => {
-    expect send("r1", "next\n") == "wait no_pallet\n"
-    expect send("ann", "open east 1200 800 400\nopen east 1200 800 400\n") == "ok\nerr in_use\n"
-    expect send("r1", "next\n") == "wait no_cartons\n"
-    order("due east 600 800 200 a b c d")
-
-    expect send("r1", "next\n") == "place a 0 0 0 0\n"
-    expect send("r2", "next\nplaced z\nplaced b\nnext\n")
-      == "place b 600 0 0 0\nerr not_yours\nok\nwait layer_busy\n"
-    expect send("r3", "next\nplaced a\n") == "wait no_pallet\nerr not_yours\n"
-    expect send("r1", "placed a\nnext\n") == "ok\nplace c 31 0 200 0\n"
-    expect east_plan() == """
-      plan east running
-      pallet 1200 800 400 building
-      layer 1
-      placed a 600 800 200 0 0 0 0 r1
-      placed b 600 800 200 600 0 0 0 r2
-      layer 2
-      held c 600 800 200 31 0 200 0 r1
-      due d 600 800 200
-      done
-
-      """
-
-    expect send("r1", "placed c\nnext\n") == "ok\nwait no_pallet\n"
-    expect east_plan().contains("pallet 1200 800 400 full\n")
-    expect send("ann", "due east 1 1 1 a\nopen east 600 800 400\n") == "err duplicate\nok\n"
-    expect send("r2", "next\n") == "place d 0 0 0 0\n"
-  })
-}
-
-test "of two robots that ask at once for the only carton, one gets it" with scenarios {
-  with_server(() => {
-    order("due east 400 300 200 a")
-    order("open east 1200 800 400")
-    replies = simulate(only: [], () => tasks.map(["r1", "r2"], robot => send(robot, "next\n")))
-    expect replies.sorted() == ["place a 0 0 0 0\n", "wait layer_busy\n"]
-  })
-}
-
 // The second layer's only carton is twice as long as what it rests on.
 test "--support sets how much of a carton has to be supported" with scenarios {
   (percent, answer) = each(("50", "place b 0 0 200 0\n"), ("51", "wait no_pallet\n"))
@@ -190,129 +133,6 @@ test "--offset sets how far apart seams have to be" with scenarios {
     order("due east 500 100 200 c")
     order("due east 700 100 200 d")
     expect east_plan().count("planned") == count
-  })
-}
-
-test "a rejected carton's spot goes to another, and its barcode can't come back" with scenarios {
-  with_server(() => {
-    order("due east 600 800 200 a b c")
-    order("open east 1200 800 400")
-    expect send("r1", "next\nplaced a\nnext\n") == "place a 0 0 0 0\nok\nplace b 600 0 0 0\n"
-    expect send("r2", "reject b\nreject z\n") == "ok\nerr unknown_carton\n"
-    expect send("r1", "reject a\nreject b\nreject b\nplaced b\n") == "ok\nok\nok\nok\n"
-    expect send("r2", "reject b\n") == "err not_yours\n"
-    order("clear east b bad")
-    order("clear east a bad")
-    order("clear east b stray")
-    order("resume east")
-    expect send("ann", "due east 600 800 200 b\n") == "err duplicate\n"
-    expect send("r2", "next\n") == "place c 600 0 0 0\n"
-  })
-}
-
-test "a planned carton's spot goes to an alike one, and the oldest is still handed out first"
-    with scenarios {
-  with_server(() => {
-    order("due east 600 800 200 a b c d")
-    order("open east 1200 800 1500")
-    expect send("r2", "reject a\n") == "ok\n"
-    expect east_plan() == """
-      plan east running
-      pallet 1200 800 1500 building
-      layer 1
-      planned b 600 800 200 600 0 0 0
-      planned c 600 800 200 0 0 0 0
-      due d 600 800 200
-      done
-
-      """
-    expect send("r1", "next\n") == "place b 600 0 0 0\n"
-    expect send("r2", "next\n") == "place c 0 0 0 0\n"
-  })
-}
-
-test "a carton that's rejected on the conveyor is replaced by smaller ones" with scenarios {
-  with_server(() => {
-    order("due east 600 800 200 a b")
-    order("open east 1200 800 200")
-    expect send("r1", "next\nplaced a\n") == "place a 0 0 0 0\nok\n"
-    order("due east 600 400 200 c d")
-    expect east_plan().contains("planned b")
-
-    expect send("r2", "reject b\n") == "ok\n"
-    expect east_plan() == """
-      plan east running
-      pallet 1200 800 200 building
-      layer 1
-      placed a 600 800 200 0 0 0 0 r1
-      planned c 600 400 200 600 0 0 0
-      planned d 600 400 200 600 400 0 0
-      done
-
-      """
-  })
-}
-
-test "a paused cell sends no robot anywhere, but still takes reports" with scenarios {
-  with_server(() => {
-    for cell in ["east", "west"] {
-      order("due {cell} 600 800 200 a b")
-      order("open {cell} 1200 800 400")
-    }
-
-    expect send("r1", "next\n") == "place a 0 0 0 0\n"
-    expect send("ann", "pause east\nplan east\n").starts_with("ok\nplan east paused\n")
-    expect send("r1", "next\nplaced a\nnext\n") == "wait paused\nok\nwait paused\n"
-    expect send("r3", "next\n") == "place a 0 0 0 0\n"
-    expect send("bob", "resume east\n") == "ok\n"
-    expect send("r1", "next\n") == "place b 600 0 0 0\n"
-  })
-}
-
-test "a pallet that's ended early waits for held cartons, and the rest go to the next"
-    with scenarios {
-  with_server(() => {
-    expect send("ann", "end east\n") == "err no_pallet\n"
-    order("due east 600 800 200 a b")
-    order("open east 1200 800 400")
-    expect send("r1", "next\n") == "place a 0 0 0 0\n"
-    expect send("ann", "end east\nopen east 1200 800 400\nplan east\n") == """
-      ok
-      err in_use
-      plan east running
-      pallet 1200 800 400 ending
-      layer 1
-      held a 600 800 200 0 0 0 0 r1
-      due b 600 800 200
-      done
-
-      """
-
-    expect send("r2", "next\n") == "wait no_pallet\n"
-    expect send("r1", "placed a\nnext\n") == "ok\nwait no_pallet\n"
-    expect east_plan().contains("pallet 1200 800 400 ended\n")
-    order("open east 1200 800 400")
-    expect send("r2", "next\n") == "place b 0 0 0 0\n"
-  })
-}
-
-test "a pallet that's ending has ended once its held carton is rejected, and isn't replanned"
-    with scenarios {
-  with_carton_held(() => {
-    order("end east")
-    expect east_plan().contains("\npallet 1200 800 1500 ending\n")
-    expect send("r1", "reject a\n") == "ok\n"
-    expect east_plan() == """
-      plan east running
-      pallet 1200 800 1500 ended
-      due b 600 800 200
-      due c 600 800 200
-      due d 600 800 200
-      done
-
-      """
-    order("open east 1200 800 1500")
-    expect send("r1", "next\n") == "place b 0 0 0 0\n"
   })
 }
 
@@ -355,30 +175,6 @@ test "a request that panics part of the way through changes nothing, and the ser
     expect since.was_logged("a request to cell east was stopped")
     expect east_plan() == plan and send("bob", "") == ""
     expect send("r1", "next\n") == "place a 0 0 0 0\n"
-  })
-}
-
-test "a carton that has gone with its pallet can't be announced again" with scenarios {
-  with_carton_held(() => {
-    expect send("r1", "placed a\n") == "ok\n"
-    order("end east")
-    order("open east 1200 800 1500")
-    plan = east_plan()
-    expect send("bob", "due east 600 800 200 a\ndue east 600 800 200 e a\n")
-      == "err duplicate\nerr duplicate\n"
-    expect east_plan() == plan
-    expect send("bob", "due west 600 800 200 a\n") == "ok\n"
-  })
-}
-
-test "a carton that's rejected on the conveyor is remembered, but not one that's withdrawn there"
-    with scenarios {
-  with_carton_held(() => {
-    expect send("r2", "reject c\n") == "ok\n"
-    order("withdraw east d")
-    expect send("r2", "placed d\nreject c\n") == "err not_yours\nerr unknown_carton\n"
-    expect send("ann", "due east 600 800 200 c\ndue east 400 300 200 d\n") == "err duplicate\nok\n"
-    expect east_plan().starts_with("plan east running\npallet ")
   })
 }
 
@@ -942,90 +738,6 @@ test "a repeated withdrawal doesn't move the planned cartons" with scenarios {
     plan = east_plan()
     order("withdraw east a0")
     expect east_plan() == plan
-  })
-}
-
-// ## Becoming full in a pause
-
-// Starts in a pause, once one of the two cartons that a slab was planned on has been taken off.
-fn with_support_withdrawn(scenario: fn()) {
-  with_server(() => {
-    order("due east 600 800 200 a b")
-    order("open east 1200 800 1500")
-    expect place_all() == 2
-    for request in ["due east {slab} c", "pause east", "withdraw east a"] { order(request) }
-    expect east_plan().contains("\npallet 1200 800 1500 building\n")
-    expect east_plan().ends_with("\ndue c {slab}\ndone\n")
-    scenario()
-  })
-}
-
-test "a carton that's taken off can be replaced later in the same pause" with scenarios {
-  with_support_withdrawn(() => {
-    order("due east 600 800 200 d")
-    order("resume east")
-    expect send("r1", "next\nplaced d\nnext\n") == "place d 0 0 0 0\nok\nplace c 0 0 200 0\n"
-  })
-}
-
-test "a pallet whose missing carton isn't replaced is full on resuming, and watchers see that"
-    with scenarios {
-  with_support_withdrawn(() => {
-    expect send("bob", "watch east\n").contains(" building\n")
-    order("resume east")
-    expect send("bob", "").starts_with("plan east running\npallet 1200 800 1500 full\n")
-    expect send("r1", "next\n") == "wait no_pallet\n"
-  })
-}
-
-test "a pallet whose last carton is placed in a pause is full on resuming, and stays so"
-    with scenarios {
-  with_server(() => {
-    order("due east {slab} a b")
-    order("open east {slab}")
-    expect send("r1", "next\n") == "place a 0 0 0 0\n"
-    order("pause east")
-    expect send("r1", "placed a\n") == "ok\n"
-    expect east_plan().contains("\npallet {slab} building\n")
-    expect send("ann", "open east {slab}\n") == "err in_use\n"
-
-    for request in ["resume east", "pause east"] {
-      order(request)
-      expect east_plan().contains("\npallet {slab} full\n")
-    }
-  })
-}
-
-// Starts once the pallet's only carton has been placed during an alarm, which is now cleared.
-fn with_last_carton_placed_in_alarm(scenario: fn()) {
-  with_server(() => {
-    order("due east {slab} a b")
-    order("open east {slab}")
-    expect send("r1", "next\n") == "place a 0 0 0 0\n"
-    expect send("r2", "placed b\n") == "ok\n" and send("r1", "placed a\n") == "ok\n"
-    expect send("ann", "resume east\n") == "err alarm\n"
-    order("clear east b stray")
-    expect east_plan().contains("\npallet {slab} building\n")
-    scenario()
-  })
-}
-
-test "only a resume that's accepted makes a pallet full, and ending it leaves it so"
-    with scenarios {
-  with_last_carton_placed_in_alarm(() => {
-    for request in ["resume east", "end east"] {
-      order(request)
-      expect east_plan().contains("\npallet {slab} full\n")
-    }
-  })
-}
-
-test "a pallet that's ended in a pause doesn't become full on resuming" with scenarios {
-  with_last_carton_placed_in_alarm(() => {
-    for request in ["end east", "resume east"] {
-      order(request)
-      expect east_plan().contains("\npallet {slab} ended\n")
-    }
   })
 }
 
