@@ -3,9 +3,7 @@ import sim
 import tasks
 import server/scenarios { checkpoint, send_sigterm, wait, write_bytes }
 import ./cell { Cell }
-import ./geometry { Turn }
 import ./owner { Probe }
-import ./plan_text { entries_of }
 
 // ## Helpers
 
@@ -49,7 +47,7 @@ pub fn order(request: Str) { expect send("ann", "{request}\n") == "ok\n" }
 pub fn east_plan() -> Text { send("ann", "plan east\n") }
 
 // Announces a carton, which r1 is handed and places.
-fn stack_carton(details: Str, id: Str) {
+pub fn stack_carton(details: Str, id: Str) {
   order("due east {details} {id}")
   expect send("r1", "next\n").starts_with("place {id} ") and send("r1", "placed {id}\n") == "ok\n"
 }
@@ -66,7 +64,7 @@ pub fn place_all() -> Int {
 }
 
 // Barcodes such as "a1 a2 a3".
-fn numbered(prefix: Str, count: Size) -> Text {
+pub fn numbered(prefix: Str, count: Size) -> Text {
   List.filled_by(count, index => "{prefix}{index + 1}").join(" ")
 }
 
@@ -175,214 +173,6 @@ test "a request that panics part of the way through changes nothing, and the ser
     expect since.was_logged("a request to cell east was stopped")
     expect east_plan() == plan and send("bob", "") == ""
     expect send("r1", "next\n") == "place a 0 0 0 0\n"
-  })
-}
-
-// ## Weights
-
-test "any other use of the words for weights is a bad request, and changes nothing" with scenarios {
-  with_server(() => {
-    bad_lines = [
-      "due east 600 400 200 weight=0 bears=5 a",
-      "due east 600 400 200 weight=5 a",
-      "due east 600 400 200 bears=5 weight=5 a",
-      "due east 600 400 200 weight=5 bears=5",
-      "due east 600 400 200 weight=1000001 bears=5 a",
-      "due east 600 400 200 weight=5 bears=10000001 a",
-      "due east 600 400 200 weight=5 bears=-1 a",
-      "due east 600 400 200 weight=+5 bears=5 a",
-      "due east 600 400 200 weight=5 bears= a",
-      "due east 600 400 200 weight=99999999999999999999 bears=5 a",
-      "due east 600 400 200 bears=5 a",
-      "due east 600 400 200 a weight=5 bears=5",
-      "due east 600 400 200 weight=5 bears=5 a weight=6 bears=6 b",
-      "due east 600 400 200 limit=5 a",
-      "open east 1200 800 1600 weight=5",
-      "open east 1200 800 1600 limit=0",
-      "open east 1200 800 1600 limit=10000001",
-      "open east 1200 800 1600 limit=",
-      "open east 1200 800 1600 5",
-      "open east 1200 800 1600 limit=5 limit=5",
-      "open east limit=5 1200 800 1600",
-    ]
-    for index, line in bad_lines {
-      expect send("console-{index}", "login token-of-operator\n{line}\n") == "ok\nerr bad_request\n"
-    }
-
-    expect east_plan() == "plan east running\ndone\n"
-  })
-}
-
-test "a carton that's due is listed with its weights, and a barcode may be any word"
-    with scenarios {
-  with_server(() => {
-    order("due east 600 400 200 weight=1 bears=0 a b")
-    order("due east 600 400 200 weight=1000000 bears=10000000 c")
-    order("due east 600 400 200 weight bears")
-    expect east_plan() == """
-      plan east running
-      due a 600 400 200 weight=1 bears=0
-      due b 600 400 200 weight=1 bears=0
-      due c 600 400 200 weight=1000000 bears=10000000
-      due weight 600 400 200
-      due bears 600 400 200
-      done
-
-      """
-  })
-}
-
-// Starts with a and b side by side on the deck, and then announces a slab.
-fn with_slab_over_two(b_bears: Int, scenario: fn()) {
-  with_server(() => {
-    order("open east 1200 800 1600")
-    stack_carton("800 800 200 weight=5000 bears=6667", "a")
-    stack_carton("400 800 200 weight=3000 bears={b_bears}", "b")
-    order("due east {slab} weight=10000 bears=0 c")
-    scenario()
-  })
-}
-
-test "a weight is shared by area of contact, and each share is rounded up" with scenarios {
-  with_slab_over_two(3334, () => {
-    expect east_plan() == """
-      plan east running
-      pallet 1200 800 1600 building
-      layer 1
-      placed a 800 800 200 0 0 0 0 r1 weight=5000 bears=6667 load=6667
-      placed b 400 800 200 800 0 0 0 r1 weight=3000 bears=3334 load=3334
-      layer 2
-      planned c 1200 800 200 0 0 200 0 weight=10000 bears=0 load=0
-      done
-
-      """
-  })
-}
-
-test "a carton with a bad alarm still counts, until it's withdrawn" with scenarios {
-  with_slab_over_two(3334, () => {
-    expect send("r1", "next\n") == "place c 0 0 200 0\n" and send("r2", "reject c\n") == "ok\n"
-    expect east_plan().contains("\nheld c {slab} 0 0 200 0 r1 weight=10000 bears=0 load=0\n")
-    expect east_plan().contains(" bears=6667 load=6667\n")
-    order("end east")
-    order("withdraw east c")
-    expect east_plan().contains(" bears=6667 load=0\n")
-  })
-}
-
-test "a gram too much leaves a carton due, and the pallet full" with scenarios {
-  with_slab_over_two(3333, () => {
-    expect east_plan().contains("\npallet 1200 800 1600 full\n")
-    expect east_plan().ends_with(" load=0\ndue c {slab} weight=10000 bears=0\ndone\n")
-  })
-}
-
-test "weight reaches all the way down, and a rejection frees what it took" with scenarios {
-  with_server(() => {
-    order("open east 1200 800 1600")
-    stack_carton("{slab} weight=1000 bears=5000", "a")
-    stack_carton("{slab} weight=3000 bears=9000", "b")
-    order("due east 600 800 200 weight=2000 bears=500 c d")
-    loads = [" bears=5000 load=5000\n", " bears=9000 load=2000\n"]
-    expect send("r1", "next\n").starts_with("place c ")
-    expect send("r2", "next\n") == "wait layer_busy\n"
-    expect loads.all(load => east_plan().contains(load))
-
-    expect send("r1", "reject c\n") == "ok\n"
-    expect send("r2", "next\n").starts_with("place d ") and send("r2", "placed d\n") == "ok\n"
-    expect loads.all(load => east_plan().contains(load))
-    expect east_plan().contains("\npallet 1200 800 1600 building\n")
-    order("due east 600 800 200 weight=1 bears=0 e")
-    expect east_plan().contains("\npallet 1200 800 1600 full\n")
-  })
-}
-
-test "a weighed carton may rest on an unweighed one, but not the other way round" with scenarios {
-  with_server(() => {
-    order("open east 1200 800 1600")
-    stack_carton(slab, "u")
-    stack_carton("{slab} weight=9000 bears=10000000", "w")
-    order("due east {slab} v")
-    expect east_plan() == """
-      plan east running
-      pallet 1200 800 1600 full
-      layer 1
-      placed u 1200 800 200 0 0 0 0 r1
-      layer 2
-      placed w 1200 800 200 0 0 200 0 r1 weight=9000 bears=10000000 load=0
-      due v 1200 800 200
-      done
-
-      """
-  })
-}
-
-test "a pallet is full at its limit, but not for cartons that it could never take" with scenarios {
-  like_a = "600 400 200 weight=10000 bears=90000"
-  with_server(() => {
-    order("open east 1200 800 1600 limit=20000")
-    stack_carton(like_a, "a")
-    order("due east 600 400 200 weight=20001 bears=90000 h")
-    order("due east 600 400 200 u")
-    expect send("r1", "next\n") == "wait no_cartons\n"
-    expect east_plan().contains("\npallet 1200 800 1600 building weight=10000 limit=20000\n")
-
-    order("due east {like_a} b c")
-    expect east_plan().contains("\npallet 1200 800 1600 building weight=20000 limit=20000\n")
-    expect send("r1", "next\n").starts_with("place b ") and send("r1", "placed b\n") == "ok\n"
-    expect east_plan().contains("\npallet 1200 800 1600 full weight=20000 limit=20000\n")
-    order("open east 1200 800 1600")
-    expect east_plan().contains("\npallet 1200 800 1600 building\n")
-  })
-}
-
-test "two robots that ask at once can't take a pallet over its limit" with scenarios {
-  with_server(() => {
-    order("due east 400 300 200 weight=600 bears=0 a b")
-    order("open east 1200 800 400 limit=1000")
-    replies = simulate(only: [], () => tasks.map(["r1", "r2"], robot => send(robot, "next\n")))
-    expect replies.sorted() == ["place a 0 0 0 0\n", "wait layer_busy\n"]
-
-    order("pause east")
-    order("withdraw east a")
-    expect east_plan().contains(" building weight=600 limit=1000\nlayer 1\nplanned b ")
-  })
-}
-
-test "cartons that each have their own weight fill a pallet as well as any" with scenarios {
-  with_server(() => {
-    lines =
-      List.filled_by(300, at => "due east 400 300 200 weight={5001 + at} bears=100000 c{at}\n")
-    expect send("ann", lines.join("")) == "ok\n".repeat(300)
-    order("open east 1200 800 1600")
-    expect place_all() >= 53
-  })
-}
-
-test "a strong carton goes under a weak one that was announced before it" with scenarios {
-  with_server(() => {
-    order("due east {slab} weight=2000 bears=0 eggs")
-    order("due east {slab} weight=20000 bears=50000 cans")
-    order("open east 1200 800 1600")
-    expect send("r1", "next\nplaced cans\nnext\n")
-      == "place cans 0 0 0 0\nok\nplace eggs 0 0 200 0\n"
-  })
-}
-
-test "crisps that were announced before the cans go on top, and the pallet still fills"
-    with scenarios {
-  with_server(() => {
-    order("due east 400 300 200 weight=2000 bears=10000 {numbered("crisps", 30)}")
-    order("due east 400 300 200 weight=12000 bears=100000 {numbered("cans", 30)}")
-    order("open east 1200 800 1600")
-    count = place_all()
-
-    placed = entries_of(east_plan()).filter(entry => entry.state is :placed)
-    expect count >= 50 and placed.size == count
-    for entry in placed {
-      bears = if entry.placement.carton.id.starts_with("crisps") { 10_000 } else { 100_000 }
-      expect entry.load is some(load) and load <= bears
-    }
   })
 }
 
@@ -586,69 +376,5 @@ test "a repeated withdrawal doesn't move the planned cartons" with scenarios {
     plan = east_plan()
     order("withdraw east a0")
     expect east_plan() == plan
-  })
-}
-
-// ## How full a pallet gets, and with which cartons
-
-fn volume_placed() -> Int {
-  entries_of(east_plan())
-    .filter(entry => entry.state is :placed)
-    .map(entry => entry.placement.carton.size)
-    .sum(size => size.length * size.width * size.height)
-}
-
-test "ten weak cartons don't keep strong ones from filling two-thirds of a pallet" with scenarios {
-  weak = each("400 400 250", "400 300 300", "600 400 300", "300 300 150", "250 200 200")
-  with_server(() => {
-    order("due east {weak} weight=2000 bears=0 {numbered("weak", 10)}")
-    order("due east 600 400 200 weight=5000 bears=300000 {numbered("strong", 60)}")
-    order("open east 1200 800 1600")
-    _ = place_all()
-    expect 3 * volume_placed() >= 2 * (1200 * 800 * 1600)
-  })
-}
-
-// The position and turn of each carton in the plan.
-fn spots_in_plan() -> Set<(Coordinate, Coordinate, Coordinate, Turn)> {
-  placements = entries_of(east_plan()).map(entry => entry.placement)
-  Set.of(placements.map(it => (it.x, it.y, it.z, it.turn)))
-}
-
-test "a rejection keeps the layer's spots, even if it's repeated, and the pallet still fills"
-    with scenarios {
-  is_weighed = each(false, true)
-  with_server(() => {
-    for index in 0..60 {
-      weights = if is_weighed { " weight={5000 + index} bears=300000" } else { "" }
-      order("due east 600 400 200{weights} c{index}")
-    }
-
-    order("open east 1200 800 1600")
-    for index in 0..6 {
-      expect send("r1", "next\nplaced c{index}\n").ends_with("\nok\n")
-    }
-
-    expect send("r1", "next\n") == "place c6 400 200 200 90\n"
-    spots = spots_in_plan()
-    for _ in 0..2 {
-      expect send("r1", "reject c6\n") == "ok\n"
-      expect spots_in_plan() == spots
-    }
-
-    expect 6 + place_all() >= 25
-  })
-}
-
-test "a gram's difference doesn't put newer cartons before older ones" with scenarios {
-  (weight, count) = each((5001, 9), (4999, 7))
-  with_server(() => {
-    order("due east 600 400 200 weight=5000 bears=10000 {numbered("a", 9)}")
-    order("due east 600 400 200 weight={weight} bears=10000 {numbered("b", 4)}")
-    order("open east 1200 800 1600")
-    for number in 1..=count {
-      expect send("r1", "next\n").starts_with("place a{number} ")
-      expect send("r1", "placed a{number}\n") == "ok\n"
-    }
   })
 }
