@@ -1,7 +1,7 @@
-// These tests run the real main on a simulated network and clock.
+// A scene runs the real main on a simulated network and clock. This file has the helpers that all
+// scenes share, and those on the server as a whole. The rest are in scenes/, by topic.
 import sim
-import tasks
-import server/scenarios { checkpoint, send_sigterm, wait, write_bytes }
+import server/scenarios { checkpoint, send_sigterm, write_bytes }
 import ./cell { Cell }
 import ./owner { Probe }
 
@@ -68,7 +68,7 @@ pub fn numbered(prefix: Str, count: Size) -> Text {
   List.filled_by(count, index => "{prefix}{index + 1}").join(" ")
 }
 
-// ## Tests
+// ## Starting and stopping
 
 test "a shutdown doesn't wait long for an idle client" with scenarios {
   with_server(() => {
@@ -109,6 +109,8 @@ test "the server starts with --support and --offset at the ends of their ranges"
   })
 }
 
+// ## The flags' effects
+
 // The second layer's only carton is twice as long as what it rests on.
 test "--support sets how much of a carton has to be supported" with scenarios {
   (percent, answer) = each(("50", "place b 0 0 200 0\n"), ("51", "wait no_pallet\n"))
@@ -133,6 +135,8 @@ test "--offset sets how far apart seams have to be" with scenarios {
     expect east_plan().count("planned") == count
   })
 }
+
+// ## Surviving a bug
 
 // Strikes once a request has taken r1's carton away from it.
 type PlantedBug {}

@@ -1,4 +1,4 @@
-// Signing in, reading lines, and clients that are slow or silent.
+// Signing in, reading lines, and connections that are lost.
 import server/scenarios { checkpoint, wait, write_bytes }
 import ../main { east_plan, order, send, with_server }
 
