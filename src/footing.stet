@@ -1,11 +1,11 @@
 // Tells the planner how much more weight the stack can take, and where. It's quicker than weighing
 // the whole stack for each carton that's tried, but it isn't proved, so `Stack.add` checks the
 // plan.
+import ./budget { Budget }
 import ./cartons { Carton }
 import ./geometry { Placement, Rectangle }
 import ./layer { Layer }
 import ./loads { pass_on, share }
-import ./packing { Budget }
 import ./stack { Stack }
 
 // `upper` and `lower` count through the cartons of several layers, from the deck up. `support` is

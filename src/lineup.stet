@@ -1,10 +1,10 @@
 // Chooses among alike cartons for spots that are already laid out. It isn't proved, so `Stack.add`
 // checks what it returns.
+import ./budget { Budget }
 import ./cartons { Carton, Name }
 import ./footing { Footing }
 import ./geometry { Placement }
 import ./layer { Layer }
-import ./packing { Budget }
 import ./stack { Stack }
 
 // The cartons that are to join a stack's top layer, whose weights the footing counts.
@@ -62,8 +62,8 @@ fn Lineup.remove(edit self, carton: Carton) {
 
 // Whether the weight rules allow this carton in a spot that's empty.
 fn Lineup.takes(self, carton: Carton, spot: Placement) -> Bool {
-  var unlimited = Budget { left: Int.max_value() }
-  @footing.takes(@layer, carton, spot.footprint(), edit unlimited)
+  var budget = Budget.unlimited()
+  @footing.takes(@layer, carton, spot.footprint(), edit budget)
 }
 
 // Weighing the stack is slow, so if the first won't do, it looks for the most that the spot takes.

@@ -1,6 +1,7 @@
 // Packs cartons into a draft of a layer, one size at a time. Every carton goes through `Layer.add`,
 // so a slip here can waste space, but can't break a stacking rule.
 import ./backlog { Backlog, overweight }
+import ./budget { Budget }
 import ./cartons { Carton, Dimensions }
 import ./footing { Footing }
 import ./geometry { Axis, Coordinate, Placement, Rectangle, Seam, Span, Turn }
@@ -14,9 +15,12 @@ const max_sizes = 100
 pub data Batch {
   size: Dimensions,
   cartons: List<Carton>,
-  fitness: List<F64>,     // For each carton, how well it could carry what's to come.
-  by_weight: List<Size>,  // Their indexes, lightest first. It's empty if they all weigh the same.
+  fitness: List<F64>,  // For each carton, how well it could carry what's to come.
+  weights: Weights,
 }
+
+// If a batch's cartons differ in weight, a spot that's too weak for one may still take another.
+pub type Weights = equal | mixed(lightest_first: List<Size>)
 
 // Which of a batch's cartons are in a draft's layer or one below.
 data Stock { is_used: List<Bool>, left: Size }
@@ -36,12 +40,6 @@ pub data Sweep {
   is_cautious: Bool = true,
 }
 
-// How much searching is left, in comparisons of two cartons. It's counted and not timed, so that
-// the same cartons always get the same plan.
-pub data Budget { left: Int }
-
-pub fn Budget.is_spent(self) -> Bool { @left <= 0 }
-
 pub type Draft {
   pub readonly layer: Layer,
   pub readonly footing: Footing,
@@ -55,10 +53,10 @@ pub type Draft {
 // size, those that suit this layer best come first, and the oldest wins a tie.
 pub fn batches_of(cartons: [Carton], backlog: Backlog) -> List<Batch> {
   var batches = List<Batch>()
-  for alike in cartons.group_by(carton => carton.size).values().first_items(max_sizes) {
+  for same_size in cartons.group_by(carton => carton.size).values().first_items(max_sizes) {
     // The unweighed ones come first, since they can't go on top of the others.
     for is_weighed in [false, true] {
-      var part = alike.filter(carton => carton.is_weighed() == is_weighed)
+      var part = same_size.filter(carton => carton.is_weighed() == is_weighed)
       if is_weighed { part.sort_by(carton => backlog.rank(carton)) }
       if not part.is_empty() { batches.push(Batch.of(part, backlog)) }
     }
@@ -69,12 +67,18 @@ pub fn batches_of(cartons: [Carton], backlog: Backlog) -> List<Batch> {
 }
 
 fn Batch.of(take cartons: List<Carton>, backlog: Backlog) -> Batch {
-  weights = cartons.map(carton => carton.known_weight())
-  var by_weight =
-    List<Size>.filled_by(if weights.min() == weights.max() { 0 } else { weights.size }, it => it)
-  by_weight.sort_by_int(index => weights[index])
   fitness = cartons.map(carton => backlog.fitness(carton))
-  Batch { size: cartons[0].size, cartons, fitness, by_weight }
+  weights = weights_of(cartons)
+  Batch { size: cartons[0].size, cartons, fitness, weights }
+}
+
+fn weights_of(cartons: [Carton]) -> Weights {
+  grams = cartons.map(carton => carton.known_weight())
+  if grams.min() == grams.max() { return :equal }
+
+  var indexes = List<Size>.filled_by(grams.size, index => index)
+  indexes.sort_by_int(index => grams[index])
+  :mixed(indexes)
 }
 
 pub fn Draft.new(layer: Layer, footing: Footing, batches: [Batch]) -> Draft {
@@ -211,10 +215,12 @@ fn Draft.next_of(self, batches: [Batch], batch: Size) -> Size? {
 }
 
 fn Draft.lightest_of(self, batches: [Batch], batch: Size) -> Size? {
-  if batches[batch].by_weight.is_empty() { return @next_of(batches, batch) }
-  batches[batch].by_weight.first_where(
-    index => not @stocks[batch].is_used[index] and @is_fit(batches[batch], index)
-  )
+  match batches[batch].weights {
+    :equal => @next_of(batches, batch)
+    :mixed(lightest_first) => lightest_first.first_where(
+      index => not @stocks[batch].is_used[index] and @is_fit(batches[batch], index)
+    )
+  }
 }
 
 // Whether the batch has a carton left that's worth looking for a place for.

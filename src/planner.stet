@@ -3,11 +3,12 @@
 // It doesn't try every layout.
 import random { Rng }
 import ./backlog { Backlog, overweight }
+import ./budget { Budget }
 import ./cartons { Carton, Length }
 import ./footing { Footing }
 import ./geometry { Placement, Turn }
 import ./layer { Layer }
-import ./packing { Batch, Budget, Draft, Route, Sweep }
+import ./packing { Batch, Draft, Route, Sweep }
 import ./stack { Stack }
 
 const draft_count = 60
