@@ -1,12 +1,10 @@
 // Estimates what the cartons that are due would put on a layer, as if they were mixed and spread
 // evenly over it. The planner only uses that to choose among safe plans, so it needn't be exact.
 import ./cartons { Carton, Dimensions }
+import ./fitness { Fitness }
 import ./footing { Footing }
 import ./geometry { Placement }
 import ./layer { Layer }
-
-// The fitness of a carton that seems too heavy for the layer.
-pub const overweight = -1.0
 
 // Cartons in bulk. The weight is that of the weighed ones.
 data Bulk { volume: Int = 0, weighed_volume: Int = 0, weight: Int = 0 }
@@ -32,33 +30,28 @@ pub fn Backlog.new(cartons: [Carton], layer: Layer, footing: Footing) -> Backlog
 
 // Cartons of one size go into this layer in this order: the fittest, and then the strongest. At the
 // top of the pallet they all tie, so that the weak ones get their turn.
-pub fn Backlog.rank(self, carton: Carton) -> (F64, Int) {
+pub fn Backlog.rank(self, carton: Carton) -> (Bool, F64, Int) {
   is_topmost = @headroom(@floor + carton.size.height) == 0.0
-  (-@fitness(carton), if is_topmost { 0 } else { -(carton.weighing?.bears else 0) })
+  fitness = @fitness(carton)
+  strength = if is_topmost { 0 } else { carton.weighing?.bears else 0 }
+  (fitness is :too_heavy, -fitness.share(), -strength)
 }
 
-// How much of its part of the backlog a carton could carry in this layer, from 0 to 1. That's
-// limited by what it bears, and by what its own weight leaves of the stack's room.
-pub fn Backlog.fitness(self, carton: Carton) -> F64 {
-  weighing = carton.weighing else return 1.0
+// What a carton could carry in this layer is limited by what it bears, and by what its own weight
+// leaves of the stack's room.
+pub fn Backlog.fitness(self, carton: Carton) -> Fitness {
+  weighing = carton.weighing else return :carries(1.0)
   weight = F64(weighing.weight)
   area = base_area(carton.size)
   room_below = @room_per_area * area - weight
-  if room_below < 0.0 { return overweight }
+  if room_below < 0.0 { return :too_heavy }
 
   headroom = @headroom(@floor + carton.size.height)
-  if headroom == 0.0 { return 1.0 }
+  if headroom == 0.0 { return :carries(1.0) }
 
   needed_per_area =
     min(headroom * @bulk.density(), (F64(@bulk.weight) - weight) / base_area(@space))
-  @bulk.carried_share(min(F64(weighing.bears), room_below), needed_per_area * area)
-}
-
-// Leaves out the cartons that are less than half as fit as the fittest. One that's fitter than that
-// is often worth using for its shape.
-pub fn Backlog.without_weak(self, cartons: [Carton]) -> List<Carton> {
-  best = cartons.map(carton => @fitness(carton)).max() else 0.0
-  cartons.filter(carton => best > 0.0 and @fitness(carton) >= best / 2.0)
+  :carries(@bulk.carried_share(min(F64(weighing.bears), room_below), needed_per_area * area))
 }
 
 // Whether there are enough of these cartons for this layer and all above it. Interlocked layers

@@ -1,8 +1,9 @@
 // Packs cartons into a draft of a layer, one size at a time. Every carton goes through `Layer.add`,
 // so a slip here can waste space, but can't break a stacking rule.
-import ./backlog { Backlog, overweight }
+import ./backlog { Backlog }
 import ./budget { Budget }
 import ./cartons { Carton, Dimensions }
+import ./fitness { Fitness, Standard, lenient }
 import ./footing { Footing }
 import ./geometry { Axis, Coordinate, Placement, Rectangle, Seam, Span, Turn }
 import ./layer { Layer }
@@ -15,7 +16,7 @@ const max_sizes = 100
 pub data Batch {
   size: Dimensions,
   cartons: List<Carton>,
-  fitness: List<F64>,  // For each carton, how well it could carry what's to come.
+  fitness: List<Fitness>,  // One for each carton.
   weights: Weights,
 }
 
@@ -44,9 +45,7 @@ pub type Draft {
   pub readonly layer: Layer,
   pub readonly footing: Footing,
   stocks: List<Stock>,  // One for each batch.
-
-  // A carton that's less fit than this is only used if it's too short to carry anything.
-  pub least_fitness: F64 = 0.0,
+  pub standard: Standard = lenient,
 }
 
 // Groups the cartons of the `max_sizes` oldest sizes, with the largest footprint first. Within a
@@ -211,14 +210,14 @@ fn Draft.pick(
 
 fn Draft.next_of(self, batches: [Batch], batch: Size) -> Size? {
   next = try @stocks[batch].is_used.find(false)
-  if @is_fit(batches[batch], next) { next } else { none }
+  if @admits(batches[batch], next) { next } else { none }
 }
 
 fn Draft.lightest_of(self, batches: [Batch], batch: Size) -> Size? {
   match batches[batch].weights {
     :equal => @next_of(batches, batch)
     :mixed(lightest_first) => lightest_first.first_where(
-      index => not @stocks[batch].is_used[index] and @is_fit(batches[batch], index)
+      index => not @stocks[batch].is_used[index] and @admits(batches[batch], index)
     )
   }
 }
@@ -230,9 +229,8 @@ fn Draft.may_use(self, batches: [Batch], batch: Size) -> Bool {
   not @footing.rules_out(carton) and (carton.is_weighed() or @layer.takes_unweighed())
 }
 
-fn Draft.is_fit(self, batch: Batch, index: Size) -> Bool {
-  fitness = batch.fitness[index]
-  fitness >= @least_fitness or (fitness != overweight and batch.size.height < @layer.height())
+fn Draft.admits(self, batch: Batch, index: Size) -> Bool {
+  @standard.admits(batch.fitness[index], batch.size, @layer)
 }
 
 // ## Positions worth trying

@@ -2,9 +2,10 @@
 // and keeps the one that promises the fullest pallet, allowing for how much more each could carry.
 // It doesn't try every layout.
 import random { Rng }
-import ./backlog { Backlog, overweight }
+import ./backlog { Backlog }
 import ./budget { Budget }
 import ./cartons { Carton, Length }
+import ./fitness { Standard, first_standards, without_weak }
 import ./footing { Footing }
 import ./geometry { Placement, Turn }
 import ./layer { Layer }
@@ -18,9 +19,6 @@ const max_opening_sweeps = 3
 
 // For the drafts of this layer, and again for those of the next.
 const comparisons = 20_000_000
-
-// A choosy draft leaves out the cartons that have less than this share of its model's fitness.
-const choosiness = 0.75
 
 type Search { batches: List<Batch>, backlog: Backlog, rng: Rng, budget: Budget }
 
@@ -40,7 +38,7 @@ pub fn plan(stack: Stack, due: [Carton], patterns: [List<Placement>]) -> List<Pl
   // The search is short, and drafts with weak cartons would crowd the best layouts out of it. So
   // while the pallet doesn't need them, they only get the places that the others leave.
   backlog = Backlog.new(usable, layer, footing)
-  strong = backlog.without_weak(usable)
+  strong = without_weak(usable, usable.map(carton => backlog.fitness(carton)))
   if strong.size < usable.size and backlog.could_fill_pallet(strong) {
     placements = plan_with(strong, layer, footing, patterns)
     if not placements.is_empty() { return placements }
@@ -61,10 +59,10 @@ fn plan_with(
   start = Draft.new(layer, footing, batches)
 
   var drafts = List<Draft>()
-  for least_fitness in search.standards() {
+  for standard in first_standards(search.batches.flat_map(batch => batch.fitness)) {
     // Drafts that found nothing mustn't keep later ones from finding the only place there is.
     if adds_nothing(drafts, layer) { search.budget = Budget { left: comparisons } }
-    drafts.extend(search.first_drafts(start, patterns, least_fitness))
+    drafts.extend(search.first_drafts(start, patterns, standard))
   }
 
   if adds_nothing(drafts, layer) { return [] }
@@ -84,25 +82,14 @@ fn adds_nothing(drafts: [Draft], layer: Layer) -> Bool {
 
 // ## Drafting
 
-// The first drafts are made from the fittest cartons, then with weaker ones too, and then with
-// those that seem too heavy. Those take long to rule out, so no other drafts try them.
-fn Search.standards(self) -> List<F64> {
-  fitness = @batches.flat_map(batch => batch.fitness)
-  high = choosiness * (fitness.max() else 0.0)
-  var standards: List<F64> = [0.0]
-  if fitness.any(it => 0.0 <= it < high) { standards.insert(0, high) }
-  if fitness.has(overweight) { standards.push(overweight) }
-  standards
-}
-
 fn Search.first_drafts(
   edit self,
   start: Draft,
   patterns: [List<Placement>],
-  least_fitness: F64,
+  standard: Standard,
 ) -> List<Draft> {
   var drafts = List<Draft>(), opening = copy start
-  opening.least_fitness = least_fitness
+  opening.standard = standard
   for pattern in patterns { drafts.push(@draft_like(opening, pattern)) }
   drafts.push(@plain_draft(opening, start.layer.height()))
   drafts.push(@plain_draft(opening, start.layer.space.height))
@@ -129,9 +116,7 @@ fn Search.random_draft(edit self, start: Draft, is_choosy: Bool = false) -> Draf
   @budget.left -= 10 * @batches.size
   left = @in_order().filter(batch => start.cartons_left(batch) > 0)
   model = @rng.choice(left) else return draft
-  if is_choosy {
-    draft.least_fitness = choosiness * @batches[model].fitness[0]
-  }
+  if is_choosy { draft.standard = Standard.choosy(@batches[model].fitness[0]) }
 
   height = max(@batches[model].size.height, start.layer.height())
   carriers = left.filter(batch => @batches[batch].size.height == height)
