@@ -11,6 +11,8 @@
 //   reject        The same layout if an alike carton fits, or a new one  Unless paused
 //   confirm       A new layout, if it completes the layer                Then, unless paused
 //   resume        The same plan                                          Yes
+part cell_terms
+
 import ./alarms { Alarm, AlarmKind }
 import ./cartons { Carton, Dimensions, Limit, Name, have_distinct_ids }
 import ./departures { Departures, has_added }
@@ -31,6 +33,8 @@ pub type Wait =
 
 pub type Instruction = place(Placement) | wait(Wait)
 
+// The claims below hold for every operation, and each operation adds its own. cell_terms.stet
+// defines the words that they use.
 pub type Cell {
   pub readonly rules: Rules,
   pub readonly is_paused: Bool = false,
@@ -39,44 +43,17 @@ pub type Cell {
   pub readonly departures: Departures = Departures.new(),  // The latest to leave the conveyor.
   pub readonly alarms: List<Alarm> = [],  // Those that stand, oldest first.
 }
+  // ### Where each carton is
   // A carton is either due, once, or has been handed out. Only cartons that are due are planned.
   claim have_distinct_ids(@due)
   claim if @pallet is some(pallet) {
     pallet.has_handed_out_none_of(@due) and pallet.plans_only(@due)
   }
 
-  // A barcode that the cell remembers is never due.
-  claim every carton in @due { not @departures.has(carton.id) }
-
-  // A carton that leaves the conveyor is remembered, unless it's withdrawn, and nothing else makes
-  // the cell forget an older one.
-  claim every method except [next, reject] { has_same_departures(old self, self) }
-  claim every method except [withdraw] { records_departure(old self, self) }
-
-  // For as long as a carton is remembered, so is whether it was rejected or withdrawn.
-  claim every method except [reject, withdraw] { records_thrown_out(old self, self, newly: none) }
-  claim every id: Name {
-    if @departures.has(id) { @departures.is_thrown_out(id) == @is_thrown_out(id) }
-  }
-
-  // The departures never change unless the plan does.
-  claim every method {
-    if @looks_like(old self) { identical(@departures, old @departures) }
-  }
-
   // Only an announcement makes a carton due, so one that has left the conveyor can't come back by
   // itself, even for a later pallet.
   claim every method except [announce] {
     every carton in @due { (old @due).has(carton) }
-  }
-
-  // Whatever is handed out was due until then, with that size.
-  claim every method {
-    every id: Name {
-      if @handout(id) is some(now) and (old self).handout(id) is none {
-        (old @due).has(now.placement.carton)
-      }
-    }
   }
 
   // No carton is lost. Unless it's rejected or withdrawn, it stays due until a robot holds it.
@@ -88,6 +65,62 @@ pub type Cell {
           and now.progress is :held)
     }
   }
+
+  // Only `next` hands a carton out.
+  claim every method except [next] { hands_out_nothing(old self, self) }
+
+  // Whatever is handed out was due until then, with that size.
+  claim every method {
+    every id: Name {
+      if @handout(id) is some(now) and (old self).handout(id) is none {
+        (old @due).has(now.placement.carton)
+      }
+    }
+  }
+
+  // Only a report marks a carton as placed.
+  claim every method except [confirm] {
+    every id: Name {
+      if @handout(id)?.progress == :placed { (old self).handout(id)?.progress == :placed }
+    }
+  }
+
+  // Only a rejection or a withdrawal takes a carton away from its robot.
+  claim every method except [reject, withdraw] {
+    every id: Name {
+      if @handout(id)?.progress == :thrown_out { (old self).handout(id)?.progress == :thrown_out }
+    }
+  }
+
+  // A placed carton stays just where it is, until it's withdrawn or the next pallet is opened.
+  claim every method except [open_pallet, withdraw] {
+    keeps_placed_cartons(old self, self, but: none)
+  }
+
+  // ### What the cell remembers
+
+  // A barcode that the cell remembers is never due.
+  claim every carton in @due { not @departures.has(carton.id) }
+
+  // A carton that leaves the conveyor is remembered, unless it's withdrawn, and nothing else makes
+  // the cell forget an older one.
+  claim every method except [next, reject] { has_same_departures(old self, self) }
+  claim every method except [withdraw] { remembers_what_left(old self, self) }
+
+  // For as long as a carton is remembered, so is whether it was rejected or withdrawn.
+  claim every method except [reject, withdraw] {
+    remembers_what_is_thrown_out(old self, self, newly: none)
+  }
+  claim every id: Name {
+    if @departures.has(id) { @departures.is_thrown_out(id) == @is_thrown_out(id) }
+  }
+
+  // The departures never change unless the plan does.
+  claim every method {
+    if @looks_like(old self) { identical(@departures, old @departures) }
+  }
+
+  // ### The pallet
 
   // Every pallet is judged by the rules that the cell was made with.
   claim if @pallet is some(pallet) { pallet.stack.top.rules == @rules }
@@ -106,10 +139,19 @@ pub type Cell {
     }
   }
 
-  // A placed carton stays just where it is, until it's withdrawn or the next pallet is opened.
-  claim every method except [open_pallet, withdraw] {
-    keeps_placed_cartons(old self, self, but: none)
+  // A pallet that's full or has ended stays so, and nothing more is handed out for it.
+  claim every method except [open_pallet] {
+    if old @pallet is some(before) and before.status is not :building {
+      @pallet?.status == before.status and hands_out_nothing(old self, self)
+    }
   }
+
+  // A pallet never becomes full while its cell is paused, so an operator has time to put it right.
+  claim every method {
+    if @is_paused and @pallet?.status == :full { (old @pallet)?.status == :full }
+  }
+
+  // ### Pauses, alarms and refusals
 
   // A pause lasts until it's lifted, and nothing is handed out meanwhile.
   claim every method except [pause, resume] {
@@ -127,146 +169,12 @@ pub type Cell {
     every alarm in old @alarms { @alarms.has(alarm) }
   }
 
-  // A pallet that's full or has ended stays so, and nothing more is handed out for it.
-  claim every method except [open_pallet] {
-    if old @pallet is some(before) and before.status is not :building {
-      @pallet?.status == before.status and hands_out_nothing(old self, self)
-    }
-  }
-
-  // A pallet never becomes full while its cell is paused, so an operator has time to put it right.
-  claim every method {
-    if @is_paused and @pallet?.status == :full { (old @pallet)?.status == :full }
-  }
-
   // A request that's refused changes nothing.
   claim every method {
     if fails { identical(self, old self) }
   }
 
-  // Only a report marks a carton as placed.
-  claim every method except [confirm] {
-    every id: Name {
-      if @handout(id)?.progress == :placed { (old self).handout(id)?.progress == :placed }
-    }
-  }
-
-  // Only `next` hands a carton out.
-  claim every method except [next] { hands_out_nothing(old self, self) }
-
-  // Only a rejection or a withdrawal takes a carton away from its robot.
-  claim every method except [reject, withdraw] {
-    every id: Name {
-      if @handout(id)?.progress == :thrown_out { (old self).handout(id)?.progress == :thrown_out }
-    }
-  }
-
-// What was handed out with this barcode for the latest pallet.
-pub spec fn Cell.handout(self, id: Name) -> Handout? { (try @pallet).handouts.get(id) }
-
-pub spec fn Cell.remembers(self, id: Name) -> Bool {
-  @handout(id) is not none or @departures.has(id)
-}
-
-pub spec fn has_same_departures(before: Cell, after: Cell) -> Bool {
-  every id: Name { after.departures.age(id) == before.departures.age(id) }
-}
-
-pub spec fn records_departure(before: Cell, after: Cell) -> Bool {
-  if every carton in before.due { after.due.has(carton) } {
-    has_same_departures(before, after)
-  } else {
-    every carton in before.due {
-      after.due.has(carton) or has_added(before.departures, after.departures, carton.id)
-    }
-  }
-}
-
-pub spec fn records_thrown_out(before: Cell, after: Cell, newly: Name?) -> Bool {
-  every id: Name {
-    after.is_thrown_out(id) == (after.remembers(id) and (id == newly or before.is_thrown_out(id)))
-  }
-}
-
-spec fn hands_out_nothing(before: Cell, after: Cell) -> Bool {
-  every id: Name { after.handout(id) is none or before.handout(id) is not none }
-}
-
-pub spec fn has_same_handouts(before: Cell, after: Cell, but: Name?) -> Bool {
-  every id: Name { id == but or after.handout(id) == before.handout(id) }
-}
-
-pub spec fn Cell.has_stacked(self, placement: Placement) -> Bool {
-  @pallet is some(pallet) and pallet.stack.has(placement)
-}
-
-pub spec fn keeps_placed_cartons(before: Cell, after: Cell, but: Name?) -> Bool {
-  every id: Name {
-    if id != but and before.handout(id) is some(was) and was.progress is :placed {
-      after.handout(id) == was and after.has_stacked(was.placement)
-    }
-  }
-}
-
-// That carton is no longer due, held or placed, and every other is as it was.
-pub spec fn has_thrown_out(before: Cell, after: Cell, id: Name) -> Bool {
-  after.due == before.due.filter(carton => carton.id != id)
-    and (after.handout(id) is none or after.handout(id)?.progress == :thrown_out)
-    and has_same_handouts(before, after, but: id)
-    and records_thrown_out(before, after, newly: id)
-}
-
-// Every carton is where it was, and in the same state.
-pub spec fn has_same_cartons(before: Cell, after: Cell) -> Bool {
-  after.due == before.due
-    and identical(after.pallet, before.pallet)
-    and identical(after.departures, before.departures)
-}
-
-// A pallet that had no planned or held cartons is now full, and nothing else has changed about it.
-pub spec fn has_become_full(before: Cell, after: Cell) -> Bool {
-  was = before.pallet else return false
-  now = after.pallet else return false
-  was.status is :building
-    and not was.is_layer_under_way()
-    and now.status is :full
-    and identical(now.stack, was.stack)
-    and identical(now.handouts, was.handouts)
-    and after.due == before.due
-    and identical(after.departures, before.departures)
-}
-
-// The robot shouldn't have placed this carton, which is thrown out, due or another robot's.
-pub spec fn Cell.is_stray(self, id: Name, robot: Name) -> Bool {
-  @is_thrown_out(id)
-    or (any carton in @due { carton.id == id })
-    or (@handout(id) is some(handout) and handout.robot != robot)
-}
-
-pub spec fn Cell.is_out_of_reach(self, id: Name, robot: Name) -> Bool {
-  handout = @handout(id) else return false
-  match handout.progress {
-    :held => handout.robot != robot
-    :placed => true
-    :thrown_out => false
-  }
-}
-
-pub spec fn Cell.has_alarm(self, id: Name, kind: AlarmKind) -> Bool {
-  any alarm in @alarms { alarm.carton == id and alarm.kind == kind }
-}
-
-pub spec fn has_raised(before: Cell, after: Cell, alarm: Alarm) -> Bool {
-  is_repeat = before.has_alarm(alarm.carton, alarm.kind)
-  after.is_paused
-    and after.alarms == (if is_repeat { before.alarms } else { before.alarms + [alarm] })
-    and has_same_cartons(before, after)
-}
-
-pub spec fn has_cleared(before: Cell, after: Cell, id: Name, kind: AlarmKind) -> Bool {
-  after.alarms == before.alarms.filter(alarm => alarm.carton != id or alarm.kind != kind)
-    and has_same_cartons(before, after)
-}
+// ## Making and reading a cell
 
 pub fn Cell.new(rules: Rules) -> Cell {
   claim result.rules == rules and result.due.is_empty() and result.pallet is none
@@ -474,8 +382,9 @@ pub fn Cell.next(edit self, robot: Name) -> Instruction {
 pub fn Cell.confirm(edit self, id: Name, robot: Name) {
   // Any robot can report a stray. Otherwise only the one that was handed a carton can report it as
   // placed, and that marks no other.
-  claim succeeds == ((old self).is_stray(id, robot) or (old self).handout(id)?.robot == robot)
-  claim if (old self).is_stray(id, robot) {
+  claim succeeds
+    == ((old self).needs_stray_alarm(id, robot) or (old self).handout(id)?.robot == robot)
+  claim if (old self).needs_stray_alarm(id, robot) {
     has_raised(old self, self, Alarm { carton: id, kind: :stray, robot })
   } else if succeeds {
     @handout(id)?.progress == :placed and @alarms == old @alarms
@@ -517,7 +426,7 @@ pub fn Cell.reject(edit self, id: Name, robot: Name) {
       any carton in old @due { carton.id == id }
     }
 
-  claim if (old self).is_out_of_reach(id, robot) {
+  claim if (old self).needs_bad_alarm(id, robot) {
     has_raised(old self, self, Alarm { carton: id, kind: :bad, robot })
   } else if succeeds {
     has_thrown_out(old self, self, id) and @alarms == old @alarms

@@ -5,7 +5,8 @@ import ./alarms { Alarm }
 import ./cartons { Name }
 import ./cell {
   Cell, has_become_full, has_cleared, has_raised, has_same_cartons, has_same_departures,
-  has_same_handouts, has_thrown_out, keeps_placed_cartons, records_departure, records_thrown_out,
+  has_same_handouts, has_thrown_out, keeps_placed_cartons, remembers_what_left,
+  remembers_what_is_thrown_out,
 }
 import ./pallet { Progress }
 import ./protocol { Command, Request }
@@ -130,8 +131,12 @@ spec fn is_answered(before: Cell, after: Cell, command: Command, reply: Reply) -
 // The alarm that a report raises, if it contradicts the plan.
 spec fn alarm_for(cell: Cell, command: Command) -> Alarm? {
   match command {
-    :placed(id, robot) if cell.is_stray(id, robot) => Alarm { carton: id, kind: :stray, robot }
-    :reject(id, robot) if cell.is_out_of_reach(id, robot) => Alarm { carton: id, kind: :bad, robot }
+    :placed(id, robot) if cell.needs_stray_alarm(id, robot) => Alarm {
+      carton: id,
+      kind: :stray,
+      robot,
+    }
+    :reject(id, robot) if cell.needs_bad_alarm(id, robot) => Alarm { carton: id, kind: :bad, robot }
     else => none
   }
 }
@@ -155,8 +160,9 @@ spec fn is_carried_out(before: Cell, after: Cell, command: Command) -> Bool {
 
   remembers = match command {
     :withdraw(_) => has_same_departures(before, after)
-    :reject(_, _) => records_departure(before, after)
-    else => records_departure(before, after) and records_thrown_out(before, after, newly: none)
+    :reject(_, _) => remembers_what_left(before, after)
+    else => remembers_what_left(before, after)
+      and remembers_what_is_thrown_out(before, after, newly: none)
   }
 
   keeps_placed = match command {
