@@ -141,67 +141,90 @@ spec fn alarm_for(cell: Cell, command: Command) -> Alarm? {
   }
 }
 
+// Each arm is the whole rule for its command, unless that raises an alarm.
 spec fn is_carried_out(before: Cell, after: Cell, command: Command) -> Bool {
-  if alarm_for(before, command) is some(alarm) {
-    return after.rules == before.rules and has_raised(before, after, alarm)
-  }
+  if after.rules != before.rules { return false }
+  if alarm_for(before, command) is some(alarm) { return has_raised(before, after, alarm) }
 
-  // Only `resume` lifts a pause.
-  is_paused = match command {
-    :pause => true
-    :resume => false
-    else => before.is_paused
-  }
-
-  keeps_settings = after.rules == before.rules
-    and (command is :open(_, _) or after.pallet?.stack.top.space == before.pallet?.stack.top.space)
-    and (command is :open(_, _) or after.pallet?.stack.limit == before.pallet?.stack.limit)
-    and (command is :clear(_, _) or after.alarms == before.alarms)
-
-  remembers = match command {
-    :withdraw(_) => has_same_departures(before, after)
-    :reject(_, _) => remembers_what_left(before, after)
-    else => remembers_what_left(before, after)
-      and remembers_what_is_thrown_out(before, after, newly: none)
-  }
-
-  keeps_placed = match command {
-    :open(_, _) => true
-    :withdraw(id) => keeps_placed_cartons(before, after, but: id)
-    else => keeps_placed_cartons(before, after, but: none)
-  }
-
-  keeps_settings and remembers and keeps_placed and after.is_paused == is_paused and match command {
-    :next(robot) => (every carton in before.due {
-      after.due.has(carton) == (after.handout(carton.id) is none)
-    })
-      and (every carton in after.due { before.due.has(carton) })
-      and every id: Name {
-        after.handout(id) == before.handout(id)
-          or (not is_paused and before.handout(id) is none and is_with(after, id, robot, :held))
-      }
-    :placed(id, robot) => after.due == before.due
-      and before.handout(id)?.robot == robot
+  match command {
+    :next(robot) => hands_out_only_to(before, after, robot)
+      and keeps_pallet(before, after, but: none)
+      and keeps_memory(before, after)
+      and keeps_pause_and_alarms(before, after)
+    :placed(id, robot) => before.handout(id)?.robot == robot
       and is_with(after, id, robot, :placed)
       and has_same_handouts(before, after, but: id)
-    :reject(id, robot) => has_thrown_out(before, after, id)
-      and (before.handout(id) is none or before.handout(id)?.robot == robot)
+      and after.due == before.due
+      and keeps_pallet(before, after, but: none)
+      and keeps_memory(before, after)
+      and keeps_pause_and_alarms(before, after)
+    :reject(id, robot) => (before.handout(id) is none or before.handout(id)?.robot == robot)
+      and has_thrown_out(before, after, id)
+      and keeps_pallet(before, after, but: none)
+      and remembers_what_left(before, after)
+      and keeps_pause_and_alarms(before, after)
     :withdraw(id) => has_thrown_out(before, after, id)
-    :due(cartons) =>
-      after.due == before.due + cartons and has_same_handouts(before, after, but: none)
-    :open(space, limit) => after.due == before.due
-      and after.pallet is some(pallet)
+      and keeps_pallet(before, after, but: id)
+      and has_same_departures(before, after)
+      and keeps_pause_and_alarms(before, after)
+    :due(cartons) => after.due == before.due + cartons
+      and has_same_handouts(before, after, but: none)
+      and keeps_pallet(before, after, but: none)
+      and keeps_memory(before, after)
+      and keeps_pause_and_alarms(before, after)
+    :open(space, limit) => after.pallet is some(pallet)
       and pallet.stack.top.space == space
       and pallet.stack.limit == limit
       and pallet.handouts.is_empty()
-    :end => after.due == before.due
-      and after.pallet?.status != :building
+      and after.due == before.due
+      and keeps_memory(before, after)
+      and keeps_pause_and_alarms(before, after)
+    :end => after.pallet?.status != :building
       and has_same_handouts(before, after, but: none)
-    :clear(id, kind) => has_cleared(before, after, id, kind)
-    :pause => has_same_cartons(before, after)
-    :resume => has_same_cartons(before, after) or has_become_full(before, after)
+      and after.due == before.due
+      and keeps_pallet(before, after, but: none)
+      and keeps_memory(before, after)
+      and keeps_pause_and_alarms(before, after)
+    :clear(id, kind) => has_cleared(before, after, id, kind) and after.is_paused == before.is_paused
+    :pause => after.is_paused and after.alarms == before.alarms and has_same_cartons(before, after)
+    :resume => not after.is_paused
+      and after.alarms == before.alarms
+      and (has_same_cartons(before, after) or has_become_full(before, after))
     :plan | :watch => identical(after, before)
   }
+}
+
+// Any new handout is this robot's, in a running cell, and a carton leaves the conveyor just if it's
+// handed out.
+spec fn hands_out_only_to(before: Cell, after: Cell, robot: Name) -> Bool {
+  (every carton in before.due { after.due.has(carton) == (after.handout(carton.id) is none) })
+    and (every carton in after.due { before.due.has(carton) })
+    and every id: Name {
+      after.handout(id) == before.handout(id)
+        or (not before.is_paused
+          and before.handout(id) is none
+          and is_with(after, id, robot, :held))
+    }
+}
+
+spec fn is_with(cell: Cell, id: Name, robot: Name, progress: Progress) -> Bool {
+  cell.handout(id) is some(handout) and handout.robot == robot and handout.progress == progress
+}
+
+// The pallet keeps its size, its limit and its placed cartons, apart from `but`.
+spec fn keeps_pallet(before: Cell, after: Cell, but: Name?) -> Bool {
+  after.pallet?.stack.top.space == before.pallet?.stack.top.space
+    and after.pallet?.stack.limit == before.pallet?.stack.limit
+    and keeps_placed_cartons(before, after, but)
+}
+
+// The cell remembers what has left its conveyor, and no carton is newly thrown out.
+spec fn keeps_memory(before: Cell, after: Cell) -> Bool {
+  remembers_what_left(before, after) and remembers_what_is_thrown_out(before, after, newly: none)
+}
+
+spec fn keeps_pause_and_alarms(before: Cell, after: Cell) -> Bool {
+  after.is_paused == before.is_paused and after.alarms == before.alarms
 }
 
 // A robot is told the position that's recorded for it, and in a running cell it's only told to
@@ -219,8 +242,4 @@ spec fn is_truthful(text: Text, cell: Cell, command: Command) -> Bool {
     :plan => true
     else => text == "ok\n"
   }
-}
-
-spec fn is_with(cell: Cell, id: Name, robot: Name, progress: Progress) -> Bool {
-  cell.handout(id) is some(handout) and handout.robot == robot and handout.progress == progress
 }
