@@ -131,12 +131,16 @@ spec fn is_answered(before: Cell, after: Cell, command: Command, reply: Reply) -
 // The alarm that a report raises, if it contradicts the plan.
 spec fn alarm_for(cell: Cell, command: Command) -> Alarm? {
   match command {
-    :placed(id, robot) if cell.needs_stray_alarm(id, robot) => Alarm {
-      carton: id,
+    :placed(carton, robot) if cell.needs_stray_alarm(carton, robot) => Alarm {
+      carton,
       kind: :stray,
       robot,
     }
-    :reject(id, robot) if cell.needs_bad_alarm(id, robot) => Alarm { carton: id, kind: :bad, robot }
+    :reject(carton, robot) if cell.needs_bad_alarm(carton, robot) => Alarm {
+      carton,
+      kind: :bad,
+      robot,
+    }
     else => none
   }
 }

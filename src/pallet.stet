@@ -126,14 +126,10 @@ pub spec fn Pallet.can_throw_out(self, id: Name) -> Bool {
 
 // If that carton was handed out, it's now thrown out. Every other handout is as it was.
 pub spec fn Pallet.has_thrown_out_only(self, before: Pallet, id: Name) -> Bool {
-  (if before.handouts.has(id) {
-    @handouts.get(id)?.progress == :thrown_out
-  } else {
-    not @handouts.has(id)
-  })
-    and every other: Name {
-      other == id or @handouts.get(other) == before.handouts.get(other)
-    }
+  progress: Progress? = if before.handouts.has(id) { :thrown_out } else { none }
+  @handouts.get(id)?.progress == progress and every other: Name {
+    other == id or @handouts.get(other) == before.handouts.get(other)
+  }
 }
 
 fn is_placed(handouts: Map<Name, Handout>, placement: Placement) -> Bool {

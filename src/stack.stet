@@ -141,12 +141,10 @@ pub fn Stack.remove(edit self, gone: Placement) {
   claim @top.space == old @top.space and @top.rules == old @top.rules and @limit == old @limit
 
   prove every level in 0..@lower.size { not @lower[level].rests_on(gone) }
-  prove not @top.rests_on(gone)
 
   // A replan takes out every planned carton, so those mustn't each cost a pass over the stack.
   if gone.z < @top.floor {
     for level in 0..@lower.size {
-      invariant @lower.size == (old @lower).size
       invariant every done in 0..level { @lower[done].is_without((old @lower)[done], gone) }
       invariant every left in level..@lower.size { identical(@lower[left], (old @lower)[left]) }
 
@@ -178,13 +176,10 @@ pub fn Stack.begin_layer(edit self) {
 pub fn Stack.drop_empty_layers(edit self) {
   claim @is_trimmed_from(old self)
 
-  while @top.placements.is_empty() and not @lower.is_empty() {
+  while @top.placements.is_empty() and @lower.pop() is some(layer) {
     invariant @is_trimmed_from(old self)
 
-    spec before = @lower
-    layer = @lower.pop() else panic("there's a layer")
-    prove @lower + [layer] == before
-    proof weight_rules.empty_layer_crushes_nothing(before, @top)
+    proof weight_rules.empty_layer_crushes_nothing(@lower + [layer], @top)
     @top = layer
   }
 }
